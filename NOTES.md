@@ -1,0 +1,47 @@
+# Notes
+
+## Open questions for the owner
+Each has the answer that the app gives today.
+
+1. **May anyone but the speaker withdraw?** The brief keeps only granting and renewing for the speaker. So a coordinator may write down a withdrawal for a speaker who phones or stops by. The history names the coordinator, and only the speaker can give permission again.
+2. **What happens when a speaker dies or leaves?** Nobody inherits their say. Their permissions run to their end dates. If a coordinator closes the account, they're withdrawn at once, since the speaker could no longer withdraw them.
+3. **May a lesson be planned ahead of an answer or a renewal?** Yes, or no lesson could depend on a renewal. The passage shows as needing to be replaced until the speaker says yes.
+4. **Does correcting a passage's title end its permissions?** No. The change is written in the history of everyone who is heard in it.
+5. **Whose calendar is it?** A day begins and ends in Oklahoma (America/Chicago). A program in North Carolina would change one line in src/today.stet.
+
+## Rules that must always hold
+
+### Who sees and does what
+Nobody joins without an invitation. Whoever is heard in a passage is its speaker, whatever their role, so a teacher or a coordinator can be one too.
+
+| | Sees | Does |
+|-|-|-|
+| A speaker | The passages that they're heard in, their own answers and history, and the coming lessons that list those passages | Grants, renews or withdraws their own permission, or says that a voice isn't theirs |
+| A teacher | Also every passage, each speaker's present answer, and their own lessons | Plans, changes and deletes their own lessons |
+| A coordinator | Also every lesson, everyone's history, and everyone's email address | Lists passages, notes who is heard, invites people, writes down a withdrawal, and changes any coming lesson |
+
+### Permission
+- Only I can grant or renew my permission, and only for a passage that I'm heard in.
+- A passage is usable on a date only if everyone heard in it permits that date.
+- My permission covers only the months that I chose, up to and including my end date.
+- Silence never gives or renews permission. Neither does time, a reminder or a lesson.
+- I can always withdraw, from any screen however old, and it holds until I say otherwise.
+- A grant from a screen that hasn't shown my latest answer is refused, so it can't undo a withdrawal.
+- Once I've said yes or no, nobody can take me off the passage or delete it, unless I say that it isn't my voice.
+- Every answer is written in the history, and the history is never changed.
+
+### Lessons
+- No lesson is saved with a passage that a speaker has withdrawn, or in a month that a speaker left out, even from an old screen.
+- A lesson that's already saved shows each passage that isn't usable on its date as needing to be replaced.
+- Only its teacher or a coordinator can change or delete a lesson.
+- A lesson can't be put on a day that has passed, and once its day has passed it stays as it was.
+
+### Passages
+- Only a coordinator lists, changes or deletes a passage.
+- Every passage has someone who is heard in it, and no two have the same title.
+- A passage that a lesson lists can't be deleted.
+
+## Other rules that you'd notice
+- A permission has to cover at least one day from today on.
+- A renewal is "coming" in the last 60 days of a permission, or as soon as a lesson is planned for after its end.
+- Days that have passed aren't judged. A past lesson shows no verdict, since today's answers say nothing about that day.
