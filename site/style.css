@@ -1,8 +1,41 @@
 @import "stet/look";
 
-/* The build works out the page's colors from this one. `stet doc PAGE-PARTS.look` has the other settings, and the classes. */
-@palette { color: #0f766e }
+/* River clay on warm paper. The text is larger than usual, since many first-language speakers are elders. */
+@palette { color: #9a3f1f; gray: warm }
 
+:root {
+  /* The Cherokee fonts come with Windows, Apple's systems and Android, for titles in the syllabary. */
+  --cherokee: Gadugi, Galvji, "Plantagenet Cherokee", "Noto Sans Cherokee";
+  --font-sans: system-ui, var(--cherokee), sans-serif;
+  --font-heading: "Iowan Old Style", Georgia, "Liberation Serif", var(--cherokee), serif;
+  --font-size: 17px;
+  --spacing: 4.5px;
+  --radius: 10px;
+  --background: light-dark(#fbf7f1, #1a1512);
+}
+
+h1 { font-size: 2.1rem }
+h2 { font-size: 1.4rem }
+h1, h2, h3 { overflow-wrap: anywhere }
+.hint { display: block; color: var(--muted-foreground); font-weight: normal }
+.brand { font-family: var(--font-heading); font-size: 1.15rem }
+.brand svg { color: var(--primary-text) }
+
+/* ## Signing in */
+.welcome {
+  display: grid;
+  grid-template-columns: repeat(auto-fit, minmax(min(20rem, 100%), 1fr));
+  gap: 2rem 4rem;
+  align-content: center;
+  align-items: center;
+  min-height: 100dvh;
+  max-width: 60rem;
+  margin-inline: auto;
+  padding: 1.5rem;
+}
+.welcome h1 { font-size: 2.8rem; line-height: 1.1 }
+.welcome .lead { font-size: 1.2rem }
+.welcome .mark { width: 3.5rem; height: 3.5rem; color: var(--primary-text) }
 .sign-in { width: 100%; max-width: 24rem; margin-inline: auto }
 .signed-out { visibility: hidden }
 .sign-in-again { width: 26rem; border: 0; background: none; box-shadow: none }

@@ -16,6 +16,8 @@ export query me(user: User, db: State) -> Me {
   }
 }
 
+export mutation rename(user: User, edit db: State, name: UserName) { db.names.put(user.id, name) }
+
 export mutation sign_in(edit session: Session, email: Text, password: Password) by anyone {
   safe to repeat
 

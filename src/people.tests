@@ -1,5 +1,5 @@
-import test_tabs { open_tab }
-import server/scenarios { TestClient, anonymous, checkpoint }
+import test_tabs { css }
+import server/scenarios { TestClient, anonymous, checkpoint, wait }
 import ./account { mailed_code, signed_in }
 import ./main { play }
 import ./people
@@ -22,19 +22,25 @@ fn id_of(staff: TestClient, name: Str) -> Text {
 
 test "a coordinator invites another, demotes them, and disables them" with scenarios, test_tabs {
   play(() => {
-    (office, since) = (signed_in("admin").open_tab("/account"), checkpoint())
+    (office, since) = (signed_in("admin").open_tab("/"), checkpoint())
     office.click("People")
+    office.click("Invite someone")
     office.type("Their name", "ann")
-    office.type("Their email", "ann@example.com")
-    office.type("Their role", "coordinator")
-    office.click("Invite")
+    office.type("Their own email", "ann@example.com")
+    office.click(css("input[value=coordinator]"))
+    office.click("Send the invitation")
+    expect office.texts(css("tbody strong, tbody .badge")) == ["ann", "Invited", "Coordinator"]
     anonymous().send(Server.reset.set_password(mailed_code("ann", since), "a-password"))
 
     ann = signed_in("ann")
     expect ann.send(Server.people.list()).size == 2
-    office.click("Make ann@example.com speaker")
+    wait(1s)
+    office.click("Change ann")
+    office.click("Make a speaker")
     expect ann.send(Server.people.list()) fails e and e.kind is :forbidden
-    office.click("Disable ann@example.com")
+    office.click("Change ann")
+    office.click("Close account")
+    office.click("Close the account")
     expect ann.send(Server.people.list()) fails e and e.kind is :signed_out
   })
 }

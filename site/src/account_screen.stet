@@ -1,24 +1,44 @@
 // A user's own account.
+import widgets/toasts
 import ../../src/account
-import ./layout { Field, Layout }
+import ./layout { Field, Shell }
 
-view AccountScreen() at "/account" in Layout {
-  live me = await Server.account.me()
-  var is_changed = false
-
+view AccountScreen() at "/account" in Shell {
   <title>"Your account"</title>
-  <nav class="row">
-    <a href="/">"Back"</a>
-    if @me.coordinates { <a href="/people">"People"</a> }
-  </nav>
-  <h1>"Your account"</h1>
+  <main class="flow narrow">
+    <header>
+      <h1>"Your account"</h1>
+      <button on.click={Server.sign_out("/")}>"Sign out"</button>
+    </header>
+    <NameForm/>
+    <PasswordForm/>
+  </main>
+}
+
+view NameForm() {
+  live me = Server.account.me()
+
+  if @me is some(me) {
+    <form
+      class="card"
+      on.submit={
+        await Server.account.rename(form)
+        toasts.show("Your name has been changed.", kind: :success)
+      }
+    >
+      <Field label="Your name, as others see it" name="name" value={me.name} required/>
+      <footer><button>"Change name"</button></footer>
+    </form>
+  }
+}
+
+view PasswordForm() {
   <form
     class="card"
     on.submit={
-      @is_changed = false
       await Server.account.change_password(form)
       form.reset()
-      @is_changed = true
+      toasts.show("Your password has been changed.", kind: :success)
     }
   >
     <Field
@@ -35,9 +55,6 @@ view AccountScreen() at "/account" in Layout {
       required
       autocomplete="new-password"
     />
-    <button class="primary">"Change password"</button>
-    <p role="status">
-      if @is_changed { "Your password has been changed." }
-    </p>
+    <footer><button>"Change password"</button></footer>
   </form>
 }

@@ -1,13 +1,14 @@
 // The register of passages.
 import ../../src/passages
-import ./layout { Layout }
+import ./layout { Shell }
 
-view PassagesScreen() at "/" in Layout {
+view PassagesScreen() at "/passages" in Shell {
   live all = await Server.passages.list()
 
-  <h1>"Passages"</h1>
-  <button on.click={Server.sign_out("/")}>"Sign out"</button>
-  <ul class="list">
-    for passage in @all { <li>{passage.details.title}</li> }
-  </ul>
+  <main class="flow">
+    <h1>"Passages"</h1>
+    <ul class="list">
+      for passage in @all { <li>{passage.details.title}</li> }
+    </ul>
+  </main>
 }

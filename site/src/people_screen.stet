@@ -1,72 +1,143 @@
-// The staff's list of accounts. For anyone else the query is refused, and they get the error page.
+// The coordinator's list of accounts. For anyone else the query is refused.
+import icons { Icon }
+import extra/data_table
+import widgets/dialog
+import widgets/menus
+import widgets/toasts
+import ../../src/account { UserName }
 import ../../src/people { Person }
 import ../../src/roles { Role }
-import ./layout { Field, Layout }
+import ./layout { Field, Shell }
 
-view PeopleScreen() at "/people" in Layout {
-  live everyone = await Server.people.list()
-
-  <title>"People"</title>
-  <nav><a href="/account">"Back"</a></nav>
-  <h1>"People"</h1>
-  <ul class="list">
-    for person in @everyone { <PersonRow person={person}/> }
-  </ul>
-  <h2>"Invite someone"</h2>
-  <form
-    class="card"
-    on.submit={
-      await Server.people.invite(form)
-      form.reset()
-    }
-  >
-    <Field label="Their name" name="name" required autocomplete="off"/>
-    <Field label="Their email" name="email" type="email" required autocomplete="off"/>
-    <label>
-      "Their role"
-      <select name="role">
-        for role in Role.all key role {
-          <option value={role}>{role.name}</option>
-        }
-      </select>
-    </label>
-    <button class="primary">"Invite"</button>
-  </form>
+table role_label(role: Role) -> Str {
+  :speaker     => "Speaker"
+  :teacher     => "Teacher"
+  :coordinator => "Coordinator"
 }
 
-view PersonRow(person: Person) {
-  <li tabindex="-1">
-    <div>
-      "{person.name} ({person.email})"
-      <small>
-        {person.role.name}
-        if person.is_invited { ", invited" }
-      </small>
-    </div>
-    if person.may_change {
-      for role in Role.all.filter(it => it != person.role) key role {
-        <button
-          aria-label="Make {person.email} {role.name}"
-          on.click={await Server.people.set_role(person.id, role)}
-        >
-          "Make {role.name}"
-        </button>
-      }
-      verb = if person.is_disabled { "Enable" } else { "Disable" }
-      <button
-        aria-label="{verb} {person.email}"
-        on.click={await Server.people.set_disabled(person.id, not person.is_disabled)}
-      >
-        {verb}
+table role_hint(role: Role) -> Str {
+  :speaker     => "Decides how their own recorded words may be used."
+  :teacher     => "Also plans lessons, and sees every passage."
+  :coordinator => "Also keeps the register, and can change any account, including yours."
+}
+
+view PeopleScreen() at "/people" in Shell {
+  live everyone = await Server.people.list()
+  live columns = [
+    data_table.column("name", "Name"),
+    data_table.column("email", "Email"),
+    data_table.column("role", "Role"),
+    data_table.actions_column("Change"),
+  ]
+  live table = data_table.table(@everyone, person => person.id, @columns, default_sort: "name")
+  var is_inviting = false
+
+  <title>"People"</title>
+  <main class="flow">
+    <header>
+      <hgroup>
+        <h1>"People"</h1>
+        <p>"Everyone joins by invitation, and chooses their own password."</p>
+      </hgroup>
+      <button class="primary" on.click={@is_inviting = true}>
+        <Icon name={icons.user_plus}/>
+        "Invite someone"
       </button>
-      if person.is_invited {
-        <button
-          aria-label="Delete {person.email}"
-          on.click={await Server.people.cancel_invitation(person.id)}
-        >
-          "Delete"
-        </button>
+    </header>
+    <data_table.Search table={@table}/>
+    <data_table.Table table={@table} label="People">
+      view cell(person, field) {
+        match field {
+          "name" => <NameCell person={person}/>
+          "email" => "{person.email}"
+          "role" => "{role_label(person.role)}"
+          else => if person.may_change { <PersonMenu person={person}/> }
+        }
       }
+    </data_table.Table>
+    <data_table.Footer table={@table}/>
+    if @is_inviting { <InviteDialog on.close={@is_inviting = false}/> }
+  </main>
+}
+
+view NameCell(person: Person) {
+  <span class="row">
+    <strong>{person.name}</strong>
+    if person.is_disabled {
+      <span class="badge">"Closed"</span>
+    } else if person.is_invited {
+      <span class="badge warning">"Invited"</span>
     }
-  </li>
+  </span>
+}
+
+view PersonMenu(person: Person) {
+  fn close_account() {
+    detail = "They'll be signed out, and can't sign in until you reopen it."
+    question = "Close {person.name}'s account?"
+    if await dialog.confirm(question, detail, accept: "Close the account", is_destructive: true) {
+      await Server.people.set_disabled(person.id, true)
+    }
+  }
+
+  fn invite_again() {
+    await Server.people.invite(person.name, person.email, person.role)
+    toasts.show("A new link is on its way to {person.email}.", kind: :success)
+  }
+
+  <menus.Menu class="icon ghost" aria-label="Change {person.name}">
+    view label() { <Icon name={icons.ellipsis}/> }
+    for role in Role.all.filter(it => it != person.role) key role {
+      <menus.MenuItem on.click={await Server.people.set_role(person.id, role)}>
+        "Make a {role.name}"
+      </menus.MenuItem>
+    }
+    if person.is_disabled {
+      <menus.MenuItem on.click={await Server.people.set_disabled(person.id, false)}>
+        "Reopen account"
+      </menus.MenuItem>
+    } else if person.is_invited {
+      <menus.MenuItem on.click={await invite_again()}>"Send a new link"</menus.MenuItem>
+      <menus.MenuItem on.click={await Server.people.cancel_invitation(person.id)}>
+        "Cancel invitation"
+      </menus.MenuItem>
+    } else {
+      <menus.MenuItem on.click={await close_account()}>"Close account"</menus.MenuItem>
+    }
+  </menus.Menu>
+}
+
+view InviteDialog(on.close) {
+  fn invite(name: UserName, email: Text, role: Role) {
+    await Server.people.invite(name, email, role)
+    toasts.show("An invitation is on its way to {email}.", kind: :success)
+    await on.close()
+  }
+
+  <dialog.Dialog aria-label="Invite someone" on.close={on.close()}>
+    <form on.submit={await invite(form)}>
+      <h2>"Invite someone"</h2>
+      <Field label="Their name" name="name" required autocomplete="off"/>
+      <Field label="Their own email" name="email" type="email" required autocomplete="off"/>
+      <fieldset name="role">
+        <legend>"Their role"</legend>
+        for role in Role.all key role {
+          <label>
+            <input
+              type="radio"
+              name="role"
+              value={role.name}
+              checked={role is :speaker}
+              aria-label={role_label(role)}
+            />
+            <span>{role_label(role)} <small class="hint">{role_hint(role)}</small></span>
+          </label>
+        }
+      </fieldset>
+      <footer>
+        <button type="button" on.click={on.close()}>"Cancel"</button>
+        <button class="primary">"Send the invitation"</button>
+      </footer>
+    </form>
+  </dialog.Dialog>
 }

@@ -1,8 +1,23 @@
 // Signing in, which loads the page afresh at the same address.
+import icons { Icon }
 import ../../src/account
 import ./layout { Field }
 
-pub view SignInForm() {
+pub view Welcome() {
+  <main class="welcome">
+    <div class="stack">
+      <Icon name={icons.audio_lines} class="mark"/>
+      <h1>"The words belong to those who spoke them."</h1>
+      <p class="lead muted">
+        "In the Speakers' Register, Cherokee speakers decide how long their recordings may be used, and teachers see which lessons that affects."
+      </p>
+      <p class="muted">"New here? Ask your program's coordinator for an invitation."</p>
+    </div>
+    <SignInForm/>
+  </main>
+}
+
+view SignInForm() {
   <form class="card sign-in" on.submit={await Server.account.sign_in(form)}>
     <h2>"Sign in"</h2>
     <Field label="Email" name="email" type="email" required autocomplete="username"/>
