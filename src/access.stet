@@ -2,7 +2,7 @@
 // user themselves.
 part of state
 
-pub fn State.name_of(self, id: Str) -> Text { @names.get(id) else "" }
+pub fn State.name_of(self, id: Str) -> UserName { @names.get(id) else "Someone" }
 
 // ## Passages
 // Teachers and coordinators see every passage.

@@ -1,4 +1,5 @@
 // Signing in, and a user's own account.
+import calls { Edit }
 import server/backend { Password, Session, User }
 import ./roles
 import ./state { database, State }
@@ -6,7 +7,7 @@ import ./state { database, State }
 pub type UserName = state.UserName
 
 // What the page needs to choose its links and buttons. The server still checks each call.
-pub data Me { name: Text, teaches: Bool, coordinates: Bool }
+pub data Me { name: UserName, teaches: Bool, coordinates: Bool }
 
 export query me(user: User, db: State) -> Me {
   Me {
@@ -16,7 +17,11 @@ export query me(user: User, db: State) -> Me {
   }
 }
 
-export mutation rename(user: User, edit db: State, name: UserName) { db.names.put(user.id, name) }
+export mutation rename(user: User, edit db: State, name: Edit<UserName>) -> UserName {
+  new_name = name.over(db.names.get(user.id) else fail calls.not_found())
+  db.names.put(user.id, new_name)
+  new_name
+}
 
 export mutation sign_in(edit session: Session, email: Text, password: Password) by anyone {
   safe to repeat

@@ -1,35 +1,38 @@
 // A user's own account.
+import editing { Draft }
 import widgets/toasts
 import ../../src/account
 import ./layout { Field, Shell }
 
 view AccountScreen() at "/account" in Shell {
+  live me = await Server.account.me()
+
   <title>"Your account"</title>
   <main class="flow narrow">
     <header>
       <h1>"Your account"</h1>
       <button on.click={Server.sign_out("/")}>"Sign out"</button>
     </header>
-    <NameForm/>
+    <NameForm name={@me.name}/>
     <PasswordForm/>
   </main>
 }
 
-view NameForm() {
-  live me = Server.account.me()
+view NameForm(name: account.UserName) {
+  var draft = Draft.of(name)
 
-  if @me is some(me) {
-    <form
-      class="card"
-      on.submit={
-        await Server.account.rename(form)
-        toasts.show("Your name has been changed.", kind: :success)
-      }
-    >
-      <Field label="Your name, as others see it" name="name" value={me.name} required/>
-      <footer><button>"Change name"</button></footer>
-    </form>
-  }
+  <form
+    class="card"
+    edits={edit @draft}
+    key={1}
+    on.submit={
+      await Server.account.rename(form)
+      toasts.show("Your name has been changed.", kind: :success)
+    }
+  >
+    <Field label="Your name, as others see it" value={edit @draft} required/>
+    <footer><button>"Change name"</button></footer>
+  </form>
 }
 
 view PasswordForm() {

@@ -115,6 +115,7 @@ view InviteDialog(on.close) {
   }
 
   <dialog.Dialog aria-label="Invite someone" on.close={on.close()}>
+    // allow(unchecked-edit): The role that starts out chosen is only a suggestion.
     <form on.submit={await invite(form)}>
       <h2>"Invite someone"</h2>
       <Field label="Their name" name="name" required autocomplete="off"/>
