@@ -17,3 +17,23 @@ pub fn State.all_passages(self, user: User) -> List<(Text, Passage)> {
   check_teaches(user)
   @passages.all().to_list()
 }
+
+// ## A speaker's own words
+// A speaker sees the passages that they're heard in, and only their own answer to each.
+
+pub fn State.own_passages(self, user: User) -> List<(Text, Passage)> {
+  @passages.all_with_key(it => it.speaker, user.id).to_list()
+}
+
+pub fn State.own_passage(self, user: User, id: Str) -> Passage {
+  claim if succeeds { result.speaker_ids.has(user.id) }
+
+  if @passages.get(id) is some(passage) and passage.speaker_ids.has(user.id) { return passage }
+  fail calls.not_found(not_heard)
+}
+
+const not_heard = "You aren't listed as heard in that passage."
+
+pub fn State.own_decision(self, user: User, passage_id: Str) -> Decision {
+  @decision(passage_id, user.id)
+}

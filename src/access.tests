@@ -4,6 +4,7 @@ import server/two_worlds
 import ./account { signed_in }
 import ./main { play }
 import ./passages { listed }
+import ./permissions { allow }
 import ./people { invited }
 
 // This fails if a speaker can see or change what's another's, or use what's only for teachers and
@@ -38,7 +39,8 @@ fn set_up_users(name: Str) -> Customer {
   expect signed_out.post("/_calls/sign_out", "").status() == 204
   ((teacher, _), (leaver, leaver_id)) =
     (invited("teacher-{name}", :teacher), invited("left-{name}", :coordinator))
-  _ = listed(admin, "The story of {name}", [speaker_id])
+  story = listed(admin, "The story of {name}", [speaker_id, leaver_id])
+  allow(speaker, story, "2027-12-31")
   Customer {
     people: [speaker],
     staff: [copy admin, copy teacher],  // They serve every speaker.

@@ -33,3 +33,23 @@ fn State.check_passage(self, id: Str, passage: Passage) {
     fail calls.invalid("List each person once.", field: "speaker_ids")
   }
 }
+
+// ## Answers
+
+// Saves the answer of whoever is making this change.
+pub fn State.answer(edit self, edit tx: Tx, passage_id: Str, answer: Answer) {
+  // The rules would all hold if every answer were refused, so this claims that none is.
+  claim succeeds == old @is_heard(passage_id, tx.user_id)
+  claim if fails {
+    identical(self, old self)
+  } else {
+    @decisions.row((passage_id, tx.user_id))?.answer == answer
+  }
+
+  claim @decisions.differs_only_at(old @decisions, (passage_id, tx.user_id))
+  claim identical(self, State { ..old self, decisions: @decisions })
+
+  if not @is_heard(passage_id, tx.user_id) { fail calls.not_found(not_heard) }
+  revision = @decision(passage_id, tx.user_id).revision + 1
+  @decisions.put((passage_id, tx.user_id), Decision { answer, revision })
+}

@@ -8,6 +8,7 @@ import server/backend { User }
 import server/members
 import server/saved_state { Tx }
 import server/store
+import ../share/permission { Answer }
 import ./roles
 import ./roles { Role }
 
@@ -34,10 +35,15 @@ pub PassageIndexes is store.Indexes<Text, Passage> {
   }
 }
 
+// A speaker's present answer about one passage. `revision` counts their answers, even repeated
+// ones.
+pub data Decision { answer: Answer = :silent, revision: Int = 0 }
+
 pub type State {
   // By user id. Others are shown these, and not email addresses.
   pub names: store.Table<Text, UserName> = store.Table(),
   passages: store.Table<Text, Passage, store.InMemory, PassageIndexes> = store.Table(),
+  decisions: store.Table<(Text, Text), Decision> = store.Table(),  // by passage and speaker
 }
 
 pub State is store.Tables
@@ -62,7 +68,7 @@ pub State is saved_state.Stored {
   // is saved.
   fn rules(before: State, after: State, edit tx: Tx) {
     // A new table won't compile until it's listed here, as a reminder to give it a rule.
-    State { names: _, passages: _ } = after
+    State { names: _, passages: _, decisions: _ } = after
 
     tx.guard_rule(
       "only a coordinator sets someone else's name",
@@ -74,5 +80,25 @@ pub State is saved_state.Stored {
       passages_are_edited_by_coordinators(before, after, tx),
     )
     proved require kept_passage_editors
+
+    kept_own_answers = tx.keeps_rule(
+      "only the speaker grants or renews their permission",
+      answers_are_the_speakers_own(before, after, tx),
+    )
+    proved require kept_own_answers
+
+    kept_heard = tx.keeps_rule(
+      "an answer is only given for someone who is heard in the passage",
+      answers_are_from_those_heard(before, after),
+    )
+    proved require kept_heard
   }
+}
+
+fn State.decision(self, passage_id: Str, speaker_id: Str) -> Decision {
+  @decisions.get((passage_id, speaker_id)) else Decision {}
+}
+
+fn State.is_heard(self, passage_id: Str, speaker_id: Str) -> Bool {
+  @passages.get(passage_id) is some(passage) and passage.speaker_ids.has(speaker_id)
 }

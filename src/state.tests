@@ -1,11 +1,17 @@
 // These tests break each rule in `State.rules` on purpose. The mutations never do, so nothing else
 // would notice if a rule were weakened or removed.
 
-// Ada and Wil are heard in "fire".
+import ../share/permission { terms }
+
+const yes = Decision { answer: :granted(terms("2027-12-31")), revision: 1 }
+const no = Decision { answer: :withdrawn, revision: 2 }
+
+// Ada and Wil are heard in "fire". Ada has said yes, and Wil hasn't answered.
 fn sample_state() -> State {
   var sample = State {}
   for id in ["ada", "wil", "tom", "cora"] { sample.names.insert(id, "Someone") }
   sample.passages.insert("fire", heard(["ada", "wil"]))
+  sample.decisions.insert(("fire", "ada"), yes)
   sample
 }
 
@@ -41,4 +47,19 @@ test "only a coordinator lists, changes or deletes a passage" {
   expect broken_by("cora", db => db.passages.put(id, heard(["ada", "wil"], "Corn"))) == ""
   expect broken_by(user_id, db => db.passages.put(id, heard(["ada", "wil"], "Corn"))) == rule
   expect broken_by(user_id, db => db.passages.remove("fire")) == rule
+}
+
+test "only the speaker grants or renews their permission" {
+  rule = "only the speaker grants or renews their permission"
+  renewal = Decision { answer: :granted(terms("2030-12-31")), revision: 2 }
+  expect broken_by("ada", db => db.decisions.put(("fire", "ada"), each(renewal, no))) == ""
+  other = each("wil", "tom", "cora", "")
+  expect broken_by(other, db => db.decisions.put(("fire", "ada"), renewal)) == rule
+  expect broken_by(other, db => db.decisions.remove(("fire", "ada"))) == rule
+  expect broken_by("cora", db => db.decisions.put(("fire", "wil"), yes)) == rule
+}
+
+test "an answer is only given for someone who is heard in the passage" {
+  expect broken_by("tom", db => db.decisions.put((each("fire", "corn"), "tom"), yes))
+    == "an answer is only given for someone who is heard in the passage"
 }

@@ -1,0 +1,111 @@
+import calls { ExportCall }
+import tasks
+import server/scenarios { TestClient, anonymous, kill, start }
+import ../share/permission { Months, all_year, date, terms, winter }
+import ./account { signed_in }
+import ./main { play }
+import ./passages { listed }
+import ./people { invited }
+
+with scenarios
+
+// ## Helpers
+// A scene starts on March 1, 2027.
+
+pub fn question_for(speaker: TestClient, id: Str) -> Question {
+  speaker.send(Server.permissions.one(id)).passage.question
+}
+
+pub fn granting(seen: Question, until: Str, months: Months = all_year) -> ExportCall<()> {
+  Server.permissions.grant(Seen.of(seen), terms(until, months))
+}
+
+pub fn allow(speaker: TestClient, id: Str, until: Str, months: Months = all_year) {
+  speaker.send(granting(question_for(speaker, id), until, months))
+}
+
+// Returns Ada, and a passage that only she is heard in.
+pub fn ada_and_her_story() -> (TestClient, Text) {
+  (ada, ada_id) = invited("Ada")
+  (ada, listed(signed_in("admin"), "First Fire", [ada_id]))
+}
+
+// ## Tests
+
+test "a speaker grants, renews and withdraws, and it lasts through a restart" {
+  play(() => {
+    (ada, fire) = ada_and_her_story()
+    expect question_for(ada, fire).answer == :silent
+    allow(ada, fire, "2027-12-31", winter)
+    allow(ada, fire, "2028-12-31", winter)
+    expect question_for(ada, fire).answer == :granted(terms("2028-12-31", winter))
+    ada.send(Server.permissions.withdraw(fire))
+    kill()
+    start([])
+    expect question_for(ada, fire).answer == :withdrawn
+  })
+}
+
+test "nobody can answer for a passage that they aren't heard in, even a coordinator" {
+  play(() => {
+    (ada, fire) = ada_and_her_story()
+    seen = question_for(ada, fire)
+    for other in [invited("Wil").0, invited("Tom", :teacher).0, signed_in("admin")] {
+      expect other.send(granting(seen, "2027-12-31")) fails e and e.kind is :not_found
+      expect other.send(Server.permissions.withdraw(fire)) fails e and e.kind is :not_found
+      expect other.send(Server.permissions.say_not_me(Seen.of(seen))) fails e
+        and e.kind is :not_found
+      expect other.send(Server.permissions.mine()).passages.is_empty()
+    }
+
+    expect anonymous().send(granting(seen, "2027-12-31")) fails e and e.kind is :signed_out
+    expect question_for(ada, fire) == seen
+  })
+}
+
+test "a permission has to cover a day that's still to come" {
+  play(() => {
+    (ada, fire) = ada_and_her_story()
+    expect allow(ada, fire, "2027-02-28") fails e and e.message.starts_with("That day has passed.")
+    expect allow(ada, fire, "2027-10-31", winter) fails e and e.message.contains("would end before")
+    allow(ada, fire, "2027-03-01")
+  })
+}
+
+test "a late grant can't undo a withdrawal, even a second one" {
+  play(() => {
+    (ada, fire) = ada_and_her_story()
+    for _ in 0..2 {
+      old_screen = question_for(ada, fire)
+      ada.send(Server.permissions.withdraw(fire))
+      expect ada.send(granting(old_screen, "2027-12-31")) fails e and e.code == "changed_elsewhere"
+      expect ada.send(Server.permissions.say_not_me(Seen.of(old_screen))) fails e
+        and e.code == "changed_elsewhere"
+      expect question_for(ada, fire).answer == :withdrawn
+    }
+  })
+}
+
+test "if a renewal and a withdrawal race, the withdrawal holds" {
+  play(() => {
+    (ada, fire) = ada_and_her_story()
+    allow(ada, fire, "2027-12-31")
+    both = [granting(question_for(ada, fire), "2028-12-31"), Server.permissions.withdraw(fire)]
+    simulate(only: [], () => { _ = tasks.map_index(2, i => ada.post_call(both[i])) })
+    expect question_for(ada, fire).answer == :withdrawn
+  })
+}
+
+test "withdrawing everything answers for all of one speaker's passages, and nobody else's" {
+  play(() => {
+    (admin, (ada, ada_id), (wil, wil_id)) = (signed_in("admin"), invited("Ada"), invited("Wil"))
+    [fire, _, beans] =
+      ["Fire", "Corn", "Beans"].map(title => listed(admin, title, [ada_id, wil_id])) else never
+    for speaker in [copy ada, copy wil] { allow(speaker, fire, "2027-12-31") }
+    ada.send(Server.permissions.say_not_me(Seen.of(question_for(ada, beans))))
+    ada.send(Server.permissions.withdraw_all())
+    answers = ada.send(Server.permissions.mine()).passages.map(it => it.question.answer)
+    expect answers == [:withdrawn, :withdrawn, :not_me]
+    expect question_for(wil, fire).answer.permits(date("2027-12-31"))
+  })
+}
