@@ -12,6 +12,11 @@
   --spacing: 4.5px;
   --radius: 10px;
   --background: light-dark(#fbf7f1, #1a1512);
+
+  /* Cedar green is kept for what a speaker has permitted. */
+  --yes: light-dark(#2f6b4f, #7fbf9d);
+  --on-yes: light-dark(#fff, #10231a);
+  --yes-soft: light-dark(#e2efe6, #22382d);
 }
 
 h1 { font-size: 2.1rem }
@@ -20,6 +25,24 @@ h1, h2, h3 { overflow-wrap: anywhere }
 .hint { display: block; color: var(--muted-foreground); font-weight: normal }
 .brand { font-family: var(--font-heading); font-size: 1.15rem }
 .brand svg { color: var(--primary-text) }
+
+/* ## Parts that several screens use */
+.reading { max-width: 52rem }
+.back { display: inline-flex; align-items: center; gap: 0.4rem; width: fit-content; text-decoration: none }
+.written { white-space: pre-line; overflow-wrap: anywhere }
+.count { color: var(--muted-foreground); font: 1rem var(--font-sans) }
+
+/* Some words, and the button that goes with them. */
+.card-head { display: flex; flex-wrap: wrap; align-items: center; gap: 0.75rem 1.5rem }
+.card-head > :first-child { flex: 1 1 16rem; display: grid; gap: 0.3rem; justify-items: start }
+.card h3 { font-size: 1.25rem }
+
+/* ## Giving permission */
+.end-date { align-items: end }
+.months { display: grid; grid-template-columns: repeat(auto-fill, minmax(8.5rem, 1fr)); gap: 0.5rem }
+.months label { padding: 0.7rem; border: 1px solid var(--input); border-radius: var(--radius); cursor: pointer; accent-color: var(--yes) }
+.months label:has(:checked) { border-color: var(--yes); background: var(--yes-soft) }
+.preview { padding: 1rem; border-radius: var(--radius); background: var(--background) }
 
 /* ## Signing in */
 .welcome {

@@ -7,11 +7,12 @@ import ./state { database, State }
 pub type UserName = state.UserName
 
 // What the page needs to choose its links and buttons. The server still checks each call.
-pub data Me { name: UserName, teaches: Bool, coordinates: Bool }
+pub data Me { name: UserName, is_heard: Bool, teaches: Bool, coordinates: Bool }
 
 export query me(user: User, db: State) -> Me {
   Me {
     name: db.name_of(user.id),
+    is_heard: not db.own_passages(user).is_empty(),
     teaches: roles.teaches(user.role),
     coordinates: roles.coordinates(user.role),
   }

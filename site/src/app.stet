@@ -5,6 +5,8 @@ import site
 import ../../src/account
 import ./layout { Layout, Shell }
 import ./account_screen
+import ./decide_screen
+import ./my_words_screen
 import ./passages_screen
 import ./people_screen
 import ./reset_screens
@@ -17,7 +19,7 @@ view Home() at "/" in Shell {
   live me = await Server.account.me()
 
   task go_on {
-    router.replace(if @me.teaches { "/passages" } else { "/account" })
+    router.replace(if @me.teaches { "/passages" } else { "/my-words" })
   }
 }
 

@@ -32,6 +32,9 @@ pub view Shell(children: view()) in Layout {
     <header>
       <a class="brand" href="/"><Icon name={icons.audio_lines}/>"Speakers' Register"</a>
       <nav>
+        if @me.is_heard or not @me.teaches {
+          <NavLink section="my-words"><Icon name={icons.mic}/>"My words"</NavLink>
+        }
         if @me.teaches {
           <NavLink section="passages"><Icon name={icons.library}/>"Passages"</NavLink>
         }
@@ -55,6 +58,8 @@ view NavLink(section: Str, children: view()) {
     children()
   </a>
 }
+
+pub view BackLink(children: view(), ...a) {<a class="back" ...><Icon name={icons.arrow_left}/>children()</a>}
 
 // An input and its label. If what's typed is refused, Stet puts the reason after the label, inside
 // the div.

@@ -1,0 +1,87 @@
+// The form in which a speaker chooses an end date and months.
+import calls
+import editing { Draft }
+import router
+import time { Date }
+import widgets/toasts
+import ../../share/permission { Answer, Terms }
+import ../../share/wording { calendar, month_name }
+import ../../src/permissions { OwnPassage }
+import ./answers { terms_text }
+import ./layout { Field }
+import ./year_strip { YearStrip }
+
+const lengths: [(Str, Int)] = [("6 months", 6), ("1 year", 12), ("2 years", 24), ("5 years", 60)]
+
+pub view GrantForm(passage: OwnPassage, today: Date) {
+  live question = passage.question
+  live decision = calls.deciding_on(@question)
+  live is_renewal = @question.answer is :granted(_)
+
+  // A first answer starts blank, since nothing should be agreed to by default.
+  var draft = Draft<Terms>.blank().preset((edit new) => {
+    if passage.question.answer is :granted(terms) { new.set(terms) }
+  })
+
+  <form
+    class="card"
+    edits={edit @draft}
+    key={@question.passage_id}
+    on.submit={
+      await Server.permissions.grant(@decision.seen, form)
+      toasts.show("Wado. Your permission is saved.", kind: :success)
+      router.push("/my-words")
+    }
+  >
+    <h2>if @is_renewal { "Renew or change your permission" } else { "Give permission" }</h2>
+    <EndDate terms={edit @draft} today={today}/>
+    <MonthChoices terms={edit @draft}/>
+    <label>
+      "Anything that teachers should know (optional)"
+      <textarea value={edit @draft.note} placeholder="Such as: Please play it from start to finish."></textarea>
+    </label>
+    if @draft.value() is some(terms) { <Preview terms={terms} today={today}/> }
+    <footer>
+      <button class="primary">if @is_renewal { "Save my permission" } else { "I give permission" }</button>
+    </footer>
+  </form>
+}
+
+view EndDate(edit terms: Draft<Terms>, today: Date) {
+  <div class="row end-date">
+    <Field label="Last day that it may be used" type="date" value={edit @terms.until} required/>
+    <div class="row" role="group" aria-label="From today">
+      for (label, months) in lengths key months {
+        day = today.plus_months(months) else continue
+        <button type="button" aria-pressed={@terms.until.value() == day} on.click={@terms.until.set(day)}>
+          {label}
+        </button>
+      }
+    </div>
+  </div>
+}
+
+view MonthChoices(edit terms: Draft<Terms>) {
+  <fieldset name="months">
+    <legend>"Months of the year that it may be used"</legend>
+    <div class="months">
+      for month in calendar key month {
+        <label>
+          <input type="checkbox" value={month} checked={edit @terms.months}/>
+          {month_name(month)}
+        </label>
+      }
+    </div>
+    <div class="row">
+      <button type="button" on.click={@terms.months.set(calendar)}>"All year"</button>
+      <button type="button" on.click={@terms.months.set([11, 12, 1, 2])}>"November to February"</button>
+    </div>
+  </fieldset>
+}
+
+view Preview(terms: Terms, today: Date) {
+  <div class="stack preview">
+    <p>"It may be used " <strong>{terms_text(terms)}</strong> ". After that it stops, unless you renew."</p>
+    <YearStrip answers={[Answer.granted(terms)]} today={today}/>
+  </div>
+}
