@@ -20,27 +20,29 @@
 }
 
 h1 { font-size: 2.1rem }
-h2 { font-size: 1.4rem }
-h1, h2, h3 { overflow-wrap: anywhere }
+h2 { font-size: 1.55rem }
+h1, h2, h3 { font-family: var(--font-heading); letter-spacing: normal; overflow-wrap: anywhere }
 .hint { display: block; color: var(--muted-foreground); font-weight: normal }
 .brand { font-family: var(--font-heading); font-size: 1.15rem }
-.brand svg { color: var(--primary-text) }
+.flow > section { border-color: var(--border); border-top-width: 1px }
 
 /* ## Parts that several screens use */
-.reading { max-width: 52rem }
+.reading { max-width: 54rem }
+.reading > form { max-width: none }
 .back { display: inline-flex; align-items: center; gap: 0.4rem; width: fit-content; text-decoration: none }
 .written { white-space: pre-line; overflow-wrap: anywhere }
 .count { color: var(--muted-foreground); font: 1rem var(--font-sans) }
 
 /* Some words, and the button that goes with them. */
-.card-head { display: flex; flex-wrap: wrap; align-items: center; gap: 0.75rem 1.5rem }
+.card-head { display: flex; flex-wrap: wrap; align-items: center; gap: 0.75rem 1.5rem; margin: 0 }
 .card-head > :first-child { flex: 1 1 16rem; display: grid; gap: 0.3rem; justify-items: start }
-.card h3 { font-size: 1.25rem }
+.card h3 { font-size: 1.35rem }
 
 /* ## Giving permission */
 .end-date { align-items: end }
 .months { display: grid; grid-template-columns: repeat(auto-fill, minmax(8.5rem, 1fr)); gap: 0.5rem }
-.months label { padding: 0.7rem; border: 1px solid var(--input); border-radius: var(--radius); cursor: pointer; accent-color: var(--yes) }
+.months label { padding: 0.7rem; border: 1px solid var(--input); border-radius: var(--radius); cursor: pointer }
+.months input { --primary: var(--yes); --primary-foreground: var(--on-yes) }
 .months label:has(:checked) { border-color: var(--yes); background: var(--yes-soft) }
 .preview { padding: 1rem; border-radius: var(--radius); background: var(--background) }
 

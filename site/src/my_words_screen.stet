@@ -57,7 +57,7 @@ view PassageCard(passage: OwnPassage, group: Group, today: Date) {
   live question = passage.question
 
   <article class="card stack">
-    <header class="card-head">
+    <div class="card-head">
       <div>
         <h3>{@question.title}</h3>
         <p class="answer">{own_answer_text(@question.answer, today)}</p>
@@ -70,7 +70,7 @@ view PassageCard(passage: OwnPassage, group: Group, today: Date) {
       >
         {group.button}
       </a>
-    </header>
+    </div>
     if group is :permitted { <YearStrip answers={[@question.answer]} today={today}/> }
   </article>
 }
