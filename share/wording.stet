@@ -16,7 +16,10 @@ pub fn and_list(words: [Text]) -> Text {
 // Names months by their runs, as in "May and November to February".
 pub fn season(months: [time.Month]) -> Text {
   starts = calendar.filter(month => months.has(month) and not months.has(month_after(month, 11)))
-  if starts.is_empty() { return if months.is_empty() { "no month" } else { "every month" } }
+  if starts.is_empty() {
+    return if months.is_empty() { "no month" } else { "every month" }
+  }
+
   and_list(starts.map(first => run_from(first, months)))
 }
 

@@ -5,7 +5,7 @@ part of state
 pub fn State.name_of(self, id: Str) -> UserName { @names.get(id) else "Someone" }
 
 // ## Passages
-// Teachers and coordinators see every passage.
+// Teachers and coordinators see every passage, and each speaker's present answer.
 
 fn check_teaches(user: User) {
   if not roles.teaches(user.role) {
@@ -16,6 +16,24 @@ fn check_teaches(user: User) {
 pub fn State.all_passages(self, user: User) -> List<(Text, Passage)> {
   check_teaches(user)
   @passages.all().to_list()
+}
+
+pub fn State.passage(self, user: User, id: Str) -> Passage {
+  check_teaches(user)
+  @passages.get(id) else fail calls.not_found(passage_is_gone)
+}
+
+pub fn State.passage_to_change(self, _: Staff, id: Str) -> Passage {
+  @passages.get(id) else fail calls.not_found(passage_is_gone)
+}
+
+const passage_is_gone = "That passage is no longer in the register."
+
+pub fn State.voices(self, user: User, passage_id: Str) -> List<Voice> {
+  claim if succeeds { roles.teaches(user.role) }
+
+  check_teaches(user)
+  @voices_in(passage_id)
 }
 
 // ## A speaker's own words

@@ -30,7 +30,8 @@ test "only a coordinator can tell what someone's email address is" with scenario
 }
 
 // What a teacher may use follows `except`, so that a route that's added later is refused too.
-const not_for_teachers = "/_calls/people/* /_calls/passages/* except /_calls/passages/list"
+const not_for_teachers =
+  "/_calls/people/* /_calls/passages/* except /_calls/passages/list /_calls/passages/one"
 
 // This is called for each of two speakers, on one server.
 fn set_up_users(name: Str) -> Customer {

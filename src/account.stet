@@ -12,7 +12,7 @@ pub data Me { name: UserName, is_heard: Bool, teaches: Bool, coordinates: Bool }
 export query me(user: User, db: State) -> Me {
   Me {
     name: db.name_of(user.id),
-    is_heard: not db.own_passages(user).is_empty(),
+    is_heard: db.is_speaker(user.id),
     teaches: roles.teaches(user.role),
     coordinates: roles.coordinates(user.role),
   }

@@ -16,6 +16,32 @@ pub fn State.add_passage(edit self, edit tx: Tx, passage: Passage) -> Text {
   id
 }
 
+pub fn State.put_passage(edit self, tx: Tx, id: Str, passage: Passage) {
+  check_coordinates(tx)
+  saved = @passages.get(id) else fail calls.not_found(passage_is_gone)
+  @check_passage(id, passage)
+  overruled =
+    saved.speaker_ids.first_where(it => not passage.speaker_ids.has(it) and @has_decided(id, it))
+  if overruled is some(speaker_id) {
+    fail calls.invalid(
+      "{@name_of(speaker_id)} has answered, so they stay on this passage unless they say that it isn't their voice.",
+      field: "speaker_ids",
+    )
+  }
+
+  @passages.put(id, passage)
+}
+
+pub fn State.remove_passage(edit self, tx: Tx, id: Str) {
+  check_coordinates(tx)
+  saved = @passages.get(id) else fail calls.not_found(passage_is_gone)
+  if saved.speaker_ids.any(speaker_id => @has_decided(id, speaker_id)) {
+    fail calls.invalid("A speaker has answered about this passage, so it stays in the register.")
+  }
+
+  @passages.remove(id)
+}
+
 fn State.check_passage(self, id: Str, passage: Passage) {
   same_title = @passages.find(it => it.title, unicode.name_key(passage.title))
   if same_title is some((other_id, _)) and other_id != id {

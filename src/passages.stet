@@ -1,11 +1,18 @@
 // The register of passages, which coordinators keep and teachers choose from.
-import server/backend { Staff, Tx, User }
+import calls { Edit, Seen }
+import time { Date }
+import server/backend { Now, Staff, Tx, User }
+import ../share/permission { Voice }
 import ./state { Remarks, SpeakerIds, State, Title }
+import ./today { today }
 
 // What a coordinator enters.
 pub data Details { title: Title, about: Remarks, kept_at: Remarks, speaker_ids: SpeakerIds }
 
-pub data Passage { key id: Text, details: Details, speaker_names: List<Text> }
+pub data Passage { key id: Text, details: Details, voices: List<Voice> }
+
+pub data Register { today: Date, passages: List<Passage> }
+pub data PassageToday { today: Date, passage: Passage }
 
 fn Details.new(saved: state.Passage) -> Details {
   state.Passage { title, about, kept_at, speaker_ids } = saved
@@ -16,14 +23,36 @@ fn Details.to_save(self) -> state.Passage {
   state.Passage { title: @title, about: @about, kept_at: @kept_at, speaker_ids: @speaker_ids }
 }
 
-export query list(user: User, db: State) -> List<Passage> {
-  db.all_passages(user).map(((id, saved)) => Passage {
-    id,
-    details: Details(saved),
-    speaker_names: saved.speaker_ids.map(speaker_id => db.name_of(speaker_id)),
-  })
+fn describe(db: State, user: User, id: Str, saved: state.Passage) -> Passage {
+  Passage { id, details: Details(saved), voices: db.voices(user, id) }
+}
+
+export query list(user: User, db: State, now: Now) -> Register {
+  passages = db.all_passages(user).map(((id, saved)) => describe(db, user, id, saved))
+  Register { today: today(now), passages }
+}
+
+export query one(user: User, db: State, now: Now, id: Text) -> PassageToday {
+  PassageToday { today: today(now), passage: describe(db, user, id, db.passage(user, id)) }
 }
 
 export mutation add(_: Staff, edit db: State, edit tx: Tx, details: Details) -> Text {
   db.add_passage(edit tx, details.to_save())
+}
+
+export mutation update(
+  staff: Staff,
+  edit db: State,
+  edit tx: Tx,
+  id: Text,
+  change: Edit<Details>,
+) -> Details {
+  details = change.over(Details(db.passage_to_change(staff, id)))
+  db.put_passage(tx, id, details.to_save())
+  details
+}
+
+export mutation delete(staff: Staff, edit db: State, edit tx: Tx, id: Text, seen: Seen<Details>) {
+  seen.check_unchanged(Details(db.passage_to_change(staff, id)))
+  db.remove_passage(tx, id)
 }

@@ -4,6 +4,7 @@
 // Nothing here sets a password or an address, since whoever can do that can sign in as anyone, and
 // grant permission in their name. People choose their own passwords, by a link that's mailed to
 // them.
+import calls
 import fields
 import server/backend { After, Staff, Tx }
 import server/members
@@ -70,6 +71,10 @@ Invitation is backend.Change {
 
 // Removes someone who hasn't accepted, which ends their link and frees their address.
 export mutation cancel_invitation(staff: Staff, edit db: State, edit tx: Tx, id: Text) {
+  if db.is_speaker(id) {
+    fail calls.invalid("They're listed as heard in a passage. Take them off it first.")
+  }
+
   members.withdraw_invitation(edit tx, id, members.as_staff(staff), database)
   db.names.remove(id)
 }

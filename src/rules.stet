@@ -13,6 +13,27 @@ fn passages_are_edited_by_coordinators(before: State, after: State, tx: Tx) -> B
   roles.coordinates(tx.role) or after.passages.all_changes(before.passages, (_, _, _) => false)
 }
 
+fn those_who_answered_stay(before: State, after: State) -> Bool {
+  after.passages.all_changes(before.passages, (id, old_passage, _) => {
+    previous = old_passage else return true
+    previous.speaker_ids.all(
+      speaker_id => after.is_heard(id, speaker_id) or not before.has_decided(id, speaker_id)
+    )
+  })
+}
+
+fn speakers_exist(before: State, after: State) -> Bool {
+  after.passages.all_new_values(
+    before.passages,
+    it => it.speaker_ids,
+    ids => ids.all(id => after.names.has(id)),
+  )
+    and after.names.all_changes(
+      before.names,
+      (id, _, name) => name is not none or not after.is_speaker(id),
+    )
+}
+
 // ## Answers
 
 // This is also why silence never renews anything. A job is nobody, so it can't change an answer.

@@ -4,11 +4,11 @@ part access, changes, rules
 
 import calls
 import unicode
-import server/backend { User }
+import server/backend { Staff, User }
 import server/members
 import server/saved_state { Tx }
 import server/store
-import ../share/permission { Answer }
+import ../share/permission { Answer, Voice }
 import ./roles
 import ./roles { Role }
 
@@ -81,6 +81,12 @@ pub State is saved_state.Stored {
     )
     proved require kept_passage_editors
 
+    kept_speakers = tx.keeps_rule(
+      "nobody who has said yes or no is taken off a passage",
+      those_who_answered_stay(before, after),
+    )
+    proved require kept_speakers
+
     kept_own_answers = tx.keeps_rule(
       "only the speaker grants or renews their permission",
       answers_are_the_speakers_own(before, after, tx),
@@ -93,12 +99,44 @@ pub State is saved_state.Stored {
     )
     proved require kept_heard
   }
+
+  // These are true of all the rows, so a new release also tests them on those that it starts with.
+  fn invariants(before: State, after: State, edit checks: saved_state.Checks) {
+    checks.guard_rule("everyone who is heard has an account", speakers_exist(before, after))
+  }
 }
 
 fn State.decision(self, passage_id: Str, speaker_id: Str) -> Decision {
   @decisions.get((passage_id, speaker_id)) else Decision {}
 }
 
+// Everyone who is heard in a passage, with their answer. Each verdict about a day starts from this.
+fn State.voices_in(self, passage_id: Str) -> List<Voice> {
+  claim if @passages.row(passage_id) is some(passage) {
+    result.size == passage.speaker_ids.size and every i in 0..result.size {
+      result[i].answer
+        == (@decisions.row((passage_id, passage.speaker_ids[i]))?.answer else :silent)
+    }
+  }
+
+  passage = @passages.get(passage_id) else return []
+  passage.speaker_ids.map(speaker_id => Voice {
+    speaker_id,
+    name: @name_of(speaker_id),
+    answer: @decision(passage_id, speaker_id).answer,
+  })
+}
+
 fn State.is_heard(self, passage_id: Str, speaker_id: Str) -> Bool {
   @passages.get(passage_id) is some(passage) and passage.speaker_ids.has(speaker_id)
 }
+
+// Whether the speaker has said yes or no. Taking them off the passage would then overrule them.
+fn State.has_decided(self, passage_id: Str, speaker_id: Str) -> Bool {
+  claim result
+    == (@decisions.row((passage_id, speaker_id))?.answer is some(:granted(_) | :withdrawn))
+
+  @decision(passage_id, speaker_id).answer is :granted(_) | :withdrawn
+}
+
+pub fn State.is_speaker(self, id: Str) -> Bool { @passages.count_by(it => it.speaker, id) > 0 }

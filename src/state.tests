@@ -63,3 +63,16 @@ test "an answer is only given for someone who is heard in the passage" {
   expect broken_by("tom", db => db.decisions.put((each("fire", "corn"), "tom"), yes))
     == "an answer is only given for someone who is heard in the passage"
 }
+
+test "nobody who has said yes or no is taken off a passage" {
+  rule = "nobody who has said yes or no is taken off a passage"
+  expect broken_by("cora", db => db.passages.put("fire", heard(["ada"]))) == ""
+  expect broken_by("cora", db => db.passages.put("fire", heard(["wil"]))) == rule
+  expect broken_by("cora", db => db.passages.remove("fire")) == rule
+}
+
+test "everyone who is heard has an account" {
+  rule = "everyone who is heard has an account"
+  expect broken_by("cora", db => db.passages.put("fire", heard(["ada", "nobody"]))) == rule
+  expect broken_by("cora", db => db.names.remove("wil")) == rule
+}

@@ -41,8 +41,14 @@ view WithdrawButton(question: Question) {
   live label = if question.answer is :granted(_) { "Withdraw permission" } else { "Say no" }
 
   fn withdraw() {
-    detail = "From now on it can't be used in any lesson. You can give permission later if you wish."
-    if await dialog.confirm("Say no to “{question.title}”?", detail, accept: "Don't use it", is_destructive: true) {
+    detail =
+      "From now on it can't be used in any lesson. You can give permission later if you wish."
+    if await dialog.confirm(
+      "Say no to “{question.title}”?",
+      detail,
+      accept: "Don't use it",
+      is_destructive: true,
+    ) {
       await Server.permissions.withdraw(question.passage_id)
       toasts.show("Nobody may use “{question.title}”.", kind: :success)
     }
@@ -55,7 +61,8 @@ view NotMe(question: Question) {
   live decision = calls.deciding_on(question)
 
   fn say_not_me() {
-    detail = "The coordinator can then take you off this passage, and you'll have no more say in it."
+    detail =
+      "The coordinator can then take you off this passage, and you'll have no more say in it."
     if await dialog.confirm("Is this someone else's voice?", detail, accept: "It isn't me") {
       await Server.permissions.say_not_me(@decision.seen)
       router.push("/my-words")

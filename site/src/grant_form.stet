@@ -33,16 +33,23 @@ pub view GrantForm(passage: OwnPassage, today: Date) {
       router.push("/my-words")
     }
   >
-    <h2>if @is_renewal { "Renew or change your permission" } else { "Give permission" }</h2>
+    <h2>
+      if @is_renewal { "Renew or change your permission" } else { "Give permission" }
+    </h2>
     <EndDate terms={edit @draft} today={today}/>
     <MonthChoices terms={edit @draft}/>
     <label>
       "Anything that teachers should know (optional)"
-      <textarea value={edit @draft.note} placeholder="Such as: Please play it from start to finish."></textarea>
+      <textarea
+        value={edit @draft.note}
+        placeholder="Such as: Please play it from start to finish."
+      ></textarea>
     </label>
     if @draft.value() is some(terms) { <Preview terms={terms} today={today}/> }
     <footer>
-      <button class="primary">if @is_renewal { "Save my permission" } else { "I give permission" }</button>
+      <button class="primary">
+        if @is_renewal { "Save my permission" } else { "I give permission" }
+      </button>
     </footer>
   </form>
 }
@@ -53,7 +60,11 @@ view EndDate(edit terms: Draft<Terms>, today: Date) {
     <div class="row" role="group" aria-label="From today">
       for (label, months) in lengths key months {
         day = today.plus_months(months) else continue
-        <button type="button" aria-pressed={@terms.until.value() == day} on.click={@terms.until.set(day)}>
+        <button
+          type="button"
+          aria-pressed={@terms.until.value() == day}
+          on.click={@terms.until.set(day)}
+        >
           {label}
         </button>
       }
@@ -74,14 +85,20 @@ view MonthChoices(edit terms: Draft<Terms>) {
     </div>
     <div class="row">
       <button type="button" on.click={@terms.months.set(calendar)}>"All year"</button>
-      <button type="button" on.click={@terms.months.set([11, 12, 1, 2])}>"November to February"</button>
+      <button type="button" on.click={@terms.months.set([11, 12, 1, 2])}>
+        "November to February"
+      </button>
     </div>
   </fieldset>
 }
 
 view Preview(terms: Terms, today: Date) {
   <div class="stack preview">
-    <p>"It may be used " <strong>{terms_text(terms)}</strong> ". After that it stops, unless you renew."</p>
+    <p>
+      "It may be used "
+      <strong>{terms_text(terms)}</strong>
+      ". After that it stops, unless you renew."
+    </p>
     <YearStrip answers={[Answer.granted(terms)]} today={today}/>
   </div>
 }

@@ -59,7 +59,9 @@ view NavLink(section: Str, children: view()) {
   </a>
 }
 
-pub view BackLink(children: view(), ...a) {<a class="back" ...><Icon name={icons.arrow_left}/>children()</a>}
+pub view BackLink(children: view(), ...a) {
+  <a class="back" ...><Icon name={icons.arrow_left}/>children()</a>
+}
 
 // An input and its label. If what's typed is refused, Stet puts the reason after the label, inside
 // the div.

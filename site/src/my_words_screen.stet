@@ -10,10 +10,10 @@ import ./layout { Shell }
 import ./year_strip { YearStrip }
 
 // These are shown in this order, so whatever needs the speaker comes first.
-table Group | heading: Str | button: Str {
+table Group | heading: Str              | button: Str {
   waiting   | "Waiting for your answer" | "Answer"
-  permitted | "Permitted" | "Change"
-  resting   | "Not in use" | "Review"
+  permitted | "Permitted"               | "Change"
+  resting   | "Not in use"              | "Review"
 }
 
 fn group_of(passage: OwnPassage, today: Date) -> Group {
@@ -78,14 +78,21 @@ view PassageCard(passage: OwnPassage, group: Group, today: Date) {
 view WithdrawAll() {
   fn withdraw_all() {
     detail = "From now on, no recording of you that's listed here may be used. You can give permission again later, one recording at a time."
-    if await dialog.confirm("Withdraw everything?", detail, accept: "Yes, withdraw everything", is_destructive: true) {
+    if await dialog.confirm(
+      "Withdraw everything?",
+      detail,
+      accept: "Yes, withdraw everything",
+      is_destructive: true,
+    ) {
       await Server.permissions.withdraw_all()
       toasts.show("All of your permissions are withdrawn.", kind: :success)
     }
   }
 
   <section class="card-head">
-    <p class="muted">"You can stop the use of all your recordings at once. You never need a reason."</p>
+    <p class="muted">
+      "You can stop the use of all your recordings at once. You never need a reason."
+    </p>
     <button on.click={await withdraw_all()}>"Withdraw everything"</button>
   </section>
 }

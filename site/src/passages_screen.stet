@@ -8,7 +8,7 @@ view PassagesScreen() at "/passages" in Shell {
   <main class="flow">
     <h1>"Passages"</h1>
     <ul class="list">
-      for passage in @all { <li>{passage.details.title}</li> }
+      for passage in @all.passages { <li>{passage.details.title}</li> }
     </ul>
   </main>
 }
