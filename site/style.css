@@ -33,6 +33,14 @@ h1, h2, h3 { font-family: var(--font-heading); letter-spacing: normal; overflow-
 .written { white-space: pre-line; overflow-wrap: anywhere }
 .count { color: var(--muted-foreground); font: 1rem var(--font-sans) }
 
+.passage-title { font: bold 1.15rem var(--font-heading) }
+.wish { padding-inline-start: 0.8rem; border-inline-start: 3px solid var(--primary); font-style: italic }
+.verdict strong { display: inline-flex; align-items: center; gap: 0.4rem }
+.yes { color: var(--yes) }
+.apart { margin-inline-end: auto }
+label.inline { display: flex; align-items: center; gap: 0.5rem; white-space: nowrap }
+.register td { padding-block: 0.7rem }
+
 /* Some words, and the button that goes with them. */
 .card-head { display: flex; flex-wrap: wrap; align-items: center; gap: 0.75rem 1.5rem; margin: 0 }
 .card-head > :first-child { flex: 1 1 16rem; display: grid; gap: 0.3rem; justify-items: start }

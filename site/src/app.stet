@@ -7,6 +7,8 @@ import ./layout { Layout, Shell }
 import ./account_screen
 import ./decide_screen
 import ./my_words_screen
+import ./passage_form
+import ./passage_screen
 import ./passages_screen
 import ./people_screen
 import ./reset_screens

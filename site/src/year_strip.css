@@ -16,6 +16,8 @@
 .cover-part { background: var(--yes-soft); box-shadow: inset 0 0 0 1px var(--yes) }
 .cover-nothing { background: var(--muted); color: var(--muted-foreground) }
 
+.brief { width: min(20rem, 100%); min-width: 13rem; gap: 2px }
+
 @media (width < 40rem) {
-  .year { grid-template-columns: repeat(6, minmax(0, 1fr)) }
+  .year:not(.brief) { grid-template-columns: repeat(6, minmax(0, 1fr)) }
 }

@@ -1,31 +1,38 @@
 // A drawing of the next twelve months, which shows those that are permitted.
 import icons { Icon }
-import locale
 import time { Date, YearMonth }
 import ../../share/permission
 import ../../share/permission { Answer, Cover }
 import ../../share/wording
 
 // A month is filled in as far as all of `answers` permit it.
-pub view YearStrip(answers: [Answer], today: Date) {
-  <ol class="year" aria-label="The next twelve months">
+pub view YearStrip(answers: [Answer], today: Date, is_small: Bool = false) {
+  <ol class="year" class.brief={is_small} aria-label="The next twelve months">
     for month in permission.year_ahead(today) key month.month {
       cover = permission.cover(answers, month, today)
+      name = wording.month_name(month.month)
       <li class="cover-{shade(cover)}" title={describe(month, cover)}>
         <span aria-hidden="true">
-          {locale.month_name(month.month, short: true)}
-          <span class="mark">
-            match cover {
-              :whole => <Icon name={icons.check}/>
-              :through(day) => "to {day}"
-              :nothing => "–"
-            }
-          </span>
+          if is_small {
+            "{name.first_bytes(1)}"
+          } else {
+            "{name.first_bytes(3)}" <Mark cover={cover}/>
+          }
         </span>
         <span class="sr-only">{describe(month, cover)}</span>
       </li>
     }
   </ol>
+}
+
+view Mark(cover: Cover) {
+  <span class="mark">
+    match cover {
+      :whole => <Icon name={icons.check}/>
+      :through(day) => "to {day}"
+      :nothing => "–"
+    }
+  </span>
 }
 
 table shade(cover: Cover) -> Literal {

@@ -1,0 +1,66 @@
+// One passage, with each of its speakers' answers.
+import avatar { Avatar }
+import icons { Icon }
+import time { Date }
+import ../../share/permission { Voice, obstacles }
+import ../../src/account
+import ../../src/passages
+import ./answers { AnswerBadge, terms_text }
+import ./layout { BackLink, Shell }
+import ./verdict { Verdict }
+import ./year_strip { YearStrip }
+
+view PassageScreen(id: Text) at "/passages/{id}" in Shell {
+  live me = await Server.account.me()
+  live shown = await Server.passages.one(id)
+  live details = @shown.passage.details
+  live voices = @shown.passage.voices
+
+  <title>{@details.title}</title>
+  <main class="flow reading">
+    <BackLink href="/passages">"Passages"</BackLink>
+    <header>
+      <hgroup>
+        <h1>{@details.title}</h1>
+        if not @details.about.is_blank() { <p class="written">{@details.about}</p> }
+        if not @details.kept_at.is_blank() { <p class="written">"Kept at: {@details.kept_at}"</p> }
+      </hgroup>
+      if @me.coordinates {
+        <a class="button" href="/passages/{id}/edit"><Icon name={icons.pencil}/>"Edit"</a>
+      }
+    </header>
+    <div class="card stack together">
+      <h2>"When it can be used"</h2>
+      <Verdict
+        obstacles={obstacles(@voices, @shown.today)}
+        day={@shown.today}
+        if_so="Usable today"
+        if_not="Not usable today"
+      />
+      <YearStrip answers={@voices.map(voice => voice.answer)} today={@shown.today}/>
+    </div>
+    <section class="stack">
+      <h2>"Who is heard"</h2>
+      for voice in @voices { <VoiceCard voice={voice} today={@shown.today}/> }
+    </section>
+  </main>
+}
+
+view VoiceCard(voice: Voice, today: Date) {
+  <article class="card stack">
+    <div class="row">
+      <Avatar name={voice.name}/>
+      <h3>{voice.name}</h3>
+      <AnswerBadge answer={voice.answer} today={today}/>
+    </div>
+    if voice.answer is :granted(terms) {
+      <p class="terms">"Chose {terms_text(terms)}."</p>
+      if not terms.note.is_blank() { <p class="wish written">"“{terms.note}”"</p> }
+      <YearStrip answers={[voice.answer]} today={today}/>
+    } else if voice.answer is :not_me {
+      <p>
+        "They say that this isn't their voice. A coordinator needs to find out who is heard, and correct the passage."
+      </p>
+    }
+  </article>
+}

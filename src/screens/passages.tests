@@ -1,0 +1,73 @@
+// The register's screens, through the page. A scene starts on March 1, 2027.
+import test_tabs { BrowserTab, css }
+import server/scenarios { becomes_true }
+import ../../share/permission { winter }
+import ../account { signed_in }
+import ../main { play }
+import ../passages { listed }
+import ../people { invited }
+import ../permissions { allow }
+import ./my_words { permitted_months }
+
+with scenarios, test_tabs
+
+fn choose_speaker(tab: BrowserTab, name: Str) {
+  tab.type(css("input[role=combobox]"), name)
+  tab.click(css("[role=option]"))
+}
+
+test "a coordinator lists a passage, corrects who is heard, and deletes it" {
+  play(() => {
+    _ = (invited("Ada"), invited("Wil"))
+    tab = signed_in("admin").open_tab("/passages")
+    expect tab.is_visible("No passages have been listed yet.")
+    tab.click("List a passage")
+    tab.type("Title", "ᎠᏥᎸ The First Fire")
+    tab.click("Add to the register")
+    expect tab.is_visible("Choose everyone who is heard in it.")
+    choose_speaker(tab, "ada")
+    tab.click("Add to the register")
+    expect tab.texts(css("h1, h3, .badge")) == ["ᎠᏥᎸ The First Fire", "Ada", "No answer yet"]
+
+    tab.click("Edit")
+    choose_speaker(tab, "wil")
+    tab.click("Save")
+    expect tab.texts(css("h3")) == ["Ada", "Wil"]
+
+    tab.click("Edit")
+    tab.click("Delete")
+    tab.click("Delete it")
+    expect tab.is_visible("No passages have been listed yet.")
+  })
+}
+
+test "a teacher sees only the days that everyone permits, and a withdrawal as it's made" {
+  play(() => {
+    (admin, (ada, ada_id), (wil, wil_id)) = (signed_in("admin"), invited("Ada"), invited("Wil"))
+    (fire, corn) = (listed(admin, "Fire", [ada_id, wil_id]), listed(admin, "Corn", [wil_id]))
+    allow(ada, fire, "2028-06-30", winter)
+    allow(wil, fire, "2027-12-20")
+    allow(wil, corn, "2027-03-01")
+
+    tab = invited("Tom", :teacher).0.open_tab("/passages")
+    verdicts = css(".verdict > *")
+    expect not tab.is_visible("List a passage")
+    expect tab.texts(verdicts) == ["Usable", "Not usable", "Ada doesn't permit it in March."]
+    expect permitted_months(tab, "tr:has(a[href='/passages/{corn}'])")
+      == ["March 2027: through day 1"]
+    tab.type("Check a day", "2027-12-20")
+    expect tab.texts(verdicts)
+      == ["Not usable", "Wil's permission only runs through March 1, 2027.", "Usable"]
+
+    tab.click("Fire")
+    expect permitted_months(tab, ".together")
+      == ["November 2027: yes", "December 2027: through day 20"]
+    expect tab.texts(css(".terms")) == [
+      "Chose November to February, through June 30, 2028.",
+      "Chose every month, through December 20, 2027.",
+    ]
+    wil.send(Server.permissions.withdraw(fire))
+    expect becomes_true(5s, () => tab.is_visible("Wil has withdrawn permission."))
+    expect permitted_months(tab, ".together").is_empty()
+  })
+}
