@@ -55,3 +55,31 @@ const not_heard = "You aren't listed as heard in that passage."
 pub fn State.own_decision(self, user: User, passage_id: Str) -> Decision {
   @decision(passage_id, user.id)
 }
+
+// ## Lessons
+// A teacher sees and changes their own, and a coordinator everyone's.
+
+fn may_open(user: User, lesson: Lesson) -> Bool {
+  lesson.teacher_id == user.id or roles.coordinates(user.role)
+}
+
+pub fn State.lesson(self, user: User, id: Str) -> Lesson {
+  check_teaches(user)
+  if @lessons.get(id) is some(lesson) and may_open(user, lesson) { return lesson }
+  fail calls.not_found("That lesson has been deleted, or isn't yours.")
+}
+
+// In order of date.
+pub fn State.lessons_from(self, user: User, day: Date) -> List<(Text, Lesson)> {
+  check_teaches(user)
+  @lessons.all_by(it => it.date).from(day).to_list().filter(((_, lesson)) => may_open(user, lesson))
+}
+
+pub fn State.lessons_before(self, user: User, day: Date) -> List<(Text, Lesson)> {
+  check_teaches(user)
+  @lessons
+    .all_by(it => it.date)
+    .before(day)
+    .to_list()
+    .filter(((_, lesson)) => may_open(user, lesson))
+}

@@ -2,6 +2,7 @@ import server/access_test { Customer }
 import server/scenarios { anonymous }
 import server/two_worlds
 import ./account { signed_in }
+import ./lessons { planned }
 import ./main { play }
 import ./passages { listed }
 import ./permissions { allow }
@@ -42,10 +43,11 @@ fn set_up_users(name: Str) -> Customer {
     (invited("teacher-{name}", :teacher), invited("left-{name}", :coordinator))
   story = listed(admin, "The story of {name}", [speaker_id, leaver_id])
   allow(speaker, story, "2027-12-31")
+  _ = planned(teacher, "2027-04-05", [story], "A lesson for {name}")
   Customer {
     people: [speaker],
     staff: [copy admin, copy teacher],  // They serve every speaker.
-    staff_only: ["/_calls/people/*", "/_calls/passages/*"],
+    staff_only: ["/_calls/people/*", "/_calls/passages/*", "/_calls/lessons/*"],
     refused: [(signed_out, "/_calls/account/me"), (teacher, not_for_teachers)],
     leavers: [(leaver, admin.new_call(Server.people.set_disabled(leaver_id, true)))],
   }

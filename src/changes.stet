@@ -39,6 +39,10 @@ pub fn State.remove_passage(edit self, tx: Tx, id: Str) {
     fail calls.invalid("A speaker has answered about this passage, so it stays in the register.")
   }
 
+  if @is_in_a_lesson(id) {
+    fail calls.invalid("A lesson lists this passage, so it stays in the register.")
+  }
+
   @passages.remove(id)
 }
 
@@ -78,4 +82,52 @@ pub fn State.answer(edit self, edit tx: Tx, passage_id: Str, answer: Answer) {
   if not @is_heard(passage_id, tx.user_id) { fail calls.not_found(not_heard) }
   revision = @decision(passage_id, tx.user_id).revision + 1
   @decisions.put((passage_id, tx.user_id), Decision { answer, revision })
+}
+
+// ## Lessons
+
+pub fn State.add_lesson(edit self, tx: Tx, id: Str, lesson: Lesson) {
+  if not roles.teaches(tx.role) { fail calls.forbidden("Only a teacher can plan a lesson.") }
+  @check_lesson(lesson, today(tx.now))
+  @lessons.insert(id, lesson)
+}
+
+pub fn State.put_lesson(edit self, tx: Tx, id: Str, lesson: Lesson) {
+  @check_lesson(lesson, today(tx.now))
+  @lessons.put(id, lesson)
+}
+
+pub fn State.remove_lesson(edit self, id: Str) { @lessons.remove(id) }
+
+fn State.check_lesson(self, lesson: Lesson, first_day: Date) {
+  claim if succeeds { lesson.date >= first_day }
+  claim if succeeds {
+    every id in lesson.passage_ids { nobody_refuses(self, id, lesson.date) }
+  }
+
+  if lesson.date < first_day {
+    fail calls.invalid("That day has passed. Choose today or a later day.", field: "date")
+  }
+
+  if Set.of(lesson.passage_ids).size < lesson.passage_ids.size {
+    fail calls.invalid("List each passage once.", field: "passage_ids")
+  }
+
+  for id in lesson.passage_ids { @check_not_refused(id, lesson.date) }
+}
+
+fn State.check_not_refused(self, passage_id: Str, day: Date) {
+  claim succeeds == nobody_refuses(self, passage_id, day)
+
+  passage = @passages.get(passage_id) else fail calls.invalid(
+    "One of those passages is no longer in the register.",
+    field: "passage_ids",
+  )
+  refusers = @voices_in(passage_id).filter(voice => voice.answer.refuses(day))
+  if refusers.is_empty() { return }
+  why = permission.obstacles(refusers, day).map(it => wording.explain(it, day)).join(" ")
+  fail calls.invalid(
+    "“{passage.title}” can't be in this lesson. {why} Replace or remove it.",
+    field: "passage_ids",
+  )
 }

@@ -48,3 +48,47 @@ fn answers_are_from_those_heard(before: State, after: State) -> Bool {
     after.is_heard(passage_id, speaker_id)
   })
 }
+
+// ## Lessons
+
+// This goes by the answers as they're saved now, and not by what any screen showed.
+fn lessons_respect_refusals(before: State, after: State) -> Bool {
+  after.lessons.all_changes(before.lessons, (_, _, new_lesson) => {
+    lesson = new_lesson else return true
+    lesson.passage_ids.all(id => nobody_refuses(after, id, lesson.date))
+  })
+}
+
+fn nobody_refuses(db: State, passage_id: Str, day: Date) -> Bool {
+  db.passages.get(passage_id) is some(passage)
+    and passage.speaker_ids.all(id => not db.decision(passage_id, id).answer.refuses(day))
+}
+
+fn lessons_are_edited_by_right(before: State, after: State, tx: Tx) -> Bool {
+  after.lessons.all_changes(before.lessons, (_, old_lesson, new_lesson) => {
+    teacher_id = old_lesson?.teacher_id else tx.user_id
+    may_edit = roles.coordinates(tx.role) or (roles.teaches(tx.role) and teacher_id == tx.user_id)
+    may_edit and (new_lesson is none or new_lesson?.teacher_id == teacher_id)
+  })
+}
+
+fn past_lessons_stay(before: State, after: State, tx: Tx) -> Bool {
+  after.lessons.all_old_rows(before.lessons, lesson => lesson.date >= today(tx.now))
+    and after.lessons.all_new_values(
+      before.lessons,
+      lesson => lesson.date,
+      date => date >= today(tx.now),
+    )
+}
+
+fn listed_passages_exist(before: State, after: State) -> Bool {
+  after.lessons.all_new_values(
+    before.lessons,
+    it => it.passage_ids,
+    ids => ids.all(id => after.passages.has(id)),
+  )
+    and after.passages.all_changes(
+      before.passages,
+      (id, _, passage) => passage is not none or not after.is_in_a_lesson(id),
+    )
+}

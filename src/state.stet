@@ -3,14 +3,17 @@
 part access, changes, rules
 
 import calls
+import time { Date }
 import unicode
 import server/backend { Staff, User }
 import server/members
 import server/saved_state { Tx }
 import server/store
 import ../share/permission { Answer, Voice }
+import ../share/wording
 import ./roles
 import ./roles { Role }
+import ./today { today }
 
 // A form shows the message that follows each `where`.
 pub type UserName = Text
@@ -39,11 +42,29 @@ pub PassageIndexes is store.Indexes<Text, Passage> {
 // ones.
 pub data Decision { answer: Answer = :silent, revision: Int = 0 }
 
+pub data Lesson {
+  teacher_id: Text,
+  title: Title,
+  date: Date,
+  notes: Remarks,
+  passage_ids: List<Text>,
+}
+
+pub data LessonIndexes { date: store.Index<Date>, passage: store.Index<Text> }
+
+pub LessonIndexes is store.Indexes<Text, Lesson> {
+  fn add_keys(edit self, _id: Text, lesson: Lesson) {
+    @date.add(lesson.date)
+    for passage_id in lesson.passage_ids { @passage.add(passage_id) }
+  }
+}
+
 pub type State {
   // By user id. Others are shown these, and not email addresses.
   pub names: store.Table<Text, UserName> = store.Table(),
   passages: store.Table<Text, Passage, store.InMemory, PassageIndexes> = store.Table(),
   decisions: store.Table<(Text, Text), Decision> = store.Table(),  // by passage and speaker
+  lessons: store.Table<Text, Lesson, store.InMemory, LessonIndexes> = store.Table(),
 }
 
 pub State is store.Tables
@@ -68,7 +89,7 @@ pub State is saved_state.Stored {
   // is saved.
   fn rules(before: State, after: State, edit tx: Tx) {
     // A new table won't compile until it's listed here, as a reminder to give it a rule.
-    State { names: _, passages: _, decisions: _ } = after
+    State { names: _, passages: _, decisions: _, lessons: _ } = after
 
     tx.guard_rule(
       "only a coordinator sets someone else's name",
@@ -98,11 +119,31 @@ pub State is saved_state.Stored {
       answers_are_from_those_heard(before, after),
     )
     proved require kept_heard
+
+    kept_refusals = tx.keeps_rule(
+      "no lesson is saved against a speaker's no",
+      lessons_respect_refusals(before, after),
+    )
+    proved require kept_refusals
+
+    kept_lesson_editors = tx.keeps_rule(
+      "only its teacher or a coordinator changes a lesson",
+      lessons_are_edited_by_right(before, after, tx),
+    )
+    proved require kept_lesson_editors
+
+    kept_past =
+      tx.keeps_rule("the past has no new or changed lessons", past_lessons_stay(before, after, tx))
+    proved require kept_past
   }
 
   // These are true of all the rows, so a new release also tests them on those that it starts with.
   fn invariants(before: State, after: State, edit checks: saved_state.Checks) {
     checks.guard_rule("everyone who is heard has an account", speakers_exist(before, after))
+    checks.guard_rule(
+      "a lesson's passages are in the register",
+      listed_passages_exist(before, after),
+    )
   }
 }
 
@@ -140,3 +181,7 @@ fn State.has_decided(self, passage_id: Str, speaker_id: Str) -> Bool {
 }
 
 pub fn State.is_speaker(self, id: Str) -> Bool { @passages.count_by(it => it.speaker, id) > 0 }
+
+fn State.is_in_a_lesson(self, passage_id: Str) -> Bool {
+  @lessons.count_by(it => it.passage, passage_id) > 0
+}

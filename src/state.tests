@@ -1,18 +1,28 @@
 // These tests break each rule in `State.rules` on purpose. The mutations never do, so nothing else
 // would notice if a rule were weakened or removed.
 
-import ../share/permission { terms }
+import ../share/permission { date, terms, winter }
 
-const yes = Decision { answer: :granted(terms("2027-12-31")), revision: 1 }
+const yes = Decision { answer: :granted(terms("2027-12-31", winter)), revision: 1 }
 const no = Decision { answer: :withdrawn, revision: 2 }
 
-// Ada and Wil are heard in "fire". Ada has said yes, and Wil hasn't answered.
+// Ada and Wil are heard in "fire". Ada has said yes, and Wil hasn't answered. Tom has a past
+// lesson and a coming one, and today is March 1, 2027.
 fn sample_state() -> State {
   var sample = State {}
   for id in ["ada", "wil", "tom", "cora"] { sample.names.insert(id, "Someone") }
   sample.passages.insert("fire", heard(["ada", "wil"]))
   sample.decisions.insert(("fire", "ada"), yes)
+  sample.passages.insert("song", heard(["wil"], "A song"))
+  sample.decisions.insert(("song", "wil"), no)
+  sample.passages.insert("talk", heard(["wil"], "A talk"))
+  sample.lessons.insert("past", lesson_on("2027-02-28", ["talk"]))
+  sample.lessons.insert("coming", lesson_on("2027-12-01", ["song"]))
   sample
+}
+
+fn lesson_on(day: Str, passage_ids: List<Text> = [], teacher_id: Str = "tom") -> Lesson {
+  Lesson { teacher_id, title: "Stories", date: date(day), notes: "", passage_ids }
 }
 
 fn heard(speaker_ids: SpeakerIds, title: Title = "First Fire") -> Passage {
@@ -20,16 +30,17 @@ fn heard(speaker_ids: SpeakerIds, title: Title = "First Fire") -> Passage {
 }
 
 table role_of(user_id: Str) -> Role {
-  "cora" => :coordinator
-  "tom"  => :teacher
-  else   => :speaker
+  "cora"         => :coordinator
+  "tom" or "una" => :teacher
+  else           => :speaker
 }
 
 // Returns the name of the rule that this edit breaks, or "" if it's allowed.
 fn broken_by(user_id: Str, make_edit: fn(edit State)) -> Text {
   before = sample_state()
   var after = copy before
-  var tx = saved_state.fake_tx(user_id, Moment.epoch(), role_of(user_id).rank())
+  var tx =
+    saved_state.fake_tx(user_id, date("2027-03-01").start_of_day() + 12h, role_of(user_id).rank())
   make_edit(edit after)
   saved_state.run_rules(before, after, edit tx)
   if tx.broken_rule is some(error) { "{error.text()}" } else { "" }
@@ -75,4 +86,39 @@ test "everyone who is heard has an account" {
   rule = "everyone who is heard has an account"
   expect broken_by("cora", db => db.passages.put("fire", heard(["ada", "nobody"]))) == rule
   expect broken_by("cora", db => db.names.remove("wil")) == rule
+}
+
+test "no lesson is saved against a speaker's no" {
+  rule = "no lesson is saved against a speaker's no"
+  (id, user_id) = (each("coming", "new"), "tom")
+  expect broken_by(user_id, db => db.lessons.put(id, lesson_on("2027-12-02", ["fire", "talk"])))
+    == ""
+  expect broken_by(user_id, db => db.lessons.put(id, lesson_on("2027-12-02", ["fire", "song"])))
+    == rule
+  expect broken_by(user_id, db => db.lessons.put(id, lesson_on("2027-07-01", ["fire"]))) == rule
+}
+
+test "only its teacher or a coordinator changes a lesson" {
+  rule = "only its teacher or a coordinator changes a lesson"
+  expect broken_by(each("tom", "cora"), db => db.lessons.put("coming", lesson_on("2027-04-01")))
+    == ""
+  expect broken_by(each("una", "ada"), db => db.lessons.remove("coming")) == rule
+  expect broken_by("una", db => db.lessons.put("new", lesson_on("2027-04-01"))) == rule
+  expect broken_by("una", db => db.lessons.put("coming", lesson_on("2027-04-01", [], "una")))
+    == rule
+  expect broken_by("ada", db => db.lessons.put("new", lesson_on("2027-04-01", [], "ada"))) == rule
+}
+
+test "the past has no new or changed lessons" {
+  rule = "the past has no new or changed lessons"
+  expect broken_by("tom", db => db.lessons.put("new", lesson_on("2027-03-01"))) == ""
+  expect broken_by("tom", db => db.lessons.put(each("new", "coming"), lesson_on("2027-02-28")))
+    == rule
+  expect broken_by("tom", db => db.lessons.put("past", lesson_on("2027-04-01"))) == rule
+  expect broken_by("cora", db => db.lessons.remove("past")) == rule
+}
+
+test "a lesson's passages are in the register" {
+  expect broken_by("cora", db => db.passages.remove("talk"))
+    == "a lesson's passages are in the register"
 }

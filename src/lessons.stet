@@ -1,0 +1,94 @@
+// Teachers' dated lessons. A lesson saves only its passages' ids. Whether each is usable is worked
+// out from the speakers' present answers whenever it's shown, so no save can bring back an old one.
+import calls { Edit, Seen }
+import fields
+import time { Date }
+import server/backend { Now, Tx, User }
+import ../share/permission { Voice }
+import ./state { Remarks, State, Title }
+import ./today { today }
+
+// What a teacher enters.
+pub data Plan { title: Title, date: Date, notes: Remarks, passage_ids: List<Text> }
+
+pub data ListedPassage { key id: Text, title: Text, kept_at: Text, voices: List<Voice> }
+pub data Lesson { key id: Text, plan: Plan, teacher: Text, passages: List<ListedPassage> }
+
+pub data Schedule { today: Date, lessons: List<Lesson> }
+pub data LessonToday { today: Date, lesson: Lesson }
+
+pub data PastLesson { key id: Text, title: Text, date: Date, teacher: Text }
+
+pub PastLesson is fields.Fields
+
+fn Plan.new(saved: state.Lesson) -> Plan {
+  state.Lesson { title, date, notes, passage_ids, .. } = saved
+  Plan { title, date, notes, passage_ids }
+}
+
+fn Plan.taught_by(self, teacher_id: Str) -> state.Lesson {
+  state.Lesson { teacher_id, title: @title, date: @date, notes: @notes, passage_ids: @passage_ids }
+}
+
+fn describe(db: State, user: User, id: Str, saved: state.Lesson) -> Lesson {
+  passages = saved.passage_ids.map(passage_id => {
+    state.Passage { title, kept_at, .. } = db.passage(user, passage_id)
+    ListedPassage { id: passage_id, title, kept_at, voices: db.voices(user, passage_id) }
+  })
+
+  Lesson { id, plan: Plan(saved), teacher: db.name_of(saved.teacher_id), passages }
+}
+
+// Today's lessons and those after, soonest first.
+export query coming(user: User, db: State, now: Now) -> Schedule {
+  lessons = db.lessons_from(user, today(now)).map(((id, saved)) => describe(db, user, id, saved))
+  Schedule { today: today(now), lessons }
+}
+
+export query past(user: User, db: State, now: Now) -> List<PastLesson> {
+  db.lessons_before(user, today(now)).map(((id, saved)) => PastLesson {
+    id,
+    title: saved.title,
+    date: saved.date,
+    teacher: db.name_of(saved.teacher_id),
+  })
+}
+
+export query one(user: User, db: State, now: Now, id: Text) -> LessonToday {
+  LessonToday { today: today(now), lesson: describe(db, user, id, db.lesson(user, id)) }
+}
+
+export mutation add(user: User, edit db: State, edit tx: Tx, plan: Plan) -> Text {
+  id = tx.new_id()
+  db.add_lesson(tx, id, plan.taught_by(user.id))
+  id
+}
+
+export mutation update(
+  user: User,
+  edit db: State,
+  edit tx: Tx,
+  id: Text,
+  change: Edit<Plan>,
+) -> Plan {
+  saved = db.lesson(user, id)
+  check_not_past(saved, tx.now)
+  plan = change.over(Plan(saved))
+  db.put_lesson(tx, id, plan.taught_by(saved.teacher_id))
+  plan
+}
+
+export mutation delete(user: User, edit db: State, edit tx: Tx, id: Text, seen: Seen<Plan>) {
+  saved = db.lesson(user, id)
+  check_not_past(saved, tx.now)
+  seen.check_unchanged(Plan(saved))
+  db.remove_lesson(id)
+}
+
+fn check_not_past(saved: state.Lesson, now: Moment) {
+  if saved.date < today(now) {
+    fail calls.invalid(
+      "This lesson's day has passed, so it stays as it was. You can copy it to a new day."
+    )
+  }
+}
