@@ -46,6 +46,22 @@ label.inline { display: flex; align-items: center; gap: 0.5rem; white-space: now
 .card-head > :first-child { flex: 1 1 16rem; display: grid; gap: 0.3rem; justify-items: start }
 .card h3 { font-size: 1.35rem }
 
+.card h3 a { color: inherit; text-decoration-color: var(--input) }
+
+/* A list whose rows each begin with a tick or a bar. */
+.marked { display: grid; gap: 0.5rem; margin: 0; padding: 0; list-style: none; overflow-wrap: anywhere }
+.marked li { display: grid; grid-template-columns: auto 1fr; gap: 0.6rem }
+.marked svg { margin-top: 0.2rem }
+
+@media screen { .only-on-paper { display: none } }
+@media print { .not-on-paper, .back { display: none } }
+
+/* ## Lessons */
+.lesson { display: grid; grid-template-columns: auto minmax(0, 1fr); gap: 1.2rem; align-items: start }
+.flagged { border-inline-start: 4px solid var(--destructive) }
+.date-tile { display: grid; width: 3.8rem; padding: 0.5rem; border-radius: var(--radius); background: var(--muted); text-align: center; font-size: 0.8rem; line-height: 1.2 }
+.date-tile strong { font: bold 1.7rem/1.1 var(--font-heading) }
+
 /* ## Giving permission */
 .end-date { align-items: end }
 .months { display: grid; grid-template-columns: repeat(auto-fill, minmax(8.5rem, 1fr)); gap: 0.5rem }

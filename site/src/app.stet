@@ -6,6 +6,8 @@ import ../../src/account
 import ./layout { Layout, Shell }
 import ./account_screen
 import ./decide_screen
+import ./lesson_screen
+import ./lessons_screen
 import ./my_words_screen
 import ./passage_form
 import ./passage_screen
@@ -21,7 +23,7 @@ view Home() at "/" in Shell {
   live me = await Server.account.me()
 
   task go_on {
-    router.replace(if @me.teaches { "/passages" } else { "/my-words" })
+    router.replace(if @me.teaches { "/lessons" } else { "/my-words" })
   }
 }
 

@@ -36,6 +36,7 @@ pub view Shell(children: view()) in Layout {
           <NavLink section="my-words"><Icon name={icons.mic}/>"My words"</NavLink>
         }
         if @me.teaches {
+          <NavLink section="lessons"><Icon name={icons.calendar_days}/>"Lessons"</NavLink>
           <NavLink section="passages"><Icon name={icons.library}/>"Passages"</NavLink>
         }
         if @me.coordinates {

@@ -1,0 +1,83 @@
+// A teacher's screens, through the page. A scene starts on March 1, 2027.
+import calls { Seen }
+import test_tabs { css }
+import server/scenarios { TestClient, becomes_true, wait }
+import ../../share/permission { Terms, terms, winter }
+import ../account { signed_in }
+import ../lessons { planned }
+import ../main { play }
+import ../passages { listed }
+import ../people { invited }
+import ../permissions { allow, question_for }
+
+with scenarios, test_tabs
+
+// Ada permits Corn through April 10, Beans for years, and Fire in the winter. Tom teaches.
+pub type Program {
+  pub ada: TestClient,
+  pub tom: TestClient,
+  pub corn: Text,
+  pub beans: Text,
+  pub fire: Text,
+}
+
+pub fn program() -> Program {
+  (admin, (ada, ada_id), (tom, _)) = (signed_in("admin"), invited("Ada"), invited("Tom", :teacher))
+  [corn, beans, fire] = ["Corn", "Beans", "Fire"].map(it => listed(admin, it, [ada_id])) else never
+  allow(ada, corn, "2027-04-10")
+  allow(ada, beans, "2030-12-31")
+  allow(ada, fire, "2030-12-31", winter)
+  Program { ada, tom, corn, beans, fire }
+}
+
+test "lessons are listed by date, and each says which passages need replacing" {
+  play(() => {
+    Program { ada, tom, corn, beans, .. } = program()
+    tab = tom.open_tab("/")
+    expect tab.is_visible("No lessons are planned yet.")
+    _ = planned(tom, "2027-04-11", [beans, corn], "After")
+    _ = planned(tom, "2027-04-10", [corn, beans], "Last day")
+    _ = planned(tom, "2027-03-01", [], "Blank")
+    tab.reload()
+    expect tab.texts(css("h3, .badge"))
+      == ["Blank", "No passages yet", "Last day", "Ready", "After", "1 passage to replace"]
+    expect tab.texts(css(".hint")) == ["Ada's permission only runs through April 10, 2027."]
+    expect tab.texts(css(".date-tile > *"))[3..6] == ["Apr", "10", "2027"]
+
+    tab.click("Need changes (1)")
+    expect tab.texts(css("h3")) == ["After"]
+    ada.send(Server.permissions.withdraw(beans))
+    expect becomes_true(5s, () => tab.is_visible("Need changes (2)"))
+    expect tab.texts(css(".badge")) == ["1 passage to replace", "2 passages to replace"]
+  })
+}
+
+test "a lesson shows its speakers' wishes, and can be deleted" {
+  play(() => {
+    Program { ada, tom, corn, beans, .. } = program()
+    wish = Terms { ..terms("2030-12-31"), note: "Play it whole." }
+    ada.send(Server.permissions.grant(Seen.of(question_for(ada, beans)), wish))
+    tab = tom.open_tab("/lessons/{planned(tom, "2027-05-03", [corn, beans])}")
+    expect tab.is_visible("Monday, May 3, 2027 · Tom")
+    expect tab.texts(css("h3, .verdict strong, .wish"))
+      == ["Corn", "Needs replacing", "Beans", "Usable", "Ada: “Play it whole.”"]
+    tab.click("Delete")
+    tab.click("Delete it")
+    expect tab.is_visible("No lessons are planned yet.")
+  })
+}
+
+test "a past lesson isn't judged by today's answers" {
+  play(() => {
+    Program { ada, tom, corn, .. } = program()
+    _ = planned(tom, "2027-03-01", [corn], "Planting")
+    wait(24h)
+    ada.send(Server.permissions.withdraw(corn))
+    tab = tom.open_tab("/lessons")
+    expect tab.is_visible("Need changes (0)")
+    tab.click("Past")
+    expect tab.texts(css("tbody td")) == ["Planting", "Mar 1, 2027", "Tom"]
+    tab.click("Planting")
+    expect tab.texts(css("h3, .verdict, .badge")) == ["Corn"] and not tab.is_visible("Delete")
+  })
+}
