@@ -61,6 +61,12 @@ label.inline { display: flex; align-items: center; gap: 0.5rem; white-space: now
 .flagged { border-inline-start: 4px solid var(--destructive) }
 .date-tile { display: grid; width: 3.8rem; padding: 0.5rem; border-radius: var(--radius); background: var(--muted); text-align: center; font-size: 0.8rem; line-height: 1.2 }
 .date-tile strong { font: bold 1.7rem/1.1 var(--font-heading) }
+.title-and-date { display: flex; flex-wrap: wrap; gap: 1rem }
+.title-and-date > :first-child { flex: 1 1 16rem }
+.chosen { flex: 1; min-width: 0; padding-block: 0.4rem }
+.picker { width: 38rem }
+.picker [role=listbox] { max-height: 50dvh; overflow-y: auto }
+.picker-group { margin-block: 0.7rem 0.2rem; color: var(--primary-text); font-size: 0.85rem; font-weight: 600 }
 
 /* ## Giving permission */
 .end-date { align-items: end }

@@ -1,5 +1,6 @@
 // One lesson, as a teacher would want it in class or on paper.
 import calls
+import icons { Icon }
 import locale
 import router
 import widgets/dialog
@@ -64,6 +65,10 @@ view Buttons(lesson: Lesson, is_past: Bool) {
     if not is_past {
       <button class="ghost" on.click={await delete()}>"Delete"</button>
     }
+    <a class="button" href="/lessons/{lesson.id}/copy">"Copy to a new day"</a>
+    if not is_past {
+      <a class="button" href="/lessons/{lesson.id}/edit"><Icon name={icons.pencil}/>"Edit"</a>
+    }
   </div>
 }
 
@@ -76,6 +81,15 @@ view PassageCard(passage: ListedPassage, lesson: Lesson, is_past: Bool) {
         <h3><a href="/passages/{passage.id}">{passage.title}</a></h3>
         <p class="muted">{and_list(passage.voices.map(voice => voice.name))}</p>
       </div>
+      if not @found.is_empty() {
+        <a
+          class="button primary not-on-paper"
+          href="/lessons/{lesson.id}/edit?replace={passage.id}"
+          aria-label="Replace {passage.title}"
+        >
+          "Replace"
+        </a>
+      }
     </div>
     if not is_past {
       <Verdict obstacles={@found} day={lesson.plan.date} if_not="Needs replacing"/>

@@ -1,34 +1,14 @@
 // A teacher's screens, through the page. A scene starts on March 1, 2027.
 import calls { Seen }
 import test_tabs { css }
-import server/scenarios { TestClient, becomes_true, wait }
-import ../../share/permission { Terms, terms, winter }
-import ../account { signed_in }
+import server/scenarios { becomes_true, wait }
+import ../../share/permission { Terms, terms }
 import ../lessons { planned }
 import ../main { play }
-import ../passages { listed }
-import ../people { invited }
-import ../permissions { allow, question_for }
+import ../permissions { question_for }
+import ./sample { Program, program }
 
 with scenarios, test_tabs
-
-// Ada permits Corn through April 10, Beans for years, and Fire in the winter. Tom teaches.
-pub type Program {
-  pub ada: TestClient,
-  pub tom: TestClient,
-  pub corn: Text,
-  pub beans: Text,
-  pub fire: Text,
-}
-
-pub fn program() -> Program {
-  (admin, (ada, ada_id), (tom, _)) = (signed_in("admin"), invited("Ada"), invited("Tom", :teacher))
-  [corn, beans, fire] = ["Corn", "Beans", "Fire"].map(it => listed(admin, it, [ada_id])) else never
-  allow(ada, corn, "2027-04-10")
-  allow(ada, beans, "2030-12-31")
-  allow(ada, fire, "2030-12-31", winter)
-  Program { ada, tom, corn, beans, fire }
-}
 
 test "lessons are listed by date, and each says which passages need replacing" {
   play(() => {

@@ -1,0 +1,79 @@
+// A dialog that offers passages for a lesson, with those that are usable on its day first.
+import text_search
+import time { Date }
+import widgets/combobox
+import widgets/dialog
+import ../../share/permission { obstacles }
+import ../../share/wording { and_list, explain, long_date }
+import ../../src/passages { Passage }
+
+table Fit | heading: Str {
+  usable  | "Usable that day"
+  waiting | "Only if its speakers say yes first"
+  refused | "A speaker has said no"
+}
+
+fn fit(passage: Passage, day: Date) -> Fit {
+  if passage.voices.any(voice => voice.answer.refuses(day)) { return :refused }
+  if obstacles(passage.voices, day).is_empty() { :usable } else { :waiting }
+}
+
+fn speakers(passage: Passage) -> Text { and_list(passage.voices.map(voice => voice.name)) }
+
+// Each option is drawn, so a long register is narrowed by typing.
+const most_offered = 100
+
+fn search(passages: [Passage], typed: Str, day: Date) -> List<Passage> {
+  var found = passages.filter(passage => {
+    text_search.contains(
+      "{passage.details.title} {speakers(passage)} {passage.details.about}",
+      typed.trim(),
+    )
+  })
+
+  found.sort_by(passage => (Int(fit(passage, day)), passage.details.title[..]))
+  found.truncate(most_offered)
+  found
+}
+
+pub view PassagePicker(heading: Str, passages: List<Passage>, day: Date, on.pick: Text, on.close) {
+  var typed = ""
+  live offered = search(passages, @typed, day)
+
+  <dialog.Dialog aria-label={heading} class="picker" on.close={on.close()}>
+    <hgroup><h2>{heading}</h2><p>"For {long_date(day)}"</p></hgroup>
+    <combobox.Combobox
+      aria-label="Search by title or speaker"
+      placeholder="Search by title or speaker"
+      text={@typed}
+      options={@offered}
+      disabled={@offered.filter(passage => fit(passage, day) is :refused)}
+      mode={:always_open}
+      on.input={@typed = value}
+      on.pick={on.pick(value.id)}
+      on.keydown.enter={event.prevent_default()}
+    >
+      view heading(passage, index) {
+        is_first = @offered.find_where(other => fit(other, day) == fit(passage, day)) == index
+        if is_first { <p class="picker-group">{fit(passage, day).heading}</p> }
+      }
+      view row(passage) { <Offer passage={passage} day={day}/> }
+    </combobox.Combobox>
+    if passages.is_empty() {
+      <p class="muted">"There are no other passages in the register."</p>
+    }
+    if @offered.size == most_offered { <p class="muted">"Type to find the rest."</p> }
+    <footer><button type="button" on.click={on.close()}>"Close"</button></footer>
+  </dialog.Dialog>
+}
+
+view Offer(passage: Passage, day: Date) {
+  live reasons = obstacles(passage.voices, day).map(obstacle => explain(obstacle, day))
+
+  <div>
+    <strong>{passage.details.title}</strong>
+    <small class="hint">
+      if @reasons.is_empty() { "{speakers(passage)}" } else { "{@reasons.join(" ")}" }
+    </small>
+  </div>
+}

@@ -1,0 +1,102 @@
+// Planning a lesson, through the page. A scene starts on March 1, 2027.
+import test_tabs { BrowserTab, css }
+import server/scenarios { wait }
+import ../lessons { plan_for, planned, saved_plan }
+import ../main { play }
+import ../permissions
+import ./sample { Program, program }
+
+with scenarios, test_tabs
+
+fn pick(tab: BrowserTab, title: Str) { tab.click(css("[role=option] strong", text: title)) }
+
+test "a teacher plans a lesson from what's usable on its day" {
+  play(() => {
+    Program { tom, corn, beans, .. } = program()
+    tab = tom.open_tab("/")
+    tab.click("Plan a lesson")
+    expect tab.is_disabled("Add a passage")
+    tab.type("Title", "Stories")
+    tab.type("Date", "2027-05-03")
+    tab.click("Add a passage")
+    expect tab.texts(css(".picker-group, [role=option] strong")) == [
+      "Usable that day",
+      "Beans",
+      "Only if its speakers say yes first",
+      "Corn",
+      "A speaker has said no",
+      "Fire",
+    ]
+    expect tab.texts(css("[role=option][aria-disabled=true] strong")) == ["Fire"]
+    pick(tab, "Corn")
+    tab.click("Add a passage")
+    tab.type("Search by title or speaker", "no such thing")
+    tab.press("enter")
+    tab.type("Search by title or speaker", "bea")
+    tab.press("enter")
+    expect tab.texts(css(".verdict strong")) == ["Needs replacing", "Usable"]
+    tab.type("Date", "2027-04-10")
+    expect tab.texts(css(".verdict strong")) == ["Usable", "Usable"]
+
+    tab.set_network(:lost_reply(1))
+    tab.click("Save the lesson")
+    wait(45s)
+    expect tom.send(Server.lessons.coming()).lessons.map(it => it.plan)
+      == [plan_for("2027-04-10", [corn, beans])]
+  })
+}
+
+test "a replacement takes the old passage's place, and passages can be moved" {
+  play(() => {
+    Program { ada, tom, corn, beans, fire } = program()
+    id = planned(tom, "2027-12-01", [corn, beans])
+    tab = tom.open_tab("/lessons/{id}")
+    tab.click("Replace Corn")
+    pick(tab, "Fire")
+    tab.click("Save the lesson")
+    expect saved_plan(tom, id).passage_ids == [fire, beans] and tab.is_visible("Ready")
+
+    tab.click("Edit")
+    tab.focus("Move Fire")
+    for key in ["space", "down", "space"] { tab.press(key) }
+    tab.click("Save the lesson")
+    expect saved_plan(tom, id).passage_ids == [beans, fire]
+  })
+}
+
+test "a save that a withdrawal overtakes is refused, and what was typed stays" {
+  play(() => {
+    Program { ada, tom, corn, beans, .. } = program()
+    id = planned(tom, "2027-04-01", [corn, beans])
+    tab = tom.open_tab("/lessons/{id}/edit")
+    tab.type("Title", "Planting")
+    tab.set_network(:late_request(5s))
+    tab.click("Save the lesson")
+    ada.send(Server.permissions.withdraw(corn))
+    tab.set_network(:ok)
+    wait(20s)
+    expect tab.is_visible(
+      "“Corn” can't be in this lesson. Ada has withdrawn permission. Replace or remove it."
+    )
+    expect saved_plan(tom, id).title == "Stories"
+
+    tab.click("Remove Corn")
+    tab.click("Save the lesson")
+    expect saved_plan(tom, id) == plan_for("2027-04-01", [beans], "Planting")
+  })
+}
+
+test "a copy is checked for its own day" {
+  play(() => {
+    Program { tom, beans, fire, .. } = program()
+    tab = tom.open_tab("/lessons/{planned(tom, "2027-12-01", [fire, beans])}")
+    tab.click("Copy to a new day")
+    tab.type("Date", "2028-03-01")
+    tab.click("Save the lesson")
+    expect tab.has_text(css(".field-error"), "Ada doesn't permit it in March.")
+    tab.type("Date", "2028-02-01")
+    tab.click("Save the lesson")
+    expect tom.send(Server.lessons.coming()).lessons.map(it => it.plan)
+      == [plan_for("2027-12-01", [fire, beans]), plan_for("2028-02-01", [fire, beans])]
+  })
+}
