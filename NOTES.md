@@ -43,5 +43,5 @@ Nobody joins without an invitation. Whoever is heard in a passage is its speaker
 
 ## Other rules that you'd notice
 - A permission has to cover at least one day from today on.
-- A renewal is "coming" in the last 60 days of a permission, or as soon as a lesson is planned for after its end.
+- A renewal is "coming" from 60 days before a permission ends, or as soon as a lesson is planned for after its end.
 - Days that have passed aren't judged. A past lesson shows no verdict, since today's answers say nothing about that day.

@@ -72,3 +72,13 @@ test "a month's cover agrees with each of its days" (ends: List<u8>, months: Mon
     expect is_shown_as_covered == answers.all(answer => answer.permits(day))
   }
 }
+
+test "a renewal is coming from 60 days before the end, or once a lesson waits on it" {
+  today = date("2027-03-01")
+  expect granted(each("2027-03-01", "2027-04-30")).has_renewal_coming(today, [])
+  expect not granted(each("2027-02-28", "2027-05-01")).has_renewal_coming(today, [])
+  expect granted(each("2027-02-28", "2027-12-01")).has_renewal_coming(today, [date("2027-12-02")])
+  expect not granted("2027-12-01").has_renewal_coming(today, [date("2027-12-01")])
+  expect not granted("2027-12-01", winter).has_renewal_coming(today, [date("2028-07-01")])
+  expect not Answer.withdrawn.has_renewal_coming(today, [today])
+}

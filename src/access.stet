@@ -56,6 +56,24 @@ pub fn State.own_decision(self, user: User, passage_id: Str) -> Decision {
   @decision(passage_id, user.id)
 }
 
+// All that a speaker sees of a lesson. It leaves out the teacher's notes and the other passages.
+pub data LessonSummary { title: Text, date: Date, teacher: Text }
+
+// The lessons from `day` on that list one of the user's own passages, soonest first.
+pub fn State.lessons_with_own_words(
+  self,
+  user: User,
+  passage_id: Str,
+  day: Date,
+) -> List<LessonSummary> {
+  if not @is_heard(passage_id, user.id) { fail calls.not_found(not_heard) }
+  @lessons_listing(passage_id, day).map(((_, lesson)) => LessonSummary {
+    title: lesson.title,
+    date: lesson.date,
+    teacher: @name_of(lesson.teacher_id),
+  })
+}
+
 // ## Lessons
 // A teacher sees and changes their own, and a coordinator everyone's.
 

@@ -2,7 +2,7 @@ import server/access_test { Customer }
 import server/scenarios { anonymous }
 import server/two_worlds
 import ./account { signed_in }
-import ./lessons { planned }
+import ./lessons { Plan, plan_for, planned }
 import ./main { play }
 import ./passages { listed }
 import ./permissions { allow }
@@ -51,4 +51,28 @@ fn set_up_users(name: Str) -> Customer {
     refused: [(signed_out, "/_calls/account/me"), (teacher, not_for_teachers)],
     leavers: [(leaver, admin.new_call(Server.people.set_disabled(leaver_id, true)))],
   }
+}
+
+test "a speaker can't tell what a teacher's notes say, or what another speaker has answered"
+    with scenarios {
+  set_time_limit(5m)
+  two_worlds.run(play, worlds => {
+    (admin, (tom, _)) = (signed_in("admin"), invited("Tom", :teacher))
+    ((ada, ada_id), (wil, wil_id)) = (invited("Ada"), invited("Wil"))
+    fire = listed(admin, "First Fire", [ada_id, wil_id])
+    with_notes = Plan { ..plan_for("2027-04-05", [fire]), notes: "Go slowly." }
+    _ = worlds.secretly_either(
+      owner: tom,
+      outsiders: [copy wil, anonymous()],
+      () => {
+        allow(ada, fire, "2027-12-31")
+        tom.post_call(Server.lessons.add(with_notes))
+      },
+      () => {
+        allow(ada, fire, "2027-03-31")
+        tom.post_call(Server.lessons.add(plan_for("2027-04-05", [fire])))
+      },
+    )
+    allow(wil, fire, "2027-12-31")
+  })
 }

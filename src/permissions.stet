@@ -11,24 +11,31 @@ import ./today { today }
 pub data Question { passage_id: Text, title: Text, about: Text, answer: Answer, revision: Int }
 
 // `others` are the names of the rest who are heard in it. Their answers aren't shown.
-pub data OwnPassage { question: Question, others: List<Text> }
+pub data OwnPassage { question: Question, others: List<Text>, lessons: List<DependentLesson> }
+
+pub type DependentLesson = state.LessonSummary
 
 pub data OwnWords { today: Date, passages: List<OwnPassage> }
 pub data OwnPassageToday { today: Date, passage: OwnPassage }
 
 export query mine(user: User, db: State, now: Now) -> OwnWords {
-  passages = db.own_passages(user).map(((id, passage)) => describe(db, user, id, passage))
+  passages =
+    db.own_passages(user).map(((id, passage)) => describe(db, user, id, passage, today(now)))
   OwnWords { today: today(now), passages }
 }
 
 export query one(user: User, db: State, now: Now, id: Text) -> OwnPassageToday {
-  OwnPassageToday { today: today(now), passage: describe(db, user, id, db.own_passage(user, id)) }
+  OwnPassageToday {
+    today: today(now),
+    passage: describe(db, user, id, db.own_passage(user, id), today(now)),
+  }
 }
 
-fn describe(db: State, user: User, id: Str, passage: Passage) -> OwnPassage {
+fn describe(db: State, user: User, id: Str, passage: Passage, day: Date) -> OwnPassage {
   OwnPassage {
     question: question(db, user, id, passage),
     others: passage.speaker_ids.filter(it => it != user.id).map(it => Text(db.name_of(it))),
+    lessons: db.lessons_with_own_words(user, id, day),
   }
 }
 

@@ -185,3 +185,9 @@ pub fn State.is_speaker(self, id: Str) -> Bool { @passages.count_by(it => it.spe
 fn State.is_in_a_lesson(self, passage_id: Str) -> Bool {
   @lessons.count_by(it => it.passage, passage_id) > 0
 }
+
+// The lessons from `day` on that list a passage, soonest first.
+fn State.lessons_listing(self, passage_id: Str, day: Date) -> List<(Text, Lesson)> {
+  all = @lessons.all_with_key(it => it.passage, passage_id).to_list()
+  all.filter(((_, lesson)) => lesson.date >= day).sorted_by(((_, lesson)) => lesson.date)
+}

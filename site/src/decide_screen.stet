@@ -7,6 +7,7 @@ import widgets/toasts
 import ../../share/wording { and_list }
 import ../../src/permissions { Question }
 import ./answers { AnswerBadge, own_answer_text }
+import ./dependent_lessons { DependentLessons }
 import ./grant_form { GrantForm }
 import ./layout { BackLink, Shell }
 
@@ -25,12 +26,17 @@ view DecideScreen(id: Text) at "/my-words/{id}" in Shell {
         <p>"Also heard: {and_list(@others)}. It's only used on days that all of you permit."</p>
       }
     </hgroup>
-    <div class="card card-head">
-      <div>
-        <AnswerBadge answer={@question.answer} today={@shown.today}/>
-        <p class="answer">{own_answer_text(@question.answer, @shown.today)}</p>
+    <div class="card stack present">
+      <div class="card-head">
+        <div>
+          <AnswerBadge answer={@question.answer} today={@shown.today}/>
+          <p class="answer">{own_answer_text(@question.answer, @shown.today)}</p>
+        </div>
+        if @question.answer is not :withdrawn { <WithdrawButton question={@question}/> }
       </div>
-      if @question.answer is not :withdrawn { <WithdrawButton question={@question}/> }
+      if not @shown.passage.lessons.is_empty() {
+        <DependentLessons lessons={@shown.passage.lessons} answer={@question.answer}/>
+      }
     </div>
     <GrantForm passage={@shown.passage} today={@shown.today}/>
     if @question.answer is not :not_me { <NotMe question={@question}/> }

@@ -6,8 +6,9 @@ import time { Date }
 import widgets/toasts
 import ../../share/permission { Answer, Terms }
 import ../../share/wording { calendar, month_name }
-import ../../src/permissions { OwnPassage }
+import ../../src/permissions { DependentLesson, OwnPassage }
 import ./answers { terms_text }
+import ./dependent_lessons { DependentLessons }
 import ./layout { Field }
 import ./year_strip { YearStrip }
 
@@ -45,7 +46,9 @@ pub view GrantForm(passage: OwnPassage, today: Date) {
         placeholder="Such as: Please play it from start to finish."
       ></textarea>
     </label>
-    if @draft.value() is some(terms) { <Preview terms={terms} today={today}/> }
+    if @draft.value() is some(terms) {
+      <Preview terms={terms} lessons={passage.lessons} today={today}/>
+    }
     <footer>
       <button class="primary">
         if @is_renewal { "Save my permission" } else { "I give permission" }
@@ -92,7 +95,7 @@ view MonthChoices(edit terms: Draft<Terms>) {
   </fieldset>
 }
 
-view Preview(terms: Terms, today: Date) {
+view Preview(terms: Terms, lessons: [DependentLesson], today: Date) {
   <div class="stack preview">
     <p>
       "It may be used "
@@ -100,5 +103,9 @@ view Preview(terms: Terms, today: Date) {
       ". After that it stops, unless you renew."
     </p>
     <YearStrip answers={[Answer.granted(terms)]} today={today}/>
+    if not lessons.is_empty() {
+      <p>"If you save this:"</p>
+      <DependentLessons lessons={lessons} answer={:granted(terms)}/>
+    }
   </div>
 }

@@ -1,33 +1,55 @@
 // A speaker's first screen, which has every passage that they're heard in.
+import locale
 import time { Date }
 import widgets/dialog
 import widgets/toasts
 import ../../share/permission { Answer }
 import ../../src/account
-import ../../src/permissions { OwnPassage }
+import ../../src/permissions { OwnPassage, OwnWords }
 import ./answers { AnswerBadge, own_answer_text }
+import ./dependent_lessons { DependentLessons }
 import ./layout { Shell }
 import ./year_strip { YearStrip }
 
 // These are shown in this order, so whatever needs the speaker comes first.
 table Group | heading: Str              | button: Str {
+  renewal   | "Coming renewals"         | "Renew"
   waiting   | "Waiting for your answer" | "Answer"
   permitted | "Permitted"               | "Change"
   resting   | "Not in use"              | "Review"
 }
 
 fn group_of(passage: OwnPassage, today: Date) -> Group {
-  match passage.question.answer {
+  answer = passage.question.answer
+  if answer.has_renewal_coming(today, passage.lessons.map(lesson => lesson.date)) {
+    return :renewal
+  }
+
+  match answer {
     :silent => :waiting
     :granted(terms) if today <= terms.until => :permitted
     else => :resting
   }
 }
 
+// Renewals go by their end dates, and the rest by title.
+fn passages_in(group: Group, words: OwnWords) -> List<OwnPassage> {
+  var found = words.passages.filter(passage => group_of(passage, words.today) == group)
+  found.sort_by(passage => passage.question.title[..])
+  if group is :renewal {
+    found.sort_by(passage => if passage.question.answer is :granted(terms) {
+      terms.until
+    } else {
+      words.today
+    })
+  }
+
+  found
+}
+
 view MyWordsScreen() at "/my-words" in Shell {
   live me = await Server.account.me()
   live words = await Server.permissions.mine()
-  live by_title = @words.passages.sorted_by(passage => passage.question.title[..])
 
   <title>"My words"</title>
   <main class="flow reading">
@@ -39,7 +61,7 @@ view MyWordsScreen() at "/my-words" in Shell {
       <p class="empty">"When the coordinator lists a recording of you, it will be here."</p>
     }
     for group in Group.all key group {
-      passages = @by_title.filter(passage => group_of(passage, @words.today) == group)
+      passages = passages_in(group, @words)
       if not passages.is_empty() {
         <section class="stack group-{group.name}">
           <h2>"{group.heading} " <span class="count">"{passages.size}"</span></h2>
@@ -59,19 +81,30 @@ view PassageCard(passage: OwnPassage, group: Group, today: Date) {
   <article class="card stack">
     <div class="card-head">
       <div>
-        <h3>{@question.title}</h3>
+        <div class="row">
+          <h3>{@question.title}</h3>
+          if group is :renewal and @question.answer is :granted(terms) {
+            verb = if terms.until < today { "Ended" } else { "Ends" }
+            <span class="badge warning">"{verb} {locale.relative_date(terms.until, today)}"</span>
+          }
+        </div>
         <p class="answer">{own_answer_text(@question.answer, today)}</p>
       </div>
       <a
         class="button"
-        class.primary={group is :waiting}
+        class.primary={group is :waiting | :renewal}
         href="/my-words/{@question.passage_id}"
         aria-label="{group.button} {@question.title}"
       >
         {group.button}
       </a>
     </div>
-    if group is :permitted { <YearStrip answers={[@question.answer]} today={today}/> }
+    if @question.answer is :granted(terms) and today <= terms.until {
+      <YearStrip answers={[@question.answer]} today={today}/>
+    }
+    if not passage.lessons.is_empty() {
+      <DependentLessons lessons={passage.lessons} answer={@question.answer}/>
+    }
   </article>
 }
 

@@ -3,10 +3,12 @@ import test_tabs { BrowserTab, css }
 import server/scenarios { wait }
 import ../../share/permission { terms, winter }
 import ../account { signed_in }
+import ../lessons { planned }
 import ../main { play }
 import ../passages { listed }
 import ../people { invited }
 import ../permissions { ada_and_her_story, allow, question_for }
+import ./sample { Program, program }
 
 with scenarios, test_tabs
 
@@ -109,5 +111,51 @@ test "each passage is under the heading for its answer" {
     tab.click("Withdraw everything")
     tab.click("Yes, withdraw everything")
     expect tab.texts(css("h2")) == ["Not in use 4"]
+  })
+}
+
+test "a speaker sees coming renewals, soonest first, and the lessons that depend on each" {
+  play(() => {
+    Program { ada, tom, corn, beans, fire } = program()
+    _ = planned(tom, "2031-01-06", [beans], "Far off")
+    _ = planned(tom, "2027-04-12", [corn], "Hoeing")
+    _ = planned(tom, "2027-04-10", [corn], "Planting")
+    _ = planned(tom, "2027-03-01", [corn], "Yesterday's")
+    wait(24h)
+    tab = ada.open_tab("/")
+    expect tab.texts(css("h2, h3, .badge, .dependent li > div > *")) == [
+      "Coming renewals 2",
+      "Corn",
+      "Ends in 1 month",
+      "Apr 10, 2027: Planting, with Tom",
+      "You permit that day.",
+      "Apr 12, 2027: Hoeing, with Tom",
+      "It will only be used if you renew.",
+      "Beans",
+      "Ends in 3 years",
+      "Jan 6, 2031: Far off, with Tom",
+      "It will only be used if you renew.",
+      "Permitted 1",
+      "Fire",
+    ]
+
+    tab.click("Renew Corn")
+    tab.click("1 year")
+    expect tab.texts(css(".preview .hint")) == ["You permit that day.", "You permit that day."]
+    expect tab.texts(css(".present .hint"))[1] == "It will only be used if you renew."
+    tab.click("Save my permission")
+    expect tab.texts(css("h2")) == ["Coming renewals 1", "Permitted 2"]
+  })
+}
+
+test "a permission that nobody renews ends, even with a lesson waiting on it" {
+  play(() => {
+    Program { ada, tom, corn, .. } = program()
+    allow(ada, corn, "2027-03-02")
+    lesson = planned(tom, "2027-03-04", [corn])
+    wait(48h)
+    expect ada.open_tab("/")
+      .is_visible("Your permission ended on March 2, 2027. Nobody may use it unless you renew.")
+    expect tom.open_tab("/lessons/{lesson}").is_visible("Needs replacing")
   })
 }
