@@ -53,6 +53,9 @@ label.inline { display: flex; align-items: center; gap: 0.5rem; white-space: now
 .marked li { display: grid; grid-template-columns: auto 1fr; gap: 0.6rem }
 .marked svg { margin-top: 0.2rem }
 
+.history { display: grid; gap: 0.5rem; margin: 0; padding: 0; list-style: none; overflow-wrap: anywhere }
+.history li { display: grid; grid-template-columns: 7.5rem minmax(0, 1fr); gap: 0.6rem }
+
 @media screen { .only-on-paper { display: none } }
 @media print { .not-on-paper, .back { display: none } }
 

@@ -101,3 +101,20 @@ pub fn State.lessons_before(self, user: User, day: Date) -> List<(Text, Lesson)>
     .to_list()
     .filter(((_, lesson)) => may_open(user, lesson))
 }
+
+// ## History
+// A speaker's changes of mind are only for them and the coordinators.
+
+pub fn readable(user: User, stored: Private<HistoryEntry>) -> HistoryEntry? {
+  claim (result is not none) == (stored.owner == user.id or user.role >= Role.coordinator.rank())
+
+  stored.read(
+    private_rows.read_as(if roles.coordinates(user.role) { stored.owner } else { user.id })
+  )
+}
+
+// Gives each entry with its speaker's id, oldest first.
+pub fn State.history_of(self, user: User, passage_id: Str) -> List<(Text, HistoryEntry)> {
+  stored = @history.all().under(passage_id).values()
+  stored.filter_map(row => readable(user, row).map(entry => (row.owner, entry)))
+}

@@ -6,6 +6,11 @@ fn check_coordinates(tx: Tx) {
   if not roles.coordinates(tx.role) { fail calls.forbidden("Only a coordinator can do that.") }
 }
 
+fn State.record(edit self, edit tx: Tx, passage_id: Str, speaker_id: Str, event: Event) {
+  entry = HistoryEntry { at: tx.now, author_id: tx.user_id, event }
+  @history.insert((passage_id, tx.new_id()), Private(speaker_id, entry))
+}
+
 // ## Passages
 
 pub fn State.add_passage(edit self, edit tx: Tx, passage: Passage) -> Text {
@@ -13,10 +18,11 @@ pub fn State.add_passage(edit self, edit tx: Tx, passage: Passage) -> Text {
   id = tx.new_id()
   @check_passage(id, passage)
   @passages.insert(id, passage)
+  for speaker_id in passage.speaker_ids { @record(edit tx, id, speaker_id, :listed) }
   id
 }
 
-pub fn State.put_passage(edit self, tx: Tx, id: Str, passage: Passage) {
+pub fn State.put_passage(edit self, edit tx: Tx, id: Str, passage: Passage) {
   check_coordinates(tx)
   saved = @passages.get(id) else fail calls.not_found(passage_is_gone)
   @check_passage(id, passage)
@@ -30,6 +36,26 @@ pub fn State.put_passage(edit self, tx: Tx, id: Str, passage: Passage) {
   }
 
   @passages.put(id, passage)
+  for (speaker_id, event) in events_between(saved, passage) {
+    @record(edit tx, id, speaker_id, event)
+  }
+}
+
+// What an edit to a passage means for each of its speakers.
+fn events_between(saved: Passage, edited: Passage) -> List<(Text, Event)> {
+  var events = List<(Text, Event)>()
+  staying = saved.speaker_ids.filter(id => edited.speaker_ids.has(id))
+  if saved.title != edited.title {
+    events.extend(staying.map(id => (id, Event.retitled(saved.title))))
+  }
+
+  if saved.about != edited.about {
+    events.extend(staying.map(id => (id, Event.described(saved.about))))
+  }
+
+  for id in saved.speaker_ids.filter(it => not staying.has(it)) { events.push((id, :taken_off)) }
+  for id in edited.speaker_ids.filter(it => not staying.has(it)) { events.push((id, :listed)) }
+  events
 }
 
 pub fn State.remove_passage(edit self, tx: Tx, id: Str) {
@@ -77,11 +103,12 @@ pub fn State.answer(edit self, edit tx: Tx, passage_id: Str, answer: Answer) {
   }
 
   claim @decisions.differs_only_at(old @decisions, (passage_id, tx.user_id))
-  claim identical(self, State { ..old self, decisions: @decisions })
+  claim identical(self, State { ..old self, decisions: @decisions, history: @history })
 
   if not @is_heard(passage_id, tx.user_id) { fail calls.not_found(not_heard) }
   revision = @decision(passage_id, tx.user_id).revision + 1
   @decisions.put((passage_id, tx.user_id), Decision { answer, revision })
+  @record(edit tx, passage_id, tx.user_id, :answered(answer))
 }
 
 // ## Lessons

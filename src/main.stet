@@ -10,10 +10,14 @@ import server/compression
 import server/config
 import server/earlier_pages
 import server/http
+import server/private_rows
 import server/saved_state
 import ./people
 import ./routes
 import ./state { database }
+
+// Only `state.readable` can look inside a speaker's history, and it has a claim about whom it lets.
+claim never uses private_rows.read_as except [state.readable]
 
 fn main() {
   system.private_file_modes()  // so that this machine's other users can't read what it saves

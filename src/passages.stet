@@ -48,7 +48,7 @@ export mutation update(
   change: Edit<Details>,
 ) -> Details {
   details = change.over(Details(db.passage_to_change(staff, id)))
-  db.put_passage(tx, id, details.to_save())
+  db.put_passage(edit tx, id, details.to_save())
   details
 }
 

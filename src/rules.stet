@@ -49,6 +49,12 @@ fn answers_are_from_those_heard(before: State, after: State) -> Bool {
   })
 }
 
+fn answers_are_recorded(before: State, after: State) -> Bool {
+  after.decisions.all_changes(before.decisions, ((passage_id, _), _, _) => {
+    after.history.count_under(passage_id) > before.history.count_under(passage_id)
+  })
+}
+
 // ## Lessons
 
 // This goes by the answers as they're saved now, and not by what any screen showed.

@@ -7,6 +7,7 @@ import time { Date }
 import unicode
 import server/backend { Staff, User }
 import server/members
+import server/private_rows { Private }
 import server/saved_state { Tx }
 import server/store
 import ../share/permission { Answer, Voice }
@@ -59,12 +60,20 @@ pub LessonIndexes is store.Indexes<Text, Lesson> {
   }
 }
 
+// A change of title or description holds what it was before.
+pub type Event = listed | taken_off | retitled(Text) | described(Text) | answered(Answer)
+
+pub data HistoryEntry { at: Moment, author_id: Text, event: Event }
+
 pub type State {
   // By user id. Others are shown these, and not email addresses.
   pub names: store.Table<Text, UserName> = store.Table(),
   passages: store.Table<Text, Passage, store.InMemory, PassageIndexes> = store.Table(),
   decisions: store.Table<(Text, Text), Decision> = store.Table(),  // by passage and speaker
   lessons: store.Table<Text, Lesson, store.InMemory, LessonIndexes> = store.Table(),
+
+  // By passage, and then in order. Each entry belongs to the speaker whom it concerns.
+  history: store.Table<(Text, Text), Private<HistoryEntry>> = store.Table(),
 }
 
 pub State is store.Tables
@@ -89,7 +98,7 @@ pub State is saved_state.Stored {
   // is saved.
   fn rules(before: State, after: State, edit tx: Tx) {
     // A new table won't compile until it's listed here, as a reminder to give it a rule.
-    State { names: _, passages: _, decisions: _, lessons: _ } = after
+    State { names: _, passages: _, decisions: _, lessons: _, history: _ } = after
 
     tx.guard_rule(
       "only a coordinator sets someone else's name",
@@ -119,6 +128,14 @@ pub State is saved_state.Stored {
       answers_are_from_those_heard(before, after),
     )
     proved require kept_heard
+
+    tx.guard_rule("every answer is written in the history", answers_are_recorded(before, after))
+
+    kept_history = tx.keeps_rule(
+      "the history is never changed",
+      after.history.all_old_rows(before.history, _ => false),
+    )
+    proved require kept_history
 
     kept_refusals = tx.keeps_rule(
       "no lesson is saved against a speaker's no",

@@ -18,6 +18,7 @@ fn sample_state() -> State {
   sample.passages.insert("talk", heard(["wil"], "A talk"))
   sample.lessons.insert("past", lesson_on("2027-02-28", ["talk"]))
   sample.lessons.insert("coming", lesson_on("2027-12-01", ["song"]))
+  sample.history.insert(("fire", "1"), entry_for("ada", :listed))
   sample
 }
 
@@ -27,6 +28,15 @@ fn lesson_on(day: Str, passage_ids: List<Text> = [], teacher_id: Str = "tom") ->
 
 fn heard(speaker_ids: SpeakerIds, title: Title = "First Fire") -> Passage {
   Passage { title, about: "", kept_at: "", speaker_ids }
+}
+
+fn entry_for(speaker_id: Str, event: Event) -> Private<HistoryEntry> {
+  Private(speaker_id, HistoryEntry { at: Moment.epoch(), author_id: speaker_id, event })
+}
+
+fn answer_on_record(edit db: State, speaker_id: Str, decision: Decision) {
+  db.decisions.put(("fire", speaker_id), decision)
+  db.history.put(("fire", "2"), entry_for(speaker_id, :answered(decision.answer)))
 }
 
 table role_of(user_id: Str) -> Role {
@@ -63,7 +73,7 @@ test "only a coordinator lists, changes or deletes a passage" {
 test "only the speaker grants or renews their permission" {
   rule = "only the speaker grants or renews their permission"
   renewal = Decision { answer: :granted(terms("2030-12-31")), revision: 2 }
-  expect broken_by("ada", db => db.decisions.put(("fire", "ada"), each(renewal, no))) == ""
+  expect broken_by("ada", db => answer_on_record(edit db, "ada", each(renewal, no))) == ""
   other = each("wil", "tom", "cora", "")
   expect broken_by(other, db => db.decisions.put(("fire", "ada"), renewal)) == rule
   expect broken_by(other, db => db.decisions.remove(("fire", "ada"))) == rule
@@ -86,6 +96,15 @@ test "everyone who is heard has an account" {
   rule = "everyone who is heard has an account"
   expect broken_by("cora", db => db.passages.put("fire", heard(["ada", "nobody"]))) == rule
   expect broken_by("cora", db => db.names.remove("wil")) == rule
+}
+
+test "every answer is written in the history, which is never changed" {
+  expect broken_by("ada", db => db.decisions.put(("fire", "ada"), no))
+    == "every answer is written in the history"
+  (rule, user_id) = ("the history is never changed", each("ada", "cora"))
+  expect broken_by(user_id, db => db.history.remove(("fire", "1"))) == rule
+  expect broken_by(user_id, db => db.history.put(("fire", "1"), entry_for("ada", :taken_off)))
+    == rule
 }
 
 test "no lesson is saved against a speaker's no" {

@@ -5,14 +5,17 @@ import router
 import widgets/dialog
 import widgets/toasts
 import ../../share/wording { and_list }
+import ../../src/history
 import ../../src/permissions { Question }
 import ./answers { AnswerBadge, own_answer_text }
 import ./dependent_lessons { DependentLessons }
 import ./grant_form { GrantForm }
+import ./history_list { HistoryList }
 import ./layout { BackLink, Shell }
 
 view DecideScreen(id: Text) at "/my-words/{id}" in Shell {
   live shown = await Server.permissions.one(id)
+  live entries = await Server.history.of_passage(id)
   live question = @shown.passage.question
   live others = @shown.passage.others
 
@@ -40,6 +43,7 @@ view DecideScreen(id: Text) at "/my-words/{id}" in Shell {
     </div>
     <GrantForm passage={@shown.passage} today={@shown.today}/>
     if @question.answer is not :not_me { <NotMe question={@question}/> }
+    <HistoryList entries={@entries}/>
   </main>
 }
 

@@ -4,8 +4,10 @@ import icons { Icon }
 import time { Date }
 import ../../share/permission { Voice, obstacles }
 import ../../src/account
+import ../../src/history
 import ../../src/passages
 import ./answers { AnswerBadge, terms_text }
+import ./history_list { HistoryList }
 import ./layout { BackLink, Shell }
 import ./verdict { Verdict }
 import ./year_strip { YearStrip }
@@ -13,6 +15,7 @@ import ./year_strip { YearStrip }
 view PassageScreen(id: Text) at "/passages/{id}" in Shell {
   live me = await Server.account.me()
   live shown = await Server.passages.one(id)
+  live entries = await Server.history.of_passage(id)
   live details = @shown.passage.details
   live voices = @shown.passage.voices
 
@@ -43,6 +46,7 @@ view PassageScreen(id: Text) at "/passages/{id}" in Shell {
       <h2>"Who is heard"</h2>
       for voice in @voices { <VoiceCard voice={voice} today={@shown.today}/> }
     </section>
+    if @me.coordinates { <HistoryList entries={@entries}/> }
   </main>
 }
 

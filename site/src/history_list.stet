@@ -1,0 +1,48 @@
+// A passage's history, or as much of it as this person may see.
+import locale
+import time { Date }
+import ../../src/history { Entry }
+import ./answers { terms_text }
+
+pub view HistoryList(entries: [Entry]) {
+  // A correction is written in each speaker's history, and a coordinator only needs to read it
+  // once.
+  live lines = distinct(entries.map(entry => (entry.day, describe(entry))))
+
+  <section class="stack">
+    <h2>"History"</h2>
+    <ol class="history">
+      for i, (day, text) in @lines key i {
+        <li>
+          <time class="muted" datetime="{day}">{locale.date(day)}</time>
+          <span>{text}</span>
+        </li>
+      }
+    </ol>
+  </section>
+}
+
+// Leaves out each line that repeats the one before it.
+fn distinct(lines: [(Date, Text)]) -> List<(Date, Text)> {
+  var kept = List<(Date, Text)>()
+  for line in lines {
+    if kept.last() != line { kept.push(line) }
+  }
+
+  kept
+}
+
+fn describe(entry: Entry) -> Text {
+  speaker = entry.speaker
+  author = entry.author else speaker
+  match entry.event {
+    :listed => "{author} noted that {speaker} is heard in it."
+    :taken_off => "{author} took {speaker} off it."
+    :retitled(old_title) => "{author} changed the title from “{old_title}”."
+    :described(old_about) if old_about.is_blank() => "{author} added a description."
+    :described(old_about) => "{author} changed the description from “{old_about}”."
+    :answered(:granted(terms)) => "{speaker} permitted it {terms_text(terms)}."
+    :answered(:not_me) => "{speaker} said that it isn't their voice."
+    :answered(_) => "{speaker} said no to its use."
+  }
+}

@@ -1,0 +1,53 @@
+import test_tabs { css }
+import server/scenarios { wait }
+import ../share/permission { winter }
+import ./account { signed_in }
+import ./main { play }
+import ./passages { change_passage, details, listed }
+import ./people { invited }
+import ./permissions { allow }
+
+with scenarios, test_tabs
+
+test "a speaker reads their own history, a coordinator everyone's, and a teacher nobody's" {
+  play(() => {
+    (admin, (ada, ada_id), (wil, wil_id)) = (signed_in("admin"), invited("Ada"), invited("Wil"))
+    fire = listed(admin, "Frist Fire", [ada_id, wil_id])
+    allow(ada, fire, "2027-12-31", winter)
+    allow(wil, fire, "2028-12-31")
+    wait(24h)
+    change_passage(admin, fire, details("First Fire", [ada_id, wil_id]))
+    ada.send(Server.permissions.withdraw(fire))
+
+    expect ada.open_tab("/my-words/{fire}").texts(css(".history li > *")) == [
+      "Mar 2, 2027",
+      "Ada said no to its use.",
+      "Mar 2, 2027",
+      "Coordinator changed the title from “Frist Fire”.",
+      "Mar 1, 2027",
+      "Ada permitted it November to February, through December 31, 2027.",
+      "Mar 1, 2027",
+      "Coordinator noted that Ada is heard in it.",
+    ]
+    expect admin.open_tab("/passages/{fire}").texts(css(".history span")) == [
+      "Ada said no to its use.",
+      "Coordinator changed the title from “Frist Fire”.",
+      "Wil permitted it every month, through December 31, 2028.",
+      "Ada permitted it November to February, through December 31, 2027.",
+      "Coordinator noted that Wil is heard in it.",
+      "Coordinator noted that Ada is heard in it.",
+    ]
+    expect invited("Tom", :teacher).0.send(Server.history.of_passage(fire)).is_empty()
+  })
+}
+
+test "taking a silent speaker off a passage leaves a trace" {
+  play(() => {
+    (admin, (_, ada_id), (_, wil_id)) = (signed_in("admin"), invited("Ada"), invited("Wil"))
+    fire = listed(admin, "First Fire", [ada_id])
+    change_passage(admin, fire, details("First Fire", [wil_id]))
+    entries = admin.send(Server.history.of_passage(fire))
+    expect entries.map(it => it.speaker) == ["Wil", "Ada", "Ada"]
+    expect entries.map(it => it.event) == [:listed, :taken_off, :listed]
+  })
+}
