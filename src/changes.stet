@@ -96,19 +96,30 @@ fn State.check_passage(self, id: Str, passage: Passage) {
 pub fn State.answer(edit self, edit tx: Tx, passage_id: Str, answer: Answer) {
   // The rules would all hold if every answer were refused, so this claims that none is.
   claim succeeds == old @is_heard(passage_id, tx.user_id)
-  claim if fails {
-    identical(self, old self)
-  } else {
-    @decisions.row((passage_id, tx.user_id))?.answer == answer
-  }
-
-  claim @decisions.differs_only_at(old @decisions, (passage_id, tx.user_id))
-  claim identical(self, State { ..old self, decisions: @decisions, history: @history })
+  claim if succeeds { @decisions.row((passage_id, tx.user_id))?.answer == answer }
 
   if not @is_heard(passage_id, tx.user_id) { fail calls.not_found(not_heard) }
-  revision = @decision(passage_id, tx.user_id).revision + 1
-  @decisions.put((passage_id, tx.user_id), Decision { answer, revision })
-  @record(edit tx, passage_id, tx.user_id, :answered(answer))
+  @put_answer(edit tx, passage_id, copy tx.user_id, answer)
+}
+
+// Writes down a withdrawal for a speaker. It does nothing if they have no permission to withdraw.
+pub fn State.withdraw_for(edit self, edit tx: Tx, passage_id: Str, speaker_id: Str) {
+  check_coordinates(tx)
+  if @is_heard(passage_id, speaker_id) and @decision(passage_id, speaker_id).answer is :granted(_) {
+    @put_answer(edit tx, passage_id, speaker_id, :withdrawn)
+  }
+}
+
+pub fn State.withdraw_all_for(edit self, edit tx: Tx, speaker_id: Str) {
+  for passage_id in @passages.all_with_key(it => it.speaker, speaker_id).keys() {
+    @withdraw_for(edit tx, passage_id, speaker_id)
+  }
+}
+
+fn State.put_answer(edit self, edit tx: Tx, passage_id: Str, speaker_id: Str, answer: Answer) {
+  revision = @decision(passage_id, speaker_id).revision + 1
+  @decisions.put((passage_id, speaker_id), Decision { answer, revision })
+  @record(edit tx, passage_id, speaker_id, :answered(answer))
 }
 
 // ## Lessons

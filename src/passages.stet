@@ -56,3 +56,18 @@ export mutation delete(staff: Staff, edit db: State, edit tx: Tx, id: Text, seen
   seen.check_unchanged(Details(db.passage_to_change(staff, id)))
   db.remove_passage(tx, id)
 }
+
+// For a speaker who asks by phone or in person. Only they can give permission again.
+export mutation withdraw_for(
+  staff: Staff,
+  edit db: State,
+  edit tx: Tx,
+  id: Text,
+  speaker_id: Text,
+) {
+  if not db.passage_to_change(staff, id).speaker_ids.has(speaker_id) {
+    fail calls.not_found("They're no longer listed as heard in this passage.")
+  }
+
+  db.withdraw_for(edit tx, id, speaker_id)
+}

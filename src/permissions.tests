@@ -109,3 +109,15 @@ test "withdrawing everything answers for all of one speaker's passages, and nobo
     expect question_for(wil, fire).answer.permits(date("2027-12-31"))
   })
 }
+
+test "closing a speaker's account withdraws their permissions, and reopening doesn't restore them" {
+  play(() => {
+    (admin, (ada, ada_id), (wil, wil_id)) = (signed_in("admin"), invited("Ada"), invited("Wil"))
+    (fire, corn) = (listed(admin, "Fire", [ada_id, wil_id]), listed(admin, "Corn", [ada_id]))
+    for speaker in [ada, copy wil] { allow(speaker, fire, "2027-12-31") }
+    for is_closed in [true, false] { admin.send(Server.people.set_disabled(ada_id, is_closed)) }
+    expect question_for(signed_in("Ada"), fire).answer == :withdrawn
+    expect question_for(signed_in("Ada"), corn).answer == :silent
+    expect question_for(wil, fire).answer is :granted(_)
+  })
+}

@@ -36,10 +36,12 @@ fn speakers_exist(before: State, after: State) -> Bool {
 
 // ## Answers
 
-// This is also why silence never renews anything. A job is nobody, so it can't change an answer.
+// All that anyone else can do to an answer is a coordinator's writing down a withdrawal. This is
+// also why silence never renews anything. A job is nobody, so it can't change an answer.
 fn answers_are_the_speakers_own(before: State, after: State, tx: Tx) -> Bool {
   after.decisions.all_changes(before.decisions, ((_, speaker_id), _, decision) => {
-    speaker_id == tx.user_id and decision is not none
+    decision is some(new)
+      and (speaker_id == tx.user_id or (new.answer is :withdrawn and roles.coordinates(tx.role)))
   })
 }
 

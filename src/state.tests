@@ -80,6 +80,14 @@ test "only the speaker grants or renews their permission" {
   expect broken_by("cora", db => db.decisions.put(("fire", "wil"), yes)) == rule
 }
 
+test "only a coordinator withdraws for someone else" {
+  expect broken_by("cora", db => answer_on_record(edit db, "ada", no)) == ""
+  rule = "only the speaker grants or renews their permission"
+  expect broken_by(each("wil", "tom", ""), db => answer_on_record(edit db, "ada", no)) == rule
+  not_hers = Decision { answer: each(Answer.not_me, Answer.silent), revision: 2 }
+  expect broken_by("cora", db => answer_on_record(edit db, "ada", not_hers)) == rule
+}
+
 test "an answer is only given for someone who is heard in the passage" {
   expect broken_by("tom", db => db.decisions.put((each("fire", "corn"), "tom"), yes))
     == "an answer is only given for someone who is heard in the passage"

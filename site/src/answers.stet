@@ -24,7 +24,7 @@ pub fn own_answer_text(answer: Answer, today: Date) -> Text {
     :granted(terms) if terms.until < today =>
       "Your permission ended on {long_date(terms.until)}. Nobody may use it unless you renew."
     :granted(terms) => "You permit it {terms_text(terms)}."
-    :withdrawn => "You've said no. Nobody may use it."
+    :withdrawn => "Permission is withdrawn. Nobody may use it."
     :not_me => "You've said that this isn't your voice. The coordinator will see that."
   }
 }

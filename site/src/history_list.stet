@@ -43,6 +43,8 @@ fn describe(entry: Entry) -> Text {
     :described(old_about) => "{author} changed the description from “{old_about}”."
     :answered(:granted(terms)) => "{speaker} permitted it {terms_text(terms)}."
     :answered(:not_me) => "{speaker} said that it isn't their voice."
+    :answered(_) if entry.author is not none =>
+      "{author} withdrew permission on {speaker}'s behalf."
     :answered(_) => "{speaker} said no to its use."
   }
 }

@@ -2,6 +2,7 @@
 import avatar { Avatar }
 import icons { Icon }
 import time { Date }
+import widgets/dialog
 import ../../share/permission { Voice, obstacles }
 import ../../src/account
 import ../../src/history
@@ -44,18 +45,25 @@ view PassageScreen(id: Text) at "/passages/{id}" in Shell {
     </div>
     <section class="stack">
       <h2>"Who is heard"</h2>
-      for voice in @voices { <VoiceCard voice={voice} today={@shown.today}/> }
+      for voice in @voices {
+        <VoiceCard voice={voice} today={@shown.today}>
+          if @me.coordinates and voice.answer is :granted(_) {
+            <WithdrawFor passage_id={id} voice={voice}/>
+          }
+        </VoiceCard>
+      }
     </section>
     if @me.coordinates { <HistoryList entries={@entries}/> }
   </main>
 }
 
-view VoiceCard(voice: Voice, today: Date) {
+view VoiceCard(voice: Voice, today: Date, children: view()) {
   <article class="card stack">
     <div class="row">
       <Avatar name={voice.name}/>
       <h3>{voice.name}</h3>
       <AnswerBadge answer={voice.answer} today={today}/>
+      children()
     </div>
     if voice.answer is :granted(terms) {
       <p class="terms">"Chose {terms_text(terms)}."</p>
@@ -67,4 +75,22 @@ view VoiceCard(voice: Voice, today: Date) {
       </p>
     }
   </article>
+}
+
+view WithdrawFor(passage_id: Str, voice: Voice) {
+  fn withdraw() {
+    question = "Has {voice.name} asked to withdraw?"
+    detail = "The history will show that you wrote this down. You can't undo it, since only {voice.name} can give permission."
+    if await dialog.confirm(question, detail, accept: "Withdraw it", is_destructive: true) {
+      await Server.passages.withdraw_for(passage_id, voice.speaker_id)
+    }
+  }
+
+  <button
+    class="ghost end"
+    aria-label="Record a withdrawal for {voice.name}"
+    on.click={await withdraw()}
+  >
+    "Record a withdrawal"
+  </button>
 }

@@ -71,3 +71,21 @@ test "a teacher sees only the days that everyone permits, and a withdrawal as it
     expect permitted_months(tab, ".together").is_empty()
   })
 }
+
+test "a coordinator writes down a withdrawal for a speaker, and a teacher can't" {
+  play(() => {
+    (admin, (ada, ada_id), (tom, _)) =
+      (signed_in("admin"), invited("Ada"), invited("Tom", :teacher))
+    fire = listed(admin, "Fire", [ada_id])
+    allow(ada, fire, "2027-12-31")
+    expect not tom.open_tab("/passages/{fire}").is_visible("Record a withdrawal")
+    expect tom.send(Server.passages.withdraw_for(fire, ada_id)) fails e and e.kind is :forbidden
+
+    tab = admin.open_tab("/passages/{fire}")
+    tab.click("Record a withdrawal for Ada")
+    tab.click("Withdraw it")
+    expect tab.is_visible("Ada has withdrawn permission.")
+    expect ada.open_tab("/my-words/{fire}")
+      .is_visible("Coordinator withdrew permission on Ada's behalf.")
+  })
+}
