@@ -71,6 +71,10 @@ label.inline { display: flex; align-items: center; gap: 0.5rem; white-space: now
 .picker [role=listbox] { max-height: 50dvh; overflow-y: auto }
 .picker-group { margin-block: 0.7rem 0.2rem; color: var(--primary-text); font-size: 0.85rem; font-weight: 600 }
 
+/* ## The overview */
+.matters { --gap: 1.5rem }
+.matters > section { --gap: 0.5rem }
+
 /* ## Giving permission */
 .end-date { align-items: end }
 .months { display: grid; grid-template-columns: repeat(auto-fill, minmax(8.5rem, 1fr)); gap: 0.5rem }

@@ -10,6 +10,7 @@ import ./lesson_form
 import ./lesson_screen
 import ./lessons_screen
 import ./my_words_screen
+import ./overview_screen
 import ./passage_form
 import ./passage_screen
 import ./passages_screen
@@ -24,7 +25,9 @@ view Home() at "/" in Shell {
   live me = await Server.account.me()
 
   task go_on {
-    router.replace(if @me.teaches { "/lessons" } else { "/my-words" })
+    router.replace(
+      if @me.coordinates { "/overview" } else if @me.teaches { "/lessons" } else { "/my-words" }
+    )
   }
 }
 

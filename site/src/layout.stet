@@ -32,6 +32,9 @@ pub view Shell(children: view()) in Layout {
     <header>
       <a class="brand" href="/"><Icon name={icons.audio_lines}/>"Speakers' Register"</a>
       <nav>
+        if @me.coordinates {
+          <NavLink section="overview"><Icon name={icons.sunrise}/>"Overview"</NavLink>
+        }
         if @me.is_heard or not @me.teaches {
           <NavLink section="my-words"><Icon name={icons.mic}/>"My words"</NavLink>
         }
