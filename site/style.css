@@ -42,8 +42,9 @@ label.inline { display: flex; align-items: center; gap: 0.5rem; white-space: now
 .register td { padding-block: 0.7rem }
 
 /* Some words, and the button that goes with them. */
-.card-head { display: flex; flex-wrap: wrap; align-items: center; gap: 0.75rem 1.5rem; margin: 0 }
+.card-head { display: flex; flex-wrap: wrap; align-items: center; gap: 0.75rem 1.5rem }
 .card-head > :first-child { flex: 1 1 16rem; display: grid; gap: 0.3rem; justify-items: start }
+.card :is(h3, p) { margin-block: 0 }
 .card h3 { font-size: 1.35rem }
 
 .card h3 a { color: inherit; text-decoration-color: var(--input) }
@@ -61,7 +62,7 @@ label.inline { display: flex; align-items: center; gap: 0.5rem; white-space: now
 
 /* ## Lessons */
 .lesson { display: grid; grid-template-columns: auto minmax(0, 1fr); gap: 1.2rem; align-items: start }
-.flagged { border-inline-start: 4px solid var(--destructive) }
+.flagged { border-color: color-mix(in srgb, var(--destructive) 45%, var(--border)) }
 .date-tile { display: grid; width: 3.8rem; padding: 0.5rem; border-radius: var(--radius); background: var(--muted); text-align: center; font-size: 0.8rem; line-height: 1.2 }
 .date-tile strong { font: bold 1.7rem/1.1 var(--font-heading) }
 .title-and-date { display: flex; flex-wrap: wrap; gap: 1rem }
@@ -69,13 +70,20 @@ label.inline { display: flex; align-items: center; gap: 0.5rem; white-space: now
 .chosen { flex: 1; min-width: 0; padding-block: 0.4rem }
 .picker { width: 38rem }
 .picker [role=listbox] { max-height: 50dvh; overflow-y: auto }
-.picker-group { margin-block: 0.7rem 0.2rem; color: var(--primary-text); font-size: 0.85rem; font-weight: 600 }
+.picker input { width: 100% }
+.picker [role=option] { padding-block: 0.4rem }
+.picker .picker-group { margin: 0.7rem 0.6rem 0.2rem; color: var(--primary-text); font-size: 0.85rem; font-weight: 600 }
 
 /* ## The overview */
-.matters { --gap: 1.5rem }
-.matters > section { --gap: 0.5rem }
+.attention { display: grid; gap: 2.5rem; align-items: start; margin-top: 1.5rem }
+.matters { gap: 2rem }
+.matters > section { gap: 0.5rem }
+
+@media (width >= 60rem) { .attention { grid-template-columns: minmax(0, 2fr) minmax(0, 1fr) } }
 
 /* ## Giving permission */
+.caption { color: var(--muted-foreground); font-size: 0.85rem; font-weight: 600 }
+.dependent { gap: 0.4rem }
 .end-date { align-items: end }
 .months { display: grid; grid-template-columns: repeat(auto-fill, minmax(8.5rem, 1fr)); gap: 0.5rem }
 .months label { padding: 0.7rem; border: 1px solid var(--input); border-radius: var(--radius); cursor: pointer }

@@ -165,7 +165,7 @@ fn State.check_not_refused(self, passage_id: Str, day: Date) {
   if refusers.is_empty() { return }
   why = permission.obstacles(refusers, day).map(it => wording.explain(it, day)).join(" ")
   fail calls.invalid(
-    "“{passage.title}” can't be in this lesson. {why} Replace or remove it.",
+    "“{passage.title}” kept the lesson from being saved. {why} Replace or remove it, and save again.",
     field: "passage_ids",
   )
 }

@@ -4,23 +4,30 @@ import locale
 import ../../share/permission { Answer, Reason }
 import ../../src/permissions { DependentLesson }
 
-pub view DependentLessons(lessons: [DependentLesson], answer: Answer) {
-  <ul class="marked dependent" aria-label="Lessons">
-    for i, lesson in lessons key i {
-      reason = answer.reason_against(lesson.date)
-      <li>
-        if reason is none {
-          <Icon name={icons.circle_check} class="yes"/>
-        } else {
-          <Icon name={icons.circle_slash} class="warning"/>
-        }
-        <div>
-          <span>"{locale.date(lesson.date)}: {lesson.title}, with {lesson.teacher}"</span>
-          <small class="hint">{meaning(reason)}</small>
-        </div>
-      </li>
-    }
-  </ul>
+pub view DependentLessons(
+  lessons: [DependentLesson],
+  answer: Answer,
+  caption: Str = "Lessons that list it",
+) {
+  <div class="stack dependent">
+    <p class="caption">{caption}</p>
+    <ul class="marked">
+      for i, lesson in lessons key i {
+        reason = answer.reason_against(lesson.date)
+        <li>
+          if reason is none {
+            <Icon name={icons.circle_check} class="yes"/>
+          } else {
+            <Icon name={icons.circle_slash} class="warning"/>
+          }
+          <div>
+            <span>"{locale.date(lesson.date)}: {lesson.title}, with {lesson.teacher}"</span>
+            <small class="hint">{meaning(reason)}</small>
+          </div>
+        </li>
+      }
+    </ul>
+  </div>
 }
 
 // These say what will happen, and are worded so as not to press anyone to agree.

@@ -104,8 +104,11 @@ view Preview(terms: Terms, lessons: [DependentLesson], today: Date) {
     </p>
     <YearStrip answers={[Answer.granted(terms)]} today={today}/>
     if not lessons.is_empty() {
-      <p>"If you save this:"</p>
-      <DependentLessons lessons={lessons} answer={:granted(terms)}/>
+      <DependentLessons
+        lessons={lessons}
+        answer={:granted(terms)}
+        caption="What that would mean for lessons"
+      />
     }
   </div>
 }

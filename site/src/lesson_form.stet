@@ -100,7 +100,8 @@ view PlanFields(edit plan: Draft<Plan>, register: Register, replace: Text? = non
     />
   </fieldset>
   <label>
-    "Notes, which speakers don't see (optional)" <textarea value={edit @plan.notes}></textarea>
+    "Notes for yourself and the coordinators (optional)"
+    <textarea value={edit @plan.notes}></textarea>
   </label>
   <footer>
     <button type="button" on.click={on.cancel()}>"Cancel"</button>

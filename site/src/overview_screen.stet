@@ -52,8 +52,8 @@ view OverviewScreen() at "/overview" in Shell {
         <div><dt>"Permissions ending soon"</dt><dd>"{@ending.size}"</dd></div>
         <div><dt>"Answers awaited"</dt><dd>"{@unanswered.size}"</dd></div>
       </dl>
-      <div class="columns">
-        <section class="wide stack">
+      <div class="attention">
+        <section class="stack">
           <h2>"Lessons that need changes"</h2>
           if @affected.is_empty() {
             <p class="empty">"No coming lesson has a passage to replace."</p>

@@ -15,7 +15,7 @@ view NewPassageScreen() at "/passages/new" in Shell {
   var draft = Draft<Details>.blank()
 
   <title>"List a passage"</title>
-  <main class="flow narrow">
+  <main class="flow reading">
     <h1>"List a passage"</h1>
     <form
       class="card"
@@ -50,7 +50,7 @@ view EditPassageScreen(id: Text) at "/passages/{id}/edit" in Shell {
   }
 
   <title>"Edit a passage"</title>
-  <main class="flow narrow">
+  <main class="flow reading">
     <header>
       <hgroup>
         <h1>"Edit a passage"</h1>

@@ -54,8 +54,16 @@ view PassagesScreen(edit on_day: Date? = none) at "/passages" in Shell {
     <RegisterTable passages={@register.passages} day={@day} today={@register.today}>
       <label class="inline">
         "Check a day"
-        <input type="date" min="{@register.today}" value={edit @on_day}/>
+        <input
+          type="date"
+          min="{@register.today}"
+          value={@on_day else @register.today}
+          on.change={@on_day = value}
+        />
       </label>
+      if @on_day is some(asked) and asked < @day {
+        <small class="hint">"That day has passed, so this shows today."</small>
+      }
     </RegisterTable>
   </main>
 }
@@ -67,7 +75,7 @@ view RegisterTable(passages: List<Passage>, day: Date, today: Date, children: vi
     data_table.column("title", "Passage", cell_class: "wrap", also_shows: ["speakers", "about"]),
     data_table.column(
       "is_usable",
-      "On {locale.date(day)}",
+      "Usable on {locale.date(day)}",
       options: usable_or_not,
       cell_class: "wrap",
     ),

@@ -59,6 +59,10 @@ test "a teacher sees only the days that everyone permits, and a withdrawal as it
     expect tab.texts(verdicts)
       == ["Not usable", "Wil's permission only runs through March 1, 2027.", "Usable"]
 
+    tab.type("Check a day", "2027-02-01")
+    expect tab.is_visible("That day has passed, so this shows today.")
+      and tab.texts(verdicts)[0] == "Usable"
+
     tab.click("Fire")
     expect permitted_months(tab, ".together")
       == ["November 2027: yes", "December 2027: through day 20"]
