@@ -1,6 +1,7 @@
 // What the server saves. The tables are private to this module, so the rest of the server reads
-// them through access.stet and edits them through changes.stet. Every edit has to pass rules.stet.
-part access, changes, rules
+// them through access.stet and edits them through changes/. Every edit has to pass rules.stet, so
+// those functions first refuse, in a person's own words, whatever would break a rule.
+part access, changes/answers, changes/lessons, changes/passages, rules
 
 import calls
 import time { Date }

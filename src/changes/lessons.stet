@@ -1,0 +1,48 @@
+// The edits to lessons. access.stet says whose lessons a teacher may open.
+part of state
+
+pub fn State.add_lesson(edit self, tx: Tx, id: Str, lesson: Lesson) {
+  if not roles.teaches(tx.role) { fail calls.forbidden("Only a teacher can plan a lesson.") }
+  @check_lesson(lesson, today(tx.now))
+  @lessons.insert(id, lesson)
+}
+
+pub fn State.put_lesson(edit self, tx: Tx, id: Str, lesson: Lesson) {
+  @check_lesson(lesson, today(tx.now))
+  @lessons.put(id, lesson)
+}
+
+pub fn State.remove_lesson(edit self, id: Str) { @lessons.remove(id) }
+
+fn State.check_lesson(self, lesson: Lesson, first_day: Date) {
+  claim if succeeds { lesson.date >= first_day }
+  claim if succeeds {
+    every id in lesson.passage_ids { nobody_refuses(self, id, lesson.date) }
+  }
+
+  if lesson.date < first_day {
+    fail calls.invalid("That day has passed. Choose today or a later day.", field: "date")
+  }
+
+  if Set.of(lesson.passage_ids).size < lesson.passage_ids.size {
+    fail calls.invalid("List each passage once.", field: "passage_ids")
+  }
+
+  for id in lesson.passage_ids { @check_not_refused(id, lesson.date) }
+}
+
+fn State.check_not_refused(self, passage_id: Str, day: Date) {
+  claim succeeds == nobody_refuses(self, passage_id, day)
+
+  passage = @passages.get(passage_id) else fail calls.invalid(
+    "One of those passages is no longer in the register.",
+    field: "passage_ids",
+  )
+  refusers = @voices_in(passage_id).filter(voice => voice.answer.refuses(day))
+  if refusers.is_empty() { return }
+  why = permission.obstacles(refusers, day).map(it => wording.explain(it, day)).join(" ")
+  fail calls.invalid(
+    "“{passage.title}” kept the lesson from being saved. {why} Replace or remove it, and save again.",
+    field: "passage_ids",
+  )
+}
