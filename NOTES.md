@@ -6,7 +6,7 @@ Each has the answer that the app gives today.
 1. **May anyone but the speaker withdraw?** The brief keeps only granting and renewing for the speaker. So a coordinator may write down a withdrawal for a speaker who phones or stops by. The history names the coordinator, and only the speaker can give permission again.
 2. **What happens when a speaker dies or leaves?** Nobody inherits their say. Their permissions run to their end dates. If a coordinator closes the account, they're withdrawn at once, since the speaker could no longer withdraw them.
 3. **May a lesson be planned ahead of an answer or a renewal?** Yes, or no lesson could depend on a renewal. The passage shows as needing to be replaced until the speaker says yes.
-4. **Does correcting a passage's title end its permissions?** No. The change is written in the history of everyone who is heard in it.
+4. **Does correcting a passage's title, description or whereabouts end its permissions?** No. The change is written in the history of everyone who is heard in it.
 5. **Whose calendar is it?** A day begins and ends in Oklahoma (America/Chicago). A program in North Carolina would change one line in src/today.stet.
 
 ## Rules that must always hold

@@ -3,7 +3,7 @@ import server/scenarios { wait }
 import ../share/permission { winter }
 import ./account { signed_in }
 import ./main { play }
-import ./passages { change_passage, details, listed }
+import ./passages { Details, change_passage, details, listed }
 import ./people { invited }
 import ./permissions { allow }
 
@@ -49,5 +49,20 @@ test "taking a silent speaker off a passage leaves a trace" {
     entries = admin.send(Server.history.of_passage(fire))
     expect entries.map(it => it.speaker) == ["Wil", "Ada", "Ada"]
     expect entries.map(it => it.event) == [:listed, :taken_off, :listed]
+  })
+}
+
+test "a speaker can tell if their passage is described or filed differently" {
+  play(() => {
+    (admin, (ada, ada_id)) = (signed_in("admin"), invited("Ada"))
+    fire = listed(admin, "Fire", [ada_id])
+    change_passage(admin, fire, Details {
+      ..details("Fire", [ada_id]),
+      about: "Sung",
+      kept_at: "Tape 9",
+    })
+
+    expect ada.open_tab("/my-words/{fire}").texts(css(".history span"))[..2]
+      == ["Coordinator changed where the recording is kept.", "Coordinator added a description."]
   })
 }

@@ -61,8 +61,8 @@ pub LessonIndexes is store.Indexes<Text, Lesson> {
   }
 }
 
-// A change of title or description holds what it was before.
-pub type Event = listed | taken_off | retitled(Text) | described(Text) | answered(Answer)
+// A change of title or description holds what it was before. `moved` is a change of `kept_at`.
+pub type Event = listed | taken_off | retitled(Text) | described(Text) | moved | answered(Answer)
 
 pub data HistoryEntry { at: Moment, author_id: Text, event: Event }
 

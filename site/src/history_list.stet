@@ -41,6 +41,7 @@ fn describe(entry: Entry) -> Text {
     :retitled(old_title) => "{author} changed the title from “{old_title}”."
     :described(old_about) if old_about.is_blank() => "{author} added a description."
     :described(old_about) => "{author} changed the description from “{old_about}”."
+    :moved => "{author} changed where the recording is kept."
     :answered(:granted(terms)) => "{speaker} permitted it {terms_text(terms)}."
     :answered(:not_me) => "{speaker} said that it isn't their voice."
     :answered(_) if entry.author is not none =>

@@ -45,6 +45,7 @@ fn events_between(saved: Passage, edited: Passage) -> List<(Text, Event)> {
     events.extend(staying.map(id => (id, Event.described(saved.about))))
   }
 
+  if saved.kept_at != edited.kept_at { events.extend(staying.map(id => (id, Event.moved))) }
   for id in saved.speaker_ids.filter(it => not staying.has(it)) { events.push((id, :taken_off)) }
   for id in edited.speaker_ids.filter(it => not staying.has(it)) { events.push((id, :listed)) }
   events
