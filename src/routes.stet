@@ -5,6 +5,7 @@ import ./account
 import ./account_mail
 import ./history
 import ./lessons
+import ./mailing
 import ./passages
 import ./people
 import ./permissions
@@ -29,6 +30,7 @@ pub fn add(edit router: backend.Router) {
   reset.add_routes(edit router)
   backend.add_sign_out(edit router, database)
   router.background(() => account_mail.send_links(database))
+  mailing.add_jobs(edit router)
 }
 
 // Says who sent each request.

@@ -1,7 +1,7 @@
 // What the server saves. The tables are private to this module, so the rest of the server reads
 // them through access.stet and edits them through changes/. Every edit has to pass rules.stet, so
 // those functions first refuse, in a person's own words, whatever would break a rule.
-part access, changes/answers, changes/lessons, changes/passages, rules
+part access, changes/answers, changes/lessons, changes/passages, notices, rules
 
 import calls
 import time { Date }
@@ -75,6 +75,7 @@ pub type State {
 
   // By passage, and then in order. Each entry belongs to the speaker whom it concerns.
   history: store.Table<(Text, Text), Private<HistoryEntry>> = store.Table(),
+  alerts: store.Table<Text, Alert, store.InMemory, AlertIndexes> = store.Table(),  // by teacher
 }
 
 pub State is store.Tables
@@ -99,7 +100,7 @@ pub State is saved_state.Stored {
   // is saved.
   fn rules(before: State, after: State, edit tx: Tx) {
     // A new table won't compile until it's listed here, as a reminder to give it a rule.
-    State { names: _, passages: _, decisions: _, lessons: _, history: _ } = after
+    State { names: _, passages: _, decisions: _, lessons: _, history: _, alerts: _ } = after
 
     tx.guard_rule(
       "only a coordinator sets someone else's name",

@@ -26,9 +26,14 @@ pub fn State.withdraw_all_for(edit self, edit tx: Tx, speaker_id: Str) {
 }
 
 fn State.put_answer(edit self, edit tx: Tx, passage_id: Str, speaker_id: Str, answer: Answer) {
-  revision = @decision(passage_id, speaker_id).revision + 1
-  @decisions.put((passage_id, speaker_id), Decision { answer, revision })
+  previous = @decision(passage_id, speaker_id)
+  @decisions.put((passage_id, speaker_id), Decision { answer, revision: previous.revision + 1 })
   @record(edit tx, passage_id, speaker_id, :answered(answer))
+
+  // A lesson that was waiting for this speaker is affected by their no, too.
+  @alert_teachers(tx, passage_id, day => {
+    not answer.permits(day) and answer.reason_against(day) != previous.answer.reason_against(day)
+  })
 }
 
 fn State.record(edit self, edit tx: Tx, passage_id: Str, speaker_id: Str, event: Event) {
