@@ -10,20 +10,53 @@ import ../share/wording { long_date }
 import ./mail_settings
 import ./roles
 import ./state { State, database }
-import ./today { today }
+import ./today { local_zone, today }
 
 // A job holds only the id of the person to mail. What to tell them is read as it's sent.
 data TeacherAlerts {}
 TeacherAlerts is jobs.Queue { name = "teacher alerts" }
 
+data SpeakerReminders {}
+SpeakerReminders is jobs.Queue { name = "speaker reminders" }
+
 pub fn add_jobs(edit router: backend.Router) {
   router.background(() => jobs.when_due(database, db => db.alert_times(), queue_alert))
   router.background(() => TeacherAlerts {}.run_calls(database, :one_peer, job => alert(job.value)))
+  router.background(
+    () => jobs.daily(database, "morning mail", local_zone, queue_morning_mail, hour: 9)
+  )
+  router.background(
+    () => SpeakerReminders {}.run_calls(database, :one_peer, job => remind(job.value))
+  )
 }
 
 fn queue_alert(edit db: State, edit tx: Tx, teacher_id: Str) {
   db.clear_alert(teacher_id)
   TeacherAlerts {}.add(edit tx, teacher_id, teacher_id)
+}
+
+fn queue_morning_mail(edit db: State, edit tx: Tx) {
+  day = today(tx.now)
+  for id in db.teachers_for_last_call(day) { TeacherAlerts {}.add(edit tx, id, id) }
+  for id in db.take_reminders(day) { SpeakerReminders {}.add(edit tx, id, id) }
+}
+
+fn remind(speaker_id: Str) fails error.Error {
+  state.Outstanding { unanswered, ending } =
+    database.state().outstanding(speaker_id, today(Clock.now()))
+  if unanswered + ending == 0 { return }
+  var text = "Osiyo,\n\n"
+  if unanswered > 0 {
+    text += "- Recordings of you that are waiting for your answer: {unanswered}\n"
+  }
+
+  if ending > 0 {
+    text += "- Permissions of yours that end within {state.reminder_days} days: {ending}\n"
+  }
+
+  link: Href = "{mail_settings.site_url()}/my-words"
+  text += "\nIt's your choice. If you do nothing, no permission is given or renewed.\n{link}\n"
+  send(speaker_id, "Your recorded words", text)
 }
 
 fn alert(teacher_id: Str) fails error.Error {

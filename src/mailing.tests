@@ -2,9 +2,9 @@ import server/scenarios { Checkpoint, checkpoint, kill, last_as_reply, start, wa
 import ./account { signed_in }
 import ./lessons { planned }
 import ./main { play }
-import ./passages { change_passage, details }
+import ./passages { change_passage, details, listed }
 import ./people { invited }
-import ./permissions { allow }
+import ./permissions { ada_and_her_story, allow, question_for }
 import ./screens/sample { Program, program }
 
 with scenarios
@@ -54,5 +54,39 @@ test "a teacher is mailed if a permission is shortened or a speaker is added, bu
     change_passage(admin, beans, details("Beans", speaker_ids + [wil_id]))
     wait(5m)
     expect mail_count("tom", since) == 2
+  })
+}
+
+test "a speaker is reminded once of a question and once of an end date, and silence renews nothing" {
+  play(() => {
+    (ada, fire) = ada_and_her_story()
+    since = checkpoint()
+    wait(72h)
+    expect mail_count("ada", since) == 1
+    expect last_mail("ada", since).contains("waiting for your answer: 1")
+
+    // It's early on March 4, so tomorrow morning is 30 days before the end.
+    allow(ada, fire, "2027-04-04")
+    granted = question_for(ada, fire)
+    wait(24h)
+    expect mail_count("ada", since) == 1
+    wait(24h)
+    expect mail_count("ada", since) == 2 and last_mail("ada", since).contains("within 30 days: 1")
+
+    wait(24h * 40)
+    expect mail_count("ada", since) == 2 and question_for(signed_in("Ada"), fire) == granted
+  })
+}
+
+test "a teacher gets a last call three days before a lesson that's still waiting for a yes" {
+  play(() => {
+    (Program { tom, beans, .. }, (_, wil_id)) = (program(), invited("Wil"))
+    _ = planned(tom, "2027-03-04", [beans])
+    _ = planned(tom, "2027-03-05", [listed(signed_in("admin"), "Song", [wil_id])])
+    since = checkpoint()
+    wait(24h)
+    expect mail_count("tom", since) == 0
+    wait(24h)
+    expect mail_count("tom", since) == 1 and last_mail("tom", since).contains("- March 5, 2027")
   })
 }

@@ -27,15 +27,58 @@ fn State.alert_teachers(edit self, tx: Tx, passage_id: Str, is_lost: fn(Date) ->
 pub fn State.alert_times(self) -> store.Times<Text> { @alerts.times(it => it.due) }
 pub fn State.clear_alert(edit self, teacher_id: Str) { @alerts.remove(teacher_id) }
 
+fn State.needs_changes(self, lesson: Lesson) -> Bool {
+  lesson.passage_ids.any(id => not permission.obstacles(@voices_in(id), lesson.date).is_empty())
+}
+
 // The days of a teacher's coming lessons that have a passage to replace.
 pub fn State.days_needing_changes(self, teacher_id: Str, day: Date) -> List<Date> {
   coming = @lessons.all_by(it => it.date).from(day).values()
-  affected = coming.filter(lesson => {
-    lesson.teacher_id == teacher_id
-      and lesson.passage_ids.any(
-        id => not permission.obstacles(@voices_in(id), lesson.date).is_empty()
-      )
-  })
+  coming.filter(it => it.teacher_id == teacher_id and @needs_changes(it)).map(it => it.date)
+}
 
-  affected.map(lesson => lesson.date)
+const last_call_days = 3
+
+// A lesson may be waiting for a yes that never comes, so its teacher gets a last call.
+pub fn State.teachers_for_last_call(self, day: Date) -> Set<Text> {
+  lesson_day = day.plus_days(last_call_days) else return Set()
+  lessons = @lessons.all_with_key(it => it.date, lesson_day).values()
+  Set.of(lessons.filter(lesson => @needs_changes(lesson)).map(lesson => lesson.teacher_id))
+}
+
+// ## For speakers
+
+pub const reminder_days = 30
+
+fn is_ending(answer: Answer, day: Date) -> Bool {
+  answer is :granted(terms) and 0 <= time.days_between(day, terms.until) <= reminder_days
+}
+
+// Returns the speakers who have something new to be reminded of. Each answer, or lack of one, is
+// only brought up once, since someone who stays silent may mean to.
+pub fn State.take_reminders(edit self, day: Date) -> Set<Text> {
+  var speaker_ids = Set<Text>()
+  for (passage_id, passage) in @passages.all().to_list() {
+    for speaker_id in passage.speaker_ids {
+      Decision { answer, revision } = @decision(passage_id, speaker_id)
+      is_new = @reminded.get((passage_id, speaker_id)) != revision
+      if is_new and (answer is :silent or is_ending(answer, day)) {
+        @reminded.put((passage_id, speaker_id), revision)
+        speaker_ids.add(speaker_id)
+      }
+    }
+  }
+
+  speaker_ids
+}
+
+pub data Outstanding { unanswered: Int, ending: Int }
+
+pub fn State.outstanding(self, speaker_id: Str, day: Date) -> Outstanding {
+  passage_ids = @passages.all_with_key(it => it.speaker, speaker_id).keys()
+  answers = passage_ids.map(id => @decision(id, speaker_id).answer)
+  Outstanding {
+    unanswered: answers.count(answer => answer is :silent),
+    ending: answers.count(answer => is_ending(answer, day)),
+  }
 }

@@ -76,6 +76,9 @@ pub type State {
   // By passage, and then in order. Each entry belongs to the speaker whom it concerns.
   history: store.Table<(Text, Text), Private<HistoryEntry>> = store.Table(),
   alerts: store.Table<Text, Alert, store.InMemory, AlertIndexes> = store.Table(),  // by teacher
+
+  // By passage and speaker. This is the revision of the answer that they were last reminded of.
+  reminded: store.Table<(Text, Text), Int> = store.Table(),
 }
 
 pub State is store.Tables
@@ -100,7 +103,8 @@ pub State is saved_state.Stored {
   // is saved.
   fn rules(before: State, after: State, edit tx: Tx) {
     // A new table won't compile until it's listed here, as a reminder to give it a rule.
-    State { names: _, passages: _, decisions: _, lessons: _, history: _, alerts: _ } = after
+    State { names: _, passages: _, decisions: _, lessons: _, history: _, alerts: _, reminded: _ } =
+      after
 
     tx.guard_rule(
       "only a coordinator sets someone else's name",
