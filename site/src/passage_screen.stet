@@ -6,10 +6,12 @@ import widgets/dialog
 import ../../share/permission { Voice, obstacles }
 import ../../src/account
 import ../../src/history
+import ../../src/lessons
 import ../../src/passages
 import ./answers { AnswerBadge, terms_text }
 import ./history_list { HistoryList }
 import ./layout { BackLink, Shell }
+import ./lesson_card { LessonCard }
 import ./verdict { Verdict }
 import ./year_strip { YearStrip }
 
@@ -17,6 +19,8 @@ view PassageScreen(id: Text) at "/passages/{id}" in Shell {
   live me = await Server.account.me()
   live shown = await Server.passages.one(id)
   live entries = await Server.history.of_passage(id)
+  live schedule = await Server.lessons.coming()
+  live listing = @schedule.lessons.filter(lesson => lesson.plan.passage_ids.has(id))
   live details = @shown.passage.details
   live voices = @shown.passage.voices
 
@@ -53,6 +57,20 @@ view PassageScreen(id: Text) at "/passages/{id}" in Shell {
         </VoiceCard>
       }
     </section>
+    if not @listing.is_empty() {
+      <section class="stack">
+        <h2>
+          if @me.coordinates {
+            "Coming lessons that list it"
+          } else {
+            "Your coming lessons that list it"
+          }
+        </h2>
+        for lesson in @listing {
+          <LessonCard lesson={lesson} today={@shown.today} shows_teacher={@me.coordinates}/>
+        }
+      </section>
+    }
     if @me.coordinates { <HistoryList entries={@entries}/> }
   </main>
 }

@@ -61,3 +61,12 @@ test "a past lesson isn't judged by today's answers" {
     expect tab.texts(css("h3, .verdict, .badge")) == ["Corn"] and not tab.is_visible("Delete")
   })
 }
+
+test "a passage's screen has the lessons that list it" {
+  play(() => {
+    Program { tom, corn, beans, .. } = program()
+    _ = planned(tom, "2027-04-01", [beans, corn], "Both")
+    _ = planned(tom, "2027-04-02", [beans], "Only beans")
+    expect tom.open_tab("/passages/{corn}").texts(css(".lesson h3")) == ["Both"]
+  })
+}
