@@ -1,12 +1,14 @@
+import calls { Seen }
 import server/access_test { Customer }
+import server/request_search
 import server/scenarios { anonymous }
 import server/two_worlds
 import ./account { signed_in }
 import ./lessons { Plan, plan_for, planned }
 import ./main { play }
-import ./passages { listed }
-import ./permissions { allow }
-import ./people { invited }
+import ./passages { delete_passage, listed }
+import ./permissions { allow, question_for }
+import ./people { id_of, invited }
 
 // This fails if a speaker can see or change what's another's, or use what's only for teachers and
 // coordinators. It finds each export by itself.
@@ -15,18 +17,27 @@ test "each route keeps speakers apart" with scenarios {
   access_test.run(play, set_up_users, [:shared("/_calls/reset/*")])
 }
 
+// This sends generated requests, moves the clock and restarts the server. It fails on a 500, which
+// would mean that a mutation lacks a refusal that someone could understand.
+test "no request breaks a rule" (seed: request_search.Seed) with scenarios {
+  set_time_limit(5m)
+  request_search.run(play, seed, set_up_users)
+}
+
 // This plays a scene twice, changing only a secret, and fails if any route then sends an outsider
 // something different.
 test "only a coordinator can tell what someone's email address is" with scenarios {
   set_time_limit(5m)
   two_worlds.run(play, worlds => {
-    (admin, (tom, _)) = (signed_in("admin"), invited("Tom", :teacher))
+    (admin, (tom, tom_id)) = (signed_in("admin"), invited("Tom", :teacher))
+    fire = listed(admin, "First Fire", [tom_id])
     _ = worlds.secretly_either(
       owner: admin,
-      outsiders: [tom, anonymous()],
+      outsiders: [copy tom, anonymous()],
       () => admin.post_call(Server.people.invite("Ada", "ada@example.com", :speaker)),
       () => admin.post_call(Server.people.invite("Ada", "amy@example.com", :speaker)),
     )
+    allow(tom, fire, "2027-12-31")
   })
 }
 
@@ -43,6 +54,15 @@ fn set_up_users(name: Str) -> Customer {
     (invited("teacher-{name}", :teacher), invited("left-{name}", :coordinator))
   story = listed(admin, "The story of {name}", [speaker_id, leaver_id])
   allow(speaker, story, "2027-12-31")
+
+  // These give the search an example of each request that it doesn't find by itself.
+  mistake = listed(admin, "Not by {name}", [speaker_id])
+  speaker.send(Server.permissions.say_not_me(Seen.of(question_for(speaker, mistake))))
+  delete_passage(admin, mistake)
+  admin.send(Server.people.invite("new-{name}", "new-{name}@example.com", :speaker))
+  newcomer_id = id_of(admin, "new-{name}")
+  admin.send(Server.people.set_role(newcomer_id, :teacher))
+
   _ = planned(teacher, "2027-04-05", [story], "A lesson for {name}")
   Customer {
     people: [speaker],

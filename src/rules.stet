@@ -68,6 +68,13 @@ fn lessons_respect_refusals(before: State, after: State) -> Bool {
 }
 
 fn nobody_refuses(db: State, passage_id: Str, day: Date) -> Bool {
+  // The edits' claims use this too, so the harm is spelled out here from the saved rows alone.
+  claim if result and db.passages.row(passage_id) is some(saved) {
+    every id in saved.speaker_ids {
+      db.decisions.row((passage_id, id))?.answer is not some(:withdrawn)
+    }
+  }
+
   db.passages.get(passage_id) is some(passage)
     and passage.speaker_ids.all(id => not db.decision(passage_id, id).answer.refuses(day))
 }

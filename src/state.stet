@@ -192,6 +192,11 @@ fn State.voices_in(self, passage_id: Str) -> List<Voice> {
 }
 
 fn State.is_heard(self, passage_id: Str, speaker_id: Str) -> Bool {
+  // The rules and the edits both call this, so only this claim would notice a mistake in it.
+  claim result
+    == (@passages.row(passage_id) is some(saved)
+      and any id in saved.speaker_ids { id == speaker_id })
+
   @passages.get(passage_id) is some(passage) and passage.speaker_ids.has(speaker_id)
 }
 

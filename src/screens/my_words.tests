@@ -159,3 +159,17 @@ test "a permission that nobody renews ends, even with a lesson waiting on it" {
     expect tom.open_tab("/lessons/{lesson}").is_visible("Needs replacing")
   })
 }
+
+test "a speaker whose open form has been overtaken by a withdrawal is told before it's sent" {
+  play(() => {
+    (ada, fire) = ada_and_her_story()
+    allow(ada, fire, "2027-12-31")
+    tab = ada.open_tab("/my-words/{fire}")
+    tab.click("5 years")
+    ada.send(Server.permissions.withdraw(fire))
+    wait(5s)
+    tab.press_in("Last day that it may be used", "enter")
+    expect tab.has_text(css("body"), "changed since")
+      and question_for(ada, fire).answer == :withdrawn
+  })
+}
