@@ -90,3 +90,14 @@ test "a teacher gets a last call three days before a lesson that's still waiting
     expect mail_count("tom", since) == 1 and last_mail("tom", since).contains("- March 5, 2027")
   })
 }
+
+test "no mail goes to a closed account" {
+  play(() => {
+    (admin, (_, ada_id)) = (signed_in("admin"), invited("Ada"))
+    _ = listed(admin, "Song", [ada_id])
+    admin.send(Server.people.set_disabled(ada_id, true))
+    since = checkpoint()
+    wait(24h)
+    expect mail_count("ada", since) == 0
+  })
+}

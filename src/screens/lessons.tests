@@ -3,9 +3,12 @@ import calls { Seen }
 import test_tabs { css }
 import server/scenarios { becomes_true, wait }
 import ../../share/permission { Terms, terms }
+import ../account { signed_in }
 import ../lessons { planned }
 import ../main { play }
-import ../permissions { question_for }
+import ../passages { listed }
+import ../people { invited }
+import ../permissions { allow, question_for }
 import ./sample { Program, program }
 
 with scenarios, test_tabs
@@ -68,5 +71,24 @@ test "a passage's screen has the lessons that list it" {
     _ = planned(tom, "2027-04-01", [beans, corn], "Both")
     _ = planned(tom, "2027-04-02", [beans], "Only beans")
     expect tom.open_tab("/passages/{corn}").texts(css(".lesson h3")) == ["Both"]
+  })
+}
+
+test "today's lesson is still checked, against the last of a passage's speakers too" {
+  play(() => {
+    (admin, (ada, ada_id), (wil, wil_id)) = (signed_in("admin"), invited("Ada"), invited("Wil"))
+    talk = listed(admin, "Talk", [ada_id, wil_id])
+    for speaker in [copy ada, copy wil] { allow(speaker, talk, "2027-12-31") }
+    tab = admin.open_tab("/lessons/{planned(admin, "2027-03-01", [talk])}")
+    expect tab.is_visible("Ready")
+    wil.send(Server.permissions.withdraw(talk))
+    expect becomes_true(5s, () => tab.is_visible("1 passage to replace"))
+    expect tab.texts(css(".verdict > *")) == ["Needs replacing", "Wil has withdrawn permission."]
+
+    // Ada sees that Wil is heard and that there's a lesson, but not what he has said.
+    hers = ada.open_tab("/my-words/{talk}")
+    expect hers.has_text(css("hgroup"), "Also heard: Wil.")
+    expect hers.texts(css(".present .badge, .present li span"))
+      == ["Permission given", "Mar 1, 2027: Stories, with Coordinator"]
   })
 }

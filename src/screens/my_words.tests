@@ -157,6 +157,12 @@ test "a permission that nobody renews ends, even with a lesson waiting on it" {
     expect ada.open_tab("/")
       .is_visible("Your permission ended on March 2, 2027. Nobody may use it unless you renew.")
     expect tom.open_tab("/lessons/{lesson}").is_visible("Needs replacing")
+    expect tom.open_tab("/passages/{corn}").texts(css("article .row .badge")) == ["Ended"]
+
+    // With no lesson left to wait on it, it's no longer brought up as a renewal.
+    wait(48h)
+    expect ada.open_tab("/").texts(css("h2, h3"))
+      == ["Permitted 2", "Beans", "Fire", "Not in use 1", "Corn"]
   })
 }
 

@@ -1,6 +1,6 @@
 // The register's screens, through the page. A scene starts on March 1, 2027.
 import test_tabs { BrowserTab, css }
-import server/scenarios { becomes_true }
+import server/scenarios { becomes_true, wait }
 import ../../share/permission { winter }
 import ../account { signed_in }
 import ../main { play }
@@ -8,6 +8,7 @@ import ../passages { listed }
 import ../people { invited }
 import ../permissions { allow }
 import ./my_words { permitted_months }
+import ./sample { Program, program }
 
 with scenarios, test_tabs
 
@@ -91,5 +92,19 @@ test "a coordinator writes down a withdrawal for a speaker, and a teacher can't"
     expect tab.is_visible("Ada has withdrawn permission.")
     expect ada.open_tab("/my-words/{fire}")
       .is_visible("Coordinator withdrew permission on Ada's behalf.")
+  })
+}
+
+test "the register can be narrowed to what's usable, or searched by speaker" {
+  play(() => {
+    Program { tom, .. } = program()
+    _ = listed(signed_in("admin"), "Song", [invited("Wil").1])
+    tab = tom.open_tab("/passages")
+    tab.type(css("input[type=search]"), "ada")
+    wait(1s)
+    expect tab.texts(css(".passage-title")) == ["Beans", "Corn", "Fire"]
+    tab.click(css("button:not(th *)", showing: "Usable on"))
+    tab.click(css("label", showing: "Not usable"))
+    expect tab.texts(css(".passage-title")) == ["Fire"]
   })
 }
