@@ -1,4 +1,4 @@
-// The mail that shows that an address is someone's: a link to choose a password.
+// The mail with a link to choose a password, which also shows that an address is someone's.
 import calls
 import logging
 import server/mail
@@ -26,7 +26,7 @@ pub fn send_links<D: members.Database>(database: D) {
       database,
       code => link_text(site_url, code, "an hour"),
       subject: "Reset your password",
-      invitation_text: code => link_text(site_url, code, "a week of being invited"),
+      invitation_text: code => "{link_text(site_url, code, "a week of being invited")}\n{welcome}",
       invitation_subject: "You're invited to the Speakers' Register",
     )
   }
@@ -37,5 +37,7 @@ fn link_text(site_url: Href, code: Str, limit: Str) -> Text {
   link: Href = "{site_url}/reset#{code}"
   "{link}\n\nTo choose a password, open that link within {limit}. {closing}"
 }
+
+const welcome = "The Speakers' Register is where our Cherokee language program's speakers decide how their recordings may be used, and where teachers plan lessons from them.\n"
 
 const closing = "If you didn't expect this email, ignore it.\n"
