@@ -44,6 +44,9 @@ Nobody joins without an invitation. Whoever is heard in a passage is its speaker
 ## Other rules that you'd notice
 - A permission has to cover at least one day from today on.
 - A renewal is "coming" from 60 days before a permission ends, or as soon as a lesson is planned for after its end.
+- A coordinator can take someone off a passage while they haven't answered, to correct a mistake. The history shows it.
+- "Withdraw everything" also says no to the passages that are waiting for an answer.
+- An invitation can't be canceled while its speaker is listed in a passage.
 - Days that have passed aren't judged. A past lesson shows no verdict, since today's answers say nothing about that day.
 - About two minutes after an answer or a newly listed speaker stands in the way of a coming lesson, its teacher gets one mail with the days that are affected. They get another three days before a lesson that still needs a change.
 - At 9 in the morning, a speaker gets one mail if a new passage is waiting for their answer, or a permission has 30 days or fewer left. Each is brought up only once.
