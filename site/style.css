@@ -72,6 +72,7 @@ label.inline { display: flex; align-items: center; gap: 0.5rem; white-space: now
 .picker [role=listbox] { max-height: 50dvh; overflow-y: auto }
 .picker input { width: 100% }
 .picker [role=option] { padding-block: 0.4rem }
+.picker [role=option][aria-disabled=true] { opacity: 1; color: var(--muted-foreground) }
 .picker .picker-group { margin: 0.7rem 0.6rem 0.2rem; color: var(--primary-text); font-size: 0.85rem; font-weight: 600 }
 
 /* ## The overview */
@@ -85,10 +86,10 @@ label.inline { display: flex; align-items: center; gap: 0.5rem; white-space: now
 .caption { color: var(--muted-foreground); font-size: 0.85rem; font-weight: 600 }
 .dependent { gap: 0.4rem }
 .end-date { align-items: end }
-.months { display: grid; grid-template-columns: repeat(auto-fill, minmax(8.5rem, 1fr)); gap: 0.5rem }
+.months { display: grid; grid-template-columns: repeat(2, 1fr); gap: 0.5rem }
 .months label { padding: 0.7rem; border: 1px solid var(--input); border-radius: var(--radius); cursor: pointer }
-.months input { --primary: var(--yes); --primary-foreground: var(--on-yes) }
 .months label:has(:checked) { border-color: var(--yes); background: var(--yes-soft) }
+@media (width >= 48rem) { .months { grid-template-columns: repeat(4, 1fr) } }
 .preview { padding: 1rem; border-radius: var(--radius); background: var(--background) }
 
 /* ## Signing in */
