@@ -20,12 +20,12 @@ Open http://127.0.0.1:8081, and sign in with those as the first coordinator. Inv
 - Only the speaker grants or renews their permission, so silence never does. All that anyone else can do to it is a coordinator's withdrawing it.
 - No lesson is saved with a passage that a speaker has withdrawn, or in a month that a speaker left out. That goes by the saved answers, whatever the teacher's screen showed.
 - Nobody whose answer is a yes or a no is taken off a passage, and that passage isn't deleted.
-- Only a coordinator changes the register, and only its teacher or a coordinator changes a lesson.
+- Only a coordinator changes the register, and only its teacher or a coordinator changes a lesson. Telling someone's role from their account is only tested.
 - Past lessons and the history are never changed. Working out which day it is in Oklahoma is only tested.
 
 These are proved of the functions that decide them. That each screen and mutation calls them with the right values is only tested.
 - A passage is usable on a day exactly when everyone heard in it has granted a permission that covers that day's month and hasn't ended.
-- A speaker's answer is accepted whenever they're heard in the passage. A grant is first checked for its dates.
+- A speaker's withdrawal is accepted whenever they're heard in the passage.
 - Only a speaker and the coordinators can read that speaker's history.
 
 These are checked at every save, but aren't proved: each answer adds to the history, everyone who is heard has an account, and a lesson's passages are in the register.
