@@ -68,12 +68,16 @@ fn lessons_respect_refusals(before: State, after: State) -> Bool {
 }
 
 fn nobody_refuses(db: State, passage_id: Str, day: Date) -> Bool {
-  // The edits' claims use this too, so the harm is spelled out here from the saved rows alone.
-  claim if result and db.passages.row(passage_id) is some(saved) {
-    every id in saved.speaker_ids {
-      db.decisions.row((passage_id, id))?.answer is not some(:withdrawn)
-    }
-  }
+  // The edits' claims use this too, so both kinds of no are spelled out here from the saved rows
+  // alone. Nothing else is a no, or a lesson couldn't wait for an answer or a renewal.
+  claim result
+    == (db.passages.row(passage_id) is some(saved) and every id in saved.speaker_ids {
+      match db.decisions.row((passage_id, id))?.answer {
+        some(:withdrawn) => false
+        some(:granted(terms)) => terms.months.has(day.month)
+        else => true
+      }
+    })
 
   db.passages.get(passage_id) is some(passage)
     and passage.speaker_ids.all(id => not db.decision(passage_id, id).answer.refuses(day))

@@ -15,10 +15,11 @@ pub fn State.put_lesson(edit self, tx: Tx, id: Str, lesson: Lesson) {
 pub fn State.remove_lesson(edit self, id: Str) { @lessons.remove(id) }
 
 fn State.check_lesson(self, lesson: Lesson, first_day: Date) {
-  claim if succeeds { lesson.date >= first_day }
-  claim if succeeds {
-    every id in lesson.passage_ids { nobody_refuses(self, id, lesson.date) }
-  }
+  // The rules would all hold if every lesson were refused, so this also says when one is accepted.
+  claim succeeds
+    == (lesson.date >= first_day
+      and Set.of(lesson.passage_ids).size == lesson.passage_ids.size
+      and every id in lesson.passage_ids { nobody_refuses(self, id, lesson.date) })
 
   if lesson.date < first_day {
     fail calls.invalid("That day has passed. Choose today or a later day.", field: "date")
