@@ -46,7 +46,11 @@ pub fn State.own_passages(self, user: User) -> List<(Text, Passage)> {
 pub fn State.own_passage(self, user: User, id: Str) -> Passage {
   claim if succeeds { result.speaker_ids.has(user.id) }
 
-  if @passages.get(id) is some(passage) and passage.speaker_ids.has(user.id) { return passage }
+  @passage_heard(id, user.id)
+}
+
+fn State.passage_heard(self, id: Str, speaker_id: Str) -> Passage {
+  if @passages.get(id) is some(passage) and passage.speaker_ids.has(speaker_id) { return passage }
   fail calls.not_found(not_heard)
 }
 
@@ -54,6 +58,22 @@ const not_heard = "You aren't listed as heard in that passage."
 
 pub fn State.own_decision(self, user: User, passage_id: Str) -> Decision {
   @decision(passage_id, user.id)
+}
+
+// What a speaker was looking at when they answered. Their screen may be out of date, so the page
+// sends this back, and a grant is refused if any of it has changed since.
+pub data Question { passage_id: Text, title: Text, about: Text, answer: Answer, revision: Int }
+
+fn State.question(self, passage_id: Str, speaker_id: Str) -> Question {
+  claim succeeds == @is_heard(passage_id, speaker_id)
+
+  passage = @passage_heard(passage_id, speaker_id)
+  Decision { answer, revision } = @decision(passage_id, speaker_id)
+  Question { passage_id, title: passage.title, about: passage.about, answer, revision }
+}
+
+pub fn State.own_question(self, user: User, passage_id: Str) -> Question {
+  @question(passage_id, user.id)
 }
 
 // All that a speaker sees of a lesson. It leaves out the teacher's notes and the other passages.

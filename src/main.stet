@@ -1,6 +1,7 @@
 // Starts the server, which embeds the built page. Its settings are HOST, PORT, HOSTS, DATA,
 // STET_BEHIND_PROXY, ADMIN_EMAIL, ADMIN_PASSWORD and those in mail_settings.stet.
 
+import calls
 import cores
 import settings
 import system
@@ -12,12 +13,24 @@ import server/earlier_pages
 import server/http
 import server/private_rows
 import server/saved_state
+import server/store
 import ./people
 import ./routes
 import ./state { database }
 
 // Only `state.readable` can look inside a speaker's history, and it has a claim about whom it lets.
 claim never uses private_rows.read_as except [state.readable]
+
+// A grant from an old screen can't undo a withdrawal, whichever mutation saves it. Any answer but a
+// withdrawal needs a `Seen` of that passage, with the revision that's being replaced.
+claim before store.Table<(Text, Text), state.Decision>.put(decisions, key, decision) {
+  decision.answer is :withdrawn or any calls.Seen<state.Question>.check_unchanged(seen) returned _ {
+    seen.value.passage_id == key.0 and seen.value.revision == (decisions.row(key)?.revision else 0)
+  }
+}
+
+// The server can't make up a `Seen`, so each one came from a screen.
+claim never uses calls.Seen.of
 
 fn main() {
   system.private_file_modes()  // so that this machine's other users can't read what it saves

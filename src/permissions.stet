@@ -6,9 +6,7 @@ import ../share/permission { Answer, Terms }
 import ./state { Passage, State }
 import ./today { today }
 
-// What a speaker was looking at when they answered. Their screen may be out of date, so the page
-// sends this back, and a grant is refused if any of it has changed since.
-pub data Question { passage_id: Text, title: Text, about: Text, answer: Answer, revision: Int }
+pub type Question = state.Question
 
 // `others` are the names of the rest who are heard in it. Their answers aren't shown.
 pub data OwnPassage { question: Question, others: List<Text>, lessons: List<DependentLesson> }
@@ -33,27 +31,14 @@ export query one(user: User, db: State, now: Now, id: Text) -> OwnPassageToday {
 
 fn describe(db: State, user: User, id: Str, passage: Passage, day: Date) -> OwnPassage {
   OwnPassage {
-    question: question(db, user, id, passage),
+    question: db.own_question(user, id),
     others: passage.speaker_ids.filter(it => it != user.id).map(it => Text(db.name_of(it))),
     lessons: db.lessons_with_own_words(user, id, day),
   }
 }
 
-fn question(db: State, user: User, id: Str, passage: Passage) -> Question {
-  state.Decision { answer, revision } = db.own_decision(user, id)
-  Question { passage_id: id, title: passage.title, about: passage.about, answer, revision }
-}
-
-// Returns the passage's id, if it's as the speaker saw it.
-fn unchanged(db: State, user: User, seen: Seen<Question>) -> Text {
-  id = seen.value.passage_id
-  seen.check_unchanged(question(db, user, id, db.own_passage(user, id)))
-  id
-}
-
 // Grants permission, or renews or changes it.
-export mutation grant(user: User, edit db: State, edit tx: Tx, seen: Seen<Question>, terms: Terms) {
-  id = unchanged(db, user, seen)
+export mutation grant(_: User, edit db: State, edit tx: Tx, seen: Seen<Question>, terms: Terms) {
   if terms.until < today(tx.now) {
     fail calls.invalid("That day has passed. Choose today or a later day.", field: "until")
   }
@@ -65,22 +50,21 @@ export mutation grant(user: User, edit db: State, edit tx: Tx, seen: Seen<Questi
     )
   }
 
-  db.answer(edit tx, id, :granted(terms))
+  db.answer(edit tx, seen, :granted(terms))
 }
 
-// This takes no `Seen`, since a withdrawal has to work from any screen, however old.
 export mutation withdraw(_: User, edit db: State, edit tx: Tx, id: Text) {
-  db.answer(edit tx, id, :withdrawn)
+  db.withdraw(edit tx, id)
 }
 
 // This also says no to the passages that are waiting for an answer.
 export mutation withdraw_all(user: User, edit db: State, edit tx: Tx) {
   for (id, _) in db.own_passages(user) {
-    if db.own_decision(user, id).answer is not :not_me { db.answer(edit tx, id, :withdrawn) }
+    if db.own_decision(user, id).answer is not :not_me { db.withdraw(edit tx, id) }
   }
 }
 
 // This lets a coordinator take the speaker off the passage, so it mustn't undo a newer answer.
-export mutation say_not_me(user: User, edit db: State, edit tx: Tx, seen: Seen<Question>) {
-  db.answer(edit tx, unchanged(db, user, seen), :not_me)
+export mutation say_not_me(_: User, edit db: State, edit tx: Tx, seen: Seen<Question>) {
+  db.answer(edit tx, seen, :not_me)
 }

@@ -86,6 +86,33 @@ test "a late grant can't undo a withdrawal, even a second one" {
   })
 }
 
+type Withdrawal = own | everything | by_coordinator | account_closed
+
+// The passage shows the same answer before and after, so only its revision can tell them apart.
+test "a late grant can't undo a withdrawal of any kind, even if the screen showed one already" {
+  kind = each(Withdrawal.own, :everything, :by_coordinator, :account_closed)
+  play(() => {
+    (admin, (ada, ada_id)) = (signed_in("admin"), invited("Ada"))
+    fire = listed(admin, "First Fire", [ada_id])
+    ada.send(Server.permissions.withdraw(fire))
+    old_screen = question_for(ada, fire)
+    allow(ada, fire, "2027-12-31")
+    match kind {
+      :own => ada.send(Server.permissions.withdraw(fire))
+      :everything => ada.send(Server.permissions.withdraw_all())
+      :by_coordinator => admin.send(Server.passages.withdraw_for(fire, ada_id))
+      :account_closed => for is_closed in [true, false] {
+        admin.send(Server.people.set_disabled(ada_id, is_closed))
+      }
+    }
+
+    back = signed_in("Ada")
+    expect back.send(granting(old_screen, "2027-12-31")) fails e and e.code == "changed_elsewhere"
+    expect question_for(back, fire).answer == :withdrawn
+    allow(back, fire, "2027-12-31")
+  })
+}
+
 test "if a renewal and a withdrawal race, the withdrawal holds" {
   play(() => {
     (ada, fire) = ada_and_her_story()

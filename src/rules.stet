@@ -51,6 +51,13 @@ fn answers_are_from_those_heard(before: State, after: State) -> Bool {
   })
 }
 
+// A screen is known to be old by its answer's revision, so no revision may ever come round again.
+fn revisions_only_rise(before: State, after: State) -> Bool {
+  after.decisions.all_changes(before.decisions, (_, old_decision, decision) => {
+    decision is some(new) and new.revision > (old_decision?.revision else 0)
+  })
+}
+
 fn answers_are_recorded(before: State, after: State) -> Bool {
   after.decisions.all_changes(before.decisions, ((passage_id, _), _, _) => {
     after.history.count_under(passage_id) > before.history.count_under(passage_id)

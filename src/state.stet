@@ -3,7 +3,7 @@
 // those functions first refuse, in a person's own words, whatever would break a rule.
 part access, changes/answers, changes/lessons, changes/passages, notices, rules
 
-import calls
+import calls { Seen }
 import time { Date }
 import unicode
 import server/backend { Staff, User }
@@ -134,6 +134,10 @@ pub State is saved_state.Stored {
       answers_are_from_those_heard(before, after),
     )
     proved require kept_heard
+
+    kept_revisions =
+      tx.keeps_rule("every answer makes earlier screens old", revisions_only_rise(before, after))
+    proved require kept_revisions
 
     tx.guard_rule("every answer is written in the history", answers_are_recorded(before, after))
 

@@ -88,6 +88,14 @@ test "only a coordinator withdraws for someone else" {
   expect broken_by("cora", db => answer_on_record(edit db, "ada", not_hers)) == rule
 }
 
+test "every answer makes earlier screens old" {
+  unnoticed = Decision { answer: :withdrawn, revision: each(0, 1) }
+  expect broken_by(each("ada", "cora"), db => answer_on_record(edit db, "ada", unnoticed))
+    == "every answer makes earlier screens old"
+  expect broken_by("wil", db => answer_on_record(edit db, "wil", Decision { ..no, revision: 0 }))
+    == "every answer makes earlier screens old"
+}
+
 test "an answer is only given for someone who is heard in the passage" {
   expect broken_by("tom", db => db.decisions.put((each("fire", "corn"), "tom"), yes))
     == "an answer is only given for someone who is heard in the passage"

@@ -1,21 +1,50 @@
 // The edits to speakers' answers, and to their history.
 part of state
 
-// Saves the answer of whoever is making this change.
-pub fn State.answer(edit self, edit tx: Tx, passage_id: Str, answer: Answer) {
-  // The rules would all hold if every answer were refused, so this claims that none is.
+// Saves the answer of whoever is making this change, if their screen was up to date.
+pub fn State.answer(edit self, edit tx: Tx, seen: Seen<Question>, answer: Answer) {
+  spec key = (seen.value.passage_id, (old tx).user_id)
+  claim if succeeds {
+    seen.value.revision == ((old @decisions).row(key)?.revision else 0)
+  }
+
+  claim if succeeds { @decisions.row(key)?.answer == answer }
+
+  // The rules would all hold if every answer were refused, so this says when one is accepted.
+  claim succeeds == (old self).is_up_to_date(seen.value, tx.user_id)
+
+  passage_id = seen.value.passage_id
+  seen.check_unchanged(@question(passage_id, tx.user_id))
+  @put_answer(edit tx, passage_id, copy tx.user_id, answer)
+}
+
+// Whether this is what the speaker would be shown now.
+spec fn State.is_up_to_date(self, shown: Question, speaker_id: Str) -> Bool {
+  decision = @decisions.row((shown.passage_id, speaker_id)) else Decision {}
+  @passages.row(shown.passage_id) is some(passage)
+    and passage.speaker_ids.has(speaker_id)
+    and shown.title == passage.title
+    and shown.about == passage.about
+    and shown.answer == decision.answer
+    and shown.revision == decision.revision
+}
+
+// This takes no `Seen`, since a withdrawal has to work from any screen, however old.
+pub fn State.withdraw(edit self, edit tx: Tx, passage_id: Str) {
   claim succeeds == old @is_heard(passage_id, tx.user_id)
-  claim if succeeds { @decisions.row((passage_id, tx.user_id))?.answer == answer }
+  claim if succeeds {
+    @decisions.row((passage_id, tx.user_id))?.answer is some(:withdrawn)
+  }
 
   if not @is_heard(passage_id, tx.user_id) { fail calls.not_found(not_heard) }
-  @put_answer(edit tx, passage_id, copy tx.user_id, answer)
+  @put_withdrawal(edit tx, passage_id, copy tx.user_id)
 }
 
 // Writes down a withdrawal for a speaker. It does nothing if they have no permission to withdraw.
 pub fn State.withdraw_for(edit self, edit tx: Tx, passage_id: Str, speaker_id: Str) {
   check_coordinates(tx)
   if @is_heard(passage_id, speaker_id) and @decision(passage_id, speaker_id).answer is :granted(_) {
-    @put_answer(edit tx, passage_id, speaker_id, :withdrawn)
+    @put_withdrawal(edit tx, passage_id, speaker_id)
   }
 }
 
@@ -23,6 +52,13 @@ pub fn State.withdraw_all_for(edit self, edit tx: Tx, speaker_id: Str) {
   for passage_id in @passages.all_with_key(it => it.speaker, speaker_id).keys() {
     @withdraw_for(edit tx, passage_id, speaker_id)
   }
+}
+
+fn State.put_withdrawal(edit self, edit tx: Tx, passage_id: Str, speaker_id: Str) {
+  claim @decisions.row((passage_id, speaker_id))?.answer is some(:withdrawn)
+  claim @decisions.differs_only_at(old @decisions, (passage_id, speaker_id))
+
+  @put_answer(edit tx, passage_id, speaker_id, :withdrawn)
 }
 
 fn State.put_answer(edit self, edit tx: Tx, passage_id: Str, speaker_id: Str, answer: Answer) {
