@@ -56,10 +56,6 @@ fn State.passage_heard(self, id: Str, speaker_id: Str) -> Passage {
 
 const not_heard = "You aren't listed as heard in that passage."
 
-pub fn State.own_decision(self, user: User, passage_id: Str) -> Decision {
-  @decision(passage_id, user.id)
-}
-
 // What a speaker was looking at when they answered. Their screen may be out of date, so the page
 // sends this back, and a grant is refused if any of it has changed since.
 pub data Question { passage_id: Text, title: Text, about: Text, answer: Answer, revision: Int }

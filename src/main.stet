@@ -11,6 +11,7 @@ import server/compression
 import server/config
 import server/earlier_pages
 import server/http
+import server/members
 import server/private_rows
 import server/saved_state
 import server/store
@@ -31,6 +32,9 @@ claim before store.Table<(Text, Text), state.Decision>.put(decisions, key, decis
 
 // The server can't make up a `Seen`, so each one came from a screen.
 claim never uses calls.Seen.of
+
+// An account is only closed by the mutation that claims to withdraw its permissions.
+claim never uses members.disable except [people.set_disabled]
 
 fn main() {
   system.private_file_modes()  // so that this machine's other users can't read what it saves

@@ -75,8 +75,7 @@ pub fn State.take_reminders(edit self, day: Date) -> Set<Text> {
 pub data Outstanding { unanswered: Int, ending: Int }
 
 pub fn State.outstanding(self, speaker_id: Str, day: Date) -> Outstanding {
-  passage_ids = @passages.all_with_key(it => it.speaker, speaker_id).keys()
-  answers = passage_ids.map(id => @decision(id, speaker_id).answer)
+  answers = @passages_with(speaker_id).map(id => @decision(id, speaker_id).answer)
   Outstanding {
     unanswered: answers.count(answer => answer is :silent),
     ending: answers.count(answer => is_ending(answer, day)),

@@ -3,6 +3,7 @@ import calls { Edit, Seen }
 import time { Date }
 import server/backend { Now, Staff, Tx, User }
 import ../share/permission { Voice }
+import ./roles
 import ./state { Remarks, SpeakerIds, State, Title }
 import ./today { today }
 
@@ -65,6 +66,8 @@ export mutation withdraw_for(
   id: Text,
   speaker_id: Text,
 ) {
+  claim if roles.coordinates(tx.role) { not db.has_permission(id, speaker_id) }
+
   if not db.passage_to_change(staff, id).speaker_ids.has(speaker_id) {
     fail calls.not_found("They're no longer listed as heard in this passage.")
   }

@@ -54,14 +54,15 @@ export mutation grant(_: User, edit db: State, edit tx: Tx, seen: Seen<Question>
 }
 
 export mutation withdraw(_: User, edit db: State, edit tx: Tx, id: Text) {
+  claim not db.has_permission(id, tx.user_id)
+
   db.withdraw(edit tx, id)
 }
 
-// This also says no to the passages that are waiting for an answer.
-export mutation withdraw_all(user: User, edit db: State, edit tx: Tx) {
-  for (id, _) in db.own_passages(user) {
-    if db.own_decision(user, id).answer is not :not_me { db.withdraw(edit tx, id) }
-  }
+export mutation withdraw_all(_: User, edit db: State, edit tx: Tx) {
+  claim succeeds and every id: Text { not db.has_permission(id, tx.user_id) }
+
+  db.withdraw_all(edit tx)
 }
 
 // This lets a coordinator take the speaker off the passage, so it mustn't undo a newer answer.

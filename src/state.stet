@@ -35,6 +35,10 @@ pub data PassageIndexes { title: store.Index<Text>, speaker: store.Index<Text> }
 
 pub PassageIndexes is store.Indexes<Text, Passage> {
   fn add_keys(edit self, _id: Text, passage: Passage) {
+    claim every id: Text {
+      @speaker.has(id) == ((old @speaker).has(id) or passage.speaker_ids.has(id))
+    }
+
     @title.add_unique(unicode.name_key(passage.title))
     for speaker_id in passage.speaker_ids { @speaker.add(speaker_id) }
   }
@@ -174,6 +178,17 @@ pub State is saved_state.Stored {
   }
 }
 
+// Claims go by these two, which read the saved rows and share no code with what they judge.
+pub spec fn State.saved_answer(self, passage_id: Str, speaker_id: Str) -> Answer {
+  @decisions.row((passage_id, speaker_id))?.answer else :silent
+}
+
+pub spec fn State.has_permission(self, passage_id: Str, speaker_id: Str) -> Bool {
+  @passages.row(passage_id) is some(passage)
+    and passage.speaker_ids.has(speaker_id)
+    and @saved_answer(passage_id, speaker_id) is :granted(_)
+}
+
 fn State.decision(self, passage_id: Str, speaker_id: Str) -> Decision {
   @decisions.get((passage_id, speaker_id)) else Decision {}
 }
@@ -210,6 +225,13 @@ fn State.has_decided(self, passage_id: Str, speaker_id: Str) -> Bool {
     == (@decisions.row((passage_id, speaker_id))?.answer is some(:granted(_) | :withdrawn))
 
   @decision(passage_id, speaker_id).answer is :granted(_) | :withdrawn
+}
+
+// The ids of the passages that someone is heard in.
+fn State.passages_with(self, speaker_id: Str) -> List<Text> {
+  claim every id: Text { result.has(id) == @is_heard(id, speaker_id) }
+
+  @passages.all_with_key(it => it.speaker, speaker_id).keys()
 }
 
 pub fn State.is_speaker(self, id: Str) -> Bool { @passages.count_by(it => it.speaker, id) > 0 }

@@ -40,8 +40,34 @@ pub fn State.withdraw(edit self, edit tx: Tx, passage_id: Str) {
   @put_withdrawal(edit tx, passage_id, copy tx.user_id)
 }
 
+// Withdraws everything for whoever is making this change. That also says no to the passages that
+// are waiting for an answer.
+pub fn State.withdraw_all(edit self, edit tx: Tx) fails nothing {
+  claim every id: Text {
+    if @is_heard(id, tx.user_id) { @saved_answer(id, tx.user_id) is :withdrawn | :not_me }
+  }
+
+  claim @only_withdrew(old self, tx.user_id)
+
+  speaker_id = copy tx.user_id
+  passage_ids = @passages_with(speaker_id)
+  for done, passage_id in passage_ids {
+    invariant every i in 0..done {
+      @saved_answer(passage_ids[i], speaker_id) is :withdrawn | :not_me
+    }
+
+    if @decision(passage_id, speaker_id).answer is not :not_me {
+      @put_withdrawal(edit tx, passage_id, speaker_id)
+    }
+  }
+}
+
 // Writes down a withdrawal for a speaker. It does nothing if they have no permission to withdraw.
 pub fn State.withdraw_for(edit self, edit tx: Tx, passage_id: Str, speaker_id: Str) {
+  claim succeeds == roles.coordinates(tx.role)
+  claim if succeeds { not @has_permission(passage_id, speaker_id) }
+  claim @decisions.differs_only_at(old @decisions, (passage_id, speaker_id))
+
   check_coordinates(tx)
   if @is_heard(passage_id, speaker_id) and @decision(passage_id, speaker_id).answer is :granted(_) {
     @put_withdrawal(edit tx, passage_id, speaker_id)
@@ -49,15 +75,26 @@ pub fn State.withdraw_for(edit self, edit tx: Tx, passage_id: Str, speaker_id: S
 }
 
 pub fn State.withdraw_all_for(edit self, edit tx: Tx, speaker_id: Str) {
-  for passage_id in @passages.all_with_key(it => it.speaker, speaker_id).keys() {
-    @withdraw_for(edit tx, passage_id, speaker_id)
+  claim succeeds == roles.coordinates(tx.role)
+  claim if succeeds {
+    every id: Text { not @has_permission(id, speaker_id) }
+  }
+
+  claim @only_withdrew(old self, speaker_id)
+
+  check_coordinates(tx)
+  for passage_id in @passages_with(speaker_id) { @withdraw_for(edit tx, passage_id, speaker_id) }
+}
+
+// Whether all that has happened to the answers is that some of this speaker's were withdrawn.
+spec fn State.only_withdrew(self, earlier: State, speaker_id: Str) -> Bool {
+  every id: Text, someone: Text {
+    @saved_answer(id, someone) == earlier.saved_answer(id, someone)
+      or (someone == speaker_id and @saved_answer(id, someone) is :withdrawn)
   }
 }
 
 fn State.put_withdrawal(edit self, edit tx: Tx, passage_id: Str, speaker_id: Str) {
-  claim @decisions.row((passage_id, speaker_id))?.answer is some(:withdrawn)
-  claim @decisions.differs_only_at(old @decisions, (passage_id, speaker_id))
-
   @put_answer(edit tx, passage_id, speaker_id, :withdrawn)
 }
 
