@@ -22,6 +22,10 @@ import ./state { database }
 // Only `state.readable` can look inside a speaker's history, and it has a claim about whom it lets.
 claim never uses private_rows.read_as except [state.readable]
 
+// Only `record` writes in the history, and it has to tell the truth. The rules only compare
+// entries.
+claim never uses private_rows.Private.new except [state.State.record, state.State.rules]
+
 // A grant from an old screen can't undo a withdrawal, whichever mutation saves it. Any answer but a
 // withdrawal needs a `Seen` of that passage, with the revision that's being replaced.
 claim before store.Table<(Text, Text), state.Decision>.put(decisions, key, decision) {

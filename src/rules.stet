@@ -58,10 +58,27 @@ fn revisions_only_rise(before: State, after: State) -> Bool {
   })
 }
 
-fn answers_are_recorded(before: State, after: State) -> Bool {
-  after.decisions.all_changes(before.decisions, ((passage_id, _), _, _) => {
-    after.history.count_under(passage_id) > before.history.count_under(passage_id)
+// The new entry has to belong to that speaker, and say what the answer is, who gave it, and when.
+fn answers_are_recorded(before: State, after: State, tx: Tx) -> Bool {
+  after.decisions.all_changes(before.decisions, ((passage_id, speaker_id), _, decision) => {
+    new = decision else return false
+    entry = HistoryEntry { at: tx.now, author_id: tx.user_id, event: :answered(new.answer) }
+    gains_entry(before, after, passage_id, Private(speaker_id, entry))
   })
+}
+
+// This looks at the newest first, so it doesn't slow down as a passage's history grows.
+fn gains_entry(before: State, after: State, passage_id: Str, entry: Private<HistoryEntry>) -> Bool {
+  claim result == any id: Text {
+    after.history.row((passage_id, id)) == some(entry)
+      and before.history.row((passage_id, id)) is none
+  }
+
+  for row in after.history.all().under(passage_id).reversed() {
+    if row.value() == entry and not before.history.has(row.key()) { return true }
+  }
+
+  false
 }
 
 // ## Lessons

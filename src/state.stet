@@ -143,7 +143,11 @@ pub State is saved_state.Stored {
       tx.keeps_rule("every answer makes earlier screens old", revisions_only_rise(before, after))
     proved require kept_revisions
 
-    tx.guard_rule("every answer is written in the history", answers_are_recorded(before, after))
+    kept_record = tx.keeps_rule(
+      "every answer is written in the history",
+      answers_are_recorded(before, after, tx),
+    )
+    proved require kept_record
 
     kept_history = tx.keeps_rule(
       "the history is never changed",

@@ -18,6 +18,7 @@ fn sample_state() -> State {
   sample.passages.insert("talk", heard(["wil"], "A talk"))
   sample.lessons.insert("past", lesson_on("2027-02-28", ["talk"]))
   sample.lessons.insert("coming", lesson_on("2027-12-01", ["song"]))
+  sample.history.insert(("fire", "0"), entry_for("ada", :answered(yes.answer)))
   sample.history.insert(("fire", "1"), entry_for("ada", :listed))
   sample
 }
@@ -30,13 +31,15 @@ fn heard(speaker_ids: SpeakerIds, title: Title = "First Fire") -> Passage {
   Passage { title, about: "", kept_at: "", speaker_ids }
 }
 
-fn entry_for(speaker_id: Str, event: Event) -> Private<HistoryEntry> {
-  Private(speaker_id, HistoryEntry { at: Moment.epoch(), author_id: speaker_id, event })
+fn noon() -> Moment { date("2027-03-01").start_of_day() + 12h }
+
+fn entry_for(speaker_id: Str, event: Event, author_id: Str? = none) -> Private<HistoryEntry> {
+  Private(speaker_id, HistoryEntry { at: noon(), author_id: author_id else speaker_id, event })
 }
 
-fn answer_on_record(edit db: State, speaker_id: Str, decision: Decision) {
+fn answer_on_record(edit db: State, speaker_id: Str, decision: Decision, author_id: Str? = none) {
   db.decisions.put(("fire", speaker_id), decision)
-  db.history.put(("fire", "2"), entry_for(speaker_id, :answered(decision.answer)))
+  db.history.put(("fire", "2"), entry_for(speaker_id, :answered(decision.answer), author_id))
 }
 
 table role_of(user_id: Str) -> Role {
@@ -49,8 +52,7 @@ table role_of(user_id: Str) -> Role {
 fn broken_by(user_id: Str, make_edit: fn(edit State)) -> Text {
   before = sample_state()
   var after = copy before
-  var tx =
-    saved_state.fake_tx(user_id, date("2027-03-01").start_of_day() + 12h, role_of(user_id).rank())
+  var tx = saved_state.fake_tx(user_id, noon(), role_of(user_id).rank())
   make_edit(edit after)
   saved_state.run_rules(before, after, edit tx)
   if tx.broken_rule is some(error) { "{error.text()}" } else { "" }
@@ -81,7 +83,7 @@ test "only the speaker grants or renews their permission" {
 }
 
 test "only a coordinator withdraws for someone else" {
-  expect broken_by("cora", db => answer_on_record(edit db, "ada", no)) == ""
+  expect broken_by("cora", db => answer_on_record(edit db, "ada", no, "cora")) == ""
   rule = "only the speaker grants or renews their permission"
   expect broken_by(each("wil", "tom", ""), db => answer_on_record(edit db, "ada", no)) == rule
   not_hers = Decision { answer: each(Answer.not_me, Answer.silent), revision: 2 }
@@ -121,6 +123,32 @@ test "every answer is written in the history, which is never changed" {
   expect broken_by(user_id, db => db.history.remove(("fire", "1"))) == rule
   expect broken_by(user_id, db => db.history.put(("fire", "1"), entry_for("ada", :taken_off)))
     == rule
+}
+
+// Has Ada withdraw, and adds this entry to a passage's history.
+fn broken_by_recording(entry: Private<HistoryEntry>, passage_id: Str = "fire") -> Text {
+  broken_by("ada", db => {
+    db.decisions.put(("fire", "ada"), no)
+    db.history.put((passage_id, "2"), copy entry)
+  })
+}
+
+test "an answer's entry has the right passage, speaker, answer, author and time" {
+  (rule, withdrawal) = ("every answer is written in the history", Event.answered(:withdrawn))
+  expect broken_by_recording(entry_for("ada", withdrawal)) == ""
+  expect broken_by_recording(entry_for("ada", withdrawal), "song") == rule
+  expect broken_by_recording(entry_for("wil", withdrawal, "ada")) == rule
+  expect broken_by_recording(entry_for("ada", each(Event.answered(yes.answer), :moved))) == rule
+  expect broken_by_recording(entry_for("ada", withdrawal, "cora")) == rule
+  backdated = HistoryEntry { at: noon() - 24h, author_id: "ada", event: withdrawal }
+  expect broken_by_recording(Private("ada", backdated)) == rule
+}
+
+test "an earlier entry doesn't do for an answer that's repeated" {
+  again = Decision { ..yes, revision: 2 }
+  expect broken_by("ada", db => answer_on_record(edit db, "ada", again)) == ""
+  expect broken_by("ada", db => db.decisions.put(("fire", "ada"), again))
+    == "every answer is written in the history"
 }
 
 test "no lesson is saved against a speaker's no" {

@@ -48,6 +48,7 @@ pub fn State.withdraw_all(edit self, edit tx: Tx) fails nothing {
   }
 
   claim @only_withdrew(old self, tx.user_id)
+  claim @is_recorded_since(old self, tx.user_id, tx.now)
 
   speaker_id = copy tx.user_id
   passage_ids = @passages_with(speaker_id)
@@ -56,8 +57,13 @@ pub fn State.withdraw_all(edit self, edit tx: Tx) fails nothing {
       @saved_answer(passage_ids[i], speaker_id) is :withdrawn | :not_me
     }
 
+    invariant @only_withdrew(old self, speaker_id)
+    invariant @is_recorded_since(old self, tx.user_id, tx.now)
+
     if @decision(passage_id, speaker_id).answer is not :not_me {
+      spec previous = self
       @put_withdrawal(edit tx, passage_id, speaker_id)
+      proof records_add_up(old self, previous, self, tx.user_id, tx.now)
     }
   }
 }
@@ -67,6 +73,7 @@ pub fn State.withdraw_for(edit self, edit tx: Tx, passage_id: Str, speaker_id: S
   claim succeeds == roles.coordinates(tx.role)
   claim if succeeds { not @has_permission(passage_id, speaker_id) }
   claim @decisions.differs_only_at(old @decisions, (passage_id, speaker_id))
+  claim @is_recorded_since(old self, tx.user_id, tx.now)
 
   check_coordinates(tx)
   if @is_heard(passage_id, speaker_id) and @decision(passage_id, speaker_id).answer is :granted(_) {
@@ -81,9 +88,17 @@ pub fn State.withdraw_all_for(edit self, edit tx: Tx, speaker_id: Str) {
   }
 
   claim @only_withdrew(old self, speaker_id)
+  claim @is_recorded_since(old self, tx.user_id, tx.now)
 
   check_coordinates(tx)
-  for passage_id in @passages_with(speaker_id) { @withdraw_for(edit tx, passage_id, speaker_id) }
+  for passage_id in @passages_with(speaker_id) {
+    invariant @only_withdrew(old self, speaker_id)
+    invariant @is_recorded_since(old self, tx.user_id, tx.now)
+
+    spec previous = self
+    @withdraw_for(edit tx, passage_id, speaker_id)
+    proof records_add_up(old self, previous, self, tx.user_id, tx.now)
+  }
 }
 
 // Whether all that has happened to the answers is that some of this speaker's were withdrawn.
@@ -94,7 +109,33 @@ spec fn State.only_withdrew(self, earlier: State, speaker_id: Str) -> Bool {
   }
 }
 
+// Whether the history has only grown, and has a new entry for each answer that has changed.
+spec fn State.is_recorded_since(self, earlier: State, author_id: Text, at: Moment) -> Bool {
+  (every key: (Text, Text) {
+    earlier.history.row(key) is none or @history.row(key) == earlier.history.row(key)
+  })
+    and every id: Text, speaker_id: Text {
+      @decisions.row((id, speaker_id)) == earlier.decisions.row((id, speaker_id))
+        or any entry_id: Text {
+          earlier.history.row((id, entry_id)) is none
+            and @history.row((id, entry_id)) == some(Private(speaker_id, HistoryEntry {
+              at,
+              author_id,
+              event: :answered(@saved_answer(id, speaker_id)),
+            }))
+        }
+    }
+}
+
+proof fn records_add_up(first: State, second: State, third: State, author_id: Text, at: Moment) {
+  require second.is_recorded_since(first, author_id, at)
+  require third.is_recorded_since(second, author_id, at)
+  claim third.is_recorded_since(first, author_id, at)
+}
+
 fn State.put_withdrawal(edit self, edit tx: Tx, passage_id: Str, speaker_id: Str) {
+  claim @is_recorded_since(old self, tx.user_id, tx.now)
+
   @put_answer(edit tx, passage_id, speaker_id, :withdrawn)
 }
 
@@ -110,6 +151,9 @@ fn State.put_answer(edit self, edit tx: Tx, passage_id: Str, speaker_id: Str, an
 }
 
 fn State.record(edit self, edit tx: Tx, passage_id: Str, speaker_id: Str, event: Event) {
+  // The history never tells of an answer that its speaker doesn't have.
+  proved require if event is :answered(answer) { @saved_answer(passage_id, speaker_id) == answer }
+
   entry = HistoryEntry { at: tx.now, author_id: tx.user_id, event }
   @history.insert((passage_id, tx.new_id()), Private(speaker_id, entry))
 }

@@ -36,6 +36,8 @@ pub fn State.put_passage(edit self, edit tx: Tx, id: Str, passage: Passage) {
 
 // What an edit to a passage means for each of its speakers.
 fn events_between(saved: Passage, edited: Passage) -> List<(Text, Event)> {
+  claim every it in result { it.1 is not :answered(_) }
+
   var events = List<(Text, Event)>()
   staying = saved.speaker_ids.filter(id => edited.speaker_ids.has(id))
   if saved.title != edited.title {
