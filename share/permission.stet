@@ -56,10 +56,14 @@ pub fn Answer.has_renewal_coming(self, today: Date, lesson_days: [Date]) -> Bool
 // Someone who is heard in a passage, and their present answer.
 pub data Voice { key speaker_id: Text, name: Text, answer: Answer }
 
+// With no voices, nobody would stand in the way, and a passage would look usable on every day.
+pub type Voices = List<Voice> where not it.is_empty()
+
 pub data Obstacle { key speaker_id: Text, name: Text, reason: Reason }
 
 // Who stands in the way of using a passage on that day. The passage is usable if nobody does.
 pub fn obstacles(voices: [Voice], day: Date) -> List<Obstacle> {
+  proved require not voices.is_empty()
   claim result.is_empty() == (every voice in voices { voice.answer.permits(day) })
 
   var found = List<Obstacle>()

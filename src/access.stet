@@ -29,11 +29,12 @@ pub fn State.passage_to_change(self, _: Staff, id: Str) -> Passage {
 
 const passage_is_gone = "That passage is no longer in the register."
 
-pub fn State.voices(self, user: User, passage_id: Str) -> List<Voice> {
-  claim if succeeds { roles.teaches(user.role) }
+pub fn State.voices(self, user: User, passage_id: Str) -> Voices {
+  claim succeeds == (roles.teaches(user.role) and @passages.row(passage_id) is not none)
+  claim if succeeds { @are_saved_voices(passage_id, result) }
 
   check_teaches(user)
-  @voices_in(passage_id)
+  @voices_in(passage_id) else fail calls.not_found(passage_is_gone)
 }
 
 // ## A speaker's own words
@@ -105,6 +106,10 @@ pub fn State.lesson(self, user: User, id: Str) -> Lesson {
 
 // In order of date.
 pub fn State.lessons_from(self, user: User, day: Date) -> List<(Text, Lesson)> {
+  claim if succeeds {
+    every it in result { @lessons.row(it.0) == some(it.1) }
+  }
+
   check_teaches(user)
   @lessons.all_by(it => it.date).from(day).to_list().filter(((_, lesson)) => may_open(user, lesson))
 }

@@ -4,14 +4,14 @@ import calls { Edit, Seen }
 import fields
 import time { Date }
 import server/backend { Now, Tx, User }
-import ../share/permission { Voice }
+import ../share/permission { Voices }
 import ./state { Remarks, State, Title }
 import ./today { today }
 
 // What a teacher enters.
 pub data Plan { title: Title, date: Date, notes: Remarks, passage_ids: List<Text> }
 
-pub data ListedPassage { key id: Text, title: Text, kept_at: Text, voices: List<Voice> }
+pub data ListedPassage { key id: Text, title: Text, kept_at: Text, voices: Voices }
 pub data Lesson { key id: Text, plan: Plan, teacher: Text, passages: List<ListedPassage> }
 
 pub data Schedule { today: Date, lessons: List<Lesson> }
@@ -31,6 +31,9 @@ fn Plan.taught_by(self, teacher_id: Str) -> state.Lesson {
 }
 
 fn describe(db: State, user: User, id: Str, saved: state.Lesson) -> Lesson {
+  proved require db.has_lesson(id, saved.date, saved.passage_ids)
+  claim if succeeds { result.id == id and result.is_as_saved(db) }
+
   passages = saved.passage_ids.map(passage_id => {
     state.Passage { title, kept_at, .. } = db.passage(user, passage_id)
     ListedPassage { id: passage_id, title, kept_at, voices: db.voices(user, passage_id) }
@@ -39,8 +42,22 @@ fn describe(db: State, user: User, id: Str, saved: state.Lesson) -> Lesson {
   Lesson { id, plan: Plan(saved), teacher: db.name_of(saved.teacher_id), passages }
 }
 
+// Whether a lesson is sent with its saved day and all of its passages, each with the saved answers.
+spec fn Lesson.is_as_saved(self, db: State) -> Bool {
+  db.has_lesson(@id, @plan.date, @plan.passage_ids)
+    and @passages.size == @plan.passage_ids.size
+    and every i in 0..@passages.size {
+      @passages[i].id == @plan.passage_ids[i]
+        and db.are_saved_voices(@plan.passage_ids[i], @passages[i].voices)
+    }
+}
+
 // Today's lessons and those after, soonest first.
 export query coming(user: User, db: State, now: Now) -> Schedule {
+  claim if succeeds {
+    result.today == today(now) and every it in result.lessons { it.is_as_saved(db) }
+  }
+
   lessons = db.lessons_from(user, today(now)).map(((id, saved)) => describe(db, user, id, saved))
   Schedule { today: today(now), lessons }
 }
@@ -55,6 +72,10 @@ export query past(user: User, db: State, now: Now) -> List<PastLesson> {
 }
 
 export query one(user: User, db: State, now: Now, id: Text) -> LessonToday {
+  claim if succeeds {
+    result.today == today(now) and result.lesson.id == id and result.lesson.is_as_saved(db)
+  }
+
   LessonToday { today: today(now), lesson: describe(db, user, id, db.lesson(user, id)) }
 }
 

@@ -28,7 +28,9 @@ pub fn State.alert_times(self) -> store.Times<Text> { @alerts.times(it => it.due
 pub fn State.clear_alert(edit self, teacher_id: Str) { @alerts.remove(teacher_id) }
 
 fn State.needs_changes(self, lesson: Lesson) -> Bool {
-  lesson.passage_ids.any(id => not permission.obstacles(@voices_in(id), lesson.date).is_empty())
+  not lesson.passage_ids.all(
+    id => @voices_in(id) is some(voices) and permission.obstacles(voices, lesson.date).is_empty()
+  )
 }
 
 // The days of a teacher's coming lessons that have a passage to replace.

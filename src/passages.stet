@@ -2,7 +2,7 @@
 import calls { Edit, Seen }
 import time { Date }
 import server/backend { Now, Staff, Tx, User }
-import ../share/permission { Voice }
+import ../share/permission { Voices }
 import ./roles
 import ./state { Remarks, SpeakerIds, State, Title }
 import ./today { today }
@@ -10,7 +10,7 @@ import ./today { today }
 // What a coordinator enters.
 pub data Details { title: Title, about: Remarks, kept_at: Remarks, speaker_ids: SpeakerIds }
 
-pub data Passage { key id: Text, details: Details, voices: List<Voice> }
+pub data Passage { key id: Text, details: Details, voices: Voices }
 
 pub data Register { today: Date, passages: List<Passage> }
 pub data PassageToday { today: Date, passage: Passage }
@@ -25,15 +25,26 @@ fn Details.to_save(self) -> state.Passage {
 }
 
 fn describe(db: State, user: User, id: Str, saved: state.Passage) -> Passage {
+  claim if succeeds { result.id == id and db.are_saved_voices(id, result.voices) }
+
   Passage { id, details: Details(saved), voices: db.voices(user, id) }
 }
 
 export query list(user: User, db: State, now: Now) -> Register {
+  claim if succeeds {
+    result.today == today(now)
+      and every it in result.passages { db.are_saved_voices(it.id, it.voices) }
+  }
+
   passages = db.all_passages(user).map(((id, saved)) => describe(db, user, id, saved))
   Register { today: today(now), passages }
 }
 
 export query one(user: User, db: State, now: Now, id: Text) -> PassageToday {
+  claim if succeeds {
+    result.today == today(now) and db.are_saved_voices(id, result.passage.voices)
+  }
+
   PassageToday { today: today(now), passage: describe(db, user, id, db.passage(user, id)) }
 }
 

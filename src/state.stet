@@ -11,7 +11,7 @@ import server/members
 import server/private_rows { Private }
 import server/saved_state { Tx }
 import server/store
-import ../share/permission { Answer, Voice }
+import ../share/permission { Answer, Voice, Voices }
 import ../share/wording
 import ./roles
 import ./roles { Role }
@@ -197,21 +197,45 @@ fn State.decision(self, passage_id: Str, speaker_id: Str) -> Decision {
   @decisions.get((passage_id, speaker_id)) else Decision {}
 }
 
-// Everyone who is heard in a passage, with their answer. Each verdict about a day starts from this.
-fn State.voices_in(self, passage_id: Str) -> List<Voice> {
-  claim if @passages.row(passage_id) is some(passage) {
-    result.size == passage.speaker_ids.size and every i in 0..result.size {
-      result[i].answer
-        == (@decisions.row((passage_id, passage.speaker_ids[i]))?.answer else :silent)
-    }
-  }
+// Everyone who is heard in a passage, with their answer, or none if it isn't in the register. Each
+// verdict about a day starts from this.
+fn State.voices_in(self, passage_id: Str) -> Voices? {
+  claim (result is none) == (@passages.row(passage_id) is none)
+  claim if result is some(voices) { @are_saved_voices(passage_id, voices) }
 
-  passage = @passages.get(passage_id) else return []
+  passage = try @passages.get(passage_id)
   passage.speaker_ids.map(speaker_id => Voice {
     speaker_id,
     name: @name_of(speaker_id),
     answer: @decision(passage_id, speaker_id).answer,
   })
+}
+
+// Whether these are all of the passage's speakers, each with the answer that's saved for them.
+pub spec fn State.are_saved_voices(self, passage_id: Str, voices: [Voice]) -> Bool {
+  @passages.row(passage_id) is some(passage)
+    and voices.size == passage.speaker_ids.size
+    and every i in 0..voices.size {
+      voices[i].speaker_id == passage.speaker_ids[i]
+        and voices[i].answer == @saved_answer(passage_id, passage.speaker_ids[i])
+    }
+}
+
+// The queries claim to send the saved voices, and a screen's verdict is `obstacles` of those. This
+// joins the two, from the saved rows to the word "usable".
+pub proof fn usable_means_everyone_permits(db: State, passage_id: Str, voices: [Voice], day: Date) {
+  require db.are_saved_voices(passage_id, voices)
+  claim permission.obstacles(voices, day).is_empty()
+    == (db.passages.row(passage_id) is some(passage) and every id in passage.speaker_ids {
+      db.saved_answer(passage_id, id) is :granted(terms)
+        and day <= terms.until
+        and terms.months.has(day.month)
+    })
+}
+
+// Whether a saved lesson is on this day, and lists just these passages.
+pub spec fn State.has_lesson(self, id: Str, day: Date, passage_ids: [Text]) -> Bool {
+  @lessons.row(id) is some(lesson) and lesson.date == day and lesson.passage_ids == passage_ids
 }
 
 fn State.is_heard(self, passage_id: Str, speaker_id: Str) -> Bool {

@@ -185,3 +185,9 @@ test "a lesson's passages are in the register" {
   expect broken_by("cora", db => db.passages.remove("talk"))
     == "a lesson's passages are in the register"
 }
+
+test "a passage that isn't in the register is never usable" {
+  db = sample_state()
+  expect db.voices_in("gone") is none and db.needs_changes(lesson_on("2027-12-01", ["gone"]))
+  expect not db.needs_changes(lesson_on("2027-12-01"))
+}

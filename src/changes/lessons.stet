@@ -35,11 +35,12 @@ fn State.check_lesson(self, lesson: Lesson, first_day: Date) {
 fn State.check_not_refused(self, passage_id: Str, day: Date) {
   claim succeeds == nobody_refuses(self, passage_id, day)
 
-  passage = @passages.get(passage_id) else fail calls.invalid(
-    "One of those passages is no longer in the register.",
-    field: "passage_ids",
-  )
-  refusers = @voices_in(passage_id).filter(voice => voice.answer.refuses(day))
+  (some(passage), some(voices)) = (@passages.get(passage_id), @voices_in(passage_id))
+    else fail calls.invalid(
+      "One of those passages is no longer in the register.",
+      field: "passage_ids",
+    )
+  refusers = voices.filter(voice => voice.answer.refuses(day))
   if refusers.is_empty() { return }
   why = permission.obstacles(refusers, day).map(it => wording.explain(it, day)).join(" ")
   fail calls.invalid(
