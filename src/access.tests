@@ -1,13 +1,13 @@
 import calls { Seen }
 import server/access_test { Customer }
 import server/request_search
-import server/scenarios { anonymous }
+import server/scenarios { anonymous, wait }
 import server/two_worlds
 import ./account { signed_in }
 import ./lessons { Plan, plan_for, planned }
 import ./main { play }
 import ./passages { delete_passage, listed }
-import ./permissions { allow, question_for }
+import ./permissions { ada_and_her_story, allow, granting, question_for }
 import ./people { id_of, invited }
 
 // This fails if a speaker can see or change what's another's, or use what's only for teachers and
@@ -94,5 +94,62 @@ test "a speaker can't tell what a teacher's notes say, or what another speaker h
       },
     )
     allow(wil, fire, "2027-12-31")
+  })
+}
+
+// Una is a teacher too, and sees the same passage, but she isn't heard in it.
+test "a teacher can't tell that another teacher has a lesson" with scenarios {
+  set_time_limit(5m)
+  has_passed = each(false, true)
+  two_worlds.run(play, worlds => {
+    ((_, fire), (tom, _), (una, una_id)) =
+      (ada_and_her_story(), invited("Tom", :teacher), invited("Una", :teacher))
+    _ = worlds.secretly(
+      owner: tom,
+      outsiders: [copy una, anonymous()],
+      () => tom.post_call(Server.lessons.add(plan_for("2027-03-01", [fire], "Tom's own"))),
+    )
+    _ = planned(una, "2027-03-01", [fire])
+    allow(una, listed(signed_in("admin"), "Una's song", [una_id]), "2027-12-31")
+    if has_passed { wait(24h) }
+  })
+}
+
+test "a teacher who is heard in a lesson can't tell what its notes or other passages are"
+    with scenarios {
+  set_time_limit(5m)
+  two_worlds.run(play, worlds => {
+    ((_, fire), (tom, _), (una, una_id)) =
+      (ada_and_her_story(), invited("Tom", :teacher), invited("Una", :teacher))
+    song = listed(signed_in("admin"), "Una's song", [una_id])
+    fuller = Plan { ..plan_for("2027-04-05", [fire, song]), notes: "Go slowly." }
+    _ = worlds.secretly_either(
+      owner: tom,
+      outsiders: [copy una],
+      () => tom.post_call(Server.lessons.add(fuller)),
+      () => tom.post_call(Server.lessons.add(plan_for("2027-04-05", [song]))),
+    )
+    allow(una, song, "2027-12-31")
+    _ = planned(una, "2027-04-05", [song])
+  })
+}
+
+// Ada ends up with the same answer either way, since teachers are meant to see that.
+test "neither a teacher nor another speaker can tell that a speaker changed their mind"
+    with scenarios {
+  set_time_limit(5m)
+  two_worlds.run(play, worlds => {
+    (admin, (tom, tom_id), (una, _)) =
+      (signed_in("admin"), invited("Tom", :teacher), invited("Una", :teacher))
+    ((ada, ada_id), (wil, wil_id)) = (invited("Ada"), invited("Wil"))
+    fire = listed(admin, "First Fire", [ada_id, wil_id, tom_id])
+    allow(ada, fire, "2027-12-31")
+    _ = worlds.secretly(owner: ada, outsiders: [copy tom, copy una, copy wil], () => {
+      ada.send(Server.permissions.withdraw(fire))
+      ada.post_call(granting(question_for(ada, fire), "2027-12-31"))
+    })
+
+    allow(tom, fire, "2027-12-31")
+    _ = planned(una, "2027-04-05", [fire])
   })
 }
