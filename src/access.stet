@@ -94,6 +94,12 @@ pub fn State.lessons_with_own_words(
 // ## Lessons
 // A teacher sees and changes their own, and a coordinator everyone's.
 
+// The queries' claims go by this, and not by `may_open`.
+pub spec fn State.may_see_lesson(self, user: User, id: Str) -> Bool {
+  user.role >= Role.coordinator.rank()
+    or (user.role >= Role.teacher.rank() and @lessons.row(id)?.teacher_id == user.id)
+}
+
 fn may_open(user: User, lesson: Lesson) -> Bool {
   lesson.teacher_id == user.id or roles.coordinates(user.role)
 }
@@ -107,7 +113,9 @@ pub fn State.lesson(self, user: User, id: Str) -> Lesson {
 // In order of date.
 pub fn State.lessons_from(self, user: User, day: Date) -> List<(Text, Lesson)> {
   claim if succeeds {
-    every it in result { @lessons.row(it.0) == some(it.1) }
+    every it in result {
+      @lessons.row(it.0) == some(it.1) and @may_see_lesson(user, it.0)
+    }
   }
 
   check_teaches(user)
@@ -115,6 +123,10 @@ pub fn State.lessons_from(self, user: User, day: Date) -> List<(Text, Lesson)> {
 }
 
 pub fn State.lessons_before(self, user: User, day: Date) -> List<(Text, Lesson)> {
+  claim if succeeds {
+    every it in result { @may_see_lesson(user, it.0) }
+  }
+
   check_teaches(user)
   @lessons
     .all_by(it => it.date)
@@ -136,6 +148,8 @@ pub fn readable(user: User, stored: Private<HistoryEntry>) -> HistoryEntry? {
 
 // Gives each entry with its speaker's id, oldest first.
 pub fn State.history_of(self, user: User, passage_id: Str) -> List<(Text, HistoryEntry)> {
+  claim every it in result { it.0 == user.id or user.role >= Role.coordinator.rank() }
+
   stored = @history.all().under(passage_id).values()
   stored.filter_map(row => readable(user, row).map(entry => (row.owner, entry)))
 }

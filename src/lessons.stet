@@ -58,11 +58,19 @@ export query coming(user: User, db: State, now: Now) -> Schedule {
     result.today == today(now) and every it in result.lessons { it.is_as_saved(db) }
   }
 
+  claim if succeeds {
+    every it in result.lessons { db.may_see_lesson(user, it.id) }
+  }
+
   lessons = db.lessons_from(user, today(now)).map(((id, saved)) => describe(db, user, id, saved))
   Schedule { today: today(now), lessons }
 }
 
 export query past(user: User, db: State, now: Now) -> List<PastLesson> {
+  claim if succeeds {
+    every it in result { db.may_see_lesson(user, it.id) }
+  }
+
   db.lessons_before(user, today(now)).map(((id, saved)) => PastLesson {
     id,
     title: saved.title,

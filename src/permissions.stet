@@ -17,12 +17,18 @@ pub data OwnWords { today: Date, passages: List<OwnPassage> }
 pub data OwnPassageToday { today: Date, passage: OwnPassage }
 
 export query mine(user: User, db: State, now: Now) -> OwnWords {
+  claim if succeeds {
+    every it in result.passages { db.is_up_to_date(it.question, user.id) }
+  }
+
   passages =
     db.own_passages(user).map(((id, passage)) => describe(db, user, id, passage, today(now)))
   OwnWords { today: today(now), passages }
 }
 
 export query one(user: User, db: State, now: Now, id: Text) -> OwnPassageToday {
+  claim if succeeds { db.is_up_to_date(result.passage.question, user.id) }
+
   OwnPassageToday {
     today: today(now),
     passage: describe(db, user, id, db.own_passage(user, id), today(now)),

@@ -17,3 +17,11 @@ pub fn with_rank(rank: Int) -> Role {
 
 pub fn teaches(rank: Int) -> Bool { rank >= Role.teacher.rank() }
 pub fn coordinates(rank: Int) -> Bool { rank >= Role.coordinator.rank() }
+
+// The rules and the edits both ask those two, so only these claims would notice a mistake there.
+claim every role: Role { teaches(role.rank()) == (role is :teacher | :coordinator) }
+claim every role: Role { coordinates(role.rank()) == (role is :coordinator) }
+claim every role: Role { with_rank(role.rank()) == role }
+
+// A job or a visitor has rank 0.
+claim not teaches(0) and not coordinates(0)

@@ -1,18 +1,20 @@
 // What the server saves. The tables are private to this module, so the rest of the server reads
 // them through access.stet and edits them through changes/. Every edit has to pass rules.stet, so
 // those functions first refuse, in a person's own words, whatever would break a rule.
-part access, changes/answers, changes/lessons, changes/passages, notices, rules
+part access, changes/answers, changes/lessons, changes/passages, notices, privacy, rules
 
 import calls { Seen }
 import time { Date }
 import unicode
-import server/backend { Staff, User }
+import server/backend { Now, Staff, User }
 import server/members
 import server/private_rows { Private }
 import server/saved_state { Tx }
 import server/store
 import ../share/permission { Answer, Voice, Voices }
 import ../share/wording
+import ./lessons
+import ./permissions
 import ./roles
 import ./roles { Role }
 import ./today { today }

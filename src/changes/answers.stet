@@ -19,7 +19,7 @@ pub fn State.answer(edit self, edit tx: Tx, seen: Seen<Question>, answer: Answer
 }
 
 // Whether this is what the speaker would be shown now.
-spec fn State.is_up_to_date(self, shown: Question, speaker_id: Str) -> Bool {
+pub spec fn State.is_up_to_date(self, shown: Question, speaker_id: Str) -> Bool {
   decision = @decisions.row((shown.passage_id, speaker_id)) else Decision {}
   @passages.row(shown.passage_id) is some(passage)
     and passage.speaker_ids.has(speaker_id)
