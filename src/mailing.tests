@@ -1,11 +1,13 @@
-import server/scenarios { Checkpoint, checkpoint, kill, last_as_reply, start, wait }
+import calls { Edit }
+import server/scenarios { Checkpoint, anonymous, checkpoint, kill, last_as_reply, start, wait }
 import ./account { signed_in }
 import ./lessons { planned }
 import ./main { play }
-import ./passages { change_passage, details, listed }
-import ./people { invited }
+import ./passages { Details, change_passage, details, listed }
+import ./people { id_of, invited }
 import ./permissions { ada_and_her_story, allow, question_for }
 import ./screens/sample { Program, program }
+import ./reset
 
 with scenarios
 
@@ -99,5 +101,52 @@ test "no mail goes to a closed account" {
     since = checkpoint()
     wait(24h)
     expect mail_count("ada", since) == 0
+  })
+}
+
+test "no kind of mail names a speaker or a passage, in its subject or anywhere else" {
+  play(() => {
+    (admin, (ada, ada_id), (tom, _)) =
+      (signed_in("admin"), invited("Ada"), invited("Tom", :teacher))
+    _ = ada.send(Server.account.rename(Edit.of("Ada", "Walkingstick")))  // Her address has "ada".
+    since = checkpoint()
+    admin.send(Server.people.invite("Mankiller", "wil@example.com", :speaker))
+    wil_id = id_of(admin, "wil")
+    [ending, withdrawn, _] = ["Strawberries", "Milky Way", "Possum"].map(title => {
+      admin.send(Server.passages.add(Details {
+        ..details(title, [ada_id]),
+        about: "Lullaby",
+        kept_at: "Cassette",
+      }))
+    }) else never
+
+    for id in [copy ending, copy withdrawn] { allow(ada, id, "2027-03-20") }
+    _ = planned(tom, "2027-03-05", [ending, withdrawn], "Strawberries and the Milky Way")
+    ada.send(Server.permissions.withdraw(withdrawn))
+    wait(5m)
+    change_passage(admin, ending, details("Strawberries", [ada_id, wil_id]))
+    anonymous().send(Server.reset.send_link("ada@example.com"))
+    wait(48h)
+
+    // Tom is told of the withdrawal, of the new speaker, and then gets his last call.
+    subjects = ["ada", "wil", "tom"].map(
+      name => since.outgoing_calls("MAIL {name}@example.com").map(it => it.header("Subject"))
+    )
+    expect subjects[0] == ["Reset your password", "Your recorded words"]
+    expect subjects[1] == ["You're invited to the Speakers' Register", "Your recorded words"]
+    expect subjects[2] == List.filled(3, Text("A passage needs replacing"))
+    expect last_mail("ada", since).contains("answer: 1")
+      and last_mail("ada", since).contains("30 days: 1")
+
+    private: [Str] = [
+      "walkingstick", "mankiller", "strawberries", "milky", "possum", "lullaby", "cassette",
+    ]
+    for mail in since.outgoing_calls("MAIL") {
+      expect private.filter(word => mail.text.lower_ascii().contains(word)).is_empty()
+    }
+
+    for mail in since.outgoing_calls("MAIL tom@example.com") {
+      expect not mail.contains("ada@") and not mail.contains("wil@")
+    }
   })
 }
