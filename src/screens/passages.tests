@@ -1,7 +1,7 @@
 // The register's screens, through the page. A scene starts on March 1, 2027.
 import test_tabs { BrowserTab, css }
 import server/scenarios { becomes_true, wait }
-import ../../share/permission { winter }
+import ../../share/permission { date, winter }
 import ../account { signed_in }
 import ../main { play }
 import ../passages { listed }
@@ -74,6 +74,34 @@ test "a teacher sees only the days that everyone permits, and a withdrawal as it
     wil.send(Server.permissions.withdraw(fire))
     expect becomes_true(5s, () => tab.is_visible("Wil has withdrawn permission."))
     expect permitted_months(tab, ".together").is_empty()
+  })
+}
+
+test "screens that are left open turn at midnight in Oklahoma, when a permission's last day ends" {
+  play(() => {
+    Program { ada, tom, corn, .. } = program()
+    allow(ada, corn, "2027-03-01")
+    midnight = date("2027-03-02").start_of_day() + 6h
+    wait(midnight - Clock.now() - 2m)
+    (one, all, hers) = (
+      tom.open_tab("/passages/{corn}"),
+      tom.open_tab("/passages"),
+      ada.open_tab("/my-words/{corn}"),
+    )
+    (verdict, in_list) =
+      (css(".together .verdict > *"), css("tr:has(a[href='/passages/{corn}']) .verdict strong"))
+    wait(midnight - Clock.now() - 5s)
+    expect one.texts(verdict) == ["Usable today"] and all.texts(in_list) == ["Usable"]
+    expect hers.texts(css(".present .badge")) == ["Permission given"]
+
+    // Nobody touches the screens, or saves anything.
+    wait(10s)
+    expect one.texts(verdict)
+      == ["Not usable today", "Ada's permission only runs through March 1, 2027."]
+    expect one.texts(css("article .row .badge")) == ["Ended"]
+      and permitted_months(one, ".together").is_empty()
+    expect all.texts(in_list) == ["Not usable"]
+    expect hers.texts(css(".present .badge")) == ["Ended"]
   })
 }
 
