@@ -11,6 +11,9 @@ limits src/main.stet
   // files that are listed only do so by way of the library's accounts.
   only src/account, src/main, src/people, src/reset, src/routes may use store.Table.update
   nobody may use store.Table.get_to_edit
+  // No change may skip the proofs of State.rules, and no job may answer in a speaker's name.
+  nobody may use saved_state.Tx.skip_proof
+  nobody may use saved_state.Tx.act_for
 
 // The sites that the page may load from or send to. It checks each address against this as it runs (stet doc NEEDS, Pages).
 limits site

@@ -15,7 +15,9 @@ import server/members
 import server/private_rows
 import server/saved_state
 import server/store
+import ./account
 import ./people
+import ./reset
 import ./routes
 import ./state { database }
 
@@ -39,6 +41,12 @@ claim never uses calls.Seen.of
 
 // An account is only closed by the mutation that claims to withdraw its permissions.
 claim never uses members.disable except [people.set_disabled]
+claim never uses members.remove_account
+claim never uses members.delete_account
+
+// Whoever could set a speaker's password or address could sign in, and grant in their name.
+claim never uses members.set_password except [account.change_password, reset.set_password]
+claim never uses members.set_name
 
 fn main() {
   system.private_file_modes()  // so that this machine's other users can't read what it saves

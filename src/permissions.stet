@@ -45,6 +45,15 @@ fn describe(db: State, user: User, id: Str, passage: Passage, day: Date) -> OwnP
 
 // Grants permission, or renews or changes it.
 export mutation grant(_: User, edit db: State, edit tx: Tx, seen: Seen<Question>, terms: Terms) {
+  claim if succeeds {
+    db.saved_answer(seen.value.passage_id, tx.user_id) == :granted(terms)
+  }
+
+  claim succeeds
+    == ((old db).is_up_to_date(seen.value, tx.user_id)
+      and terms.until >= today(tx.now)
+      and terms.cover_a_day(today(tx.now)))
+
   if terms.until < today(tx.now) {
     fail calls.invalid("That day has passed. Choose today or a later day.", field: "until")
   }

@@ -112,10 +112,11 @@ pub State is saved_state.Stored {
     State { names: _, passages: _, decisions: _, lessons: _, history: _, alerts: _, reminded: _ } =
       after
 
-    tx.guard_rule(
+    kept_names = tx.keeps_rule(
       "only a coordinator sets someone else's name",
       names_are_set_by_right(before, after, tx),
     )
+    proved require kept_names
 
     kept_passage_editors = tx.keeps_rule(
       "only a coordinator lists, changes or deletes a passage",
@@ -176,11 +177,15 @@ pub State is saved_state.Stored {
 
   // These are true of all the rows, so a new release also tests them on those that it starts with.
   fn invariants(before: State, after: State, edit checks: saved_state.Checks) {
-    checks.guard_rule("everyone who is heard has an account", speakers_exist(before, after))
-    checks.guard_rule(
+    kept_accounts =
+      checks.keeps_rule("everyone who is heard has an account", speakers_exist(before, after))
+    proved require kept_accounts
+
+    kept_listed = checks.keeps_rule(
       "a lesson's passages are in the register",
       listed_passages_exist(before, after),
     )
+    proved require kept_listed
   }
 }
 
