@@ -1,0 +1,264 @@
+// Runs generated steps on the server and on a plain model of NOTES.md, and compares the two after
+// each. The model shares no code with the server, and has to stay that way.
+import calls { Seen }
+import time { Date }
+import server/scenarios { TestClient, kill, start, wait }
+import ../share/permission { Answer, Terms, date, obstacles }
+import ./account { signed_in }
+import ./history
+import ./lessons { planned }
+import ./main { play }
+import ./passages { change_passage, details, listed }
+import ./people { invited }
+import ./permissions { Question, question_for }
+
+type Speaker = ada | wil
+type Story = fire | corn
+
+// These straddle the end of a month, and the scene starts on the first of them.
+table Day  | text: Str {
+  march_1  | "2027-03-01"
+  march_2  | "2027-03-02"
+  march_31 | "2027-03-31"
+  april_1  | "2027-04-01"
+}
+
+type Season = march | april | both
+type Screen = fresh | left_open
+
+type Step =
+  | grant(Speaker, Story, Screen, Day, Season)
+  | say_not_me(Speaker, Story, Screen)
+  | withdraw(Speaker, Story)
+  | withdraw_all(Speaker)
+  | withdraw_for(Speaker, Story)
+  | close_and_reopen(Speaker)
+  | open_screen(Speaker, Story)
+  | toggle_wil(Story)
+  | plan(Day, Story)
+  | next_day
+  | crash
+
+type Steps = List<Step> where it.size <= 20
+
+// ## The model
+
+// One speaker's part in one passage. `answers` has all that they've said, oldest first.
+data Part { is_heard: Bool = true, answers: List<Answer> = [], count_on_screen: Int = 0 }
+
+fn Part.answer(self) -> Answer { @answers.last() else :silent }
+
+fn Part.is_shown_by(self, screen: Screen) -> Bool {
+  @is_heard and (screen is :fresh or @count_on_screen == @answers.size)
+}
+
+fn Part.says_yes(self, day: Date) -> Bool {
+  @answer() is :granted(terms) and day <= terms.until and terms.months.has(day.month)
+}
+
+fn Part.says_no(self, day: Date) -> Bool {
+  @answer() is :withdrawn or (@answer() is :granted(terms) and not terms.months.has(day.month))
+}
+
+type Model {
+  today: Date,
+  parts: List<Part> = List.filled(4, Part {}),
+  lessons: List<(Date, Story)> = [],
+}
+
+fn place(speaker: Speaker, story: Story) -> Int { Int(speaker) * 2 + Int(story) }
+
+fn Model.heard_in(self, story: Story) -> List<Part> {
+  Speaker.all.map(speaker => copy @parts[place(speaker, story)]).filter(part => part.is_heard)
+}
+
+fn terms_for(until: Day, season: Season) -> Terms {
+  Terms {
+    until: date(until.text),
+    months: match season {
+      :march => [3]
+      :april => [4]
+      :both => [3, 4]
+    },
+  }
+}
+
+// Returns whether the step is accepted.
+fn Model.apply(edit self, step: Step) -> Bool {
+  match step {
+    :grant(speaker, story, screen, until, season) => {
+      terms = terms_for(until, season)
+      covers_a_day = @today.through(terms.until).any(day => terms.months.has(day.month))
+      edit part = @parts[place(speaker, story)]
+      if not (covers_a_day and part.is_shown_by(screen)) { return false }
+      part.answers.push(:granted(terms))
+    }
+    :say_not_me(speaker, story, screen) => {
+      edit part = @parts[place(speaker, story)]
+      if not part.is_shown_by(screen) { return false }
+      part.answers.push(:not_me)
+    }
+    :withdraw(speaker, story) => {
+      edit part = @parts[place(speaker, story)]
+      if not part.is_heard { return false }
+      part.answers.push(:withdrawn)
+    }
+    :withdraw_all(speaker) => for story in Story.all {
+      edit part = @parts[place(speaker, story)]
+      if part.is_heard and part.answer() is not :not_me { part.answers.push(:withdrawn) }
+    }
+    :withdraw_for(speaker, story) => {
+      edit part = @parts[place(speaker, story)]
+      if not part.is_heard { return false }
+      if part.answer() is :granted(_) { part.answers.push(:withdrawn) }
+    }
+    :close_and_reopen(speaker) => for story in Story.all {
+      edit part = @parts[place(speaker, story)]
+      if part.answer() is :granted(_) { part.answers.push(:withdrawn) }
+    }
+    :open_screen(speaker, story) => {
+      edit part = @parts[place(speaker, story)]
+      if not part.is_heard { return false }
+      part.count_on_screen = part.answers.size
+    }
+    :toggle_wil(story) => {
+      edit part = @parts[place(:wil, story)]
+      if part.answer() is :granted(_) | :withdrawn { return false }
+      part.is_heard = not part.is_heard
+    }
+    :plan(day, story) => {
+      on = date(day.text)
+      if on < @today or @heard_in(story).any(part => part.says_no(on)) { return false }
+      @lessons.push((on, story))
+    }
+    :next_day => @today = @today.plus_days(1) else never
+    :crash => {}
+  }
+
+  true
+}
+
+// ## The server
+
+// `screens` are those that were left open, in the order of the model's parts.
+type Office {
+  admin: TestClient,
+  tom: TestClient,
+  speakers: List<TestClient>,
+  speaker_ids: List<Text>,
+  story_ids: List<Text>,
+  screens: List<Question>,
+}
+
+fn Office.new() -> Office {
+  (admin, (tom, _)) = (signed_in("admin"), invited("Tom", :teacher))
+  people = Speaker.all.map(speaker => invited(speaker.name))
+  (speakers, speaker_ids) = (people.map(it => copy it.0), people.map(it => copy it.1))
+  story_ids = Story.all.map(story => listed(admin, story.name, speaker_ids))
+  screens = speakers.flat_map(speaker => story_ids.map(id => question_for(speaker, id)))
+  Office { admin, tom, speakers, speaker_ids, story_ids, screens }
+}
+
+fn Office.seen(self, speaker: Speaker, story: Story, screen: Screen) -> Seen<Question> {
+  if screen is :left_open { return Seen.of(@screens[place(speaker, story)]) }
+  Seen.of(question_for(@speakers[Int(speaker)], @story_ids[Int(story)]))
+}
+
+// Fails if the step is refused.
+fn Office.apply(edit self, step: Step) {
+  match step {
+    :grant(speaker, story, screen, until, season) => @speakers[Int(speaker)].send(
+      Server.permissions.grant(@seen(speaker, story, screen), terms_for(until, season))
+    )
+    :say_not_me(speaker, story, screen) =>
+      @speakers[Int(speaker)].send(Server.permissions.say_not_me(@seen(speaker, story, screen)))
+    :withdraw(speaker, story) =>
+      @speakers[Int(speaker)].send(Server.permissions.withdraw(@story_ids[Int(story)]))
+    :withdraw_all(speaker) => @speakers[Int(speaker)].send(Server.permissions.withdraw_all())
+    :withdraw_for(speaker, story) =>
+      @admin.send(Server.passages.withdraw_for(@story_ids[Int(story)], @speaker_ids[Int(speaker)]))
+    :close_and_reopen(speaker) => {
+      for is_closed in [true, false] {
+        @admin.send(Server.people.set_disabled(@speaker_ids[Int(speaker)], is_closed))
+      }
+
+      @speakers[Int(speaker)] = signed_in(speaker.name)
+    }
+    :open_screen(speaker, story) =>
+      @screens[place(speaker, story)] = @seen(speaker, story, :fresh).value
+    :toggle_wil(story) => {
+      id = @story_ids[Int(story)]
+      is_heard = @admin.send(Server.passages.one(id)).passage.voices.size == 2
+      change_passage(
+        @admin,
+        id,
+        details(story.name, if is_heard { [@speaker_ids[0]] } else { @speaker_ids }),
+      )
+    }
+    :plan(day, story) => _ = planned(@tom, day.text, [@story_ids[Int(story)]])
+    :next_day => wait(24h)
+    :crash => {
+      kill()
+      start([])
+    }
+  }
+}
+
+fn Office.expect_to_match(self, model: Model) {
+  for story in Story.all {
+    id = @story_ids[Int(story)]
+    shown = @tom.send(Server.passages.one(id))
+    expect shown.today == model.today
+    expect shown.passage.voices.map(it => it.answer) == model.heard_in(story).map(it => it.answer())
+    for speaker in Speaker.all {
+      entries = @speakers[Int(speaker)].send(Server.history.of_passage(id)).reversed()
+      answers =
+        entries.filter_map(it => if it.event is :answered(answer) { some(answer) } else { none })
+      expect answers == model.parts[place(speaker, story)].answers
+    }
+  }
+
+  coming = model.lessons.filter(((day, _)) => day >= model.today).sorted_by(((day, _)) => day)
+  verdicts = @tom.send(Server.lessons.coming()).lessons.map(lesson => {
+    (lesson.plan.date, obstacles(lesson.passages[0].voices, lesson.plan.date).is_empty())
+  })
+
+  expect verdicts
+    == coming.map(((day, story)) => (day, model.heard_in(story).all(part => part.says_yes(day))))
+  expect @tom.send(Server.lessons.past()).size == model.lessons.size - coming.size
+}
+
+// Returns whether the step was accepted. A 500 isn't a refusal, and fails the test.
+fn Office.accepts(edit self, step: Step) -> Bool {
+  @apply(step) catch e {
+    expect e.kind is :invalid | :not_found or e.code == "changed_elsewhere"
+    return false
+  }
+
+  true
+}
+
+fn compare(steps: [Step]) {
+  play(() => {
+    var office = Office(), model = Model { today: date("2027-03-01") }
+    for step in steps {
+      expect office.accepts(step) == model.apply(step)
+      office.expect_to_match(model)
+    }
+  })
+}
+
+test "the server agrees with a plain model of the rules" (steps: Steps) with scenarios {
+  set_time_limit(5m)
+  compare(steps)
+}
+
+// Generated steps seldom get as far as a usable lesson, so these start from some.
+test "it still agrees once everyone has said yes and lessons are planned" (steps: Steps)
+    with scenarios {
+  set_time_limit(5m)
+  grants = Speaker.all.flat_map(
+    speaker => Story.all.map(story => Step.grant(speaker, story, :fresh, :april_1, :both))
+  )
+  compare(grants + [Step.plan(:march_2, :fire), :plan(:april_1, :corn)] + steps)
+}
