@@ -1,10 +1,10 @@
-import calls { ExportCall }
+import calls { Edit, ExportCall }
 import tasks
 import server/scenarios { TestClient, anonymous, kill, start }
 import ../share/permission { Months, all_year, date, terms, winter }
 import ./account { signed_in }
 import ./main { play }
-import ./passages { listed }
+import ./passages { details, listed }
 import ./people { invited }
 
 with scenarios
@@ -146,5 +146,40 @@ test "closing a speaker's account withdraws their permissions, and reopening doe
     expect question_for(signed_in("Ada"), fire).answer == :withdrawn
     expect question_for(signed_in("Ada"), corn).answer == :silent
     expect question_for(wil, fire).answer is :granted(_)
+  })
+}
+
+// Closing the account has no answer to withdraw yet, so the grant's screen is still up to date.
+test "if a first grant races with the closing of its account, no permission is left" {
+  play(() => {
+    (admin, (ada, ada_id)) = (signed_in("admin"), invited("Ada"))
+    fire = listed(admin, "First Fire", [ada_id])
+    grant = granting(question_for(ada, fire), "2027-12-31")
+    statuses = simulate(only: [], () => tasks.map_index(2, i => {
+      if i == 0 { return ada.post_call(grant).status() }
+      admin.post_call(Server.people.set_disabled(ada_id, true)).status()
+    }))
+
+    answer = copy admin.send(Server.passages.one(fire)).passage.voices[0].answer
+    expect (statuses, answer) is ([200, 200], :withdrawn) | ([401, 200], :silent)
+  })
+}
+
+test "if a withdrawal races with its speaker's being taken off, just one is accepted" {
+  play(() => {
+    (admin, (ada, ada_id), (_, wil_id)) = (signed_in("admin"), invited("Ada"), invited("Wil"))
+    fire = listed(admin, "Fire", [ada_id, wil_id])
+    change = Edit.of(details("Fire", [ada_id, wil_id]), details("Fire", [wil_id]))
+    accepted = simulate(only: [], () => tasks.map_index(2, i => {
+      if i == 0 {
+        return ada.post_call(Server.permissions.withdraw(fire)).status() == 200
+      }
+
+      admin.post_call(Server.passages.update(fire, change)).status() == 200
+    }))
+
+    answers = admin.send(Server.passages.one(fire)).passage.voices.map(it => it.answer)
+    expect (accepted, answers) is ([true, false], [:withdrawn, :silent])
+      | ([false, true], [:silent])
   })
 }
