@@ -77,6 +77,7 @@ export mutation withdraw_for(
   id: Text,
   speaker_id: Text,
 ) {
+  claim succeeds == (roles.coordinates(tx.role) and (old db).lists_speaker(id, speaker_id))
   claim if roles.coordinates(tx.role) { not db.has_permission(id, speaker_id) }
 
   if not db.passage_to_change(staff, id).speaker_ids.has(speaker_id) {

@@ -69,6 +69,7 @@ export mutation grant(_: User, edit db: State, edit tx: Tx, seen: Seen<Question>
 }
 
 export mutation withdraw(_: User, edit db: State, edit tx: Tx, id: Text) {
+  claim succeeds == (old db).lists_speaker(id, tx.user_id)
   claim not db.has_permission(id, tx.user_id)
 
   db.withdraw(edit tx, id)

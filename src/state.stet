@@ -189,15 +189,17 @@ pub State is saved_state.Stored {
   }
 }
 
-// Claims go by these two, which read the saved rows and share no code with what they judge.
+// Claims go by these three, which read the saved rows and share no code with what they judge.
 pub spec fn State.saved_answer(self, passage_id: Str, speaker_id: Str) -> Answer {
   @decisions.row((passage_id, speaker_id))?.answer else :silent
 }
 
+pub spec fn State.lists_speaker(self, passage_id: Str, speaker_id: Str) -> Bool {
+  @passages.row(passage_id) is some(passage) and passage.speaker_ids.has(speaker_id)
+}
+
 pub spec fn State.has_permission(self, passage_id: Str, speaker_id: Str) -> Bool {
-  @passages.row(passage_id) is some(passage)
-    and passage.speaker_ids.has(speaker_id)
-    and @saved_answer(passage_id, speaker_id) is :granted(_)
+  @lists_speaker(passage_id, speaker_id) and @saved_answer(passage_id, speaker_id) is :granted(_)
 }
 
 fn State.decision(self, passage_id: Str, speaker_id: Str) -> Decision {

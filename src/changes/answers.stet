@@ -127,6 +127,7 @@ spec fn State.is_recorded_since(self, earlier: State, author_id: Text, at: Momen
     }
 }
 
+// This carries that through a loop, one withdrawal at a time.
 proof fn records_add_up(first: State, second: State, third: State, author_id: Text, at: Moment) {
   require second.is_recorded_since(first, author_id, at)
   require third.is_recorded_since(second, author_id, at)
