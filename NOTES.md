@@ -28,7 +28,8 @@ Nobody joins without an invitation. Whoever is heard in a passage is its speaker
 - I can always withdraw, from any screen however old, and it holds until I say otherwise.
 - A grant from a screen that hasn't shown my latest answer is refused, so it can't undo a withdrawal.
 - Once I've said yes or no, nobody can take me off the passage or delete it, unless I say that it isn't my voice.
-- Every answer is written in the history, and the history is never changed.
+- "Withdraw everything", a coordinator's withdrawal and closing my account leave none of those permissions standing.
+- Every answer is written in its speaker's history, with who gave it and when, and the history is never changed.
 
 ### Lessons
 - No lesson is saved with a passage that a speaker has withdrawn, or in a month that a speaker left out, even from an old screen.

@@ -16,26 +16,45 @@ Open http://127.0.0.1:8081, and sign in with those as the first coordinator. Inv
 
 ## What's proved, and what's only tested
 
-`stet prove` shows that no mutation or job can break these, and each is also checked at every save:
+### Proved for every mutation and job
+These are also checked at every save:
 - Only the speaker grants or renews their permission, so silence never does. All that anyone else can do to it is a coordinator's withdrawing it.
 - No lesson is saved with a passage that a speaker has withdrawn, or in a month that a speaker left out. That goes by the saved answers, whatever the teacher's screen showed.
 - Nobody whose answer is a yes or a no is taken off a passage, and that passage isn't deleted.
-- Only a coordinator changes the register, and only its teacher or a coordinator changes a lesson. Telling someone's role from their account is only tested.
-- Past lessons and the history are never changed. Working out which day it is in Oklahoma is only tested.
+- Every answer gets a new entry in that speaker's history, which says what it is, who gave it and when. Every answer also raises the revision by which an old screen is known.
+- Only a coordinator changes the register or someone else's name, and only its teacher or a coordinator changes a lesson.
+- Past lessons and the history are never changed.
+- Everyone who is heard has a name on file, and a lesson's passages are in the register.
 
-These are proved of the functions that decide them. That each screen and mutation calls them with the right values is only tested.
-- A passage is usable on a day exactly when everyone heard in it has granted a permission that covers that day's month and hasn't ended.
-- A speaker's withdrawal is accepted whenever they're heard in the passage.
-- Only a speaker and the coordinators can read that speaker's history.
+These aren't rules of the store, so they rest on the proof alone:
+- A grant from an old screen can't undo a withdrawal. Any answer but a withdrawal is put in only if the screen sent back the revision that it replaces. The claim, in src/main.stet, watches the table's `put`. package.stet forbids editing a row in place, but code that used `insert` for an answer wouldn't be seen.
+- No entry in the history is written for an answer that its speaker doesn't have.
+- Only a speaker and the coordinators can read the entries in that speaker's history.
 
-These are checked at every save, but aren't proved: each answer adds to the history, everyone who is heard has an account, and a lesson's passages are in the register.
+### Proved of particular mutations and queries
+- A withdrawal by a speaker, or by a coordinator for them, is accepted whenever they're heard in the passage, and "Withdraw everything" always is. Those and closing an account each leave none of the permissions in question standing. The two loops that withdraw many at once change nobody else's answer. The compiler checks that no other mutation closes an account.
+- A grant is accepted exactly when its screen is up to date and its terms pass the test of covering a day from today on, and it saves those terms. That test itself is only tested.
+- The passage queries, and those for one lesson and for the coming lessons, send every speaker of each passage with their saved answer. A lesson comes with its saved day and all of its passages. From those voices, `obstacles` finds a passage usable on a day exactly when everyone has granted a permission that covers that month and hasn't ended. It's never given an empty list, even by the page. That each screen asks it about the right day, and draws its answer, is only tested.
+- The check that a lesson gets before it's saved passes exactly when its day hasn't passed, and its passages exist, aren't repeated and aren't refused.
+- A teacher's lists have only their own lessons, and asking for someone else's gets just the reply that a missing one would. That the lists leave nothing out is only tested.
+- A speaker's queries send their own answer to each passage, and the reply about one passage doesn't depend on anyone else's answer.
 
-The rest is only tested. That includes everything that the screens show, who may see answers and lessons, the refusal of a grant from an old screen, and the mail.
+### Where the proofs stop
+They trust Stet's store, and its accounts to say who is calling and with what role. Working out which day it is in Oklahoma is only tested. They're about what this build changes, so rows from a backup or another release aren't covered, though a start checks that their speakers and passages exist. They say nothing of a call that panics, or of how long a reply takes.
+
+### Only checked as it runs
+A passage has a speaker, and a title that no other has.
+
+### Only tested
+- The whole server agrees with a plain model of the rules on generated steps, which include old screens, restarts and passing days (src/model.tests). Four races are run in several orders.
+- No route tells a teacher about another's lessons or a speaker's changes of mind, tells a speaker about a teacher's notes or another's answer, or tells either someone's email address (src/access.tests). A teacher who is heard in a passage does see, as any speaker does, which lessons list it.
+- Mail goes to the right people at the right times, and no kind of mail names a speaker or a passage.
+- Everything that the screens show, including their turning to the new day at midnight.
 
 The app can't stop someone from playing a recording, and it trusts coordinators to say truly who is heard and to invite each speaker at their own address. Any coordinator can demote another, or close their account.
 
 ## Finding your way
-Start with share/permission.stet, which says what an answer means on a day. src/state.stet has the saved data, src/rules.stet the rules, src/access.stet who may see what, and src/changes/ the edits. The screens are in site/src/, and their tests in src/screens/.
+Start with share/permission.stet, which says what an answer means on a day. src/state.stet has the saved data, src/rules.stet the rules, src/access.stet who may see what, and src/changes/ the edits. The claims about the whole program are in src/main.stet, and the proofs that nothing hidden leaks are in src/privacy.stet. The screens are in site/src/, and their tests in src/screens/.
 
 The page uses Stet's data table, sortable list, combobox, dialogs, menus, tabs, toasts and avatars. The strip of twelve months is drawn by hand, since it's a picture and not a table to sort. Coming lessons and a speaker's passages are cards, since each holds a list of its own. Tooltips were left out, because nothing that a speaker needs should depend on hovering.
 
