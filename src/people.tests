@@ -2,6 +2,7 @@ import test_tabs { css }
 import server/scenarios { TestClient, anonymous, checkpoint, wait }
 import ./account { mailed_code, signed_in }
 import ./main { play }
+import ./passages { listed }
 import ./people
 import ./reset
 import ./roles { Role }
@@ -51,5 +52,42 @@ test "a coordinator can disable another, even the first, but not themselves" wit
     ann.send(Server.people.set_disabled(id_of(ann, "admin"), true))
     expect first.send(Server.people.list()) fails e and e.kind is :signed_out
     expect ann.send(Server.people.set_disabled(ann_id, true)) fails e and e.kind is :forbidden
+  })
+}
+
+test "inviting a second person at a shared address doesn't give them the first one's say"
+    with scenarios {
+  play(() => {
+    admin = signed_in("admin")
+    admin.send(Server.people.invite("Ada", "home@example.com", :speaker))
+    fire = listed(admin, "First Fire", [id_of(admin, "home")])
+    expect admin.send(Server.people.invite("Wil", "home@example.com", :speaker)) fails e
+      and e.field == "email"
+      and e.message.starts_with("Ada has already been invited at that address.")
+    expect admin.send(Server.passages.one(fire)).passage.voices.map(it => it.name) == ["Ada"]
+  })
+}
+
+test "a new link from an old screen doesn't bring back a role or a canceled invitation"
+    with scenarios, test_tabs {
+  is_canceled = each(false, true)
+  play(() => {
+    admin = signed_in("admin")
+    admin.send(Server.people.invite("Cy", "cy@example.com", :coordinator))
+    (id, office) = (id_of(admin, "cy"), admin.open_tab("/people"))
+    office.click("Change Cy")
+    office.set_network(:late_request(5s))
+    office.click("Send a new link")
+    admin.send(
+      if is_canceled {
+        Server.people.cancel_invitation(id)
+      } else {
+        Server.people.set_role(id, :speaker)
+      }
+    )
+
+    before = admin.send(Server.people.list())
+    wait(20s)
+    expect admin.send(Server.people.list()) == before
   })
 }
