@@ -91,3 +91,19 @@ test "a new link from an old screen doesn't bring back a role or a canceled invi
     expect admin.send(Server.people.list()) == before
   })
 }
+
+test "an invitation never changes anyone who is already in the program" with scenarios {
+  (name, role) = (each("Ada", "Wil"), each(Role.speaker, Role.coordinator))
+  play(() => {
+    (admin, _, (_, closed_id)) = (signed_in("admin"), invited("joined"), invited("closed"))
+    admin.send(Server.people.set_disabled(closed_id, true))
+    admin.send(Server.people.invite("Ada", "waiting@example.com", :speaker))
+    everyone = admin.send(Server.people.list())
+    for person in everyone {
+      for email in [copy person.email, person.email.upper_ascii(), " {person.email} "] {
+        expect admin.post_call(Server.people.invite(name, email, role)).status() is 400 | 409
+        expect admin.send(Server.people.list()) == everyone
+      }
+    }
+  })
+}

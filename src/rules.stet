@@ -7,6 +7,13 @@ fn names_are_set_by_right(before: State, after: State, tx: Tx) -> Bool {
     or after.names.all_changes(before.names, (id, _, _) => id == tx.user_id)
 }
 
+// Passages and the history hold ids, so another name would put someone else in a speaker's place.
+fn people_keep_their_names(before: State, after: State, tx: Tx) -> Bool {
+  after.names.all_changes(before.names, (id, old_name, name) => {
+    old_name is none or name is none or id == tx.user_id
+  })
+}
+
 // ## Passages
 
 fn passages_are_edited_by_coordinators(before: State, after: State, tx: Tx) -> Bool {

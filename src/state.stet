@@ -118,6 +118,10 @@ pub State is saved_state.Stored {
     )
     proved require kept_names
 
+    kept_people =
+      tx.keeps_rule("nobody is renamed by someone else", people_keep_their_names(before, after, tx))
+    proved require kept_people
+
     kept_passage_editors = tx.keeps_rule(
       "only a coordinator lists, changes or deletes a passage",
       passages_are_edited_by_coordinators(before, after, tx),

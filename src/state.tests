@@ -59,9 +59,14 @@ fn broken_by(user_id: Str, make_edit: fn(edit State)) -> Text {
 }
 
 test "only a coordinator sets someone else's name" {
-  expect broken_by(each("ada", "cora"), db => db.names.put("ada", "Ada")) == ""
-  expect broken_by(each("wil", "tom"), db => db.names.put("ada", "Ada"))
+  expect broken_by("cora", db => db.names.put("eva", "Eva")) == ""
+  expect broken_by(each("wil", "tom"), db => db.names.put(each("ada", "eva"), "Ada"))
     == "only a coordinator sets someone else's name"
+}
+
+test "nobody is renamed by someone else" {
+  expect broken_by("ada", db => db.names.put("ada", "Ada")) == ""
+  expect broken_by("cora", db => db.names.put("ada", "Wil")) == "nobody is renamed by someone else"
 }
 
 test "only a coordinator lists, changes or deletes a passage" {
