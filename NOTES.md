@@ -22,6 +22,7 @@ Nobody joins without an invitation. Whoever is heard in a passage is its speaker
 
 ### Permission
 - Only I can grant or renew my permission, and only for a passage that I'm heard in.
+- Once I've been invited, only I can change my name, so nobody else is put in my place.
 - A passage is usable on a date only if everyone heard in it permits that date.
 - My permission covers only the months that I chose, up to and including my end date.
 - Silence never gives or renews permission. Neither does time, a reminder or a lesson.
@@ -47,6 +48,7 @@ Nobody joins without an invitation. Whoever is heard in a passage is its speaker
 - A renewal is "coming" from 60 days before a permission ends, or as soon as a lesson is planned for after its end.
 - A coordinator can take someone off a passage while they haven't answered, to correct a mistake. The history shows it.
 - "Withdraw everything" also says no to the passages that are waiting for an answer.
+- Each person needs an email address of their own. An invitation to one that's in use is refused, even if its first invitation is still waiting.
 - An invitation can't be canceled while its speaker is listed in a passage.
 - Days that have passed aren't judged. A past lesson shows no verdict, since today's answers say nothing about that day.
 - A screen that's left open moves on to the new day at midnight, so a permission that has ended stops showing as usable.

@@ -22,7 +22,8 @@ These are also checked at every save:
 - No lesson is saved with a passage that a speaker has withdrawn, or in a month that a speaker left out. That goes by the saved answers, whatever the teacher's screen showed.
 - Nobody whose answer is a yes or a no is taken off a passage, and that passage isn't deleted.
 - Every answer gets a new entry in that speaker's history, which says what it is, who gave it and when. Every answer also raises the revision by which an old screen is known.
-- Only a coordinator changes the register or someone else's name, and only its teacher or a coordinator changes a lesson.
+- Only a coordinator changes the register, and only its teacher or a coordinator changes a lesson.
+- Nobody is renamed by someone else.
 - Past lessons and the history are never changed.
 - Everyone who is heard has a name on file, and a lesson's passages are in the register.
 

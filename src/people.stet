@@ -51,7 +51,7 @@ export query list(staff: Staff) -> List<Person> {
   })
 }
 
-// Adds a member, and mails them a link. Until they've used it, inviting them again sends a new one.
+// Adds a member, and mails them a link.
 // Checking the mail settings needs a port, which a transaction can't use. So this returns `After`,
 // and Invitation's `save` is the transaction.
 export mutation invite(_: Staff, name: UserName, email: Text, role: Role) -> After<Invitation, ()> {
@@ -64,8 +64,36 @@ data Invitation { name: UserName, email: Text, role: Role }
 Invitation is backend.Change {
   fn save(self, staff: Staff, edit db: State, edit tx: Tx) {
     member = password_reset.invite(edit tx, @email, members.as_staff(staff), database)
+
+    // That gives the same account again if its address has an invitation waiting.
+    if db.names.get(member.id) is some(name) {
+      fail calls.invalid(
+        "{name} has already been invited at that address. Each person needs one of their own. To invite {name} again, choose “Send a new link”.",
+        field: "email",
+      )
+    }
+
     members.set_role(edit tx, member.id, @role.rank(), members.as_staff(staff), database)
-    db.names.put(member.id, @name)
+    db.names.insert(member.id, @name)
+  }
+}
+
+// Mails a new link to someone who hasn't accepted, which ends their old one.
+export mutation invite_again(_: Staff, id: Text) -> After<NewLink, ()> {
+  account_mail.check_can_send()
+  After(NewLink { id })
+}
+
+data NewLink { id: Text }
+
+NewLink is backend.Change {
+  fn save(self, staff: Staff, edit _db: State, edit tx: Tx) {
+    member = tx.members.get(@id) else fail calls.not_found("That invitation has been canceled.")
+    if not member.invited {
+      fail calls.invalid("They've already accepted their invitation.")
+    }
+
+    _ = password_reset.invite(edit tx, member.name, members.as_staff(staff), database)
   }
 }
 

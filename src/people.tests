@@ -1,5 +1,5 @@
 import test_tabs { css }
-import server/scenarios { TestClient, anonymous, checkpoint, wait }
+import server/scenarios { TestClient, anonymous, becomes_true, checkpoint, wait }
 import ./account { mailed_code, signed_in }
 import ./main { play }
 import ./passages { listed }
@@ -58,13 +58,15 @@ test "a coordinator can disable another, even the first, but not themselves" wit
 test "inviting a second person at a shared address doesn't give them the first one's say"
     with scenarios {
   play(() => {
-    admin = signed_in("admin")
+    (admin, since) = (signed_in("admin"), checkpoint())
     admin.send(Server.people.invite("Ada", "home@example.com", :speaker))
+    code = mailed_code("home", since)
     fire = listed(admin, "First Fire", [id_of(admin, "home")])
     expect admin.send(Server.people.invite("Wil", "home@example.com", :speaker)) fails e
       and e.field == "email"
       and e.message.starts_with("Ada has already been invited at that address.")
     expect admin.send(Server.passages.one(fire)).passage.voices.map(it => it.name) == ["Ada"]
+    expect anonymous().send(Server.reset.set_password(code, "a-password")) succeeds
   })
 }
 
@@ -105,5 +107,36 @@ test "an invitation never changes anyone who is already in the program" with sce
         expect admin.send(Server.people.list()) == everyone
       }
     }
+  })
+}
+
+test "a new link replaces the old one, until its invitation is accepted" with scenarios, test_tabs {
+  play(() => {
+    (admin, at_first) = (signed_in("admin"), checkpoint())
+    admin.send(Server.people.invite("Cy", "cy@example.com", :teacher))
+    (old_code, office, since) =
+      (mailed_code("cy", at_first), admin.open_tab("/people"), checkpoint())
+    office.click("Change Cy")
+    office.click("Send a new link")
+    code = mailed_code("cy", since)
+    expect anonymous().send(Server.reset.set_password(old_code, "a-password")) fails _
+    anonymous().send(Server.reset.set_password(code, "a-password"))
+    expect signed_in("cy").send(Server.account.me()).teaches
+    expect admin.send(Server.people.invite_again(id_of(admin, "cy"))) fails e and e.kind is :invalid
+  })
+}
+
+test "an invitation whose reply is lost isn't refused as a second one" with scenarios, test_tabs {
+  play(() => {
+    office = signed_in("admin").open_tab("/people")
+    office.click("Invite someone")
+    office.type("Their name", "Cy")
+    office.type("Their own email", "cy@example.com")
+    office.set_network(:lost_reply(1))
+    office.click("Send the invitation")
+    expect becomes_true(
+      45s,
+      () => office.is_visible("An invitation is on its way to cy@example.com."),
+    )
   })
 }
