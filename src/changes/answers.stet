@@ -137,6 +137,9 @@ proof fn records_add_up(first: State, second: State, third: State, author_id: Te
 fn State.put_withdrawal(edit self, edit tx: Tx, passage_id: Str, speaker_id: Str) {
   claim @is_recorded_since(old self, tx.user_id, tx.now)
 
+  // A full server still has to take a no. Repeating one isn't let through, or that could use up the
+  // last of the room.
+  if @decision(passage_id, speaker_id).answer is not :withdrawn { tx.allow_when_full() }
   @put_answer(edit tx, passage_id, speaker_id, :withdrawn)
 }
 
