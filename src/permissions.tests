@@ -113,6 +113,25 @@ test "a late grant can't undo a withdrawal of any kind, even if the screen showe
   })
 }
 
+test "a late grant can't undo a withdrawal that found no permission to end" {
+  kind = each(Withdrawal.everything, :by_coordinator)
+  play(() => {
+    (admin, (ada, ada_id)) = (signed_in("admin"), invited("Ada"))
+    fire = listed(admin, "First Fire", [ada_id])
+    ada.send(Server.permissions.say_not_me(Seen.of(question_for(ada, fire))))
+    on_its_way = granting(question_for(ada, fire), "2027-12-31")
+    if kind is :everything {
+      ada.send(Server.permissions.withdraw_all())
+    } else {
+      admin.send(Server.passages.withdraw_for(fire, ada_id))
+    }
+
+    expect ada.send(on_its_way) fails e and e.code == "changed_elsewhere"
+    expect question_for(ada, fire).answer == :not_me
+    allow(ada, fire, "2027-12-31")
+  })
+}
+
 test "if a renewal and a withdrawal race, the withdrawal holds" {
   play(() => {
     (ada, fire) = ada_and_her_story()
