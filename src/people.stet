@@ -124,6 +124,10 @@ export mutation set_disabled(
     every passage_id: Text { not db.has_permission(passage_id, id) }
   }
 
+  claim if succeeds and is_disabled {
+    every passage_id: Text { db.has_outdated(old db, passage_id, id) }
+  }
+
   if is_disabled {
     members.disable(edit tx, id, members.as_staff(staff), database)
     db.withdraw_all_for(edit tx, id)

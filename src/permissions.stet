@@ -71,12 +71,14 @@ export mutation grant(_: User, edit db: State, edit tx: Tx, seen: Seen<Question>
 export mutation withdraw(_: User, edit db: State, edit tx: Tx, id: Text) {
   claim succeeds == (old db).lists_speaker(id, tx.user_id)
   claim not db.has_permission(id, tx.user_id)
+  claim db.has_outdated(old db, id, tx.user_id)
 
   db.withdraw(edit tx, id)
 }
 
 export mutation withdraw_all(_: User, edit db: State, edit tx: Tx) {
   claim succeeds and every id: Text { not db.has_permission(id, tx.user_id) }
+  claim every id: Text { db.has_outdated(old db, id, tx.user_id) }
 
   db.withdraw_all(edit tx)
 }

@@ -29,6 +29,15 @@ pub spec fn State.is_up_to_date(self, shown: Question, speaker_id: Str) -> Bool 
     and shown.revision == decision.revision
 }
 
+// Whether every screen that was up to date for this passage is now old, so its grant is refused.
+pub spec fn State.has_outdated(self, earlier: State, passage_id: Str, speaker_id: Str) -> Bool {
+  every shown: Question {
+    if shown.passage_id == passage_id and earlier.is_up_to_date(shown, speaker_id) {
+      not @is_up_to_date(shown, speaker_id)
+    }
+  }
+}
+
 // This takes no `Seen`, since a withdrawal has to work from any screen, however old.
 pub fn State.withdraw(edit self, edit tx: Tx, passage_id: Str) {
   claim succeeds == old @is_heard(passage_id, tx.user_id)
