@@ -27,7 +27,7 @@ Nobody joins without an invitation. Whoever is heard in a passage is its speaker
 - My permission covers only the months that I chose, up to and including my end date.
 - Silence never gives or renews permission. Neither does time, a reminder or a lesson.
 - I can always withdraw, from any screen however old, and it holds until I say otherwise.
-- A grant from a screen that hasn't shown my latest answer is refused, so it can't undo a withdrawal.
+- A grant from a screen that hasn't shown my latest answer is refused. So is one from before any withdrawal, even one that found no permission to end.
 - Once I've said yes or no, nobody can take me off the passage or delete it, unless I say that it isn't my voice.
 - "Withdraw everything", a coordinator's withdrawal and closing my account leave none of those permissions standing.
 - Every answer is written in its speaker's history, with who gave it and when, and the history is never changed.

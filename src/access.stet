@@ -59,14 +59,29 @@ const not_heard = "You aren't listed as heard in that passage."
 
 // What a speaker was looking at when they answered. Their screen may be out of date, so the page
 // sends this back, and a grant is refused if any of it has changed since.
-pub data Question { passage_id: Text, title: Text, about: Text, answer: Answer, revision: Int }
+pub data Question {
+  passage_id: Text,
+  title: Text,
+  about: Text,
+  answer: Answer,
+  revision: Int,
+  idle_withdrawals: Int,
+}
 
 fn State.question(self, passage_id: Str, speaker_id: Str) -> Question {
   claim succeeds == @is_heard(passage_id, speaker_id)
 
   passage = @passage_heard(passage_id, speaker_id)
   Decision { answer, revision } = @decision(passage_id, speaker_id)
-  Question { passage_id, title: passage.title, about: passage.about, answer, revision }
+  idle_withdrawals = @idle_withdrawals.get((passage_id, speaker_id)) else 0
+  Question {
+    passage_id,
+    title: passage.title,
+    about: passage.about,
+    answer,
+    revision,
+    idle_withdrawals,
+  }
 }
 
 pub fn State.own_question(self, user: User, passage_id: Str) -> Question {

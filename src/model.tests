@@ -44,12 +44,19 @@ type Steps = List<Step> where it.size <= 20
 // ## The model
 
 // One speaker's part in one passage. `answers` has all that they've said, oldest first.
-data Part { is_heard: Bool = true, answers: List<Answer> = [], count_on_screen: Int = 0 }
+data Part {
+  is_heard: Bool = true,
+  answers: List<Answer> = [],
+  count_on_screen: Int = 0,
+  was_withdrawn_since_screen: Bool = false,
+}
 
 fn Part.answer(self) -> Answer { @answers.last() else :silent }
 
 fn Part.is_shown_by(self, screen: Screen) -> Bool {
-  @is_heard and (screen is :fresh or @count_on_screen == @answers.size)
+  @is_heard
+    and (screen is :fresh
+      or (@count_on_screen == @answers.size and not @was_withdrawn_since_screen))
 }
 
 fn Part.says_yes(self, day: Date) -> Bool {
@@ -105,21 +112,25 @@ fn Model.apply(edit self, step: Step) -> Bool {
     }
     :withdraw_all(speaker) => for story in Story.all {
       edit part = @parts[place(speaker, story)]
+      if part.is_heard { part.was_withdrawn_since_screen = true }
       if part.is_heard and part.answer() is not :not_me { part.answers.push(:withdrawn) }
     }
     :withdraw_for(speaker, story) => {
       edit part = @parts[place(speaker, story)]
       if not part.is_heard { return false }
+      part.was_withdrawn_since_screen = true
       if part.answer() is :granted(_) { part.answers.push(:withdrawn) }
     }
     :close_and_reopen(speaker) => for story in Story.all {
       edit part = @parts[place(speaker, story)]
+      if part.is_heard { part.was_withdrawn_since_screen = true }
       if part.answer() is :granted(_) { part.answers.push(:withdrawn) }
     }
     :open_screen(speaker, story) => {
       edit part = @parts[place(speaker, story)]
       if not part.is_heard { return false }
       part.count_on_screen = part.answers.size
+      part.was_withdrawn_since_screen = false
     }
     :toggle_wil(story) => {
       edit part = @parts[place(:wil, story)]

@@ -58,11 +58,14 @@ fn answers_are_from_those_heard(before: State, after: State) -> Bool {
   })
 }
 
-// A screen is known to be old by its answer's revision, so no revision may ever come round again.
+// A screen is known to be old by these two counts, so neither may ever come round again.
 fn revisions_only_rise(before: State, after: State) -> Bool {
   after.decisions.all_changes(before.decisions, (_, old_decision, decision) => {
     decision is some(new) and new.revision > (old_decision?.revision else 0)
   })
+    and after.idle_withdrawals.all_changes(before.idle_withdrawals, (_, old_count, count) => {
+      count is some(new) and new > (old_count else 0)
+    })
 }
 
 // The new entry has to belong to that speaker, and say what the answer is, who gave it, and when.

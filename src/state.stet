@@ -77,6 +77,9 @@ pub type State {
   pub names: store.Table<Text, UserName> = store.Table(),
   passages: store.Table<Text, Passage, store.InMemory, PassageIndexes> = store.Table(),
   decisions: store.Table<(Text, Text), Decision> = store.Table(),  // by passage and speaker
+
+  // By passage and speaker. This counts the withdrawals that left an answer as it was.
+  idle_withdrawals: store.Table<(Text, Text), Int> = store.Table(),
   lessons: store.Table<Text, Lesson, store.InMemory, LessonIndexes> = store.Table(),
 
   // By passage, and then in order. Each entry belongs to the speaker whom it concerns.
@@ -109,8 +112,16 @@ pub State is saved_state.Stored {
   // is saved.
   fn rules(before: State, after: State, edit tx: Tx) {
     // A new table won't compile until it's listed here, as a reminder to give it a rule.
-    State { names: _, passages: _, decisions: _, lessons: _, history: _, alerts: _, reminded: _ } =
-      after
+    State {
+      names: _,
+      passages: _,
+      decisions: _,
+      idle_withdrawals: _,
+      lessons: _,
+      history: _,
+      alerts: _,
+      reminded: _,
+    } = after
 
     kept_names = tx.keeps_rule(
       "only a coordinator sets someone else's name",

@@ -13,6 +13,7 @@ fn sample_state() -> State {
   for id in ["ada", "wil", "tom", "cora"] { sample.names.insert(id, "Someone") }
   sample.passages.insert("fire", heard(["ada", "wil"]))
   sample.decisions.insert(("fire", "ada"), yes)
+  sample.idle_withdrawals.insert(("fire", "wil"), 2)
   sample.passages.insert("song", heard(["wil"], "A song"))
   sample.decisions.insert(("song", "wil"), no)
   sample.passages.insert("talk", heard(["wil"], "A talk"))
@@ -101,6 +102,13 @@ test "every answer makes earlier screens old" {
     == "every answer makes earlier screens old"
   expect broken_by("wil", db => answer_on_record(edit db, "wil", Decision { ..no, revision: 0 }))
     == "every answer makes earlier screens old"
+}
+
+test "the count of withdrawals that changed no answer only rises" {
+  rule = "every answer makes earlier screens old"
+  expect broken_by("cora", db => db.idle_withdrawals.put(("fire", "wil"), 3)) == ""
+  expect broken_by("cora", db => db.idle_withdrawals.put(("fire", "wil"), 1)) == rule
+  expect broken_by("cora", db => db.idle_withdrawals.remove(("fire", "wil"))) == rule
 }
 
 test "an answer is only given for someone who is heard in the passage" {

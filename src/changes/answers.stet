@@ -27,6 +27,7 @@ pub spec fn State.is_up_to_date(self, shown: Question, speaker_id: Str) -> Bool 
     and shown.about == passage.about
     and shown.answer == decision.answer
     and shown.revision == decision.revision
+    and shown.idle_withdrawals == (@idle_withdrawals.row((shown.passage_id, speaker_id)) else 0)
 }
 
 // Whether every screen that was up to date for this passage is now old, so its grant is refused.
@@ -36,6 +37,12 @@ pub spec fn State.has_outdated(self, earlier: State, passage_id: Str, speaker_id
       not @is_up_to_date(shown, speaker_id)
     }
   }
+}
+
+// The two counts by which a screen is known to be old. The loops below carry their sum.
+spec fn State.version(self, passage_id: Str, speaker_id: Str) -> Int {
+  key = (passage_id, speaker_id)
+  (@decisions.row(key)?.revision else 0) + (@idle_withdrawals.row(key) else 0)
 }
 
 // This takes no `Seen`, since a withdrawal has to work from any screen, however old.
@@ -56,6 +63,7 @@ pub fn State.withdraw_all(edit self, edit tx: Tx) fails nothing {
     if @is_heard(id, tx.user_id) { @saved_answer(id, tx.user_id) is :withdrawn | :not_me }
   }
 
+  claim every id: Text { @has_outdated(old self, id, tx.user_id) }
   claim @only_withdrew(old self, tx.user_id)
   claim @is_recorded_since(old self, tx.user_id, tx.now)
 
@@ -66,6 +74,14 @@ pub fn State.withdraw_all(edit self, edit tx: Tx) fails nothing {
       @saved_answer(passage_ids[i], speaker_id) is :withdrawn | :not_me
     }
 
+    invariant every id: Text {
+      @version(id, speaker_id) >= (old self).version(id, speaker_id)
+    }
+
+    invariant every id in passage_ids[..done] {
+      @version(id, speaker_id) > (old self).version(id, speaker_id)
+    }
+
     invariant @only_withdrew(old self, speaker_id)
     invariant @is_recorded_since(old self, tx.user_id, tx.now)
 
@@ -73,11 +89,13 @@ pub fn State.withdraw_all(edit self, edit tx: Tx) fails nothing {
       spec previous = self
       @put_withdrawal(edit tx, passage_id, speaker_id)
       proof records_add_up(old self, previous, self, tx.user_id, tx.now)
+    } else {
+      @count_idle_withdrawal(passage_id, speaker_id)
     }
   }
 }
 
-// Writes down a withdrawal for a speaker. It does nothing if they have no permission to withdraw.
+// Writes down a withdrawal for a speaker. An answer that isn't a yes stays as it is.
 pub fn State.withdraw_for(edit self, edit tx: Tx, passage_id: Str, speaker_id: Str) {
   claim succeeds == roles.coordinates(tx.role)
   claim if succeeds { not @has_permission(passage_id, speaker_id) }
@@ -85,22 +103,36 @@ pub fn State.withdraw_for(edit self, edit tx: Tx, passage_id: Str, speaker_id: S
   claim @is_recorded_since(old self, tx.user_id, tx.now)
 
   check_coordinates(tx)
-  if @is_heard(passage_id, speaker_id) and @decision(passage_id, speaker_id).answer is :granted(_) {
+  if not @is_heard(passage_id, speaker_id) { return }
+  if @decision(passage_id, speaker_id).answer is :granted(_) {
     @put_withdrawal(edit tx, passage_id, speaker_id)
+  } else {
+    @count_idle_withdrawal(passage_id, speaker_id)
   }
 }
 
 pub fn State.withdraw_all_for(edit self, edit tx: Tx, speaker_id: Str) {
   claim succeeds == roles.coordinates(tx.role)
   claim if succeeds {
-    every id: Text { not @has_permission(id, speaker_id) }
+    every id: Text {
+      not @has_permission(id, speaker_id) and @has_outdated(old self, id, speaker_id)
+    }
   }
 
   claim @only_withdrew(old self, speaker_id)
   claim @is_recorded_since(old self, tx.user_id, tx.now)
 
   check_coordinates(tx)
-  for passage_id in @passages_with(speaker_id) {
+  passage_ids = @passages_with(speaker_id)
+  for done, passage_id in passage_ids {
+    invariant every id: Text {
+      @version(id, speaker_id) >= (old self).version(id, speaker_id)
+    }
+
+    invariant every id in passage_ids[..done] {
+      @version(id, speaker_id) > (old self).version(id, speaker_id)
+    }
+
     invariant @only_withdrew(old self, speaker_id)
     invariant @is_recorded_since(old self, tx.user_id, tx.now)
 
@@ -150,6 +182,12 @@ fn State.put_withdrawal(edit self, edit tx: Tx, passage_id: Str, speaker_id: Str
   // last of the room.
   if @decision(passage_id, speaker_id).answer is not :withdrawn { tx.allow_when_full() }
   @put_answer(edit tx, passage_id, speaker_id, :withdrawn)
+}
+
+// There's no permission to end, but a grant may be on its way, and has to be refused.
+fn State.count_idle_withdrawal(edit self, passage_id: Str, speaker_id: Str) {
+  count = @idle_withdrawals.get((passage_id, speaker_id)) else 0
+  @idle_withdrawals.put((passage_id, speaker_id), count + 1)
 }
 
 fn State.put_answer(edit self, edit tx: Tx, passage_id: Str, speaker_id: Str, answer: Answer) {
