@@ -4,7 +4,7 @@ import ../share/permission { winter }
 import ./account { signed_in }
 import ./main { play }
 import ./passages { Details, change_passage, details, listed }
-import ./people { invited }
+import ./people { id_of, invited }
 import ./permissions { allow }
 
 with scenarios, test_tabs
@@ -49,6 +49,20 @@ test "taking a silent speaker off a passage leaves a trace" {
     entries = admin.send(Server.history.of_passage(fire))
     expect entries.map(it => it.speaker) == ["Wil", "Ada", "Ada"]
     expect entries.map(it => it.event) == [:listed, :taken_off, :listed]
+  })
+}
+
+test "the history still says who was taken off once their invitation has been canceled" {
+  play(() => {
+    (admin, (_, ada_id)) = (signed_in("admin"), invited("Ada"))
+    admin.send(Server.people.invite("Wil", "wil@example.com", :speaker))
+    wil_id = id_of(admin, "wil")
+    fire = listed(admin, "First Fire", [ada_id, wil_id])
+    change_passage(admin, fire, details("First Fire", [ada_id]))
+    admin.send(Server.people.cancel_invitation(wil_id))
+    expect admin.open_tab("/passages/{fire}").texts(css(".history span"))[..2]
+      == ["Coordinator took Wil off it.", "Coordinator noted that Wil is heard in it."]
+    expect listed(admin, "Corn", [wil_id]) fails e and e.field == "speaker_ids"
   })
 }
 
