@@ -7,10 +7,11 @@ fn names_are_set_by_right(before: State, after: State, tx: Tx) -> Bool {
     or after.names.all_changes(before.names, (id, _, _) => id == tx.user_id)
 }
 
-// Passages and the history hold ids, so another name would put someone else in a speaker's place.
+// Passages and the history hold ids. So another name would put someone else in a speaker's place,
+// and a lost one would hide whom the history is about.
 fn people_keep_their_names(before: State, after: State, tx: Tx) -> Bool {
-  after.names.all_changes(before.names, (id, old_name, name) => {
-    old_name is none or name is none or id == tx.user_id
+  after.names.all_changes(before.names, (id, old_name, _) => {
+    old_name is none or id == tx.user_id or after.name_of(id) == before.name_of(id)
   })
 }
 

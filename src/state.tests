@@ -10,7 +10,7 @@ const no = Decision { answer: :withdrawn, revision: 2 }
 // lesson and a coming one, and today is March 1, 2027.
 fn sample_state() -> State {
   var sample = State {}
-  for id in ["ada", "wil", "tom", "cora"] { sample.names.insert(id, "Someone") }
+  for id in ["ada", "wil", "tom", "cora"] { sample.names.insert(id, "Named") }
   sample.passages.insert("fire", heard(["ada", "wil"]))
   sample.decisions.insert(("fire", "ada"), yes)
   sample.idle_withdrawals.insert(("fire", "wil"), 2)
@@ -63,6 +63,10 @@ test "only a coordinator sets someone else's name" {
   expect broken_by("cora", db => db.names.put("eva", "Eva")) == ""
   expect broken_by(each("wil", "tom"), db => db.names.put(each("ada", "eva"), "Ada"))
     == "only a coordinator sets someone else's name"
+}
+
+test "nobody loses their name, even with their account" {
+  expect broken_by("cora", db => db.names.remove("tom")) == "nobody is renamed by someone else"
 }
 
 test "nobody is renamed by someone else" {
@@ -126,7 +130,7 @@ test "nobody who has said yes or no is taken off a passage" {
 test "everyone who is heard has an account" {
   rule = "everyone who is heard has an account"
   expect broken_by("cora", db => db.passages.put("fire", heard(["ada", "nobody"]))) == rule
-  expect broken_by("cora", db => db.names.remove("wil")) == rule
+  expect broken_by("wil", db => db.names.remove("wil")) == rule
 }
 
 test "every answer is written in the history, which is never changed" {
