@@ -46,7 +46,7 @@ Nobody joins without an invitation. Whoever is heard in a passage is its speaker
 ## Other rules that you'd notice
 - A permission has to cover at least one day from today on.
 - A renewal is "coming" from 60 days before a permission ends, or as soon as a lesson is planned for after its end.
-- A coordinator can take someone off a passage while they haven't answered, to correct a mistake. The history shows it.
+- A coordinator can take someone off a passage while they haven't answered, to correct a mistake. The history shows it, by name, even if their invitation is then canceled.
 - "Withdraw everything" also says no to the passages that are waiting for an answer.
 - Each person needs an email address of their own. An invitation to one that's in use is refused, even if its first invitation is still waiting.
 - An invitation can't be canceled while its speaker is listed in a passage.

@@ -23,7 +23,7 @@ These are also checked at every save:
 - Nobody whose answer is a yes or a no is taken off a passage, and that passage isn't deleted.
 - Every answer gets a new entry in that speaker's history, which says what it is, who gave it and when. Every answer also raises the revision by which an old screen is known.
 - Only a coordinator changes the register, and only its teacher or a coordinator changes a lesson.
-- Nobody is renamed by someone else.
+- Nobody is renamed by someone else, and canceling an invitation doesn't take its name out of the history.
 - Past lessons and the history are never changed.
 - Everyone who is heard has a name on file, and a lesson's passages are in the register.
 

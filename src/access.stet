@@ -2,7 +2,9 @@
 // user themselves.
 part of state
 
-pub fn State.name_of(self, id: Str) -> UserName { @names.get(id) else "Someone" }
+pub fn State.name_of(self, id: Str) -> UserName {
+  @names.get(id) else @former_names.get(id) else "Someone"
+}
 
 // ## Passages
 // Teachers and coordinators see every passage, and each speaker's present answer.

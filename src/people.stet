@@ -104,7 +104,7 @@ export mutation cancel_invitation(staff: Staff, edit db: State, edit tx: Tx, id:
   }
 
   members.withdraw_invitation(edit tx, id, members.as_staff(staff), database)
-  db.names.remove(id)
+  db.retire_name(id)
 }
 
 export mutation set_role(staff: Staff, edit _db: State, edit tx: Tx, id: Text, role: Role) {

@@ -13,6 +13,9 @@ fn people_keep_their_names(before: State, after: State, tx: Tx) -> Bool {
   after.names.all_changes(before.names, (id, old_name, _) => {
     old_name is none or id == tx.user_id or after.name_of(id) == before.name_of(id)
   })
+    and after.former_names.all_changes(before.former_names, (id, _, name) => {
+      name is not none and name == before.names.get(id)
+    })
 }
 
 // ## Passages

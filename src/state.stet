@@ -75,6 +75,9 @@ pub data HistoryEntry { at: Moment, author_id: Text, event: Event }
 pub type State {
   // By user id. Others are shown these, and not email addresses.
   pub names: store.Table<Text, UserName> = store.Table(),
+
+  // Those whose invitations were canceled, whom the history may still speak of.
+  former_names: store.Table<Text, UserName> = store.Table(),
   passages: store.Table<Text, Passage, store.InMemory, PassageIndexes> = store.Table(),
   decisions: store.Table<(Text, Text), Decision> = store.Table(),  // by passage and speaker
 
@@ -114,6 +117,7 @@ pub State is saved_state.Stored {
     // A new table won't compile until it's listed here, as a reminder to give it a rule.
     State {
       names: _,
+      former_names: _,
       passages: _,
       decisions: _,
       idle_withdrawals: _,
@@ -284,6 +288,12 @@ fn State.passages_with(self, speaker_id: Str) -> List<Text> {
   claim every id: Text { result.has(id) == @is_heard(id, speaker_id) }
 
   @passages.all_with_key(it => it.speaker, speaker_id).keys()
+}
+
+// They can no longer be listed in a passage, but the history goes on calling them by name.
+pub fn State.retire_name(edit self, id: Str) {
+  @former_names.put(id, @names.get(id) else return)
+  @names.remove(id)
 }
 
 pub fn State.is_speaker(self, id: Str) -> Bool { @passages.count_by(it => it.speaker, id) > 0 }

@@ -11,6 +11,7 @@ const no = Decision { answer: :withdrawn, revision: 2 }
 fn sample_state() -> State {
   var sample = State {}
   for id in ["ada", "wil", "tom", "cora"] { sample.names.insert(id, "Named") }
+  sample.former_names.insert("gil", "Gil")
   sample.passages.insert("fire", heard(["ada", "wil"]))
   sample.decisions.insert(("fire", "ada"), yes)
   sample.idle_withdrawals.insert(("fire", "wil"), 2)
@@ -66,7 +67,11 @@ test "only a coordinator sets someone else's name" {
 }
 
 test "nobody loses their name, even with their account" {
-  expect broken_by("cora", db => db.names.remove("tom")) == "nobody is renamed by someone else"
+  rule = "nobody is renamed by someone else"
+  expect broken_by("cora", db => db.retire_name("tom")) == ""
+  expect broken_by("cora", db => db.former_names.remove("gil")) == rule
+  expect broken_by("cora", db => db.former_names.put("gil", "Eva")) == rule
+  expect broken_by("cora", db => db.names.remove("tom")) == rule
 }
 
 test "nobody is renamed by someone else" {
