@@ -1,3 +1,4 @@
+import calls { Edit }
 import test_tabs { css }
 import server/scenarios { wait }
 import ../share/permission { winter }
@@ -78,5 +79,16 @@ test "a speaker can tell if their passage is described or filed differently" {
 
     expect ada.open_tab("/my-words/{fire}").texts(css(".history span"))[..2]
       == ["Coordinator changed where the recording is kept.", "Coordinator added a description."]
+  })
+}
+
+test "two speakers with the same name each get a line for their no" {
+  play(() => {
+    (admin, (ada, ada_id), (wil, wil_id)) = (signed_in("admin"), invited("Ada"), invited("Wil"))
+    _ = wil.send(Server.account.rename(Edit.of("Wil", "Ada")))
+    fire = listed(admin, "Fire", [ada_id, wil_id])
+    for speaker in [ada, wil] { speaker.send(Server.permissions.withdraw(fire)) }
+    lines = admin.open_tab("/passages/{fire}").texts(css(".history span"))
+    expect lines.count(line => line == "Ada said no to its use.") == 2
   })
 }
