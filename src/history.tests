@@ -92,3 +92,36 @@ test "two speakers with the same name each get a line for their no" {
     expect lines.count(line => line == "Ada said no to its use.") == 2
   })
 }
+
+type Deed = grant | withdraw | move_tape
+type Deeds = List<(Deed, Bool)> where it.size <= 8
+
+// A deed's Bool picks one of two speakers, who have the same name.
+test "the history shows one line for each thing that was done" (deeds: Deeds) {
+  set_time_limit(2m)
+  play(() => {
+    (admin, (ada, ada_id), (wil, wil_id)) = (signed_in("admin"), invited("Ada"), invited("Wil"))
+    _ = wil.send(Server.account.rename(Edit.of("Wil", "Ada")))
+    fire = listed(admin, "Fire", [ada_id, wil_id])
+    var lines = List.filled(2, Text("Coordinator noted that Ada is heard in it."))
+    for i, (deed, is_first) in deeds {
+      speaker = if is_first { ada } else { wil }
+      match deed {
+        :grant => allow(speaker, fire, "2027-12-31")
+        :withdraw => speaker.send(Server.permissions.withdraw(fire))
+        :move_tape => change_passage(admin, fire, Details {
+          ..details("Fire", [ada_id, wil_id]),
+          kept_at: "{i}",
+        })
+      }
+
+      lines.push(match deed {
+        :grant => "Ada permitted it every month, through December 31, 2027."
+        :withdraw => "Ada said no to its use."
+        :move_tape => "Coordinator changed where the recording is kept."
+      })
+    }
+
+    expect admin.open_tab("/passages/{fire}").texts(css(".history span")) == lines.reversed()
+  })
+}
