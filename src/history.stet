@@ -1,7 +1,7 @@
 // What has happened to a passage. Coordinators see all of it, and a speaker their own part.
 import time { Date }
 import server/backend { User }
-import ./state { State }
+import ./state { HistoryEntry, State }
 import ./today { today }
 
 pub type Event = state.Event
@@ -11,10 +11,23 @@ pub data Entry { day: Date, speaker: Text, author: Text?, event: Event }
 
 // Newest first.
 export query of_passage(user: User, db: State, id: Text) -> List<Entry> {
-  db.history_of(user, id).reversed().map(((speaker_id, saved)) => Entry {
+  with_corrections_once(db.history_of(user, id)).reversed().map(((speaker_id, saved)) => Entry {
     day: today(saved.at),
     speaker: db.name_of(speaker_id),
     author: if saved.author_id != speaker_id { Text(db.name_of(saved.author_id)) } else { none },
     event: saved.event,
   })
+}
+
+// A correction is written in each speaker's history, and a coordinator only needs to read it once.
+// Its copies are next to each other, and have the same moment and author.
+fn with_corrections_once(entries: [(Text, HistoryEntry)]) -> List<(Text, HistoryEntry)> {
+  var kept = List<(Text, HistoryEntry)>()
+  for (speaker_id, entry) in entries {
+    is_correction = entry.event is :retitled(_) | :described(_) | :moved
+    if is_correction and kept.last() is some((_, previous)) and previous == entry { continue }
+    kept.push((speaker_id, entry))
+  }
+
+  kept
 }

@@ -1,35 +1,20 @@
 // A passage's history, or as much of it as this person may see.
 import locale
-import time { Date }
 import ../../src/history { Entry }
 import ./answers { terms_text }
 
 pub view HistoryList(entries: [Entry]) {
-  // A correction is written in each speaker's history, and a coordinator only needs to read it
-  // once.
-  live lines = distinct(entries.map(entry => (entry.day, describe(entry))))
-
   <section class="stack">
     <h2>"History"</h2>
     <ol class="history">
-      for i, (day, text) in @lines key i {
+      for i, entry in entries key i {
         <li>
-          <time class="muted" datetime="{day}">{locale.date(day)}</time>
-          <span>{text}</span>
+          <time class="muted" datetime="{entry.day}">{locale.date(entry.day)}</time>
+          <span>{describe(entry)}</span>
         </li>
       }
     </ol>
   </section>
-}
-
-// Leaves out each line that repeats the one before it.
-fn distinct(lines: [(Date, Text)]) -> List<(Date, Text)> {
-  var kept = List<(Date, Text)>()
-  for line in lines {
-    if kept.last() != line { kept.push(line) }
-  }
-
-  kept
 }
 
 fn describe(entry: Entry) -> Text {
