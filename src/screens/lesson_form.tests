@@ -1,9 +1,12 @@
 // Planning a lesson, through the page. A scene starts on March 1, 2027.
 import test_tabs { BrowserTab, css }
 import server/scenarios { wait }
+import ../account { signed_in }
 import ../lessons { plan_for, planned, saved_plan }
 import ../main { play }
-import ../permissions
+import ../passages { delete_passage }
+import ../people { invited }
+import ../permissions { ada_and_her_story }
 import ./sample { Program, program }
 
 with scenarios, test_tabs
@@ -98,5 +101,24 @@ test "a copy is checked for its own day" {
     tab.click("Save the lesson")
     expect tom.send(Server.lessons.coming()).lessons.map(it => it.plan)
       == [plan_for("2027-12-01", [fire, beans]), plan_for("2028-02-01", [fire, beans])]
+  })
+}
+
+test "a chosen passage that's deleted can be removed, so that the lesson can be saved" {
+  play(() => {
+    ((_, fire), (tom, _)) = (ada_and_her_story(), invited("Tom", :teacher))
+    tab = tom.open_tab("/lessons/new")
+    tab.type("Title", "Stories")
+    tab.type("Date", "2027-05-03")
+    tab.click("Add a passage")
+    pick(tab, "First Fire")
+    delete_passage(signed_in("admin"), fire)
+    wait(5s)
+    tab.click("Save the lesson")
+    expect tab.is_visible("One of those passages is no longer in the register.")
+    tab.click("Remove A passage that has been deleted")
+    tab.click("Save the lesson")
+    expect tom.send(Server.lessons.coming()).lessons.map(it => it.plan)
+      == [plan_for("2027-05-03", [])]
   })
 }

@@ -5,7 +5,7 @@ import ../../share/permission { date, winter }
 import ../account { signed_in }
 import ../main { play }
 import ../passages { listed }
-import ../people { invited }
+import ../people { id_of, invited }
 import ../permissions { allow }
 import ./my_words { permitted_months }
 import ./sample { Program, program }
@@ -39,6 +39,25 @@ test "a coordinator lists a passage, corrects who is heard, and deletes it" {
     tab.click("Delete")
     tab.click("Delete it")
     expect tab.is_visible("No passages have been listed yet.")
+  })
+}
+
+test "a chosen speaker whose invitation is canceled isn't left off the passage unnoticed" {
+  play(() => {
+    (admin, _) = (signed_in("admin"), invited("Ada"))
+    admin.send(Server.people.invite("Wil", "wil@example.com", :speaker))
+    tab = admin.open_tab("/passages/new")
+    tab.type("Title", "Fire")
+    choose_speaker(tab, "wil")
+    admin.send(Server.people.cancel_invitation(id_of(admin, "wil")))
+    wait(5s)
+    choose_speaker(tab, "ada")
+    tab.click("Add to the register")
+    expect admin.send(Server.passages.list()).passages.is_empty()
+    expect tab.is_visible("One of those people is no longer in the program.")
+    tab.click("Remove: Someone whose invitation was canceled")
+    tab.click("Add to the register")
+    expect tab.texts(css("h1, h3")) == ["Fire", "Ada"]
   })
 }
 
