@@ -4,7 +4,7 @@ import server/scenarios { wait }
 import ../account { signed_in }
 import ../lessons { plan_for, planned, saved_plan }
 import ../main { play }
-import ../passages { delete_passage }
+import ../passages { delete_passage, listed }
 import ../people { invited }
 import ../permissions { ada_and_her_story }
 import ./sample { Program, program }
@@ -120,5 +120,31 @@ test "a chosen passage that's deleted can be removed, so that the lesson can be 
     tab.click("Save the lesson")
     expect tom.send(Server.lessons.coming()).lessons.map(it => it.plan)
       == [plan_for("2027-05-03", [])]
+  })
+}
+
+test "a lesson's form has a row for each choice until the teacher removes it, whatever is deleted" {
+  is_deleted = [each(false, true), each(false, true)]
+  play(() => {
+    (admin, (_, ada_id)) = (signed_in("admin"), invited("Ada"))
+    ids = ["Corn", "Beans", "Fire"].map(title => listed(admin, title, [ada_id]))
+    (tab, rows) = (admin.open_tab("/lessons/new"), css(".chosen"))
+    tab.type("Date", "2027-05-03")
+    for title in ["Corn", "Beans"] {
+      tab.click("Add a passage")
+      pick(tab, title)
+    }
+
+    for i in 0..2 {
+      if is_deleted[i] { delete_passage(admin, ids[i]) }
+    }
+
+    wait(5s)
+    expect tab.count(rows) == 2
+    tab.click("Add a passage")
+    pick(tab, "Fire")
+    expect tab.count(rows) == 3
+    tab.click("Remove Fire")
+    expect tab.count(rows) == 2
   })
 }

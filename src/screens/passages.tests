@@ -61,6 +61,31 @@ test "a chosen speaker whose invitation is canceled isn't left off the passage u
   })
 }
 
+test "a passage's form has a chip for each choice until it's removed, whoever is canceled" {
+  is_canceled = [each(false, true), each(false, true)]
+  play(() => {
+    (admin, _) = (signed_in("admin"), invited("Ada"))
+    (tab, chips) = (admin.open_tab("/passages/new"), css("fieldset [aria-label^=Remove]"))
+    names: [Str] = ["wil", "eva"]
+    for name in names {
+      admin.send(Server.people.invite(name, "{name}@example.com", :speaker))
+      wait(5s)
+      choose_speaker(tab, name)
+    }
+
+    for i, name in names {
+      if is_canceled[i] {
+        admin.send(Server.people.cancel_invitation(id_of(admin, name)))
+      }
+    }
+
+    wait(5s)
+    expect tab.count(chips) == 2
+    choose_speaker(tab, "ada")
+    expect tab.count(chips) == 3
+  })
+}
+
 test "a teacher sees only the days that everyone permits, and a withdrawal as it's made" {
   play(() => {
     (admin, (ada, ada_id), (wil, wil_id)) = (signed_in("admin"), invited("Ada"), invited("Wil"))
