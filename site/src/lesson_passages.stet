@@ -9,6 +9,11 @@ import ./verdict { Verdict }
 
 type Picking = no | to_add | to_replace(Text)
 
+// `passage` is none if it has been deleted since it was chosen.
+data Choice { id: Text, passage: Passage? }
+
+fn Choice.title(self) -> Text { @passage?.details.title else "A passage that has been deleted" }
+
 pub view LessonPassages(
   ids: List<Text>,
   register: List<Passage>,
@@ -22,12 +27,10 @@ pub view LessonPassages(
     Picking.no
   }
 
-  // A passage that has been deleted meanwhile drops out at the next change.
-  live chosen = ids.filter_map(id => register.first_where(passage => passage.id == id))
-  live chosen_ids = @chosen.map(passage => passage.id)
+  live chosen = ids.map(id => Choice { id, passage: register.first_where(it => it.id == id) })
 
   fn move(step: Move<Text>) {
-    var moved = copy @chosen_ids
+    var moved = copy ids
     step.apply(edit moved, id => id)
     on.change(moved)
   }
@@ -35,8 +38,8 @@ pub view LessonPassages(
   fn pick(new_id: Text) {
     match @picking {
       :to_replace(old_id) =>
-        on.change(@chosen_ids.map(id => if id == old_id { new_id } else { id }))
-      else => on.change(@chosen_ids + [new_id])
+        on.change(ids.map(id => if id == old_id { new_id } else { id }))
+      else => on.change(ids + [new_id])
     }
 
     @picking = :no
@@ -44,18 +47,18 @@ pub view LessonPassages(
 
   <Sortable
     items={@chosen}
-    id={passage => passage.id}
-    name={passage => passage.details.title}
+    id={choice => choice.id}
+    name={choice => choice.title()}
     label="The lesson's passages"
     by_handle_only={true}
     on.move={move(value)}
   >
-    view row(passage) {
+    view row(choice) {
       <ChosenPassage
-        passage={passage}
+        choice={choice}
         day={day}
-        on.replace={@picking = :to_replace(passage.id)}
-        on.remove={on.change(@chosen_ids.filter(id => id != passage.id))}
+        on.replace={@picking = :to_replace(choice.id)}
+        on.remove={on.change(ids.filter(id => id != choice.id))}
       />
     }
   </Sortable>
@@ -79,13 +82,13 @@ pub view LessonPassages(
   }
 }
 
-view ChosenPassage(passage: Passage, day: Date?, on.replace, on.remove) {
-  live title = passage.details.title
+view ChosenPassage(choice: Choice, day: Date?, on.replace, on.remove) {
+  live title = choice.title()
 
   <div class="card-head chosen">
     <div>
       <span class="passage-title">{@title}</span>
-      if day is some(date) {
+      if day is some(date) and choice.passage is some(passage) {
         <Verdict obstacles={obstacles(passage.voices, date)} day={date} if_not="Needs replacing"/>
       }
     </div>

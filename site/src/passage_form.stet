@@ -81,7 +81,12 @@ view EditPassageScreen(id: Text) at "/passages/{id}/edit" in Shell {
 view PassageFields(edit details: Draft<Details>, people: List<Person>) {
   var typed = ""
   live options = people.map(person => Option { value: person.id, label: person.name })
-  live chosen_ids = @details.speaker_ids.filter_map(id => id.value())
+
+  // Someone who has gone since they were chosen stays in sight, so that they aren't left off unnoticed.
+  live speakers = @details.speaker_ids.filter_map(id => id.value()).map(id => Option {
+    value: id,
+    label: people.first_where(it => it.id == id)?.name else "Someone whose invitation was canceled",
+  })
 
   fn choose(chosen: [Option]) {
     @details.speaker_ids.clear()
@@ -94,7 +99,7 @@ view PassageFields(edit details: Draft<Details>, people: List<Person>) {
     <combobox.MultiSelect
       aria-label="Who is heard in it"
       form-part={edit @details.speaker_ids}
-      chosen={@chosen_ids.filter_map(id => @options.first_where(it => it.value == id))}
+      chosen={@speakers}
       options={@options.filter(option => text_search.contains(option.label, @typed))}
       no_options="Nobody has that name. Invite them from People first."
       on.search={@typed = value}
