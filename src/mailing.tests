@@ -93,6 +93,33 @@ test "a teacher gets a last call three days before a lesson that's still waiting
   })
 }
 
+test "a last call that falls on a day when the server is down comes the next day" {
+  play(() => {
+    ((_, fire), (tom, _)) = (ada_and_her_story(), invited("Tom", :teacher))
+    _ = planned(tom, "2027-03-05", [fire])
+    wait(24h)
+    since = checkpoint()
+    kill()
+    wait(24h)
+    start([])
+    wait(24h)
+    expect mail_count("tom", since) == 1
+  })
+}
+
+test "a speaker whose account is reopened is told of a passage that was listed meanwhile" {
+  play(() => {
+    (admin, (_, ada_id)) = (signed_in("admin"), invited("Ada"))
+    admin.send(Server.people.set_disabled(ada_id, true))
+    _ = listed(admin, "Song", [ada_id])
+    wait(24h)
+    admin.send(Server.people.set_disabled(ada_id, false))
+    since = checkpoint()
+    wait(48h)
+    expect mail_count("ada", since) == 1
+  })
+}
+
 test "no mail goes to a closed account" {
   play(() => {
     (admin, (_, ada_id)) = (signed_in("admin"), invited("Ada"))
