@@ -120,6 +120,36 @@ test "a speaker whose account is reopened is told of a passage that was listed m
   })
 }
 
+type Morning = usual | server_down | account_closed
+
+// Each day here runs from 3 in the morning, so a server that was down starts before the mail is
+// due.
+test "each of the morning's mails comes just once, whichever mornings are missed" {
+  set_time_limit(3m)
+  mornings = List.filled_by(3, _ => each(Morning.usual, :server_down, :account_closed))
+  play(() => {
+    (admin, (_, ada_id)) = (signed_in("admin"), invited("Ada"))
+    wait(24h)
+    fire = listed(admin, "First Fire", [ada_id])
+    for (name, day) in [("tom", "2027-03-05"), ("una", "2027-03-06")] {
+      _ = planned(invited(name, :teacher).0, day, [fire])
+    }
+
+    since = checkpoint()
+    for morning in mornings {
+      admin.send(Server.people.set_disabled(ada_id, morning is :account_closed))
+      if morning is :server_down { kill() }
+      wait(24h)
+      if morning is :server_down { start([]) }
+      wait(1m)
+    }
+
+    admin.send(Server.people.set_disabled(ada_id, false))
+    wait(24h)
+    expect ["ada", "tom", "una"].map(name => mail_count(name, since)) == [1, 1, 1]
+  })
+}
+
 test "no mail goes to a closed account" {
   play(() => {
     (admin, (_, ada_id)) = (signed_in("admin"), invited("Ada"))
