@@ -52,6 +52,6 @@ Nobody joins without an invitation. Whoever is heard in a passage is its speaker
 - An invitation can't be canceled while its speaker is listed in a passage.
 - Days that have passed aren't judged. A past lesson shows no verdict, since today's answers say nothing about that day.
 - A screen that's left open moves on to the new day at midnight, so a permission that has ended stops showing as usable.
-- About two minutes after an answer or a newly listed speaker stands in the way of a coming lesson, its teacher gets one mail with the days that are affected. They get another three days before a lesson that still needs a change.
+- About two minutes after an answer or a newly listed speaker stands in the way of a coming lesson, its teacher gets one mail with the days that are affected. They get another three days before a lesson that still needs a change, or as soon after as the server is up.
 - At 9 in the morning, a speaker gets one mail if a new passage is waiting for their answer, or a permission has 30 days or fewer left. Each is brought up only once.
-- Mail names no speaker and no passage, and none goes to a closed account.
+- Mail names no speaker and no passage, and none goes to a closed account. Its reminders wait until it's reopened.

@@ -37,8 +37,9 @@ fn queue_alert(edit db: State, edit tx: Tx, teacher_id: Str) {
 
 fn queue_morning_mail(edit db: State, edit tx: Tx) {
   day = today(tx.now)
-  for id in db.teachers_for_last_call(day) { TeacherAlerts {}.add(edit tx, id, id) }
-  for id in db.take_reminders(day) { SpeakerReminders {}.add(edit tx, id, id) }
+  for id in db.take_last_calls(day) { TeacherAlerts {}.add(edit tx, id, id) }
+  speaker_ids = db.take_reminders(day, id => tx.members.get(id)?.disabled == true)
+  for id in speaker_ids { SpeakerReminders {}.add(edit tx, id, id) }
 }
 
 fn remind(speaker_id: Str) fails error.Error {

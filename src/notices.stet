@@ -41,10 +41,16 @@ pub fn State.days_needing_changes(self, teacher_id: Str, day: Date) -> List<Date
 
 const last_call_days = 3
 
-// A lesson may be waiting for a yes that never comes, so its teacher gets a last call.
-pub fn State.teachers_for_last_call(self, day: Date) -> Set<Text> {
-  lesson_day = day.plus_days(last_call_days) else return Set()
-  lessons = @lessons.all_with_key(it => it.date, lesson_day).values()
+// A lesson may be waiting for a yes that never comes, so its teacher gets a last call. This returns
+// those who are due one, including for any mornings on which the server was down.
+pub fn State.take_last_calls(edit self, day: Date) -> Set<Text> {
+  last_day = day.plus_days(last_call_days) else return Set()
+  called = replace(edit @last_called_day, last_day)
+  lessons = @lessons.all_by(it => it.date).from(day).through(last_day).values().filter(lesson => {
+    // A clock that was once far ahead mustn't hold these up until then.
+    if called is some(through) and through <= last_day { lesson.date > through } else { lesson.date == last_day }
+  })
+
   Set.of(lessons.filter(lesson => @needs_changes(lesson)).map(lesson => lesson.teacher_id))
 }
 
@@ -57,14 +63,15 @@ fn is_ending(answer: Answer, day: Date) -> Bool {
 }
 
 // Returns the speakers who have something new to be reminded of. Each answer, or lack of one, is
-// only brought up once, since someone who stays silent may mean to.
-pub fn State.take_reminders(edit self, day: Date) -> Set<Text> {
+// only brought up once, since someone who stays silent may mean to. A closed account gets no mail,
+// so its reminders wait until it's reopened.
+pub fn State.take_reminders(edit self, day: Date, is_closed: fn(Str) -> Bool) -> Set<Text> {
   var speaker_ids = Set<Text>()
   for (passage_id, passage) in @passages.all().to_list() {
     for speaker_id in passage.speaker_ids {
       Decision { answer, revision } = @decision(passage_id, speaker_id)
       is_new = @reminded.get((passage_id, speaker_id)) != revision
-      if is_new and (answer is :silent or is_ending(answer, day)) {
+      if is_new and (answer is :silent or is_ending(answer, day)) and not is_closed(speaker_id) {
         @reminded.put((passage_id, speaker_id), revision)
         speaker_ids.add(speaker_id)
       }

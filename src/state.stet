@@ -91,6 +91,9 @@ pub type State {
 
   // By passage and speaker. This is the revision of the answer that they were last reminded of.
   reminded: store.Table<(Text, Text), Int> = store.Table(),
+
+  // The lessons up to this day have had their last call.
+  last_called_day: Date? = none,
 }
 
 pub State is store.Tables
@@ -125,6 +128,7 @@ pub State is saved_state.Stored {
       history: _,
       alerts: _,
       reminded: _,
+      last_called_day: _,
     } = after
 
     kept_names = tx.keeps_rule(
