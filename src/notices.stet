@@ -48,7 +48,11 @@ pub fn State.take_last_calls(edit self, day: Date) -> Set<Text> {
   called = replace(edit @last_called_day, last_day)
   lessons = @lessons.all_by(it => it.date).from(day).through(last_day).values().filter(lesson => {
     // A clock that was once far ahead mustn't hold these up until then.
-    if called is some(through) and through <= last_day { lesson.date > through } else { lesson.date == last_day }
+    if called is some(through) and through <= last_day {
+      lesson.date > through
+    } else {
+      lesson.date == last_day
+    }
   })
 
   Set.of(lessons.filter(lesson => @needs_changes(lesson)).map(lesson => lesson.teacher_id))

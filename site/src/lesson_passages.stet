@@ -12,7 +12,9 @@ type Picking = no | to_add | to_replace(Text)
 // `passage` is none if it has been deleted since it was chosen.
 data Choice { id: Text, passage: Passage? }
 
-fn Choice.title(self) -> Text { @passage?.details.title else "A passage that has been deleted" }
+fn Choice.title(self) -> Text {
+  @passage?.details.title else "A passage that has been deleted"
+}
 
 pub view LessonPassages(
   ids: List<Text>,
@@ -37,8 +39,7 @@ pub view LessonPassages(
 
   fn pick(new_id: Text) {
     match @picking {
-      :to_replace(old_id) =>
-        on.change(ids.map(id => if id == old_id { new_id } else { id }))
+      :to_replace(old_id) => on.change(ids.map(id => if id == old_id { new_id } else { id }))
       else => on.change(ids + [new_id])
     }
 

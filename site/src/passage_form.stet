@@ -82,7 +82,8 @@ view PassageFields(edit details: Draft<Details>, people: List<Person>) {
   var typed = ""
   live options = people.map(person => Option { value: person.id, label: person.name })
 
-  // Someone who has gone since they were chosen stays in sight, so that they aren't left off unnoticed.
+  // Someone who has gone since they were chosen stays in sight, so that they aren't left off
+  // unnoticed.
   live speakers = @details.speaker_ids.filter_map(id => id.value()).map(id => Option {
     value: id,
     label: people.first_where(it => it.id == id)?.name else "Someone whose invitation was canceled",
