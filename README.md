@@ -28,7 +28,7 @@ These are also checked at every save:
 - Everyone who is heard has a name on file, and a lesson's passages are in the register.
 
 These aren't rules of the store, so they rest on the proof alone:
-- A grant from an old screen can't undo a withdrawal. Any answer but a withdrawal is put in only if the screen sent back the revision that it replaces. The claim, in src/main.stet, watches the table's `put`. package.stet forbids editing a row in place, but code that used `insert` for an answer wouldn't be seen.
+- A grant from an old screen can't undo a withdrawal. Any answer but a withdrawal is put in only if the screen sent back the revision that it replaces. The claim, in src/main.stet, watches the table's `put`. The compiler refuses editing a row in place, and `insert` outside six functions that save no answer.
 - No entry in the history is written for an answer that its speaker doesn't have.
 - Only a speaker and the coordinators can read the entries in that speaker's history.
 

@@ -36,6 +36,16 @@ claim before store.Table<(Text, Text), state.Decision>.put(decisions, key, decis
   }
 }
 
+// That only watches `put`, so `insert` is kept to these functions, none of which saves an answer.
+claim never uses store.Table.insert except [
+  people.add_first_coordinator,
+  people.Invitation.save,
+  state.State.add_lesson,
+  state.State.add_passage,
+  state.State.alert_teachers,
+  state.State.record,
+]
+
 // The server can't make up a `Seen`, so each one came from a screen.
 claim never uses calls.Seen.of
 
