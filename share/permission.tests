@@ -50,6 +50,17 @@ test "terms cover no day if they end before any of their months comes" {
   expect not terms("2027-10-31", winter).cover_a_day(today)
 }
 
+test "terms cover a day exactly when a walk through the days finds one" (
+  start: u16,
+  length: u16,
+  months: Months,
+) {
+  today = date("2027-01-01").plus_days(start % 1_461) else never
+  until = today.plus_days(Int(length % 400) - 5) else never
+  expect Terms { until, months }.cover_a_day(today)
+    == today.through(until).any(day => months.has(day.month))
+}
+
 test "a month is covered up to the earliest end date" {
   (answers, today) = ([granted("2027-12-20"), granted("2028-06-01", winter)], date("2027-03-10"))
   expect cover(answers, month("2027-11"), today) == :whole

@@ -1,3 +1,4 @@
+import tasks
 import test_tabs { css }
 import server/scenarios { TestClient, anonymous, becomes_true, checkpoint, wait }
 import ./account { mailed_code, signed_in }
@@ -52,6 +53,23 @@ test "a coordinator can disable another, even the first, but not themselves" wit
     ann.send(Server.people.set_disabled(id_of(ann, "admin"), true))
     expect first.send(Server.people.list()) fails e and e.kind is :signed_out
     expect ann.send(Server.people.set_disabled(ann_id, true)) fails e and e.kind is :forbidden
+  })
+}
+
+test "if two coordinators remove each other at once, one is left" with scenarios {
+  is_closing = each(false, true)
+  play(() => {
+    (first, (ann, ann_id)) = (signed_in("admin"), invited("ann", :coordinator))
+    (both, others) = ([copy first, ann], [ann_id, id_of(first, "admin")])
+    _ = simulate(only: [], () => tasks.map_index(2, i => {
+      if is_closing {
+        return both[i].post_call(Server.people.set_disabled(others[i], true))
+      }
+
+      both[i].post_call(Server.people.set_role(others[i], :speaker))
+    }))
+
+    expect both.count(it => it.post_call(Server.people.list()).status() == 200) == 1
   })
 }
 
