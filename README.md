@@ -28,12 +28,13 @@ These are also checked at every save:
 - Everyone who is heard has a name on file, and a lesson's passages are in the register.
 
 These aren't rules of the store, so they rest on the proof alone:
-- A grant from an old screen can't undo a withdrawal. Any answer but a withdrawal is put in only if the screen sent back the revision that it replaces. The claim, in src/main.stet, watches the table's `put`. The compiler refuses editing a row in place, and `insert` outside six functions that save no answer.
+- A screen that hasn't shown a speaker's latest answer can't replace it, except by a withdrawal. The claim, in src/main.stet, watches the table's `put`. The compiler refuses editing a row in place, and `insert` outside six functions that save no answer.
 - No entry in the history is written for an answer that its speaker doesn't have.
 - Only a speaker and the coordinators can read the entries in that speaker's history.
 
 ### Proved of particular mutations and queries
 - A withdrawal by a speaker, or by a coordinator for them, is accepted whenever they're heard in the passage, and "Withdraw everything" always is. Those and closing an account each leave none of the permissions in question standing. The two loops that withdraw many at once change nobody else's answer. The compiler checks that no other mutation closes an account.
+- After each of those, no screen from before it is up to date for those passages, even if there was no permission to end. So a grant that was on its way is refused.
 - A grant is accepted exactly when its screen is up to date and its terms pass the test of covering a day from today on, and it saves those terms. That test itself is only tested.
 - The passage queries, and those for one lesson and for the coming lessons, send every speaker of each passage with their saved answer. A lesson comes with its saved day and all of its passages. From those voices, `obstacles` finds a passage usable on a day exactly when everyone has granted a permission that covers that month and hasn't ended. It's never given an empty list, even by the page. That each screen asks it about the right day, and draws its answer, is only tested.
 - The check that a lesson gets before it's saved passes exactly when its day hasn't passed, and its passages exist, aren't repeated and aren't refused.
@@ -41,13 +42,15 @@ These aren't rules of the store, so they rest on the proof alone:
 - A speaker's queries send their own answer to each passage, and the reply about one passage doesn't depend on anyone else's answer.
 
 ### Where the proofs stop
-They trust Stet's store, and its accounts to say who is calling and with what role. Working out which day it is in Oklahoma is only tested. They're about what this build changes, so rows from a backup or another release aren't covered, though a start checks that their speakers and passages exist. They say nothing of a call that panics, or of how long a reply takes.
+They trust Stet's store, and its accounts to say who is calling and with what role. Working out which day it is in Oklahoma is only tested. They're about what this build changes, so rows from a backup or another release aren't covered, though a start checks that their speakers and passages exist. They say nothing of a call that panics, or of how long a reply takes. "Accepted" means by the app: a store that has no room can still refuse to save.
 
 ### Only checked as it runs
 A passage has a speaker, and a title that no other has.
 
 ### Only tested
-- The whole server agrees with a plain model of the rules on generated steps, which include old screens, restarts and passing days (src/model.tests). Four races are run in several orders.
+- The whole server agrees with a plain model of the rules on generated steps, which include old screens, restarts and passing days (src/model.tests). Five races are run in several orders.
+- An invitation never changes the role of someone who is already in the program.
+- A speaker can still withdraw a passage when the server's memory is full (test/no_room.mjs). A full disk wasn't tried on the built server.
 - No route tells a teacher about another's lessons or a speaker's changes of mind, tells a speaker about a teacher's notes or another's answer, or tells either someone's email address (src/access.tests). A teacher who is heard in a passage does see, as any speaker does, which lessons list it.
 - Mail goes to the right people at the right times, and no kind of mail names a speaker or a passage.
 - Everything that the screens show, including their turning to the new day at midnight.
@@ -65,6 +68,6 @@ Stet's pages are experimental. Run `stet accept` whenever the saved types change
 For a hosting service, run `stet release --verify --target x86_64-linux-gnu` and then `stet deploy docker`, which adds a Dockerfile and out/backup. Ship everything in out/, and give it these settings. `stet doc DEPLOY BACKUPS` has the rest.
 - HOST=0.0.0.0 serves other machines, and PORT is 8080 by default. HOSTS lists the names that people call it by, separated by commas, such as notes.example.com or a router's nas.lan or nas.fritz.box. The server refuses any other, apart from an address or a local name such as localhost.
 - STET_BEHIND_PROXY=https says that a proxy in front of it handles TLS. With no proxy, as on a local network, set it to `none`. Passwords and cookies then travel unencrypted.
-- DATA is the folder that it saves in, which has to be on a disk that lasts. After the first start, set DATA_THERE=1, so that it won't start empty if that disk is missing. Back it up with `out/backup --from FOLDER --to NEW_FOLDER`, and never with cp.
+- DATA is the folder that it saves in, which has to be on a disk that lasts. After the first start, set DATA_THERE=1, so that it won't start empty if that disk is missing. Back it up with `out/backup --from FOLDER --to NEW_FOLDER`, and never with cp. Restoring a backup undoes the withdrawals since, so have the speakers check their answers afterwards.
 - ADMIN_EMAIL and ADMIN_PASSWORD add a coordinator. Use an address that's yours, since its mail can reset the password. If no coordinator can sign in, a new address adds another.
 - SMTP is the mail relay's HOST:PORT, and SMTP_LOGIN is user:password@HOST if it needs a login. MAIL_FROM is the sender's address, and SITE_URL is where a mail's links lead. Nobody can be invited without them. To print mail instead, set only SMTP=log.
