@@ -6,7 +6,7 @@ A Cherokee language program's register of recordings, which are themselves kept 
 - **Teachers** list the passages in their dated lessons, and see which need replacing. They're mailed when a withdrawal affects one.
 - **A coordinator** lists the passages, notes who is heard in each, and invites everyone.
 
-NOTES.md has the rules in full, and the questions that are open for the owner.
+NOTES.md has the rules in full.
 
 ## Starting it
 
