@@ -23,3 +23,22 @@ pub fn program() -> Program {
   allow(ada, fire, "2030-12-31", winter)
   Program { ada, tom, corn, beans, fire }
 }
+
+// Ada and Wil are heard in one passage. She permits it for years, and he hasn't answered.
+pub type Duet {
+  pub admin: TestClient,
+  pub ada: TestClient,
+  pub wil: TestClient,
+  pub tom: TestClient,
+  pub ada_id: Text,
+  pub wil_id: Text,
+  pub fire: Text,
+}
+
+pub fn duet() -> Duet {
+  (admin, (tom, _)) = (signed_in("admin"), invited("Tom", :teacher))
+  ((ada, ada_id), (wil, wil_id)) = (invited("Ada"), invited("Wil"))
+  fire = listed(admin, "The First Fire", [ada_id, wil_id])
+  allow(ada, fire, "2030-12-31")
+  Duet { admin, ada, wil, tom, ada_id, wil_id, fire }
+}
