@@ -119,7 +119,7 @@ fn Model.apply(edit self, step: Step) -> Bool {
       edit part = @parts[place(speaker, story)]
       if not part.is_heard { return false }
       part.was_withdrawn_since_screen = true
-      if part.answer() is :granted(_) { part.answers.push(:withdrawn) }
+      if part.answer() is not :withdrawn { part.answers.push(:withdrawn) }
     }
     :close_and_reopen(speaker) => for story in Story.all {
       edit part = @parts[place(speaker, story)]
@@ -272,4 +272,30 @@ test "it still agrees once everyone has said yes and lessons are planned" (steps
     speaker => Story.all.map(story => Step.grant(speaker, story, :fresh, :april_1, :both))
   )
   compare(grants + [Step.plan(:march_2, :fire), :plan(:april_1, :corn)] + steps)
+}
+
+// Nor do they often try one answer on top of another, so this tries every pair.
+test "it agrees on what's allowed after any two things that are done about one speaker"
+    with scenarios {
+  set_time_limit(5m)
+  [first, second] = List.filled_by(
+    2,
+    _ => each(
+      Step.grant(:wil, :fire, :fresh, :april_1, :both),
+      :say_not_me(:wil, :fire, :fresh),
+      :withdraw(:wil, :fire),
+      :withdraw_all(:wil),
+      :withdraw_for(:wil, :fire),
+      :close_and_reopen(:wil),
+    ),
+  ) else never
+
+  compare([
+    first,
+    :open_screen(:wil, :fire),
+    second,
+    :plan(:april_1, :fire),
+    :grant(:wil, :fire, :left_open, :april_1, :both),
+    :toggle_wil(:fire),
+  ])
 }

@@ -79,6 +79,7 @@ export mutation withdraw_for(
 ) {
   claim succeeds == (roles.coordinates(tx.role) and (old db).lists_speaker(id, speaker_id))
   claim if roles.coordinates(tx.role) { not db.has_permission(id, speaker_id) }
+  claim if succeeds { db.saved_answer(id, speaker_id) is :withdrawn }
   claim if succeeds { db.has_outdated(old db, id, speaker_id) }
 
   if not db.passage_to_change(staff, id).speaker_ids.has(speaker_id) {
