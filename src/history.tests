@@ -1,4 +1,4 @@
-import calls { Edit }
+import calls { Edit, Seen }
 import test_tabs { css }
 import server/scenarios { wait }
 import ../share/permission { winter }
@@ -6,7 +6,8 @@ import ./account { signed_in }
 import ./main { play }
 import ./passages { Details, change_passage, details, listed }
 import ./people { id_of, invited }
-import ./permissions { allow }
+import ./permissions { allow, question_for }
+import ./screens/sample { Duet, duet }
 
 with scenarios, test_tabs
 
@@ -90,6 +91,32 @@ test "two speakers with the same name each get a line for their no" {
     for speaker in [ada, wil] { speaker.send(Server.permissions.withdraw(fire)) }
     lines = admin.open_tab("/passages/{fire}").texts(css(".history span"))
     expect lines.count(line => line == "Ada said no to its use.") == 2
+  })
+}
+
+type Earlier = silent | permitting | ended | not_me
+
+// Ada's permission is the entry just before, and mustn't be taken for Wil's.
+test "a coordinator's no is only called a withdrawal if it ended a permission" {
+  earlier = each(Earlier.silent, :permitting, :ended, :not_me)
+  play(() => {
+    Duet { admin, ada, wil, wil_id, fire, .. } = duet()
+    if earlier is not :silent {
+      allow(wil, fire, if earlier is :ended { "2027-03-01" } else { "2027-03-02" })
+    }
+
+    if earlier is :not_me {
+      wil.send(Server.permissions.say_not_me(Seen.of(question_for(wil, fire))))
+    }
+
+    allow(ada, fire, "2031-12-31")
+    wait(24h)
+    admin.send(Server.passages.withdraw_for(fire, wil_id))
+    wait(24h)
+    deed = if earlier is :permitting { "withdrew permission" } else { "wrote down a no" }
+    for tab in [admin.open_tab("/passages/{fire}"), wil.open_tab("/my-words/{fire}")] {
+      expect tab.texts(css(".history span"))[0] == "Coordinator {deed} on Wil's behalf."
+    }
   })
 }
 

@@ -69,7 +69,7 @@ export mutation delete(staff: Staff, edit db: State, edit tx: Tx, id: Text, seen
   db.remove_passage(tx, id)
 }
 
-// For a speaker who asks by phone or in person. Only they can give permission again.
+// For a speaker who says no by phone or in person. Only they can give permission again.
 export mutation withdraw_for(
   staff: Staff,
   edit db: State,

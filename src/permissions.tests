@@ -127,7 +127,7 @@ test "a late grant can't undo a withdrawal that found no permission to end" {
     }
 
     expect ada.send(on_its_way) fails e and e.code == "changed_elsewhere"
-    expect question_for(ada, fire).answer == :not_me
+    expect question_for(ada, fire).answer == if kind is :everything { :not_me } else { :withdrawn }
     allow(ada, fire, "2027-12-31")
   })
 }

@@ -29,8 +29,8 @@ fn describe(entry: Entry) -> Text {
     :moved => "{author} changed where the recording is kept."
     :answered(:granted(terms)) => "{speaker} permitted it {terms_text(terms)}."
     :answered(:not_me) => "{speaker} said that it isn't their voice."
-    :answered(_) if entry.author is not none =>
-      "{author} withdrew permission on {speaker}'s behalf."
-    :answered(_) => "{speaker} said no to its use."
+    :answered(_) if entry.author is none => "{speaker} said no to its use."
+    :answered(_) if entry.had_permission => "{author} withdrew permission on {speaker}'s behalf."
+    :answered(_) => "{author} wrote down a no on {speaker}'s behalf."
   }
 }

@@ -51,9 +51,7 @@ view PassageScreen(id: Text) at "/passages/{id}" in Shell {
       <h2>"Who is heard"</h2>
       for voice in @voices {
         <VoiceCard voice={voice} today={@shown.today}>
-          if @me.coordinates and voice.answer is :granted(_) {
-            <WithdrawFor passage_id={id} voice={voice}/>
-          }
+          if @me.coordinates { <WithdrawFor passage_id={id} voice={voice}/> }
         </VoiceCard>
       }
     </section>
@@ -95,20 +93,25 @@ view VoiceCard(voice: Voice, today: Date, children: view()) {
   </article>
 }
 
+// This stays after a no, since writing one down again stops a grant that's on its way.
 view WithdrawFor(passage_id: Str, voice: Voice) {
+  live has_granted = voice.answer is :granted(_)
+  live label = if @has_granted { "Record a withdrawal" } else { "Write down a no" }
+
   fn withdraw() {
-    question = "Has {voice.name} asked to withdraw?"
-    detail = "The history will show that you wrote this down. You can't undo it, since only {voice.name} can give permission."
-    if await dialog.confirm(question, detail, accept: "Withdraw it", is_destructive: true) {
+    (question, accept) = if @has_granted {
+      ("Has {voice.name} asked to withdraw?", "Withdraw it")
+    } else {
+      ("Has {voice.name} said no?", "Write it down")
+    }
+
+    detail = "The history will show that you wrote this down. {voice.name} then can't be taken off this passage. You can't undo it, since only {voice.name} can give permission."
+    if await dialog.confirm(question, detail, accept: accept, is_destructive: true) {
       await Server.passages.withdraw_for(passage_id, voice.speaker_id)
     }
   }
 
-  <button
-    class="ghost end"
-    aria-label="Record a withdrawal for {voice.name}"
-    on.click={await withdraw()}
-  >
-    "Record a withdrawal"
+  <button class="ghost end" aria-label="{@label} for {voice.name}" on.click={await withdraw()}>
+    {@label}
   </button>
 }

@@ -95,22 +95,26 @@ pub fn State.withdraw_all(edit self, edit tx: Tx) fails nothing {
   }
 }
 
-// Writes down a withdrawal for a speaker. An answer that isn't a yes stays as it is.
+// Writes down a no for a speaker, whatever their answer was. Repeating it adds no history.
 pub fn State.withdraw_for(edit self, edit tx: Tx, passage_id: Str, speaker_id: Str) {
   claim succeeds == roles.coordinates(tx.role)
   claim if succeeds { not @has_permission(passage_id, speaker_id) }
   claim @decisions.differs_only_at(old @decisions, (passage_id, speaker_id))
   claim @is_recorded_since(old self, tx.user_id, tx.now)
+  claim if (old self).saved_answer(passage_id, speaker_id) is :withdrawn {
+    identical(@history, old @history)
+  }
 
   check_coordinates(tx)
   if not @is_heard(passage_id, speaker_id) { return }
-  if @decision(passage_id, speaker_id).answer is :granted(_) {
+  if @decision(passage_id, speaker_id).answer is not :withdrawn {
     @put_withdrawal(edit tx, passage_id, speaker_id)
   } else {
     @count_idle_withdrawal(passage_id, speaker_id)
   }
 }
 
+// This ends only permissions, and leaves the speaker's other answers alone.
 pub fn State.withdraw_all_for(edit self, edit tx: Tx, speaker_id: Str) {
   claim succeeds == roles.coordinates(tx.role)
   claim if succeeds {
@@ -120,6 +124,7 @@ pub fn State.withdraw_all_for(edit self, edit tx: Tx, speaker_id: Str) {
   }
 
   claim @only_withdrew(old self, speaker_id)
+  claim @only_changed_permissions(old self, speaker_id)
   claim @is_recorded_since(old self, tx.user_id, tx.now)
 
   check_coordinates(tx)
@@ -134,11 +139,16 @@ pub fn State.withdraw_all_for(edit self, edit tx: Tx, speaker_id: Str) {
     }
 
     invariant @only_withdrew(old self, speaker_id)
+    invariant @only_changed_permissions(old self, speaker_id)
     invariant @is_recorded_since(old self, tx.user_id, tx.now)
 
-    spec previous = self
-    @withdraw_for(edit tx, passage_id, speaker_id)
-    proof records_add_up(old self, previous, self, tx.user_id, tx.now)
+    if @decision(passage_id, speaker_id).answer is :granted(_) {
+      spec previous = self
+      @put_withdrawal(edit tx, passage_id, speaker_id)
+      proof records_add_up(old self, previous, self, tx.user_id, tx.now)
+    } else {
+      @count_idle_withdrawal(passage_id, speaker_id)
+    }
   }
 }
 
@@ -147,6 +157,13 @@ spec fn State.only_withdrew(self, earlier: State, speaker_id: Str) -> Bool {
   every id: Text, someone: Text {
     @saved_answer(id, someone) == earlier.saved_answer(id, someone)
       or (someone == speaker_id and @saved_answer(id, someone) is :withdrawn)
+  }
+}
+
+spec fn State.only_changed_permissions(self, earlier: State, speaker_id: Str) -> Bool {
+  every id: Text {
+    earlier.saved_answer(id, speaker_id) is :granted(_)
+      or @saved_answer(id, speaker_id) == earlier.saved_answer(id, speaker_id)
   }
 }
 
