@@ -47,3 +47,50 @@ test "a no that's written down for someone who hasn't answered holds as their ow
     expect tom.open_tab("/passages/{fire}").is_visible("Usable today")
   })
 }
+
+test "saying that it isn't my voice after a no lets no lesson in until I'm taken off" {
+  play(() => {
+    Duet { admin, wil, tom, ada_id, wil_id, fire, .. } = duet()
+    form = tom.open_tab("/lessons/new")
+    form.type("Title", "Stories")
+    form.type("Date", "2027-04-01")
+    form.click("Add a passage")
+    form.click(css("[role=option]"))
+
+    his = wil.open_tab("/my-words/{fire}")
+    for label in ["Say no", "Don't use it", "This isn't my voice"] { his.click(label) }
+    warning = copy his.texts(css("dialog"))[0]
+    his.click("It isn't me")
+
+    refusal = "“The First Fire” kept the lesson from being saved. Wil says that it isn't their voice. A coordinator has to correct the passage. Replace or remove it, and save again."
+    expect planned(tom, "2027-04-01", [fire]) fails e and e.message == refusal
+    form.click("Save the lesson")
+    expect form.is_visible(refusal)
+    expect warning.contains("It may then be used despite your no.")
+
+    change_passage(admin, fire, details("The First Fire", [ada_id]))
+    wait(5s)
+    form.click("Save the lesson")
+    expect form.is_visible("Ready")
+
+    change_passage(admin, fire, details("The First Fire", [ada_id, wil_id]))
+    wait(5s)
+    expect question_for(wil, fire).answer == :not_me and form.is_visible("Needs replacing")
+  })
+}
+
+test "a passage with a wrong speaker can't be chosen for a lesson, and isn't called a no" {
+  play(() => {
+    Duet { wil, tom, fire, .. } = duet()
+    his = wil.open_tab("/my-words/{fire}")
+    his.click("This isn't my voice")
+    expect not his.has_text(css("dialog"), "despite")
+    his.click("It isn't me")
+
+    form = tom.open_tab("/lessons/new")
+    form.type("Date", "2027-04-01")
+    form.click("Add a passage")
+    expect form.texts(css(".picker-group, [role=option][aria-disabled=true] strong"))
+      == ["Waiting for a coordinator's correction", "The First Fire"]
+  })
+}
