@@ -64,7 +64,8 @@ fn Part.says_yes(self, day: Date) -> Bool {
 }
 
 fn Part.says_no(self, day: Date) -> Bool {
-  @answer() is :withdrawn or (@answer() is :granted(terms) and not terms.months.has(day.month))
+  @answer() is :withdrawn | :not_me
+    or (@answer() is :granted(terms) and not terms.months.has(day.month))
 }
 
 type Model {

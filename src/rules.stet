@@ -62,6 +62,14 @@ fn answers_are_from_those_heard(before: State, after: State) -> Bool {
   })
 }
 
+// A lesson may wait on silence. So with the rule on lessons, this means that once someone has said
+// no, only their yes lets a lesson in while they're listed.
+fn answers_never_fall_silent(before: State, after: State) -> Bool {
+  after.decisions.all_changes(before.decisions, (_, _, decision) => {
+    decision is some(new) and new.answer is not :silent
+  })
+}
+
 // A screen is known to be old by these two counts, so neither may ever come round again.
 fn revisions_only_rise(before: State, after: State) -> Bool {
   after.decisions.all_changes(before.decisions, (_, old_decision, decision) => {
@@ -106,14 +114,14 @@ fn lessons_respect_refusals(before: State, after: State) -> Bool {
 }
 
 fn nobody_refuses(db: State, passage_id: Str, day: Date) -> Bool {
-  // The edits' claims use this too, so both kinds of no are spelled out here from the saved rows
-  // alone. Nothing else is a no, or a lesson couldn't wait for an answer or a renewal.
+  // The edits' claims use this too, so it's spelled out here from the saved rows alone. A lesson
+  // may wait for a first answer or a renewal, and anything else stops it.
   claim result
     == (db.passages.row(passage_id) is some(saved) and every id in saved.speaker_ids {
       match db.decisions.row((passage_id, id))?.answer {
-        some(:withdrawn) => false
+        none | some(:silent) => true
         some(:granted(terms)) => terms.months.has(day.month)
-        else => true
+        else => false
       }
     })
 

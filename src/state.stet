@@ -165,6 +165,12 @@ pub State is saved_state.Stored {
     )
     proved require kept_heard
 
+    kept_answered = tx.keeps_rule(
+      "an answer never goes back to silence",
+      answers_never_fall_silent(before, after),
+    )
+    proved require kept_answered
+
     kept_revisions =
       tx.keeps_rule("every answer makes earlier screens old", revisions_only_rise(before, after))
     proved require kept_revisions

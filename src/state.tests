@@ -18,6 +18,8 @@ fn sample_state() -> State {
   sample.passages.insert("song", heard(["wil"], "A song"))
   sample.decisions.insert(("song", "wil"), no)
   sample.passages.insert("talk", heard(["wil"], "A talk"))
+  sample.passages.insert("joke", heard(["wil"], "A joke"))
+  sample.decisions.insert(("joke", "wil"), Decision { answer: :not_me, revision: 1 })
   sample.lessons.insert("past", lesson_on("2027-02-28", ["talk"]))
   sample.lessons.insert("coming", lesson_on("2027-12-01", ["song"]))
   sample.history.insert(("fire", "0"), entry_for("ada", :answered(yes.answer)))
@@ -105,6 +107,11 @@ test "only a coordinator withdraws for someone else" {
   expect broken_by("cora", db => answer_on_record(edit db, "ada", not_hers)) == rule
 }
 
+test "an answer never goes back to silence" {
+  expect broken_by("ada", db => answer_on_record(edit db, "ada", Decision { revision: 2 }))
+    == "an answer never goes back to silence"
+}
+
 test "every answer makes earlier screens old" {
   unnoticed = Decision { answer: :withdrawn, revision: each(0, 1) }
   expect broken_by(each("ada", "cora"), db => answer_on_record(edit db, "ada", unnoticed))
@@ -181,6 +188,7 @@ test "no lesson is saved against a speaker's no" {
   expect broken_by(user_id, db => db.lessons.put(id, lesson_on("2027-12-02", ["fire", "song"])))
     == rule
   expect broken_by(user_id, db => db.lessons.put(id, lesson_on("2027-07-01", ["fire"]))) == rule
+  expect broken_by(user_id, db => db.lessons.put(id, lesson_on("2027-12-02", ["joke"]))) == rule
 }
 
 test "only its teacher or a coordinator changes a lesson" {
