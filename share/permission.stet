@@ -31,13 +31,14 @@ pub fn Answer.reason_against(self, day: Date) -> Reason? {
 
 pub fn Answer.permits(self, day: Date) -> Bool { @reason_against(day) is none }
 
-// Whether the speaker has said no to that day. A lesson may wait for an answer or a renewal, but it
-// can't be saved against a no.
+// Whether this keeps a lesson on that day from being saved. A lesson may wait for an answer or a
+// renewal. It can't wait on `not_me`, which may have replaced a no.
 pub fn Answer.refuses(self, day: Date) -> Bool {
   claim result
-    == (self is :withdrawn or (self is :granted(terms) and not terms.months.has(day.month)))
+    == (self is :withdrawn | :not_me
+      or (self is :granted(terms) and not terms.months.has(day.month)))
 
-  @reason_against(day) is some(:withdrawn | :month_left_out)
+  @reason_against(day) is some(:withdrawn | :not_me | :month_left_out)
 }
 
 pub const renewal_notice_days = 60

@@ -24,10 +24,11 @@ test "its months come round every year until it ends" {
   expect not answer.permits(date("2029-01-16"))
 }
 
-test "a withdrawal or a month that's left out is a no, and silence or an end date is a wait" {
+test "a no, a wrong speaker or a month that's left out stops a lesson, and the rest is a wait" {
   july = date("2030-07-04")
   expect Answer.withdrawn.refuses(july) and granted("2028-01-01", winter).refuses(july)
-  waiting = each(Answer.silent, Answer.not_me, granted("2028-01-01"))
+  expect Answer.not_me.refuses(july)
+  waiting = each(Answer.silent, granted("2028-01-01"))
   expect not waiting.refuses(july) and not waiting.permits(july)
 }
 

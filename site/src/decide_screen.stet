@@ -71,8 +71,9 @@ view NotMe(question: Question) {
   live decision = calls.deciding_on(question)
 
   fn say_not_me() {
-    detail =
+    var detail =
       "The coordinator can then take you off this passage, and you'll have no more say in it."
+    if question.answer is :withdrawn { detail += " It may then be used despite your no." }
     if await dialog.confirm("Is this someone else's voice?", detail, accept: "It isn't me") {
       await Server.permissions.say_not_me(@decision.seen)
       router.push("/my-words")

@@ -7,14 +7,17 @@ import ../../share/permission { obstacles }
 import ../../share/wording { and_list, explain, long_date }
 import ../../src/passages { Passage }
 
-table Fit | heading: Str {
-  usable  | "Usable that day"
-  waiting | "Only if its speakers say yes first"
-  refused | "A speaker has said no"
+table Fit  | heading: Str {
+  usable   | "Usable that day"
+  waiting  | "Only if its speakers say yes first"
+  mistaken | "Waiting for a coordinator's correction"
+  refused  | "A speaker has said no"
 }
 
 fn fit(passage: Passage, day: Date) -> Fit {
-  if passage.voices.any(voice => voice.answer.refuses(day)) { return :refused }
+  refusers = passage.voices.filter(voice => voice.answer.refuses(day))
+  if refusers.any(voice => voice.answer is not :not_me) { return :refused }
+  if not refusers.is_empty() { return :mistaken }
   if obstacles(passage.voices, day).is_empty() { :usable } else { :waiting }
 }
 
@@ -47,7 +50,7 @@ pub view PassagePicker(heading: Str, passages: List<Passage>, day: Date, on.pick
       placeholder="Search by title or speaker"
       text={@typed}
       options={@offered}
-      disabled={@offered.filter(passage => fit(passage, day) is :refused)}
+      disabled={@offered.filter(passage => fit(passage, day) is :mistaken | :refused)}
       mode={:always_open}
       on.input={@typed = value}
       on.pick={on.pick(value.id)}
