@@ -1,11 +1,12 @@
 // The screens where a coordinator lists a passage, or corrects one.
-import calls
+import calls { Edit }
 import editing { Draft }
 import router
 import text_search
 import widgets/combobox
 import widgets/combobox { Option }
 import widgets/dialog
+import ../../share/wording { and_list }
 import ../../src/passages { Details }
 import ../../src/people { Person }
 import ./layout { Field, Shell }
@@ -41,6 +42,22 @@ view EditPassageScreen(id: Text) at "/passages/{id}/edit" in Shell {
   live decision = calls.deciding_on(@shown.passage.details)
   var draft = Draft.of(@shown.passage.details)
 
+  fn save(change: Edit<Details>) {
+    staying = @draft.speaker_ids.filter_map(part => part.value())
+    unheard =
+      @shown.passage.voices.filter(it => it.answer is :silent and not staying.has(it.speaker_id))
+    if not unheard.is_empty() {
+      question = "Take {and_list(unheard.map(voice => voice.name))} off this passage?"
+      detail = "They haven't answered, and the passage may then be used without their answer. Only do this if they were listed by mistake."
+      if not await dialog.confirm(question, detail, accept: "Take them off", is_destructive: true) {
+        return
+      }
+    }
+
+    await Server.passages.update(id, change)
+    router.push("/passages/{id}")
+  }
+
   fn delete() {
     question = "Delete “{@shown.passage.details.title}” from the register?"
     if await dialog.confirm(question, accept: "Delete it", is_destructive: true) {
@@ -59,15 +76,7 @@ view EditPassageScreen(id: Text) at "/passages/{id}/edit" in Shell {
         </p>
       </hgroup>
     </header>
-    <form
-      class="card"
-      edits={edit @draft}
-      key={id}
-      on.submit={
-        await Server.passages.update(id, form)
-        router.push("/passages/{id}")
-      }
-    >
+    <form class="card" edits={edit @draft} key={id} on.submit={await save(form)}>
       <PassageFields details={edit @draft} people={@people}/>
       <footer>
         <button type="button" class="ghost apart" on.click={await delete()}>"Delete"</button>

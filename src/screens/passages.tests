@@ -1,14 +1,15 @@
 // The register's screens, through the page. A scene starts on March 1, 2027.
+import calls { Seen }
 import test_tabs { BrowserTab, css }
 import server/scenarios { becomes_true, wait }
 import ../../share/permission { date, winter }
 import ../account { signed_in }
 import ../main { play }
-import ../passages { listed }
+import ../passages { change_passage, details, listed }
 import ../people { id_of, invited }
-import ../permissions { allow }
+import ../permissions { allow, question_for }
 import ./my_words { permitted_months }
-import ./sample { Program, program }
+import ./sample { Duet, Program, duet, program }
 
 with scenarios, test_tabs
 
@@ -39,6 +40,58 @@ test "a coordinator lists a passage, corrects who is heard, and deletes it" {
     tab.click("Delete")
     tab.click("Delete it")
     expect tab.is_visible("No passages have been listed yet.")
+  })
+}
+
+test "a coordinator is asked before someone who hasn't answered is taken off" {
+  is_closed = each(false, true)
+  play(() => {
+    Duet { admin, wil_id, fire, .. } = duet()
+    admin.send(Server.people.set_disabled(wil_id, is_closed))
+    saved = admin.send(Server.passages.one(fire)).passage
+    expect saved.voices[1].answer == :silent
+
+    tab = admin.open_tab("/passages/{fire}/edit")
+    for label in ["Remove: Wil", "Save"] { tab.click(label) }
+    expect tab.is_visible("Take Wil off this passage?")
+    expect tab.has_text(css("dialog"), "the passage may then be used without their answer")
+    tab.click(css("dialog button", text: "Cancel"))
+    expect admin.send(Server.passages.one(fire)).passage == saved
+
+    for label in ["Save", "Take them off"] { tab.click(label) }
+    expect tab.texts(css("h3")) == ["Ada"] and tab.is_visible("Usable today")
+  })
+}
+
+test "the question names only those who are leaving without an answer" {
+  play(() => {
+    Duet { admin, ada_id, wil_id, fire, .. } = duet()
+    ((eva, eva_id), (_, gil_id), (_, una_id)) = (invited("Eva"), invited("Gil"), invited("Una"))
+    change_passage(admin, fire, details("Fire", [ada_id, wil_id, eva_id, gil_id, una_id]))
+    eva.send(Server.permissions.say_not_me(Seen.of(question_for(eva, fire))))
+    tab = admin.open_tab("/passages/{fire}/edit")
+    for label in ["Remove: Wil", "Remove: Eva", "Remove: Una", "Save"] { tab.click(label) }
+    expect tab.is_visible("Take Wil and Una off this passage?")
+  })
+}
+
+test "confirming doesn't take off someone who has said no, or been listed, since it asked" {
+  is_a_no = each(false, true)
+  play(() => {
+    (Duet { admin, wil, ada_id, wil_id, fire, .. }, (_, eva_id)) = (duet(), invited("Eva"))
+    tab = admin.open_tab("/passages/{fire}/edit")
+    for label in ["Remove: Wil", "Save"] { tab.click(label) }
+    if is_a_no {
+      wil.send(Server.permissions.withdraw(fire))
+    } else {
+      change_passage(admin, fire, details("The First Fire", [ada_id, wil_id, eva_id]))
+    }
+
+    saved = admin.send(Server.passages.one(fire)).passage
+    wait(5s)
+    tab.click("Take them off")
+    expect admin.send(Server.passages.one(fire)).passage == saved
+    expect tab.has_text(css("form"), if is_a_no { "Wil has answered" } else { "changed" })
   })
 }
 
