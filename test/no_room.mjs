@@ -45,7 +45,7 @@ async function invite(admin, name, role) {
   log = ""
   await call(admin, "people/invite", { name, email, role })
   await call("", "reset/set_password", { code: (await logged(/\/reset#([\w.-]+)[^\w.-]/))[1], password })
-  return [await signIn(email), (await call(admin, "people/list")).find(it => it.email == email).id]
+  return { cookie: await signIn(email), id: (await call(admin, "people/list")).find(it => it.email == email).id }
 }
 
 async function fill(teacher) {
@@ -58,29 +58,47 @@ async function fill(teacher) {
   }
 }
 
-try {
-  await logged(/^ready /m)
-  const admin = await signIn("admin@example.com")
-  const [ada, adaId] = await invite(admin, "ada", "speaker")
-  const [tom] = await invite(admin, "tom", "teacher")
+// Lists passages that only this speaker is heard in, and has them permit each.
+async function permitted(admin, speaker, count) {
   const ids = []
-  for (const title of ["Fire", "Corn", "Beans"]) {
-    const id = await call(admin, "passages/add", { details: { title, about: "", kept_at: "", speaker_ids: [adaId] } })
-    const seen = (await call(ada, "permissions/one", { id })).passage.question
-    await call(ada, "permissions/grant", { seen, terms: { until: "9999-12-31", months: [1], note: "" } })
+  for (let i = 0; i < count; i++) {
+    const details = { title: randomUUID(), about: "", kept_at: "", speaker_ids: [speaker.id] }
+    const id = await call(admin, "passages/add", { details })
+    const seen = (await call(speaker.cookie, "permissions/one", { id })).passage.question
+    await call(speaker.cookie, "permissions/grant", { seen, terms: { until: "9999-12-31", months: [1], note: "" } })
     ids.push(id)
   }
 
+  return ids
+}
+
+async function answersOf(speaker, teacher) {
+  const { passages } = await call(teacher, "passages/list")
+  return passages.flatMap(it => it.voices).filter(it => it.speaker_id == speaker.id).map(it => it.answer)
+}
+
+try {
+  await logged(/^ready /m)
+  const admin = await signIn("admin@example.com")
+  const ada = await invite(admin, "ada", "speaker")
+  const wil = await invite(admin, "wil", "speaker")
+  const tom = (await invite(admin, "tom", "teacher")).cookie
+  const ids = await permitted(admin, ada, 62)
+  await permitted(admin, wil, 60)
+
   await fill(tom)
-  await call(ada, "permissions/withdraw", { id: ids[0] })
-  await call(admin, "passages/withdraw_for", { id: ids[1], speaker_id: adaId })
-  await call(ada, "permissions/withdraw_all")
-  const { passages } = await call(tom, "passages/list")
-  assert.deepEqual(passages.map(it => it.voices[0].answer), ["withdrawn", "withdrawn", "withdrawn"])
+  await call(ada.cookie, "permissions/withdraw", { id: ids[0] })
+  await call(admin, "passages/withdraw_for", { id: ids[1], speaker_id: ada.id })
+  await call(ada.cookie, "permissions/withdraw_all")
+  assert.deepEqual(await answersOf(ada, tom), Array(62).fill("withdrawn"))
+  await fill(tom)
+  await call(admin, "people/set_disabled", { id: wil.id, is_disabled: true })
+  assert.deepEqual(await answersOf(wil, tom), Array(60).fill("withdrawn"))
 
   // Repeating a no mustn't use up the room that's kept for other people's.
+  await fill(tom)
   const statuses = []
-  for (let i = 0; i < 20; i++) statuses.push((await post(ada, "permissions/withdraw", { id: ids[0] })).status)
+  for (let i = 0; i < 20; i++) statuses.push((await post(ada.cookie, "permissions/withdraw", { id: ids[0] })).status)
   assert(statuses.includes(507), "a repeated withdrawal was given room")
 } finally {
   server.kill()

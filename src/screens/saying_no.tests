@@ -1,7 +1,7 @@
 // The ways in which a speaker's no reaches the register, and what it then stops. A scene starts on
 // March 1, 2027.
 import test_tabs { css }
-import server/scenarios { checkpoint, wait }
+import server/scenarios { checkpoint, set_disk_fault, wait }
 import ../lessons { planned }
 import ../main { play }
 import ../passages { change_passage, delete_passage, details }
@@ -92,5 +92,25 @@ test "a passage with a wrong speaker can't be chosen for a lesson, and isn't cal
     form.click("Add a passage")
     expect form.texts(css(".picker-group, [role=option][aria-disabled=true] strong"))
       == ["Waiting for a coordinator's correction", "The First Fire"]
+  })
+}
+
+// A scene's full disk refuses even a single withdrawal. test/no_room.mjs has the other case.
+test "if there's no room to withdraw everything, the screen says that permissions still stand" {
+  play(() => {
+    Duet { admin, ada, fire, .. } = duet()
+    (hers, office) = (ada.open_tab("/my-words"), admin.open_tab("/people"))
+    set_disk_fault(:full)
+    for label in ["Withdraw everything", "Yes, withdraw everything"] { hers.click(label) }
+    for label in ["Change Ada", "Close account", "Close the account"] { office.click(label) }
+    wait(45s)
+    for tab in [copy hers, office] { expect tab.has_text(css("body"), "permissions still stand.") }
+    expect question_for(ada, fire).answer is :granted(_)
+
+    set_disk_fault(:ok)
+    wait(1m)
+    for label in ["Withdraw everything", "Yes, withdraw everything"] { hers.click(label) }
+    expect question_for(ada, fire).answer == :withdrawn
+    expect not hers.has_text(css("body"), "still stand")
   })
 }
