@@ -58,14 +58,20 @@ async function fill(teacher) {
   }
 }
 
-// Lists passages that only this speaker is heard in, and has them permit each.
-async function permitted(admin, speaker, count) {
+// Lists a passage for each row of answers, and has each speaker give theirs.
+async function listed(admin, speakers, rows) {
   const ids = []
-  for (let i = 0; i < count; i++) {
-    const details = { title: randomUUID(), about: "", kept_at: "", speaker_ids: [speaker.id] }
+  for (const answers of rows) {
+    const details = { title: randomUUID(), about: "", kept_at: "", speaker_ids: speakers.map(it => it.id) }
     const id = await call(admin, "passages/add", { details })
-    const seen = (await call(speaker.cookie, "permissions/one", { id })).passage.question
-    await call(speaker.cookie, "permissions/grant", { seen, terms: { until: "9999-12-31", months: [1], note: "" } })
+    for (const [i, { cookie }] of speakers.entries()) {
+      const seen = (await call(cookie, "permissions/one", { id })).passage.question
+      const terms = { until: "9999-12-31", months: [1], note: "" }
+      if (answers[i] == "granted") await call(cookie, "permissions/grant", { seen, terms })
+      if (answers[i] == "withdrawn") await call(cookie, "permissions/withdraw", { id })
+      if (answers[i] == "not_me") await call(cookie, "permissions/say_not_me", { seen })
+    }
+
     ids.push(id)
   }
 
@@ -74,7 +80,8 @@ async function permitted(admin, speaker, count) {
 
 async function answersOf(speaker, teacher) {
   const { passages } = await call(teacher, "passages/list")
-  return passages.flatMap(it => it.voices).filter(it => it.speaker_id == speaker.id).map(it => it.answer)
+  const voices = passages.flatMap(it => it.voices).filter(it => it.speaker_id == speaker.id)
+  return voices.map(it => (it.answer.granted ? "granted" : it.answer))
 }
 
 try {
@@ -83,8 +90,14 @@ try {
   const ada = await invite(admin, "ada", "speaker")
   const wil = await invite(admin, "wil", "speaker")
   const tom = (await invite(admin, "tom", "teacher")).cookie
-  const ids = await permitted(admin, ada, 62)
-  await permitted(admin, wil, 60)
+  const ids = await listed(admin, [ada], Array(62).fill(["granted"]))
+  await listed(admin, [wil], Array(60).fill(["granted"]))
+
+  // These two have every pair of answers, and far more of each answer than one small change holds.
+  const [eva, gil] = [await invite(admin, "eva", "speaker"), await invite(admin, "gil", "coordinator")]
+  const kinds = ["silent", "granted", "withdrawn", "not_me"]
+  const rows = Array.from({ length: 800 }, (_, i) => [kinds[i % 4], kinds[(i >> 2) % 4]])
+  const shared = await listed(admin, [eva, gil], rows)
 
   await fill(tom)
   await call(ada.cookie, "permissions/withdraw", { id: ids[0] })
@@ -94,6 +107,22 @@ try {
   await fill(tom)
   await call(admin, "people/set_disabled", { id: wil.id, is_disabled: true })
   assert.deepEqual(await answersOf(wil, tom), Array(60).fill("withdrawn"))
+
+  // Nobody may close their own account, so trying to withdraws nothing.
+  await fill(tom)
+  assert.equal((await post(gil.cookie, "people/set_disabled", { id: gil.id, is_disabled: true })).status, 403)
+
+  // A second press also gets through, and adds nothing to the history.
+  for (let press = 0; press < 2; press++) await call(eva.cookie, "permissions/withdraw_all")
+  assert.deepEqual(await answersOf(eva, tom), rows.map(([it]) => (it == "not_me" ? it : "withdrawn")))
+  assert.deepEqual(await answersOf(gil, tom), rows.map(([, it]) => it))
+  const entries = await call(eva.cookie, "history/of_passage", { id: shared[0] })
+  assert.deepEqual(entries.map(it => it.event), [{ answered: "withdrawn" }, "listed"])
+
+  await fill(tom)
+  await call(admin, "people/set_disabled", { id: gil.id, is_disabled: true })
+  assert.deepEqual(await answersOf(gil, tom), rows.map(([, it]) => (it == "granted" ? "withdrawn" : it)))
+  assert.equal((await post(gil.cookie, "account/me")).status, 401)
 
   // Repeating a no mustn't use up the room that's kept for other people's.
   await fill(tom)
