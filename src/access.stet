@@ -67,7 +67,7 @@ pub data Question {
   about: Text,
   answer: Answer,
   revision: Int,
-  idle_withdrawals: Int,
+  idle_withdrawals: Int,  // those that may have left the revision as it was
 }
 
 fn State.question(self, passage_id: Str, speaker_id: Str) -> Question {
@@ -75,7 +75,8 @@ fn State.question(self, passage_id: Str, speaker_id: Str) -> Question {
 
   passage = @passage_heard(passage_id, speaker_id)
   Decision { answer, revision } = @decision(passage_id, speaker_id)
-  idle_withdrawals = @idle_withdrawals.get((passage_id, speaker_id)) else 0
+  idle_withdrawals = (@idle_withdrawals.get((passage_id, speaker_id)) else 0)
+    + (@full_withdrawals.get(speaker_id) else 0)
   Question {
     passage_id,
     title: passage.title,

@@ -49,8 +49,8 @@ claim never uses store.Table.insert except [
 // The server can't make up a `Seen`, so each one came from a screen.
 claim never uses calls.Seen.of
 
-// An account is only closed by the mutation that claims to withdraw its permissions.
-claim never uses members.disable except [people.set_disabled]
+// An account is only closed by the change that claims to withdraw its permissions.
+claim never uses members.disable except [people.save_disabled]
 claim never uses members.remove_account
 claim never uses members.delete_account
 

@@ -113,7 +113,7 @@ fn Model.apply(edit self, step: Step) -> Bool {
     }
     :withdraw_all(speaker) => for story in Story.all {
       edit part = @parts[place(speaker, story)]
-      if part.is_heard { part.was_withdrawn_since_screen = true }
+      part.was_withdrawn_since_screen = true
       if part.is_heard and part.answer() is not :not_me { part.answers.push(:withdrawn) }
     }
     :withdraw_for(speaker, story) => {
@@ -124,7 +124,7 @@ fn Model.apply(edit self, step: Step) -> Bool {
     }
     :close_and_reopen(speaker) => for story in Story.all {
       edit part = @parts[place(speaker, story)]
-      if part.is_heard { part.was_withdrawn_since_screen = true }
+      part.was_withdrawn_since_screen = true
       if part.answer() is :granted(_) { part.answers.push(:withdrawn) }
     }
     :open_screen(speaker, story) => {

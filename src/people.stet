@@ -6,13 +6,16 @@
 // them.
 import calls
 import fields
-import server/backend { After, Staff, Tx }
+import server/backend { After, Request, Staff, Tx, User }
+import server/http
 import server/members
 import server/password_reset
+import server/saved_state
 import ./account { UserName }
 import ./account_mail
 import ./roles
 import ./roles { Role }
+import ./short_of_room
 import ./state { database, State }
 
 // If the role went to whoever joined first, a stranger could take over a new server. If no
@@ -113,13 +116,30 @@ export mutation set_role(staff: Staff, edit _db: State, edit tx: Tx, id: Text, r
 
 // For someone who has left. They're signed out and can't sign in, and their rows stay. Their
 // permissions are withdrawn, since they could no longer do that themselves.
-export mutation set_disabled(
-  staff: Staff,
-  edit db: State,
-  edit tx: Tx,
-  id: Text,
-  is_disabled: Bool,
-) {
+export mutation set_disabled(staff: Staff, request: Request, id: Text, is_disabled: Bool) {
+  safe to repeat
+
+  // It never reports success after only some of the passages.
+  claim if succeeds {
+    saved_state.Database.write returned _ or save_disabled returned _
+  }
+
+  is_saved = short_of_room.fits(() => {
+    _ = database.write(request, staff, (db, tx) => {
+      save_disabled(staff, edit db, edit tx, id, is_disabled)
+      http.empty(204)
+    })
+  })
+
+  if is_saved { return }
+
+  // The account is closed last, so that it's never closed with a permission standing. Closing one's
+  // own is refused there, and mustn't have withdrawn anything by then.
+  if is_disabled and id != staff.id { short_of_room.withdraw_one_by_one(User.of_staff(staff), id) }
+  database.change(staff, (db, tx) => save_disabled(staff, edit db, edit tx, id, is_disabled))
+}
+
+fn save_disabled(staff: Staff, edit db: State, edit tx: Tx, id: Str, is_disabled: Bool) {
   claim if succeeds and is_disabled {
     every passage_id: Text { not db.has_permission(passage_id, id) }
   }
@@ -130,7 +150,7 @@ export mutation set_disabled(
 
   if is_disabled {
     members.disable(edit tx, id, members.as_staff(staff), database)
-    db.withdraw_all_for(edit tx, id)
+    db.withdraw_whats_left(edit tx, id)
   } else {
     members.enable(edit tx, id, members.as_staff(staff), database)
   }

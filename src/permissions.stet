@@ -1,9 +1,12 @@
 // A speaker's own passages, and what they decide about each.
 import calls { Seen }
 import time { Date }
-import server/backend { Now, Tx, User }
+import server/backend { Now, Request, Tx, User }
+import server/http
+import server/saved_state
 import ../share/permission { Answer, Terms }
-import ./state { Passage, State }
+import ./short_of_room
+import ./state { Passage, State, database }
 import ./today { today }
 
 pub type Question = state.Question
@@ -76,11 +79,31 @@ export mutation withdraw(_: User, edit db: State, edit tx: Tx, id: Text) {
   db.withdraw(edit tx, id)
 }
 
-export mutation withdraw_all(_: User, edit db: State, edit tx: Tx) {
-  claim succeeds and every id: Text { not db.has_permission(id, tx.user_id) }
-  claim every id: Text { db.has_outdated(old db, id, tx.user_id) }
+// This makes its own transaction, so that it can go on if the store has no room for that.
+export mutation withdraw_all(user: User, request: Request) {
+  safe to repeat
 
-  db.withdraw_all(edit tx)
+  // It never reports success after only some of the passages.
+  claim if succeeds {
+    saved_state.Database.write returned _ or State.withdraw_whats_left returned _
+  }
+
+  is_saved = short_of_room.fits(() => {
+    _ = database.write(request, user, (db, tx) => {
+      claim succeeds and every id: Text { not db.has_permission(id, tx.user_id) }
+      claim every id: Text { db.has_outdated(old db, id, tx.user_id) }
+
+      db.withdraw_all(edit tx)
+      http.empty(204)
+    })
+  })
+
+  if is_saved { return }
+  short_of_room.withdraw_one_by_one(user, user.id)
+  database.change(user, (db, tx) => {
+    tx.allow_when_full()
+    db.withdraw_whats_left(edit tx, copy tx.user_id)
+  })
 }
 
 // This lets a coordinator take the speaker off the passage, so it mustn't undo a newer answer.

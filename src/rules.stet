@@ -70,12 +70,15 @@ fn answers_never_fall_silent(before: State, after: State) -> Bool {
   })
 }
 
-// A screen is known to be old by these two counts, so neither may ever come round again.
+// A screen is known to be old by these counts, so none of them may ever come round again.
 fn revisions_only_rise(before: State, after: State) -> Bool {
   after.decisions.all_changes(before.decisions, (_, old_decision, decision) => {
     decision is some(new) and new.revision > (old_decision?.revision else 0)
   })
     and after.idle_withdrawals.all_changes(before.idle_withdrawals, (_, old_count, count) => {
+      count is some(new) and new > (old_count else 0)
+    })
+    and after.full_withdrawals.all_changes(before.full_withdrawals, (_, old_count, count) => {
       count is some(new) and new > (old_count else 0)
     })
 }

@@ -83,6 +83,9 @@ pub type State {
 
   // By passage and speaker. This counts the withdrawals that left an answer as it was.
   idle_withdrawals: store.Table<(Text, Text), Int> = store.Table(),
+
+  // By speaker. This counts the times that all of their permissions were withdrawn together.
+  full_withdrawals: store.Table<Text, Int> = store.Table(),
   lessons: store.Table<Text, Lesson, store.InMemory, LessonIndexes> = store.Table(),
 
   // By passage, and then in order. Each entry belongs to the speaker whom it concerns.
@@ -124,6 +127,7 @@ pub State is saved_state.Stored {
       passages: _,
       decisions: _,
       idle_withdrawals: _,
+      full_withdrawals: _,
       lessons: _,
       history: _,
       alerts: _,

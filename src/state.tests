@@ -15,6 +15,7 @@ fn sample_state() -> State {
   sample.passages.insert("fire", heard(["ada", "wil"]))
   sample.decisions.insert(("fire", "ada"), yes)
   sample.idle_withdrawals.insert(("fire", "wil"), 2)
+  sample.full_withdrawals.insert("wil", 2)
   sample.passages.insert("song", heard(["wil"], "A song"))
   sample.decisions.insert(("song", "wil"), no)
   sample.passages.insert("talk", heard(["wil"], "A talk"))
@@ -125,6 +126,9 @@ test "the count of withdrawals that changed no answer only rises" {
   expect broken_by("cora", db => db.idle_withdrawals.put(("fire", "wil"), 3)) == ""
   expect broken_by("cora", db => db.idle_withdrawals.put(("fire", "wil"), 1)) == rule
   expect broken_by("cora", db => db.idle_withdrawals.remove(("fire", "wil"))) == rule
+  expect broken_by("cora", db => db.full_withdrawals.put("wil", 3)) == ""
+  expect broken_by("cora", db => db.full_withdrawals.put("wil", 1)) == rule
+  expect broken_by("cora", db => db.full_withdrawals.remove("wil")) == rule
 }
 
 test "an answer is only given for someone who is heard in the passage" {

@@ -1,4 +1,5 @@
 // How a speaker's answer is shown, to them and to the teachers.
+import calls { CallError }
 import time { Date }
 import ../../share/permission { Answer, Terms }
 import ../../share/wording { long_date, season }
@@ -26,5 +27,13 @@ pub fn own_answer_text(answer: Answer, today: Date) -> Text {
     :granted(terms) => "You permit it {terms_text(terms)}."
     :withdrawn => "Permission is withdrawn. Nobody may use it."
     :not_me => "You've said that this isn't your voice. The coordinator will see that."
+  }
+}
+
+// Nobody should have to work out from "try again later" that the recordings can still be used.
+pub fn with_permissions_standing(failure: CallError) -> CallError {
+  CallError {
+    ..failure,
+    message: "{failure.message} Until this goes through, permissions still stand.",
   }
 }

@@ -6,7 +6,7 @@ import widgets/toasts
 import ../../share/permission { Answer }
 import ../../src/account
 import ../../src/permissions { OwnPassage, OwnWords }
-import ./answers { AnswerBadge, own_answer_text }
+import ./answers { AnswerBadge, own_answer_text, with_permissions_standing }
 import ./dependent_lessons { DependentLessons }
 import ./layout { Shell }
 import ./year_strip { YearStrip }
@@ -117,7 +117,7 @@ view WithdrawAll() {
       accept: "Yes, withdraw everything",
       is_destructive: true,
     ) {
-      await Server.permissions.withdraw_all()
+      await Server.permissions.withdraw_all() catch e { fail with_permissions_standing(e) }
       toasts.show("All of your permissions are withdrawn.", kind: :success)
     }
   }

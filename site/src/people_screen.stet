@@ -7,6 +7,7 @@ import widgets/toasts
 import ../../src/account { UserName }
 import ../../src/people { Person }
 import ../../src/roles { Role }
+import ./answers { with_permissions_standing }
 import ./layout { Field, Shell }
 
 table role_label(role: Role) -> Str {
@@ -76,7 +77,9 @@ view PersonMenu(person: Person) {
     detail = "They'll be signed out, and can't sign in until you reopen it. Every permission that they've given will be withdrawn, and only they can give it again."
     question = "Close {person.name}'s account?"
     if await dialog.confirm(question, detail, accept: "Close the account", is_destructive: true) {
-      await Server.people.set_disabled(person.id, true)
+      await Server.people.set_disabled(person.id, true) catch e {
+        fail with_permissions_standing(e)
+      }
     }
   }
 

@@ -27,7 +27,9 @@ pub spec fn State.is_up_to_date(self, shown: Question, speaker_id: Str) -> Bool 
     and shown.about == passage.about
     and shown.answer == decision.answer
     and shown.revision == decision.revision
-    and shown.idle_withdrawals == (@idle_withdrawals.row((shown.passage_id, speaker_id)) else 0)
+    and shown.idle_withdrawals
+      == (@idle_withdrawals.row((shown.passage_id, speaker_id)) else 0)
+        + (@full_withdrawals.row(speaker_id) else 0)
 }
 
 // Whether every screen that was up to date for this passage is now old, so its grant is refused.
@@ -37,12 +39,6 @@ pub spec fn State.has_outdated(self, earlier: State, passage_id: Str, speaker_id
       not @is_up_to_date(shown, speaker_id)
     }
   }
-}
-
-// The two counts by which a screen is known to be old. The loops below carry their sum.
-spec fn State.version(self, passage_id: Str, speaker_id: Str) -> Int {
-  key = (passage_id, speaker_id)
-  (@decisions.row(key)?.revision else 0) + (@idle_withdrawals.row(key) else 0)
 }
 
 // This takes no `Seen`, since a withdrawal has to work from any screen, however old.
@@ -59,10 +55,7 @@ pub fn State.withdraw(edit self, edit tx: Tx, passage_id: Str) {
 // Withdraws everything for whoever is making this change. That also says no to the passages that
 // are waiting for an answer.
 pub fn State.withdraw_all(edit self, edit tx: Tx) fails nothing {
-  claim every id: Text {
-    if @is_heard(id, tx.user_id) { @saved_answer(id, tx.user_id) is :withdrawn | :not_me }
-  }
-
+  claim @has_refused_all(tx.user_id)
   claim every id: Text { @has_outdated(old self, id, tx.user_id) }
   claim @only_withdrew(old self, tx.user_id)
   claim @is_recorded_since(old self, tx.user_id, tx.now)
@@ -74,14 +67,6 @@ pub fn State.withdraw_all(edit self, edit tx: Tx) fails nothing {
       @saved_answer(passage_ids[i], speaker_id) is :withdrawn | :not_me
     }
 
-    invariant every id: Text {
-      @version(id, speaker_id) >= (old self).version(id, speaker_id)
-    }
-
-    invariant every id in passage_ids[..done] {
-      @version(id, speaker_id) > (old self).version(id, speaker_id)
-    }
-
     invariant @only_withdrew(old self, speaker_id)
     invariant @is_recorded_since(old self, tx.user_id, tx.now)
 
@@ -89,10 +74,10 @@ pub fn State.withdraw_all(edit self, edit tx: Tx) fails nothing {
       spec previous = self
       @put_withdrawal(edit tx, passage_id, speaker_id)
       proof records_add_up(old self, previous, self, tx.user_id, tx.now)
-    } else {
-      @count_idle_withdrawal(passage_id, speaker_id)
     }
   }
+
+  @count_full_withdrawal(speaker_id)
 }
 
 // Writes down a no for a speaker, whatever their answer was. Repeating it adds no history.
@@ -114,41 +99,62 @@ pub fn State.withdraw_for(edit self, edit tx: Tx, passage_id: Str, speaker_id: S
   }
 }
 
-// This ends only permissions, and leaves the speaker's other answers alone.
-pub fn State.withdraw_all_for(edit self, edit tx: Tx, speaker_id: Str) {
-  claim succeeds == roles.coordinates(tx.role)
-  claim if succeeds {
-    every id: Text {
-      not @has_permission(id, speaker_id) and @has_outdated(old self, id, speaker_id)
-    }
+// Ends all of a speaker's permissions. For the speaker themselves, it also says no to what's
+// waiting. It repeats no withdrawal, so it's a small change once `withdraw_if_left` has done the
+// rest.
+pub fn State.withdraw_whats_left(edit self, edit tx: Tx, speaker_id: Str) fails nothing {
+  require speaker_id == tx.user_id or roles.coordinates(tx.role)
+  claim every id: Text {
+    not @has_permission(id, speaker_id) and @has_outdated(old self, id, speaker_id)
   }
 
+  claim if speaker_id == tx.user_id { @has_refused_all(speaker_id) }
   claim @only_withdrew(old self, speaker_id)
-  claim @only_changed_permissions(old self, speaker_id)
+  claim speaker_id == tx.user_id or @only_changed_permissions(old self, speaker_id)
   claim @is_recorded_since(old self, tx.user_id, tx.now)
 
-  check_coordinates(tx)
   passage_ids = @passages_with(speaker_id)
   for done, passage_id in passage_ids {
-    invariant every id: Text {
-      @version(id, speaker_id) >= (old self).version(id, speaker_id)
-    }
-
-    invariant every id in passage_ids[..done] {
-      @version(id, speaker_id) > (old self).version(id, speaker_id)
-    }
-
+    invariant every i in 0..done { not @is_left(tx.user_id, passage_ids[i], speaker_id) }
     invariant @only_withdrew(old self, speaker_id)
-    invariant @only_changed_permissions(old self, speaker_id)
+    invariant speaker_id == tx.user_id or @only_changed_permissions(old self, speaker_id)
     invariant @is_recorded_since(old self, tx.user_id, tx.now)
 
-    if @decision(passage_id, speaker_id).answer is :granted(_) {
-      spec previous = self
-      @put_withdrawal(edit tx, passage_id, speaker_id)
-      proof records_add_up(old self, previous, self, tx.user_id, tx.now)
-    } else {
-      @count_idle_withdrawal(passage_id, speaker_id)
-    }
+    spec previous = self
+    @withdraw_if_left(edit tx, passage_id, speaker_id)
+    proof records_add_up(old self, previous, self, tx.user_id, tx.now)
+  }
+
+  @count_full_withdrawal(speaker_id)
+}
+
+// Does one passage's share of that.
+pub fn State.withdraw_if_left(edit self, edit tx: Tx, passage_id: Str, speaker_id: Str) {
+  require speaker_id == tx.user_id or roles.coordinates(tx.role)
+  claim @only_withdrew(old self, speaker_id)
+  claim speaker_id == tx.user_id or @only_changed_permissions(old self, speaker_id)
+  claim @is_recorded_since(old self, tx.user_id, tx.now)
+
+  if @is_left(tx.user_id, passage_id, speaker_id) {
+    @put_withdrawal(edit tx, passage_id, speaker_id)
+  }
+}
+
+// The passages that it would change. Permissions come first, in case the room runs out.
+pub fn State.left_to_withdraw(self, author_id: Str, speaker_id: Str) -> List<Text> {
+  left = @passages_with(speaker_id).filter(id => @is_left(author_id, id, speaker_id))
+  left.sorted_by(id => @decision(id, speaker_id).answer is :silent)
+}
+
+fn State.is_left(self, author_id: Str, passage_id: Str, speaker_id: Str) -> Bool {
+  answer = @decision(passage_id, speaker_id).answer
+  @is_heard(passage_id, speaker_id)
+    and (answer is :granted(_) or (answer is :silent and author_id == speaker_id))
+}
+
+spec fn State.has_refused_all(self, speaker_id: Str) -> Bool {
+  every id: Text {
+    if @lists_speaker(id, speaker_id) { @saved_answer(id, speaker_id) is :withdrawn | :not_me }
   }
 }
 
@@ -205,6 +211,11 @@ fn State.put_withdrawal(edit self, edit tx: Tx, passage_id: Str, speaker_id: Str
 fn State.count_idle_withdrawal(edit self, passage_id: Str, speaker_id: Str) {
   count = @idle_withdrawals.get((passage_id, speaker_id)) else 0
   @idle_withdrawals.put((passage_id, speaker_id), count + 1)
+}
+
+// One row does the same for all of a speaker's passages, however many those are.
+fn State.count_full_withdrawal(edit self, speaker_id: Str) {
+  @full_withdrawals.put(speaker_id, (@full_withdrawals.get(speaker_id) else 0) + 1)
 }
 
 fn State.put_answer(edit self, edit tx: Tx, passage_id: Str, speaker_id: Str, answer: Answer) {

@@ -1,7 +1,7 @@
 // The ways in which a speaker's no reaches the register, and what it then stops. A scene starts on
 // March 1, 2027.
 import test_tabs { css }
-import server/scenarios { checkpoint, set_disk_fault, wait }
+import server/scenarios { becomes_true, checkpoint, set_disk_fault, wait }
 import ../lessons { planned }
 import ../main { play }
 import ../passages { change_passage, delete_passage, details }
@@ -112,5 +112,18 @@ test "if there's no room to withdraw everything, the screen says that permission
     for label in ["Withdraw everything", "Yes, withdraw everything"] { hers.click(label) }
     expect question_for(ada, fire).answer == :withdrawn
     expect not hers.has_text(css("body"), "still stand")
+  })
+}
+
+test "withdrawing everything is saved once if its reply is lost" {
+  play(() => {
+    Duet { ada, fire, .. } = duet()
+    tab = ada.open_tab("/my-words")
+    tab.click("Withdraw everything")
+    tab.set_network(:lost_reply(1))
+    tab.click("Yes, withdraw everything")
+    allow(ada, fire, "2027-12-31")
+    expect becomes_true(45s, () => tab.is_visible("All of your permissions are withdrawn."))
+    expect question_for(ada, fire).revision == 3 and question_for(ada, fire).answer is :granted(_)
   })
 }

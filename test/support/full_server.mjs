@@ -1,0 +1,105 @@
+// What the no_room scripts share. Importing it starts the built server, with 128 MB.
+import assert from "node:assert/strict"
+import { spawn } from "node:child_process"
+import { randomUUID } from "node:crypto"
+import { setTimeout as sleep } from "node:timers/promises"
+
+const { PROGRAM, URL } = process.env
+const password = "a-password"
+const settings = { ADMIN_EMAIL: "admin@example.com", ADMIN_PASSWORD: password, SMTP: "log" }
+const server = spawn(PROGRAM, { env: { ...process.env, ...settings, STET_MEMORY: "128M" }, timeout: 300_000 })
+let log = ""
+for (const stream of [server.stdout, server.stderr]) stream.on("data", text => (log += text))
+
+async function logged(pattern) {
+  for (let tries = 0; tries < 600; tries++) {
+    const found = log.match(pattern)
+    if (found) return found
+    await sleep(100)
+  }
+
+  assert.fail(`the server never logged ${pattern}:\n${log}`)
+}
+
+export async function post(cookie, name, args = {}) {
+  const headers = { cookie, origin: URL, "content-type": "application/json", "idempotency-key": randomUUID() }
+  const reply = await fetch(`${URL}/_calls/${name}`, { method: "POST", headers, body: JSON.stringify(args) })
+  return { status: reply.status, headers: reply.headers, text: await reply.text() }
+}
+
+export async function call(cookie, name, args) {
+  const { status, text } = await post(cookie, name, args)
+  assert.equal(status, 200, `${name}: ${text}`)
+  return JSON.parse(text)
+}
+
+async function signIn(email) {
+  const { headers } = await post("", "account/sign_in", { email, password })
+  return headers.getSetCookie().map(cookie => cookie.split(";")[0]).join("; ")
+}
+
+export async function invite(admin, name, role) {
+  const email = `${name}@example.com`
+  log = ""
+  await call(admin, "people/invite", { name, email, role })
+  await call("", "reset/set_password", { code: (await logged(/\/reset#([\w.-]+)[^\w.-]/))[1], password })
+  return { cookie: await signIn(email), id: (await call(admin, "people/list")).find(it => it.email == email).id }
+}
+
+async function addUntilRefused(teacher) {
+  const plan = { title: "Filler", date: "9999-01-01", notes: "🌽".repeat(2000), passage_ids: [] }
+  for (let sent = 0, refusedInARow = 0; refusedInARow < 300; sent++) {
+    assert(sent < 50_000, "the server never ran out of room")
+    const { status, text } = await post(teacher, "lessons/add", { plan })
+    assert([200, 507].includes(status), text)
+    refusedInARow = status == 507 ? refusedInARow + 1 : 0
+  }
+}
+
+// Several callers get there sooner, and the last makes sure that 300 in a row are refused.
+export async function fill(teacher) {
+  await Promise.all(Array.from({ length: 4 }, () => addUntilRefused(teacher)))
+  await addUntilRefused(teacher)
+}
+
+// Lists a passage for each row of answers, and has each speaker give theirs.
+export async function listed(admin, speakers, rows) {
+  const ids = []
+  for (const answers of rows) {
+    const details = { title: randomUUID(), about: "", kept_at: "", speaker_ids: speakers.map(it => it.id) }
+    const id = await call(admin, "passages/add", { details })
+    for (const [i, { cookie }] of speakers.entries()) {
+      const seen = (await call(cookie, "permissions/one", { id })).passage.question
+      const terms = { until: "9999-12-31", months: [1], note: "" }
+      if (answers[i] == "granted") await call(cookie, "permissions/grant", { seen, terms })
+      if (answers[i] == "withdrawn") await call(cookie, "permissions/withdraw", { id })
+      if (answers[i] == "not_me") await call(cookie, "permissions/say_not_me", { seen })
+    }
+
+    ids.push(id)
+  }
+
+  return ids
+}
+
+// A full server can't send a teacher a long register all at once.
+export async function answersOf(speaker, ids, teacher) {
+  const answers = []
+  for (const id of ids) {
+    const { voices } = (await call(teacher, "passages/one", { id })).passage
+    const { answer } = voices.find(it => it.speaker_id == speaker.id)
+    answers.push(answer.granted ? "granted" : answer)
+  }
+
+  return answers
+}
+
+// Runs a check as the first coordinator, and then stops the server.
+export async function run(check) {
+  try {
+    await logged(/^ready /m)
+    await check(await signIn("admin@example.com"))
+  } finally {
+    server.kill()
+  }
+}
