@@ -1,10 +1,11 @@
 // The ways in which a speaker's no reaches the register, and what it then stops. A scene starts on
 // March 1, 2027.
+import calls { Seen }
 import test_tabs { css }
 import server/scenarios { becomes_true, checkpoint, set_disk_fault, wait }
 import ../lessons { planned }
 import ../main { play }
-import ../passages { change_passage, delete_passage, details }
+import ../passages { change_passage, delete_passage, details, listed }
 import ../permissions { allow, granting, question_for }
 import ./sample { Duet, duet }
 
@@ -125,5 +126,21 @@ test "withdrawing everything is saved once if its reply is lost" {
     allow(ada, fire, "2027-12-31")
     expect becomes_true(45s, () => tab.is_visible("All of your permissions are withdrawn."))
     expect question_for(ada, fire).revision == 3 and question_for(ada, fire).answer is :granted(_)
+  })
+}
+
+test "a grant is refused if everything was withdrawn since its screen, though its answer stayed" {
+  play(() => {
+    Duet { admin, wil, wil_id, fire, .. } = duet()
+    allow(wil, listed(admin, "Corn", [wil_id]), "2030-12-31")
+    wil.send(Server.permissions.say_not_me(Seen.of(question_for(wil, fire))))
+    (laptop, phone) = (wil.open_tab("/my-words/{fire}"), wil.open_tab("/", browser: "phone"))
+    for label in ["1 year", "All year"] { laptop.click(label) }
+    laptop.set_network(:late_request(10s))
+    laptop.click("I give permission")
+    for label in ["Withdraw everything", "Yes, withdraw everything"] { phone.click(label) }
+    wait(30s)
+    expect question_for(wil, fire).answer == :not_me
+    expect laptop.has_text(css("body"), "changed since you saw it")
   })
 }
