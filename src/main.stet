@@ -29,12 +29,15 @@ claim never uses private_rows.read_as except [state.readable]
 claim never uses private_rows.Private.new except [state.State.record, state.State.rules]
 
 // A grant from an old screen can't undo a withdrawal, whichever mutation saves it. Any answer but a
-// withdrawal needs a `Seen` of that passage, with the revision that's being replaced.
-claim before store.Table<(Text, Text), state.Decision>.put(decisions, key, decision) {
-  decision.answer is :withdrawn or any calls.Seen<state.Question>.check_unchanged(seen) returned _ {
-    seen.value.passage_id == key.0 and seen.value.revision == (decisions.row(key)?.revision else 0)
+// withdrawal needs a `Seen` of that passage, which has to be up to date in every part.
+claim before state.State.put_answer(db, _, passage_id, speaker_id, answer) {
+  answer is :withdrawn or any calls.Seen<state.Question>.check_unchanged(seen) returned _ {
+    seen.value.passage_id == passage_id and db.is_up_to_date(seen.value, speaker_id)
   }
 }
+
+// No other function puts an answer in the table.
+claim before store.Table<(Text, Text), state.Decision>.put inside state.State.put_answer { true }
 
 // That only watches `put`, so `insert` is kept to these functions, none of which saves an answer.
 claim never uses store.Table.insert except [

@@ -219,6 +219,11 @@ fn State.count_full_withdrawal(edit self, speaker_id: Str) {
 }
 
 fn State.put_answer(edit self, edit tx: Tx, passage_id: Str, speaker_id: Str, answer: Answer) {
+  // main.stet's claim about grants judges these arguments, so they have to be what's saved.
+  claim before store.Table<(Text, Text), Decision>.put(_, key, decision) {
+    key.0 == passage_id and key.1 == speaker_id and decision.answer == answer
+  }
+
   previous = @decision(passage_id, speaker_id)
   @decisions.put((passage_id, speaker_id), Decision { answer, revision: previous.revision + 1 })
   @record(edit tx, passage_id, speaker_id, :answered(answer))
