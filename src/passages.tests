@@ -47,6 +47,18 @@ test "a passage needs a title of its own, and real speakers who are each listed 
   })
 }
 
+test "titles that differ only in runs of spaces are the same title" with scenarios {
+  play(() => {
+    (admin, (_, ada_id)) = (signed_in("admin"), invited("Ada"))
+    _ = listed(admin, "The First Fire", [ada_id])
+    expect listed(admin, "The First  Fire", [ada_id]) fails e
+      and e.message.starts_with("Another passage has that title.")
+    other = listed(admin, "TheFirst Fire", [ada_id])
+    expect change_passage(admin, other, details("The First  Fire", [ada_id])) fails e
+      and e.field == "title"
+  })
+}
+
 test "a coordinator can't get round a withdrawal by taking its speaker off, or by deleting"
     with scenarios {
   play(() => {
