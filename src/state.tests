@@ -225,3 +225,36 @@ test "a passage that isn't in the register is never usable" {
   expect db.voices_in("gone") is none and db.needs_changes(lesson_on("2027-12-01", ["gone"]))
   expect not db.needs_changes(lesson_on("2027-12-01"))
 }
+
+type Gap = nothing | space | spaces | tab | no_break
+
+fn spaced(gaps: [Gap]) -> Title {
+  pieces = gaps.map(gap => match gap {
+    :nothing => "a"
+    :space => " a"
+    :spaces => "   A"
+    :tab => "\t a"
+    :no_break => "\u{a0}a"
+  })
+
+  Title.of("Z{pieces.join("")}") else never
+}
+
+type Gaps = List<(Gap, Gap)> where it.size <= 4
+
+test "a title is refused exactly when another has the same words" (gaps: Gaps, is_new: Bool) {
+  var db = sample_state(), tx = saved_state.fake_tx("cora", noon(), Role.coordinator.rank())
+  db.passages.insert("first", heard(["wil"], spaced(gaps.map(it => it.0))))
+  second = heard(["wil"], spaced(gaps.map(it => it.1)))
+  var is_refused = false
+  (if is_new {
+    _ = db.add_passage(edit tx, second)
+  } else {
+    db.put_passage(edit tx, "talk", second)
+  }) catch e {
+    expect e.field == "title"
+    is_refused = true
+  }
+
+  expect is_refused == gaps.all(((one, other)) => (one is :nothing) == (other is :nothing))
+}
