@@ -24,6 +24,13 @@ fn passages_are_edited_by_coordinators(before: State, after: State, tx: Tx) -> B
   roles.coordinates(tx.role) or after.passages.all_changes(before.passages, (_, _, _) => false)
 }
 
+fn new_titles_are_free(before: State, after: State) -> Bool {
+  after.passages.all_changes(before.passages, (id, old_passage, passage) => {
+    new = passage else return true
+    old_passage?.title == new.title or not after.is_title_taken(new.title, id)
+  })
+}
+
 fn those_who_answered_stay(before: State, after: State) -> Bool {
   after.passages.all_changes(before.passages, (id, old_passage, _) => {
     previous = old_passage else return true

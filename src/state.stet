@@ -33,6 +33,10 @@ pub type SpeakerIds = List<Text> where not it.is_empty(), "Choose everyone who i
 // The recording itself is kept elsewhere, and `kept_at` says where.
 pub data Passage { title: Title, about: Remarks, kept_at: Remarks, speaker_ids: SpeakerIds }
 
+// Titles are the same if they differ only in case or in runs of spaces.
+fn title_key(title: Str) -> Text { unicode.words(unicode.name_key(title)).join(" ") }
+
+// `title` isn't unique, since an older register may have a pair that differs only in its spaces.
 pub data PassageIndexes { title: store.Index<Text>, speaker: store.Index<Text> }
 
 pub PassageIndexes is store.Indexes<Text, Passage> {
@@ -41,7 +45,11 @@ pub PassageIndexes is store.Indexes<Text, Passage> {
       @speaker.has(id) == ((old @speaker).has(id) or passage.speaker_ids.has(id))
     }
 
-    @title.add_unique(unicode.name_key(passage.title))
+    claim every key: Text {
+      @title.has(key) == ((old @title).has(key) or key == title_key(passage.title))
+    }
+
+    @title.add(title_key(passage.title))
     for speaker_id in passage.speaker_ids { @speaker.add(speaker_id) }
   }
 }
@@ -150,6 +158,12 @@ pub State is saved_state.Stored {
       passages_are_edited_by_coordinators(before, after, tx),
     )
     proved require kept_passage_editors
+
+    kept_titles = tx.keeps_rule(
+      "no passage is given a title that another has",
+      new_titles_are_free(before, after),
+    )
+    proved require kept_titles
 
     kept_speakers = tx.keeps_rule(
       "nobody who has said yes or no is taken off a passage",
@@ -287,6 +301,17 @@ fn State.is_heard(self, passage_id: Str, speaker_id: Str) -> Bool {
       and any id in saved.speaker_ids { id == speaker_id })
 
   @passages.get(passage_id) is some(passage) and passage.speaker_ids.has(speaker_id)
+}
+
+fn State.is_title_taken(self, title: Str, passage_id: Str) -> Bool {
+  // The rules and the edits both call this, so only this claim would notice a mistake in it.
+  claim result == any id: Text {
+    id != passage_id
+      and @passages.row(id) is some(other)
+      and title_key(other.title) == title_key(title)
+  }
+
+  @passages.all_with_key(it => it.title, title_key(title)).keys().any(id => id != passage_id)
 }
 
 // Whether the speaker has said yes or no. Taking them off the passage would then overrule them.

@@ -90,6 +90,31 @@ test "only a coordinator lists, changes or deletes a passage" {
   expect broken_by(user_id, db => db.passages.remove("fire")) == rule
 }
 
+test "no passage is given a title that another has" {
+  id = each("talk", "new")
+  expect broken_by("cora", db => db.passages.put(id, heard(["wil"], "FirstFire"))) == ""
+  expect broken_by(
+    "cora",
+    db => db.passages.put(id, heard(["wil"], each("first fire", "First  Fire"))),
+  ) == "no passage is given a title that another has"
+}
+
+test "either of an older pair of titles can be corrected or retitled" {
+  var db = sample_state(), tx = saved_state.fake_tx("cora", noon(), Role.coordinator.rank())
+  db.passages.insert("twin", heard(["ada", "wil"], "First  Fire"))
+  (before, id) = (copy db, each("fire", "twin"))
+  saved = db.passages.get(id) else never
+  expect db.put_passage(edit tx, id, Passage { ..saved, title: "First   Fire" }) fails e
+    and e.field == "title"
+  db.put_passage(
+    edit tx,
+    id,
+    each(Passage { ..saved, kept_at: "Tape 9" }, Passage { ..saved, title: "Fire, 1974" }),
+  )
+  saved_state.run_rules(before, db, edit tx)
+  expect tx.broken_rule is none
+}
+
 test "only the speaker grants or renews their permission" {
   rule = "only the speaker grants or renews their permission"
   renewal = Decision { answer: :granted(terms("2030-12-31")), revision: 2 }

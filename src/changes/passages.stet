@@ -69,8 +69,8 @@ pub fn State.remove_passage(edit self, tx: Tx, id: Str) {
 }
 
 fn State.check_passage(self, id: Str, passage: Passage) {
-  same_title = @passages.find(it => it.title, unicode.name_key(passage.title))
-  if same_title is some((other_id, _)) and other_id != id {
+  // One of an older pair can still be corrected in other ways.
+  if @passages.get(id)?.title != passage.title and @is_title_taken(passage.title, id) {
     fail calls.invalid(
       "Another passage has that title. Add a year or a name to tell them apart.",
       field: "title",
