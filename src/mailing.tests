@@ -6,7 +6,7 @@ import ./main { play }
 import ./passages { Details, change_passage, details, listed }
 import ./people { id_of, invited }
 import ./permissions { ada_and_her_story, allow, question_for }
-import ./screens/sample { Program, program }
+import ./screens/sample { Duet, Program, duet, program }
 import ./reset
 
 with scenarios
@@ -35,6 +35,19 @@ test "withdrawals bring one mail to each teacher whom they affect, even after a 
     expect last_mail("tom", since).lines().filter(it => it.starts_with("- "))
       == ["- April 1, 2027", "- May 3, 2027"]
     expect not last_mail("tom", since).contains("Ada")
+  })
+}
+
+test "a teacher's mail lists a day once, however many lessons it has" {
+  play(() => {
+    Duet { ada, wil, tom, fire, .. } = duet()
+    allow(wil, fire, "2030-12-31")
+    for day in ["2027-04-01", "2027-05-03", "2027-04-01"] { _ = planned(tom, day, [fire]) }
+    since = checkpoint()
+    ada.send(Server.permissions.withdraw(fire))
+    wait(5m)
+    expect last_mail("tom", since).lines().filter(it => it.starts_with("- "))
+      == ["- April 1, 2027", "- May 3, 2027"]
   })
 }
 
