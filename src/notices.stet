@@ -33,10 +33,10 @@ fn State.needs_changes(self, lesson: Lesson) -> Bool {
   )
 }
 
-// The days of a teacher's coming lessons that have a passage to replace.
-pub fn State.days_needing_changes(self, teacher_id: Str, day: Date) -> List<Date> {
+// The days of a teacher's coming lessons that have a passage to replace, soonest first.
+pub fn State.days_needing_changes(self, teacher_id: Str, day: Date) -> Set<Date> {
   coming = @lessons.all_by(it => it.date).from(day).values()
-  coming.filter(it => it.teacher_id == teacher_id and @needs_changes(it)).map(it => it.date)
+  Set.of(coming.filter(it => it.teacher_id == teacher_id and @needs_changes(it)).map(it => it.date))
 }
 
 const last_call_days = 3
