@@ -1,7 +1,7 @@
 import calls { Edit, Seen }
 import test_tabs { css }
-import server/scenarios { wait }
-import ../share/permission { winter }
+import server/scenarios { TestClient, wait }
+import ../share/permission { Note, Terms, terms, winter }
 import ./account { signed_in }
 import ./main { play }
 import ./passages { Details, change_passage, details, listed }
@@ -10,6 +10,11 @@ import ./permissions { allow, question_for }
 import ./screens/sample { Duet, duet }
 
 with scenarios, test_tabs
+
+fn allow_with_note(speaker: TestClient, id: Str, note: Note) {
+  seen = Seen.of(question_for(speaker, id))
+  speaker.send(Server.permissions.grant(seen, Terms { ..terms("2027-12-31"), note }))
+}
 
 test "a speaker reads their own history, a coordinator everyone's, and a teacher nobody's" {
   play(() => {
@@ -91,6 +96,21 @@ test "two speakers with the same name each get a line for their no" {
     for speaker in [ada, wil] { speaker.send(Server.permissions.withdraw(fire)) }
     lines = admin.open_tab("/passages/{fire}").texts(css(".history span"))
     expect lines.count(line => line == "Ada said no to its use.") == 2
+  })
+}
+
+test "a grant's note can still be read after a renewal, by its speaker and the coordinators" {
+  play(() => {
+    Duet { admin, ada, wil, fire, .. } = duet()
+    for note in ["Not for the radio", ""] { allow_with_note(wil, fire, note) }
+    grant = "Wil permitted it every month, through December 31, 2027."
+    for tab in [wil.open_tab("/my-words/{fire}"), admin.open_tab("/passages/{fire}")] {
+      expect tab.texts(css(".history :is(span, .wish)"))[..3]
+        == [grant, grant, "“Not for the radio”"]
+      expect tab.count(css(".history .wish")) == 1
+    }
+
+    expect not ada.open_tab("/my-words/{fire}").has_text(css("body"), "radio")
   })
 }
 
