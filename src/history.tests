@@ -140,11 +140,13 @@ test "a coordinator's no is only called a withdrawal if it ended a permission" {
   })
 }
 
-type Deed = grant | withdraw | move_tape
+type Deed = grant | grant_with_note | withdraw | move_tape
 type Deeds = List<(Deed, Bool)> where it.size <= 8
 
 // A deed's Bool picks one of two speakers, who have the same name.
-test "the history shows one line for each thing that was done" (deeds: Deeds) {
+test "the history shows one line for each thing that was done, with any note under it" (
+  deeds: Deeds,
+) {
   set_time_limit(2m)
   play(() => {
     (admin, (ada, ada_id), (wil, wil_id)) = (signed_in("admin"), invited("Ada"), invited("Wil"))
@@ -155,6 +157,7 @@ test "the history shows one line for each thing that was done" (deeds: Deeds) {
       speaker = if is_first { ada } else { wil }
       match deed {
         :grant => allow(speaker, fire, "2027-12-31")
+        :grant_with_note => allow_with_note(speaker, fire, "Wish {i}")
         :withdraw => speaker.send(Server.permissions.withdraw(fire))
         :move_tape => change_passage(admin, fire, Details {
           ..details("Fire", [ada_id, wil_id]),
@@ -162,13 +165,15 @@ test "the history shows one line for each thing that was done" (deeds: Deeds) {
         })
       }
 
+      if deed is :grant_with_note { lines.push("“Wish {i}”") }
       lines.push(match deed {
-        :grant => "Ada permitted it every month, through December 31, 2027."
+        :grant | :grant_with_note => "Ada permitted it every month, through December 31, 2027."
         :withdraw => "Ada said no to its use."
         :move_tape => "Coordinator changed where the recording is kept."
       })
     }
 
-    expect admin.open_tab("/passages/{fire}").texts(css(".history span")) == lines.reversed()
+    expect admin.open_tab("/passages/{fire}").texts(css(".history :is(span, .wish)"))
+      == lines.reversed()
   })
 }
