@@ -56,6 +56,7 @@ label.inline { display: flex; align-items: center; gap: 0.5rem; white-space: now
 
 .history { display: grid; gap: 0.5rem; margin: 0; padding: 0; list-style: none; overflow-wrap: anywhere }
 .history li { display: grid; grid-template-columns: 7.5rem minmax(0, 1fr); gap: 0.6rem }
+.history .wish { margin-block: 0.25rem 0 }
 
 @media screen { .only-on-paper { display: none } }
 @media print { .not-on-paper, .back { display: none } }

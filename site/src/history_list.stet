@@ -10,7 +10,12 @@ pub view HistoryList(entries: [Entry]) {
       for i, entry in entries key i {
         <li>
           <time class="muted" datetime="{entry.day}">{locale.date(entry.day)}</time>
-          <span>{describe(entry)}</span>
+          <div>
+            <span>{describe(entry)}</span>
+            if entry.event is :answered(:granted(terms)) and not terms.note.is_blank() {
+              <p class="wish written">"“{terms.note}”"</p>
+            }
+          </div>
         </li>
       }
     </ol>
