@@ -72,7 +72,7 @@ label.inline { display: flex; align-items: center; gap: 0.5rem; white-space: now
 .picker { width: 38rem }
 .picker [role=listbox] { max-height: 50dvh; overflow-y: auto }
 .picker input { width: 100% }
-.picker [role=option] { padding-block: 0.4rem }
+.picker [role=option] { padding-block: 0.4rem; white-space: normal }
 .picker [role=option][aria-disabled=true] { opacity: 1; color: var(--muted-foreground) }
 .picker .picker-group { margin: 0.7rem 0.6rem 0.2rem; color: var(--primary-text); font-size: 0.85rem; font-weight: 600 }
 

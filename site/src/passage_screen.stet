@@ -105,7 +105,13 @@ view WithdrawFor(passage_id: Str, voice: Voice) {
       ("Has {voice.name} said no?", "Write it down")
     }
 
-    detail = "The history will show that you wrote this down. {voice.name} then can't be taken off this passage. You can't undo it, since only {voice.name} can give permission."
+    record = if voice.answer is :withdrawn {
+      "The history already has their no, and gets no new entry."
+    } else {
+      "The history will show that you wrote this down."
+    }
+
+    detail = "{record} {voice.name} then can't be taken off this passage. You can't undo it, since only {voice.name} can give permission."
     if await dialog.confirm(question, detail, accept: accept, is_destructive: true) {
       await Server.passages.withdraw_for(passage_id, voice.speaker_id)
     }

@@ -35,6 +35,7 @@ test "a no that's written down for someone who hasn't answered holds as their ow
     // Writing it down again only stops a grant that's on its way.
     on_its_way = granting(question_for(wil, fire), "2030-12-31")
     tab.click("Write down a no for Wil")
+    expect tab.has_text(css("dialog"), "gets no new entry")
     tab.click("Write it down")
     wait(5m)
     expect wil.send(on_its_way) fails e and e.code == "changed_elsewhere"
