@@ -4,9 +4,9 @@ import server/request_search
 import server/scenarios { anonymous, wait }
 import server/two_worlds
 import ./account { signed_in }
-import ./lessons { Plan, plan_for, planned }
+import ./lessons { Plan, changing, plan_for, planned }
 import ./main { play }
-import ./passages { delete_passage, listed }
+import ./passages { change_passage, delete_passage, details, listed }
 import ./permissions { ada_and_her_story, allow, granting, question_for }
 import ./people { id_of, invited }
 
@@ -58,12 +58,16 @@ fn set_up_users(name: Str) -> Customer {
   // These give the search an example of each request that it doesn't find by itself.
   mistake = listed(admin, "Not by {name}", [speaker_id])
   speaker.send(Server.permissions.say_not_me(Seen.of(question_for(speaker, mistake))))
+  change_passage(admin, mistake, details("Never by {name}", [speaker_id]))
   delete_passage(admin, mistake)
   admin.send(Server.people.invite("new-{name}", "new-{name}@example.com", :speaker))
   newcomer_id = id_of(admin, "new-{name}")
   admin.send(Server.people.set_role(newcomer_id, :teacher))
 
-  _ = planned(teacher, "2027-04-05", [story], "A lesson for {name}")
+  lesson = planned(teacher, "2027-04-06", [story], "A lesson for {name}")
+  _ = teacher.send(
+    changing(teacher, lesson, plan_for("2027-04-05", [story], "A lesson for {name}"))
+  )
   Customer {
     people: [speaker],
     staff: [copy admin, copy teacher],  // They serve every speaker.

@@ -31,7 +31,7 @@ pub fn saved_plan(teacher: TestClient, id: Str) -> Plan {
   teacher.send(Server.lessons.one(id)).lesson.plan
 }
 
-fn changing(teacher: TestClient, id: Str, plan: Plan) -> ExportCall<Plan> {
+pub fn changing(teacher: TestClient, id: Str, plan: Plan) -> ExportCall<Plan> {
   Server.lessons.update(id, Edit.of(saved_plan(teacher, id), plan))
 }
 

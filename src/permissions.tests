@@ -133,10 +133,17 @@ test "a late grant can't undo a withdrawal that found no permission to end" {
 }
 
 test "if a renewal and a withdrawal race, the withdrawal holds" {
+  is_everything = each(false, true)
   play(() => {
     (ada, fire) = ada_and_her_story()
     allow(ada, fire, "2027-12-31")
-    both = [granting(question_for(ada, fire), "2028-12-31"), Server.permissions.withdraw(fire)]
+    withdrawal = if is_everything {
+      Server.permissions.withdraw_all()
+    } else {
+      Server.permissions.withdraw(fire)
+    }
+
+    both = [granting(question_for(ada, fire), "2028-12-31"), withdrawal]
     simulate(only: [], () => { _ = tasks.map_index(2, i => ada.post_call(both[i])) })
     expect question_for(ada, fire).answer == :withdrawn
   })

@@ -11,8 +11,10 @@ await run(async admin => {
   const batches = await Promise.all(Array.from({ length: 10 }, () => listed(admin, [ada, wil], rows)))
 
   await fill(tom)
-  await call(ada.cookie, "permissions/withdraw_all")
-  await call(admin, "people/set_disabled", { id: wil.id, is_disabled: true })
+  await Promise.all([
+    call(ada.cookie, "permissions/withdraw_all"),
+    call(admin, "people/set_disabled", { id: wil.id, is_disabled: true }),
+  ])
   for (const speaker of [ada, wil]) {
     const answers = await Promise.all(batches.map(ids => answersOf(speaker, ids, tom)))
     assert.deepEqual(answers.flat(), Array(2500).fill("withdrawn"))
