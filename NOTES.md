@@ -63,5 +63,5 @@ Nobody joins without an invitation. Whoever is heard in a passage is its speaker
 - About two minutes after an answer or a newly listed speaker stands in the way of a coming lesson, its teacher gets one mail, which lists each affected day once. They get another three days before a lesson that still needs a change, or as soon after as the server is up.
 - At 9 in the morning, a speaker gets one mail if a new passage is waiting for their answer, or a permission has 30 days or fewer left. Each is brought up only once.
 - Mail names no speaker and no passage, and none goes to a closed account. Its reminders wait until it's reopened.
-- There's no quota. Anyone who can save can fill the server, and nobody can then grant or plan.
+- There's no quota. Anyone who can save can fill the server, and nobody can then grant or plan. "Withdraw everything" then adds no history where the answer was already no.
 - Restoring a backup brings back each permission that was withdrawn after it was made, and nobody is told. Someone has to ask the speakers again.

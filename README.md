@@ -18,8 +18,10 @@ Open http://127.0.0.1:8081, and sign in with those as the first coordinator. Inv
 
 ### Proved for every mutation and job
 These are also checked at every save:
-- Only the speaker grants or renews their permission, so silence never does. All that anyone else can do to it is a coordinator's withdrawing it.
-- No lesson is saved with a passage that a speaker has withdrawn, or in a month that a speaker left out. That goes by the saved answers, whatever the teacher's screen showed.
+- Only the speaker grants or renews their permission, so silence never does. All that anyone else can do to their answer is a coordinator's writing down a no.
+- No lesson is saved with a passage while a listed speaker has said no or that it isn't their voice, or in a month that one left out. That goes by the saved answers, whatever the teacher's screen showed.
+- No answer goes back to silence. So after a listed speaker's no, only their own yes lets a lesson in.
+- No passage is given a title that another has. Which titles count as the same is only tested.
 - Nobody whose answer is a yes or a no is taken off a passage, and that passage isn't deleted.
 - Every answer gets a new entry in that speaker's history, which says what it is, who gave it and when. Every answer also raises the revision by which an old screen is known.
 - Only a coordinator changes the register, and only its teacher or a coordinator changes a lesson.
@@ -28,12 +30,13 @@ These are also checked at every save:
 - Everyone who is heard has a name on file, and a lesson's passages are in the register.
 
 These aren't rules of the store, so they rest on the proof alone:
-- A screen that hasn't shown a speaker's latest answer can't replace it, except by a withdrawal. The claim, in src/main.stet, watches the table's `put`. The compiler refuses editing a row in place, and `insert` outside six functions that save no answer.
+- A screen that hasn't shown a speaker's latest answer can't replace it, except by a withdrawal. Nor can one from before a withdrawal that was counted, as each of the present kinds is (see below). The claims, in src/main.stet, watch the one function that may `put` an answer. The compiler refuses editing a row in place, and `insert` outside six functions that save no answer.
 - No entry in the history is written for an answer that its speaker doesn't have.
 - Only a speaker and the coordinators can read the entries in that speaker's history.
 
 ### Proved of particular mutations and queries
-- A withdrawal by a speaker, or by a coordinator for them, is accepted whenever they're heard in the passage, and "Withdraw everything" always is. Those and closing an account each leave none of the permissions in question standing. The two loops that withdraw many at once change nobody else's answer. The compiler checks that no other mutation closes an account.
+- A withdrawal by a speaker, or by a coordinator for them, is accepted whenever they're heard in the passage, and "Withdraw everything" always is. Those and closing an account each leave none of the permissions in question standing. For "Withdraw everything" and closing, that's proved of the transaction that finishes the job, and each only reports success once the store has taken one of those. They change nobody else's answer, and closing someone's account changes only their permissions. The compiler checks that no other change closes an account.
+- A no that a coordinator writes down becomes that speaker's answer, whatever it was, and repeating it adds no history.
 - After each of those, no screen from before it is up to date for those passages, even if there was no permission to end. So a grant that was on its way is refused.
 - A grant is accepted exactly when its screen is up to date and its terms pass the test of covering a day from today on, and it saves those terms. That test itself is only tested.
 - The passage queries, and those for one lesson and for the coming lessons, send every speaker of each passage with their saved answer. A lesson comes with its saved day and all of its passages. From those voices, `obstacles` finds a passage usable on a day exactly when everyone has granted a permission that covers that month and hasn't ended. It's never given an empty list, even by the page. That each screen asks it about the right day, and draws its answer, is only tested.
@@ -45,15 +48,15 @@ These aren't rules of the store, so they rest on the proof alone:
 They trust Stet's store, and its accounts to say who is calling and with what role. Working out which day it is in Oklahoma is only tested. They're about what this build changes, so rows from a backup or another release aren't covered, though a start checks that their speakers and passages exist. They say nothing of a call that panics, or of how long a reply takes. "Accepted" means by the app: a store that has no room can still refuse to save.
 
 ### Only checked as it runs
-A passage has a speaker, and a title that no other has.
+A passage has a speaker.
 
 ### Only tested
-- The whole server agrees with a plain model of the rules on generated steps, which include old screens, restarts and passing days (src/model.tests). Five races are run in several orders.
+- The whole server agrees with a plain model of the rules on generated steps, which include old screens, restarts and passing days, and on every pair of things that can be done about one speaker (src/model.tests). Five races are run in several orders.
 - An invitation never changes the role of someone who is already in the program.
-- A speaker can still withdraw a passage when the server's memory is full (test/no_room.mjs). A full disk wasn't tried on the built server.
+- When the server's memory is full, a single withdrawal still gets through, and so does one press of "Withdraw everything" or "Close the account", which was tried with 2,500 permissions (test/no_room*.mjs). Those two then save a passage at a time (src/short_of_room.stet), so one that's cut short leaves some standing, and the account open. A full disk was only simulated, where it refuses everything and the screen says that permissions still stand.
 - No route tells a teacher about another's lessons or a speaker's changes of mind, tells a speaker about a teacher's notes or another's answer, or tells either someone's email address (src/access.tests). A teacher who is heard in a passage does see, as any speaker does, which lessons list it.
 - Mail goes to the right people at the right times, and no kind of mail names a speaker or a passage.
-- Everything that the screens show, including their turning to the new day at midnight.
+- Everything that the screens show, including their confirmations and their turning to the new day at midnight.
 
 The app can't stop someone from playing a recording, and it trusts coordinators to say truly who is heard and to invite each speaker at their own address. Any coordinator can demote another, or close their account.
 
