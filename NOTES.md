@@ -10,7 +10,7 @@ Nobody joins without an invitation. Whoever is heard in a passage is its speaker
 
 | | Sees | Does |
 |-|-|-|
-| A speaker | The passages that they're heard in, their own answers and history, and the coming lessons that list those passages | Grants, renews or withdraws their own permission, or says that a voice isn't theirs |
+| A speaker | The passages that they're heard in, their own answers and history, and the coming lessons that list those passages | Grants, renews or withdraws their own permission, for one passage or several at once, or says that a voice isn't theirs |
 | A teacher | Also every passage, each speaker's present answer, and their own lessons | Plans, changes and deletes their own lessons |
 | A coordinator | Also every lesson, everyone's history, and everyone's email address | Lists passages, notes who is heard, invites people, writes down a speaker's no, and changes any coming lesson |
 
@@ -27,6 +27,15 @@ Nobody joins without an invitation. Whoever is heard in a passage is its speaker
 - Once I've said yes or no, nobody can take me off the passage or delete it, unless I say that it isn't my voice.
 - "Withdraw everything", a coordinator's withdrawal and closing my account leave none of those permissions standing.
 - Every answer is written in its speaker's history, with who gave it and when, and the history is never changed.
+
+### Answering for several passages
+- Only my own answers change, and only for the passages that I ticked.
+- Renewing several changes nothing but end dates, and only to later ones.
+- A yes for several is saved whole or not at all, and never replaces a no or "This isn't my voice", however it's sent. Those only become a yes on the passage's own screen.
+- A yes for several is refused if its end date has passed, a passage isn't of the kind that its list offers, a permission that it would save covers no day from today on, or a ticked passage has changed in a way that would refuse a single grant. A change to an unticked passage refuses nothing.
+- A no for several is never refused for coming from an old screen. It does to each ticked passage what a single no would, and skips those that I'm no longer listed in.
+- On a full server, a no for several gets through wherever single withdrawals do, or else the screen says that permissions still stand.
+- Each changed passage gets its own history entry, and the others get none.
 
 ### Lessons
 - No lesson is saved with a passage that a speaker has withdrawn, or in a month that a speaker left out, even from an old screen.
@@ -45,6 +54,15 @@ Nobody joins without an invitation. Whoever is heard in a passage is its speaker
 ## Other rules that you'd notice
 - A permission has to cover at least one day from today on.
 - A renewal is "coming" from 60 days before a permission ends, or as soon as a lesson is planned for after its end.
+- The single form for renewing says that the permission won't last any longer, until a later date is chosen.
+- "My words" offers three ways to answer for several passages, each when some passage qualifies. Renew lists the permissions, running or ended, by end date and then title, and takes one end date. Give permission lists those that are waiting, by title, and takes one set of terms. Say no lists both kinds, by title.
+- Renewing several leaves alone a permission that already runs to the chosen date or later.
+- Nothing is ticked or filled in at first, and nothing can be saved with nothing ticked. Typing narrows the rows by title. One press ticks or unticks those that are shown, and never one that arrives later.
+- A ticked passage stays in its list until it's unticked, even if it no longer qualifies, and is marked if it has changed.
+- Before saving, a review names every ticked passage, what will become of it, and the coming lessons that the answer won't permit. Afterwards, the screen counts those that were changed, and those that were left alone or skipped.
+- When a yes for several is refused, the screen names each passage at fault, unticks those that have changed, and keeps the rest of the form.
+- If a ticked passage has become a no or "This isn't my voice" by the time that a no for several arrives, it gets my no and a history entry, as it would from a single no, and counts as changed.
+- Outside the history, a no reads "said no", and never "withdrawn".
 - A lesson may be planned ahead of an answer or a renewal. Its passage shows as needing to be replaced until the speaker says yes.
 - A coordinator can write down a no for any listed speaker who phones or stops by, whatever their answer. The confirmation says that they then can't be taken off. The history names the coordinator, and only speaks of a withdrawal if a permission was running. Repeating it adds no history.
 - When a speaker dies or leaves, their permissions run to their end dates. Closing their account withdraws those at once, and leaves their other answers alone.
@@ -63,5 +81,5 @@ Nobody joins without an invitation. Whoever is heard in a passage is its speaker
 - About two minutes after an answer or a newly listed speaker stands in the way of a coming lesson, its teacher gets one mail, which lists each affected day once. They get another three days before a lesson that still needs a change, or as soon after as the server is up.
 - At 9 in the morning, a speaker gets one mail if a new passage is waiting for their answer, or a permission has 30 days or fewer left. Each is brought up only once.
 - Mail names no speaker and no passage, and none goes to a closed account. Its reminders wait until it's reopened.
-- There's no quota. Anyone who can save can fill the server, and nobody can then grant or plan. "Withdraw everything" then adds no history where the answer was already no.
+- There's no quota. Anyone who can save can fill the server, and nobody can then grant or plan. "Withdraw everything" then adds no history where the answer was already no. Nor does a no for several, which counts those as left alone.
 - Restoring a backup brings back each permission that was withdrawn after it was made, and nobody is told. Someone has to ask the speakers again.
