@@ -42,7 +42,7 @@ pub fn explain(obstacle: Obstacle, day: Date) -> Text {
     :unanswered => "{name} hasn't answered yet."
     :ended(last_day) => "{name}'s permission only runs through {long_date(last_day)}."
     :month_left_out => "{name} doesn't permit it in {month_name(day.month)}."
-    :withdrawn => "{name} has withdrawn permission."
+    :withdrawn => "{name} has said no."
     :not_me => "{name} says that it isn't their voice. A coordinator has to correct the passage."
   }
 }

@@ -53,7 +53,7 @@ test "a withdrawal holds against a lesson that's saved from an old screen" {
     kill()
     start([])
 
-    refusal = "“First Fire” kept the lesson from being saved. Ada has withdrawn permission. Replace or remove it, and save again."
+    refusal = "“First Fire” kept the lesson from being saved. Ada has said no. Replace or remove it, and save again."
     expect tom.send(old_screen) fails e and e.message == refusal
     expect planned(tom, "2027-04-06", [fire]) fails e and e.message == refusal
     expect planned(signed_in("admin"), "2027-04-06", [fire]) fails e and e.message == refusal

@@ -9,7 +9,7 @@ pub view AnswerBadge(answer: Answer, today: Date) {
     :silent => <span class="badge warning">"No answer yet"</span>
     :granted(terms) if terms.until < today => <span class="badge">"Ended"</span>
     :granted(_) => <span class="badge success">"Permission given"</span>
-    :withdrawn => <span class="badge danger">"Withdrawn"</span>
+    :withdrawn => <span class="badge danger">"Said no"</span>
     :not_me => <span class="badge warning">"Wrong speaker"</span>
   }
 }
@@ -25,7 +25,7 @@ pub fn own_answer_text(answer: Answer, today: Date) -> Text {
     :granted(terms) if terms.until < today =>
       "Your permission ended on {long_date(terms.until)}. Nobody may use it unless you renew."
     :granted(terms) => "You permit it {terms_text(terms)}."
-    :withdrawn => "Permission is withdrawn. Nobody may use it."
+    :withdrawn => "You've said no. Nobody may use it."
     :not_me => "You've said that this isn't your voice. The coordinator will see that."
   }
 }

@@ -118,7 +118,7 @@ view WithdrawAll() {
       is_destructive: true,
     ) {
       await Server.permissions.withdraw_all() catch e { fail with_permissions_standing(e) }
-      toasts.show("All of your permissions are withdrawn.", kind: :success)
+      toasts.show("You've said no to everything.", kind: :success)
     }
   }
 

@@ -79,7 +79,7 @@ test "a save that a withdrawal overtakes is refused, and what was typed stays" {
     tab.set_network(:ok)
     wait(20s)
     expect tab.is_visible(
-      "“Corn” kept the lesson from being saved. Ada has withdrawn permission. Replace or remove it, and save again."
+      "“Corn” kept the lesson from being saved. Ada has said no. Replace or remove it, and save again."
     )
     expect saved_plan(tom, id).title == "Stories"
 

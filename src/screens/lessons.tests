@@ -83,7 +83,7 @@ test "today's lesson is still checked, against the last of a passage's speakers 
     expect tab.is_visible("Ready")
     wil.send(Server.permissions.withdraw(talk))
     expect becomes_true(5s, () => tab.is_visible("1 passage to replace"))
-    expect tab.texts(css(".verdict > *")) == ["Needs replacing", "Wil has withdrawn permission."]
+    expect tab.texts(css(".verdict > *")) == ["Needs replacing", "Wil has said no."]
 
     // Ada sees that Wil is heard and that there's a lesson, but not what he has said.
     hers = ada.open_tab("/my-words/{talk}")

@@ -169,7 +169,7 @@ test "a teacher sees only the days that everyone permits, and a withdrawal as it
       "Chose every month, through December 20, 2027.",
     ]
     wil.send(Server.permissions.withdraw(fire))
-    expect becomes_true(5s, () => tab.is_visible("Wil has withdrawn permission."))
+    expect becomes_true(5s, () => tab.is_visible("Wil has said no."))
     expect permitted_months(tab, ".together").is_empty()
   })
 }
@@ -214,7 +214,7 @@ test "a coordinator writes down a withdrawal for a speaker, and a teacher can't"
     tab = admin.open_tab("/passages/{fire}")
     tab.click("Record a withdrawal for Ada")
     tab.click("Withdraw it")
-    expect tab.is_visible("Ada has withdrawn permission.")
+    expect tab.is_visible("Ada has said no.")
     expect ada.open_tab("/my-words/{fire}")
       .is_visible("Coordinator withdrew permission on Ada's behalf.")
   })

@@ -50,6 +50,17 @@ test "a no that's written down for someone who hasn't answered holds as their ow
   })
 }
 
+test "a no from someone who never said yes isn't called a withdrawal" {
+  play(() => {
+    Duet { wil, tom, fire, .. } = duet()
+    wil.send(Server.permissions.withdraw(fire))
+    expect wil.open_tab("/my-words/{fire}").texts(css(".present .badge, .answer"))
+      == ["Said no", "You've said no. Nobody may use it."]
+    expect tom.open_tab("/passages/{fire}").texts(css(".verdict .hint, article .row .badge"))
+      == ["Wil has said no.", "Permission given", "Said no"]
+  })
+}
+
 test "saying that it isn't my voice after a no lets no lesson in until I'm taken off" {
   play(() => {
     Duet { admin, wil, tom, ada_id, wil_id, fire, .. } = duet()
@@ -125,7 +136,7 @@ test "withdrawing everything is saved once if its reply is lost" {
     tab.set_network(:lost_reply(1))
     tab.click("Yes, withdraw everything")
     allow(ada, fire, "2027-12-31")
-    expect becomes_true(45s, () => tab.is_visible("All of your permissions are withdrawn."))
+    expect becomes_true(45s, () => tab.is_visible("You've said no to everything."))
     expect question_for(ada, fire).revision == 3 and question_for(ada, fire).answer is :granted(_)
   })
 }
