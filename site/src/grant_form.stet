@@ -38,6 +38,13 @@ pub view GrantForm(passage: OwnPassage, today: Date) {
       if @is_renewal { "Renew or change your permission" } else { "Give permission" }
     </h2>
     <EndDate terms={edit @draft} today={today}/>
+    if @question.answer is :granted(present)
+        and @draft.until.value() is some(day)
+        and day <= present.until {
+      <p class="alert warning" role="status">
+        "With this date, your permission won't last any longer. Choose a later one to renew it."
+      </p>
+    }
     <MonthChoices terms={edit @draft}/>
     <label>
       "Anything that teachers should know (optional)"

@@ -70,6 +70,23 @@ test "a renewal keeps the months, and is saved once if its reply is lost" {
   })
 }
 
+test "the form says that a permission won't last any longer, until its date is a later one" {
+  play(() => {
+    (ada, fire) = ada_and_her_story()
+    tab = ada.open_tab("/my-words/{fire}")
+    tab.click("1 year")
+    expect not tab.has_text(css("form"), "won't last any longer")
+
+    allow(ada, fire, "2027-12-15", winter)
+    renewal = ada.open_tab("/my-words/{fire}")
+    expect renewal.has_text(css("form"), "your permission won't last any longer.")
+    for (day, is_said) in [("2027-12-16", false), ("2027-12-14", true), ("2027-12-15", true)] {
+      renewal.type("Last day that it may be used", day)
+      expect renewal.has_text(css("form"), "won't last any longer") == is_said
+    }
+  })
+}
+
 test "a renewal that was left open doesn't undo a withdrawal from another device" {
   play(() => {
     (ada, fire) = ada_and_her_story()
