@@ -1,4 +1,5 @@
 // What a speaker's answer means on a given day. The server and the page both decide by this.
+import calls
 import time
 import time { Date }
 
@@ -88,6 +89,12 @@ pub proof fn nobody_is_played_against_their_will(voices: [Voice], one: Size, day
   claim if voices[one].answer is :granted(terms)
       and (day > terms.until or not terms.months.has(day.month)) {
     not obstacles(voices, day).is_empty()
+  }
+}
+
+pub fn check_not_passed(until: Date, today: Date) {
+  if until < today {
+    fail calls.invalid("That day has passed. Choose today or a later day.", field: "until")
   }
 }
 

@@ -1,7 +1,7 @@
 import calls { Seen }
 import server/access_test { Customer }
 import server/request_search
-import server/scenarios { anonymous, wait }
+import server/scenarios { TestClient, anonymous, wait }
 import server/two_worlds
 import ./account { signed_in }
 import ./lessons { Plan, changing, plan_for, planned }
@@ -9,6 +9,15 @@ import ./main { play }
 import ./passages { change_passage, delete_passage, details, listed }
 import ./permissions { ada_and_her_story, allow, granting, question_for }
 import ./people { id_of, invited }
+import ./several { renewal, seeing }
+
+// The searches below can't make up a screen that's up to date, so this shows them some.
+fn answer_each_way(speaker: TestClient, id: Str) {
+  allow(speaker, id, "2027-12-30")
+  _ = speaker.send(
+    Server.several.say_yes(seeing([question_for(speaker, id)]), renewal("2027-12-31"))
+  )
+}
 
 // This fails if a speaker can see or change what's another's, or use what's only for teachers and
 // coordinators. It finds each export by itself.
@@ -37,7 +46,7 @@ test "only a coordinator can tell what someone's email address is" with scenario
       () => admin.post_call(Server.people.invite("Ada", "ada@example.com", :speaker)),
       () => admin.post_call(Server.people.invite("Ada", "amy@example.com", :speaker)),
     )
-    allow(tom, fire, "2027-12-31")
+    answer_each_way(tom, fire)
   })
 }
 
@@ -53,7 +62,7 @@ fn set_up_users(name: Str) -> Customer {
   ((teacher, _), (leaver, leaver_id)) =
     (invited("teacher-{name}", :teacher), invited("left-{name}", :coordinator))
   story = listed(admin, "The story of {name}", [speaker_id, leaver_id])
-  allow(speaker, story, "2027-12-31")
+  answer_each_way(speaker, story)
 
   // These give the search an example of each request that it doesn't find by itself.
   mistake = listed(admin, "Not by {name}", [speaker_id])
@@ -97,7 +106,7 @@ test "a speaker can't tell what a teacher's notes say, or what another speaker h
         tom.post_call(Server.lessons.add(plan_for("2027-04-05", [fire])))
       },
     )
-    allow(wil, fire, "2027-12-31")
+    answer_each_way(wil, fire)
   })
 }
 
@@ -114,7 +123,7 @@ test "a teacher can't tell that another teacher has a lesson" with scenarios {
       () => tom.post_call(Server.lessons.add(plan_for("2027-03-01", [fire], "Tom's own"))),
     )
     _ = planned(una, "2027-03-01", [fire])
-    allow(una, listed(signed_in("admin"), "Una's song", [una_id]), "2027-12-31")
+    answer_each_way(una, listed(signed_in("admin"), "Una's song", [una_id]))
     if has_passed { wait(24h) }
   })
 }
@@ -133,7 +142,7 @@ test "a teacher who is heard in a lesson can't tell what its notes or other pass
       () => tom.post_call(Server.lessons.add(fuller)),
       () => tom.post_call(Server.lessons.add(plan_for("2027-04-05", [song]))),
     )
-    allow(una, song, "2027-12-31")
+    answer_each_way(una, song)
     _ = planned(una, "2027-04-05", [song])
   })
 }
@@ -153,7 +162,7 @@ test "neither a teacher nor another speaker can tell that a speaker changed thei
       ada.post_call(granting(question_for(ada, fire), "2027-12-31"))
     })
 
-    allow(tom, fire, "2027-12-31")
+    answer_each_way(tom, fire)
     _ = planned(una, "2027-04-05", [fire])
   })
 }

@@ -57,10 +57,7 @@ export mutation grant(_: User, edit db: State, edit tx: Tx, seen: Seen<Question>
       and terms.until >= today(tx.now)
       and terms.cover_a_day(today(tx.now)))
 
-  if terms.until < today(tx.now) {
-    fail calls.invalid("That day has passed. Choose today or a later day.", field: "until")
-  }
-
+  permission.check_not_passed(terms.until, today(tx.now))
   if not terms.cover_a_day(today(tx.now)) {
     fail calls.invalid(
       "Your permission would end before any of those months comes.",

@@ -10,6 +10,7 @@ import ./passages
 import ./people
 import ./permissions
 import ./reset
+import ./several
 import ./state { database }
 
 // To keep one user from filling the server, add `calls_per_tenant` (`stet doc OVERLOAD`).
@@ -28,6 +29,7 @@ pub fn add(edit router: backend.Router) {
   people.add_routes(edit router)
   permissions.add_routes(edit router)
   reset.add_routes(edit router)
+  several.add_routes(edit router)
   backend.add_sign_out(edit router, database)
   router.background(() => account_mail.send_links(database))
   mailing.add_jobs(edit router)

@@ -1,9 +1,16 @@
 // What the server saves. The tables are private to this module, so the rest of the server reads
 // them through access.stet and edits them through changes/. Every edit has to pass rules.stet, so
 // those functions first refuse, in a person's own words, whatever would break a rule.
-part access, changes/answers, changes/lessons, changes/passages, notices, privacy, rules
+part access
+part changes/answers
+part changes/lessons
+part changes/passages
+part changes/several
+part notices
+part privacy
+part rules
 
-import calls { Seen }
+import calls { CallError, Seen }
 import time { Date }
 import unicode
 import server/backend { Now, Staff, User }
@@ -13,6 +20,7 @@ import server/saved_state { Tx }
 import server/store
 import ../share/permission { Answer, Voice, Voices }
 import ../share/wording
+import ../share/one_yes { Yes }
 import ./lessons
 import ./permissions
 import ./roles

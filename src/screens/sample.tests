@@ -1,10 +1,11 @@
 // A small program that several of the page's tests start from.
-import server/scenarios { TestClient }
-import ../../share/permission { winter }
+import calls { Seen }
+import server/scenarios { TestClient, wait }
+import ../../share/permission { Terms, terms, winter }
 import ../account { signed_in }
 import ../passages { listed }
 import ../people { invited }
-import ../permissions { allow }
+import ../permissions { allow, question_for }
 
 // Ada permits Corn through April 10, Beans for years, and Fire in the winter. Tom teaches.
 pub type Program {
@@ -41,4 +42,48 @@ pub fn duet() -> Duet {
   fire = listed(admin, "The First Fire", [ada_id, wil_id])
   allow(ada, fire, "2030-12-31")
   Duet { admin, ada, wil, tom, ada_id, wil_id, fire }
+}
+
+// Ada has given every kind of answer, and it's now April 1, 2027. `ids` goes by title.
+pub type Elder {
+  pub admin: TestClient,
+  pub ada: TestClient,
+  pub wil: TestClient,
+  pub tom: TestClient,
+  pub ada_id: Text,
+  pub wil_id: Text,
+  pub ids: Map<Text, Text>,
+}
+
+pub fn Elder.id(self, title: Str) -> Text { @ids.get(title) else panic("no such passage") }
+
+pub fn corn_terms(until: Str) -> Terms { Terms { ..terms(until), note: "Play it whole" } }
+
+pub fn elder() -> Elder {
+  (admin, (tom, _)) = (signed_in("admin"), invited("Tom", :teacher))
+  ((ada, ada_id), (wil, wil_id)) = (invited("Ada"), invited("Wil"))
+  var ids = Map<Text, Text>()
+  for title in ["Hymn", "Beans", "Owl", "Fire", "Ramps", "Cane", "Rabbit", "Corn"] {
+    ids[title] = listed(admin, title, if title == "Fire" { [ada_id, wil_id] } else { [ada_id] })
+  }
+
+  it = Elder { admin, ada, wil, tom, ada_id, wil_id, ids }
+  allow(it.ada, it.id("Ramps"), "2027-03-31", [3])
+  corn = Seen.of(question_for(it.ada, it.id("Corn")))
+  it.ada.send(Server.permissions.grant(corn, corn_terms("2027-04-10")))
+  allow(it.ada, it.id("Fire"), "2027-12-15", winter)
+  allow(it.wil, it.id("Fire"), "2027-12-31")
+  allow(it.ada, it.id("Beans"), "2030-12-31")
+  it.ada.send(Server.permissions.withdraw(it.id("Rabbit")))
+  it.ada.send(Server.permissions.say_not_me(Seen.of(question_for(it.ada, it.id("Owl")))))
+
+  // That's longer than a session lasts.
+  wait(24h * 31)
+  Elder {
+    ..it,
+    admin: signed_in("admin"),
+    ada: signed_in("Ada"),
+    wil: signed_in("Wil"),
+    tom: signed_in("Tom"),
+  }
 }

@@ -1,0 +1,49 @@
+// The edits that answer for several passages at once. Each comes down to those in answers.stet.
+part of state
+
+// Each passage as it was when it was ticked.
+pub type Ticked = List<Question> where not it.is_empty(), "Tick at least one passage."
+
+// What became of the ticked passages. One is skipped if the speaker is no longer listed in it.
+pub data Tally { changed: Int = 0, left_alone: Int = 0, skipped: Int = 0 }
+
+// Saves a yes from whoever is making this change, for all of these passages or for none.
+pub fn State.say_yes(edit self, edit tx: Tx, seen: Seen<Ticked>, yes: Yes) -> Tally {
+  (ticked, day) = (seen.value, today(tx.now))
+  permission.check_not_passed(yes.until(), day)
+  if Set.of(ticked.map(shown => shown.passage_id)).size < ticked.size {
+    fail calls.invalid("List each passage once.")
+  }
+
+  faults = ticked.filter_map(shown => @fault_in(shown, tx.user_id, yes, day))
+  if not faults.is_empty() { fail calls.invalid_fields(faults) }
+
+  // That has named any that changed, but this is the check that main.stet's claim goes by.
+  seen.check_unchanged(ticked.map(shown => @question(shown.passage_id, tx.user_id)))
+
+  var changed = 0
+  for shown in ticked {
+    if yes.effect_on(shown.answer, day) is :saves(terms) {
+      @put_answer(edit tx, shown.passage_id, copy tx.user_id, :granted(terms))
+      changed += 1
+    }
+  }
+
+  Tally { changed, left_alone: ticked.size - changed }
+}
+
+// Why a passage keeps a yes from being saved. If it has changed, the refusal's field is its id, for
+// the page to untick. It goes by the title that was sent, since the caller may not see today's.
+fn State.fault_in(self, shown: Question, speaker_id: Str, yes: Yes, day: Date) -> CallError? {
+  (id, title) = (shown.passage_id, shown.title)
+  if not @is_heard(id, speaker_id) or @question(id, speaker_id) != shown {
+    return calls.invalid("“{title}” has changed since you ticked it.", field: id)
+  }
+
+  match yes.effect_on(shown.answer, day) {
+    :wrong_kind => calls.invalid("“{title}” isn't one of the passages in this list.")
+    :covers_no_day =>
+      calls.invalid("Your permission for “{title}” would end before any of its months comes.")
+    :saves(_) | :leaves_alone => none
+  }
+}

@@ -1,0 +1,172 @@
+// Answers for several passages, sent straight to the server. screens/several.tests has the page.
+import calls { CallError, ExportCall }
+import tasks
+import server/scenarios { kill, start }
+import ../share/permission { Answer, date, terms, winter }
+import ./history
+import ./main { play }
+import ./passages { change_passage, details }
+import ./permissions { Question, question_for }
+import ./screens/sample { Elder, corn_terms, elder }
+
+with scenarios
+
+// ## Helpers
+
+pub fn renewal(until: Str) -> Yes { :renewal(date(until)) }
+
+pub fn seeing(ticked: List<Question>) -> Seen<Ticked> {
+  Seen.of(Ticked.of(ticked) else panic("none is ticked"))
+}
+
+// Ada's yes, with these passages as they now stand.
+pub fn saying_yes(scene: Elder, titles: [Str], yes: Yes) -> ExportCall<Tally> {
+  ticked = titles.map(title => question_for(scene.ada, scene.id(title)))
+  Server.several.say_yes(seeing(ticked), yes)
+}
+
+// Ada's answer to each of her passages, and the size of its history, by title.
+pub type Answers = Map<Text, (Answer, Int)>
+
+pub fn answers_in(scene: Elder) -> Answers {
+  Map.of(scene.ada.send(Server.permissions.mine()).passages, passage => {
+    Question { passage_id, title, answer, .. } = passage.question
+    (title, (answer, Int(scene.ada.send(Server.history.of_passage(passage_id)).size)))
+  })
+}
+
+// Those that have a new answer or a new entry, in order of title. None may have two new entries.
+pub fn changes_since(scene: Elder, earlier: Answers) -> List<(Text, Answer)> {
+  var changes = List<(Text, Answer)>()
+  for title, (answer, size) in answers_in(scene) {
+    (old_answer, old_size) = earlier.get(title) else continue
+    if (answer, size) == (old_answer, old_size) { continue }
+    expect size == old_size + 1
+    changes.push((title, answer))
+  }
+
+  changes.sorted_by(((title, _)) => title[..])
+}
+
+fn reasons(refusal: CallError) -> List<Text> {
+  [copy refusal.message] + (refusal.others else []).map(it => copy it.message)
+}
+
+// ## Tests
+
+test "renewing several moves only end dates, and only forward, and it lasts through a restart" {
+  play(() => {
+    scene = elder()
+    earlier = answers_in(scene)
+    call = saying_yes(scene, ["Ramps", "Corn", "Fire", "Beans"], renewal("2028-03-31"))
+    expect scene.ada.send(call) == Tally { changed: 3, left_alone: 1 }
+    kill()
+    start([])
+    expect scene.ada.send(saying_yes(scene, ["Corn"], renewal("2028-03-31")))
+      == Tally { left_alone: 1 }
+    expect changes_since(scene, earlier) == [
+      ("Corn", :granted(corn_terms("2028-03-31"))),
+      ("Fire", :granted(terms("2028-03-31", winter))),
+      ("Ramps", :granted(terms("2028-03-31", [3]))),
+    ]
+    expect question_for(scene.wil, scene.id("Fire")).answer == :granted(terms("2027-12-31"))
+  })
+}
+
+test "each permission that a yes would save has to cover a day that's still to come" {
+  play(() => {
+    scene = elder()
+    (ada, earlier) = (scene.ada, answers_in(scene))
+    expect ada.send(saying_yes(scene, ["Corn", "Ramps"], renewal("2027-10-01"))) fails e
+      and reasons(e) == ["Your permission for “Ramps” would end before any of its months comes."]
+    expect ada.send(
+      saying_yes(scene, ["Cane", "Hymn"], :grant(terms("2027-10-31", winter)))
+    ) fails e and reasons(e).size == 2
+
+    // That goes even for a date that would have left its passage alone.
+    for (title, yes) in [("Corn", renewal("2027-03-31")), ("Cane", :grant(terms("2027-03-31")))] {
+      expect ada.send(saying_yes(scene, [title], yes)) fails e
+        and e.message.starts_with("That day has passed.")
+    }
+
+    expect changes_since(scene, earlier).is_empty()
+
+    // No winter comes by today, but Fire already runs for longer.
+    expect ada.send(saying_yes(scene, ["Fire"], renewal("2027-04-01"))) == Tally { left_alone: 1 }
+    expect ada.send(saying_yes(scene, ["Cane"], :grant(terms("2027-04-01"))))
+      == Tally { changed: 1 }
+  })
+}
+
+test "a yes is refused whole if a passage is of the wrong kind, or is there twice" {
+  play(() => {
+    scene = elder()
+    (earlier, grant) = (answers_in(scene), Yes.grant(terms("2028-03-31")))
+    for (yes, right, other) in [(renewal("2028-03-31"), "Corn", "Cane"), (grant, "Cane", "Corn")] {
+      for wrong in ["Rabbit", "Owl", other] {
+        expect scene.ada.send(saying_yes(scene, [right, wrong], yes)) fails e
+          and reasons(e) == ["“{wrong}” isn't one of the passages in this list."]
+      }
+
+      expect scene.ada.send(saying_yes(scene, [right, right], yes)) fails e
+        and e.message == "List each passage once."
+    }
+
+    expect changes_since(scene, earlier).is_empty()
+  })
+}
+
+test "a refusal names every passage at fault, and tells which have changed" {
+  play(() => {
+    scene = elder()
+    call = saying_yes(scene, ["Beans", "Corn", "Ramps", "Fire"], renewal("2027-10-01"))
+    change_passage(scene.admin, scene.id("Beans"), details("Pole beans", [scene.ada_id]))
+    scene.admin.send(Server.passages.withdraw_for(scene.id("Fire"), scene.ada_id))
+    earlier = answers_in(scene)
+    expect scene.ada.send(call) fails e
+      and reasons(e) == [
+        "“Beans” has changed since you ticked it.",
+        "Your permission for “Ramps” would end before any of its months comes.",
+        "“Fire” has changed since you ticked it.",
+      ]
+      and e.field == scene.id("Beans")
+      and (e.others else []).map(it => it.field) == [none, some(scene.id("Fire"))]
+    expect changes_since(scene, earlier).is_empty()
+  })
+}
+
+test "nothing that someone else sends changes an answer of Ada's" {
+  play(() => {
+    scene = elder()
+    earlier = answers_in(scene)
+    for other in [copy scene.wil, copy scene.admin] {
+      for call in [
+        saying_yes(scene, ["Corn"], renewal("2028-03-31")),
+        saying_yes(scene, ["Fire"], renewal("2028-03-31")),
+        saying_yes(scene, ["Cane"], :grant(terms("2028-03-31"))),
+      ] {
+        expect other.send(call) fails e and e.kind is :invalid
+      }
+    }
+
+    his = seeing([question_for(scene.wil, scene.id("Fire"))])
+    expect scene.wil.send(Server.several.say_yes(his, renewal("2028-03-31"))).changed == 1
+    expect changes_since(scene, earlier).is_empty()
+  })
+}
+
+test "if a renewal of several races with a no for one, the no holds, and the renewal is all or none" {
+  play(() => {
+    scene = elder()
+    (fire, yes) = (scene.id("Fire"), saying_yes(scene, ["Corn", "Fire"], renewal("2028-03-31")))
+    statuses = simulate(only: [], () => tasks.map_index(2, i => {
+      if i == 0 { return scene.ada.post_call(yes).status() }
+      scene.admin.post_call(Server.passages.withdraw_for(fire, scene.ada_id)).status()
+    }))
+
+    until = if statuses[0] == 200 { "2028-03-31" } else { "2027-04-10" }
+    expect question_for(scene.ada, scene.id("Corn")).answer == :granted(corn_terms(until))
+    expect question_for(scene.ada, fire).answer == :withdrawn
+    expect question_for(scene.ada, fire).revision == if statuses[0] == 200 { 3 } else { 2 }
+  })
+}
