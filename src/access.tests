@@ -9,10 +9,11 @@ import ./main { play }
 import ./passages { change_passage, delete_passage, details, listed }
 import ./permissions { ada_and_her_story, allow, granting, question_for }
 import ./people { id_of, invited }
-import ./several { renewal, seeing }
+import ./several { renewal, saying_no, seeing }
 
 // The searches below can't make up a screen that's up to date, so this shows them some.
 fn answer_each_way(speaker: TestClient, id: Str) {
+  _ = speaker.send(saying_no([id]))
   allow(speaker, id, "2027-12-30")
   _ = speaker.send(
     Server.several.say_yes(seeing([question_for(speaker, id)]), renewal("2027-12-31"))

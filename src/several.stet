@@ -1,11 +1,15 @@
 // A speaker's one answer for several of their passages.
 import calls { Seen }
-import server/backend { Tx, User }
+import json
+import server/backend { Request, Tx, User }
+import server/http
 import ../share/one_yes { Yes }
-import ./state { State }
+import ./short_of_room
+import ./state { State, database }
 
 pub type Tally = state.Tally
 pub type Ticked = state.Ticked
+pub type PassageIds = List<Text> where not it.is_empty(), "Tick at least one passage."
 
 // Renews permissions, or gives them where there was no answer.
 export mutation say_yes(
@@ -16,4 +20,25 @@ export mutation say_yes(
   yes: Yes,
 ) -> Tally {
   db.say_yes(edit tx, seen, yes)
+}
+
+// This takes no `Seen`, since a no has to work from any screen, however old. It makes its own
+// transaction, so that it can go on if the store has no room for that.
+export mutation say_no(user: User, request: Request, ids: PassageIds) -> Tally {
+  safe to repeat
+
+  // The tally goes by way of a response, since the store keeps that for a repeat of this request.
+  response = short_of_room.if_it_fits(() => {
+    database.write(request, user, (db, tx) => http.json(200, json.encode(db.say_no(edit tx, ids))))
+  })
+
+  if response is some(saved) {
+    tally_in(saved) else panic("the response is a tally")
+  } else {
+    short_of_room.say_no_one_by_one(user, ids)
+  }
+}
+
+fn tally_in(response: http.Response) -> Tally? {
+  json.try_decode<Tally>(try response.bytes()?.utf8())
 }

@@ -6,7 +6,8 @@ import ../share/permission { Answer, date, terms, winter }
 import ./history
 import ./main { play }
 import ./passages { change_passage, details }
-import ./permissions { Question, question_for }
+import ./people { invited }
+import ./permissions { Question, granting, question_for }
 import ./screens/sample { Elder, corn_terms, elder }
 
 with scenarios
@@ -23,6 +24,10 @@ pub fn seeing(ticked: List<Question>) -> Seen<Ticked> {
 pub fn saying_yes(scene: Elder, titles: [Str], yes: Yes) -> ExportCall<Tally> {
   ticked = titles.map(title => question_for(scene.ada, scene.id(title)))
   Server.several.say_yes(seeing(ticked), yes)
+}
+
+pub fn saying_no(ids: List<Text>) -> ExportCall<Tally> {
+  Server.several.say_no(PassageIds.of(ids) else panic("none is ticked"))
 }
 
 // Ada's answer to each of her passages, and the size of its history, by title.
@@ -147,10 +152,14 @@ test "nothing that someone else sends changes an answer of Ada's" {
       ] {
         expect other.send(call) fails e and e.kind is :invalid
       }
+
+      expect other.send(saying_no([scene.id("Corn"), scene.id("Cane"), "missing"]))
+        == Tally { skipped: 3 }
     }
 
     his = seeing([question_for(scene.wil, scene.id("Fire"))])
     expect scene.wil.send(Server.several.say_yes(his, renewal("2028-03-31"))).changed == 1
+    expect scene.wil.send(saying_no([scene.id("Fire")])) == Tally { changed: 1 }
     expect changes_since(scene, earlier).is_empty()
   })
 }
@@ -168,5 +177,51 @@ test "if a renewal of several races with a no for one, the no holds, and the ren
     expect question_for(scene.ada, scene.id("Corn")).answer == :granted(corn_terms(until))
     expect question_for(scene.ada, fire).answer == :withdrawn
     expect question_for(scene.ada, fire).revision == if statuses[0] == 200 { 3 } else { 2 }
+  })
+}
+
+test "a no for several does what single ones would, whatever the answers have become" {
+  play(() => {
+    scene = elder()
+    (earlier, ids) = (answers_in(scene), ["Rabbit", "Owl", "Ramps", "Owl"].map(it => scene.id(it)))
+    on_their_way = ids.map(id => granting(question_for(scene.ada, id), "2028-03-31"))
+    unticked = saying_yes(scene, ["Corn"], renewal("2028-03-31"))
+    expect scene.ada.send(saying_no(ids)) == Tally { changed: 3 }
+    for grant in on_their_way {
+      expect scene.ada.send(grant) fails e and e.code == "changed_elsewhere"
+    }
+
+    expect changes_since(scene, earlier)
+      == [("Owl", :withdrawn), ("Rabbit", :withdrawn), ("Ramps", :withdrawn)]
+    expect scene.ada.send(unticked) == Tally { changed: 1 }
+  })
+}
+
+test "if a yes and a no for several race, the no holds, and the yes is all or none" {
+  play(() => {
+    scene = elder()
+    both = [
+      saying_yes(scene, ["Corn", "Beans"], renewal("2031-12-31")),
+      saying_no([scene.id("Cane"), scene.id("Corn")]),
+    ]
+    statuses =
+      simulate(only: [], () => tasks.map_index(2, i => scene.ada.post_call(both[i]).status()))
+    [cane, corn, beans] =
+      ["Cane", "Corn", "Beans"].map(it => question_for(scene.ada, scene.id(it)).answer) else never
+    expect statuses[1] == 200 and cane == :withdrawn and corn == :withdrawn
+    expect beans == :granted(terms(if statuses[0] == 200 { "2031-12-31" } else { "2030-12-31" }))
+  })
+}
+
+test "nothing can be saved with nothing ticked" {
+  play(() => {
+    (ada, _) = invited("Ada")
+    for (name, body) in [
+      ("say_yes", `{"seen":[],"yes":{"renewal":"2028-03-31"}}`),
+      ("say_no", `{"ids":[]}`),
+    ] {
+      reply = ada.post("/_calls/several/{name}", body)
+      expect reply.status() == 400 and reply.contains("Tick at least one passage.")
+    }
   })
 }

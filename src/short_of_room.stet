@@ -1,24 +1,26 @@
-// Withdrawing all of a speaker's permissions when the store is full. It then only takes small
+// Withdrawing many of a speaker's permissions when the store is full. It then only takes small
 // changes, so what can't be saved at once is saved a passage at a time.
 import error
 import tasks
 import server/backend { User }
-import ./state { database }
+import ./state { Tally, database }
 
-// Returns false if `save` had no room. A change that runs out of memory as it's worked out is
+// Returns none if `save` had no room. A change that runs out of memory as it's worked out is
 // stopped and not refused, so this gives it a task of its own.
-pub fn fits(save: concurrent fn() fails error.Error) -> Bool {
-  tasks.isolated(save) catch e {
+pub fn if_it_fits<T: Copy + Owned>(save: concurrent fn() -> T fails error.Error) -> T? {
+  saved = tasks.isolated(save) catch e {
     match e {
       error.Error(refusal) => if refusal.status != 507 { fail refusal }
       tasks.StopReport(stop) => if stop.reason is not :memory { fail error.other("{stop}") }
     }
 
-    return false
+    return none
   }
 
-  true
+  saved
 }
+
+pub fn fits(save: concurrent fn() fails error.Error) -> Bool { if_it_fits(save) is not none }
 
 // One passage that doesn't fit mustn't hold up the others, so this skips it. The caller has to end
 // with `State.withdraw_whats_left`, which then either saves it or is refused.
@@ -26,4 +28,19 @@ pub fn withdraw_one_by_one(user: User, speaker_id: Str) {
   for id in database.state().left_to_withdraw(user.id, speaker_id) {
     _ = fits(() => database.change(user, (db, tx) => db.withdraw_if_left(edit tx, id, speaker_id)))
   }
+}
+
+// Any passage that doesn't fit is tried again after the others, and this fails if it still doesn't.
+pub fn say_no_one_by_one(user: User, ids: [Text]) -> Tally {
+  var tally = Tally {}, put_off = List<Text>()
+  for id in database.state().permissions_first(user.id, ids) {
+    if if_it_fits(() => say_no_to(user, id)) is some(one) { tally.add(one) } else { put_off.push(id) }
+  }
+
+  for id in put_off { tally.add(say_no_to(user, id)) }
+  tally
+}
+
+fn say_no_to(user: User, id: Str) -> Tally {
+  database.change(user, (db, tx) => db.say_no_when_full(edit tx, id))
 }

@@ -11,6 +11,7 @@ part privacy
 part rules
 
 import calls { CallError, Seen }
+import json { Json }
 import time { Date }
 import unicode
 import server/backend { Now, Staff, User }

@@ -7,6 +7,14 @@ pub type Ticked = List<Question> where not it.is_empty(), "Tick at least one pas
 // What became of the ticked passages. One is skipped if the speaker is no longer listed in it.
 pub data Tally { changed: Int = 0, left_alone: Int = 0, skipped: Int = 0 }
 
+pub Tally is Json
+
+pub fn Tally.add(edit self, more: Tally) {
+  @changed += more.changed
+  @left_alone += more.left_alone
+  @skipped += more.skipped
+}
+
 // Saves a yes from whoever is making this change, for all of these passages or for none.
 pub fn State.say_yes(edit self, edit tx: Tx, seen: Seen<Ticked>, yes: Yes) -> Tally {
   (ticked, day) = (seen.value, today(tx.now))
@@ -46,4 +54,42 @@ fn State.fault_in(self, shown: Question, speaker_id: Str, yes: Yes, day: Date) -
       calls.invalid("Your permission for “{title}” would end before any of its months comes.")
     :saves(_) | :leaves_alone => none
   }
+}
+
+// Withdraws from each of these passages, for whoever is making this change.
+pub fn State.say_no(edit self, edit tx: Tx, passage_ids: [Text]) -> Tally fails nothing {
+  speaker_id = copy tx.user_id
+  var done = Set<Text>(), changed = 0
+  for id in passage_ids {
+    if done.has(id) { continue }
+    done.add(id)
+    if @is_heard(id, speaker_id) {
+      @put_withdrawal(edit tx, id, speaker_id)
+      changed += 1
+    }
+  }
+
+  Tally { changed, skipped: done.size - changed }
+}
+
+// Does one passage's share of that on a full server, which has no room to repeat a no in the
+// history. Counting one takes a single row, however often that's done.
+pub fn State.say_no_when_full(edit self, edit tx: Tx, passage_id: Str) -> Tally fails nothing {
+  speaker_id = copy tx.user_id
+  if not @is_heard(passage_id, speaker_id) { return Tally { skipped: 1 } }
+  if @decision(passage_id, speaker_id).answer is :withdrawn {
+    tx.allow_when_full()
+    @count_idle_withdrawal(passage_id, speaker_id)
+    return Tally { left_alone: 1 }
+  }
+
+  @put_withdrawal(edit tx, passage_id, speaker_id)
+  Tally { changed: 1 }
+}
+
+// Gives each once. Permissions come first, in case the room runs out.
+pub fn State.permissions_first(self, speaker_id: Str, passage_ids: [Text]) -> List<Text> {
+  Set.of(passage_ids)
+    .into_list()
+    .sorted_by(id => @decision(id, speaker_id).answer is not :granted(_))
 }

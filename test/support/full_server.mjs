@@ -63,14 +63,14 @@ export async function fill(teacher) {
 }
 
 // Lists a passage for each row of answers, and has each speaker give theirs.
-export async function listed(admin, speakers, rows) {
+export async function listed(admin, speakers, rows, until = "9999-12-31") {
   const ids = []
   for (const answers of rows) {
     const details = { title: randomUUID(), about: "", kept_at: "", speaker_ids: speakers.map(it => it.id) }
     const id = await call(admin, "passages/add", { details })
     for (const [i, { cookie }] of speakers.entries()) {
       const seen = (await call(cookie, "permissions/one", { id })).passage.question
-      const terms = { until: "9999-12-31", months: [1], note: "" }
+      const terms = { until, months: [1], note: "" }
       if (answers[i] == "granted") await call(cookie, "permissions/grant", { seen, terms })
       if (answers[i] == "withdrawn") await call(cookie, "permissions/withdraw", { id })
       if (answers[i] == "not_me") await call(cookie, "permissions/say_not_me", { seen })
