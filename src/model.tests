@@ -3,6 +3,7 @@
 import calls { Seen }
 import time { Date }
 import server/scenarios { TestClient, kill, start, wait }
+import ../share/one_yes { Yes }
 import ../share/permission { Answer, Terms, date, obstacles }
 import ./account { signed_in }
 import ./history
@@ -11,6 +12,7 @@ import ./main { play }
 import ./passages { change_passage, details, listed }
 import ./people { invited }
 import ./permissions { Question, question_for }
+import ./several { Tally, saying_no, seeing }
 
 type Speaker = ada | wil
 type Story = fire | corn
@@ -25,11 +27,19 @@ table Day  | text: Str {
 
 type Season = march | april | both
 type Screen = fresh | left_open
+type Ticks = only(Story) | both
+
+fn Ticks.stories(self) -> List<Story> {
+  if self is :only(story) { [story] } else { [:fire, :corn] }
+}
 
 type Step =
   | grant(Speaker, Story, Screen, Day, Season)
   | say_not_me(Speaker, Story, Screen)
   | withdraw(Speaker, Story)
+  | renew_several(Speaker, Ticks, Screen, Day)
+  | grant_several(Speaker, Ticks, Screen, Day, Season)
+  | say_no_to_several(Speaker, Ticks)
   | withdraw_all(Speaker)
   | withdraw_for(Speaker, Story)
   | close_and_reopen(Speaker)
@@ -72,6 +82,7 @@ type Model {
   today: Date,
   parts: List<Part> = List.filled(4, Part {}),
   lessons: List<(Date, Story)> = [],
+  last_tally: Tally = Tally {},
 }
 
 fn place(speaker: Speaker, story: Story) -> Int { Int(speaker) * 2 + Int(story) }
@@ -89,6 +100,34 @@ fn terms_for(until: Day, season: Season) -> Terms {
       :both => [3, 4]
     },
   }
+}
+
+// A yes for several is tried on a copy, one passage after another. `new_terms` is given each one's
+// answer, and returns none if that's of the wrong kind.
+fn Model.say_yes(
+  edit self,
+  speaker: Speaker,
+  ticks: Ticks,
+  screen: Screen,
+  new_terms: fn(Answer) -> Terms?,
+) -> Bool {
+  var parts = copy @parts, tally = Tally {}
+  for story in ticks.stories() {
+    edit part = parts[place(speaker, story)]
+    if not part.is_shown_by(screen) { return false }
+    terms = new_terms(part.answer()) else return false
+    if part.answer() == :granted(terms) {
+      tally.left_alone += 1
+      continue
+    }
+
+    if not @today.through(terms.until).any(day => terms.months.has(day.month)) { return false }
+    part.answers.push(:granted(terms))
+    tally.changed += 1
+  }
+
+  (@parts, @last_tally) = (parts, tally)
+  true
 }
 
 // Returns whether the step is accepted.
@@ -110,6 +149,31 @@ fn Model.apply(edit self, step: Step) -> Bool {
       edit part = @parts[place(speaker, story)]
       if not part.is_heard { return false }
       part.answers.push(:withdrawn)
+    }
+    :renew_several(speaker, ticks, screen, day) => {
+      until = date(day.text)
+      return until >= @today and @say_yes(speaker, ticks, screen, answer => {
+        :granted(terms) = answer else return none
+        Terms { ..terms, until: max(until, terms.until) }
+      })
+    }
+    :grant_several(speaker, ticks, screen, until, season) => return @say_yes(
+      speaker,
+      ticks,
+      screen,
+      answer => {
+        if answer is :silent { terms_for(until, season) } else { none }
+      },
+    )
+    :say_no_to_several(speaker, ticks) => {
+      @last_tally = Tally {}
+      for story in ticks.stories() {
+        if @apply(:withdraw(speaker, story)) {
+          @last_tally.changed += 1
+        } else {
+          @last_tally.skipped += 1
+        }
+      }
     }
     :withdraw_all(speaker) => for story in Story.all {
       edit part = @parts[place(speaker, story)]
@@ -160,6 +224,7 @@ type Office {
   speaker_ids: List<Text>,
   story_ids: List<Text>,
   screens: List<Question>,
+  last_tally: Tally = Tally {},
 }
 
 fn Office.new() -> Office {
@@ -176,6 +241,11 @@ fn Office.seen(self, speaker: Speaker, story: Story, screen: Screen) -> Seen<Que
   Seen.of(question_for(@speakers[Int(speaker)], @story_ids[Int(story)]))
 }
 
+fn Office.say_yes(edit self, speaker: Speaker, ticks: Ticks, screen: Screen, yes: Yes) {
+  ticked = ticks.stories().map(story => copy @seen(speaker, story, screen).value)
+  @last_tally = @speakers[Int(speaker)].send(Server.several.say_yes(seeing(ticked), yes))
+}
+
 // Fails if the step is refused.
 fn Office.apply(edit self, step: Step) {
   match step {
@@ -186,6 +256,14 @@ fn Office.apply(edit self, step: Step) {
       @speakers[Int(speaker)].send(Server.permissions.say_not_me(@seen(speaker, story, screen)))
     :withdraw(speaker, story) =>
       @speakers[Int(speaker)].send(Server.permissions.withdraw(@story_ids[Int(story)]))
+    :renew_several(speaker, ticks, screen, until) =>
+      @say_yes(speaker, ticks, screen, :renewal(date(until.text)))
+    :grant_several(speaker, ticks, screen, until, season) =>
+      @say_yes(speaker, ticks, screen, :grant(terms_for(until, season)))
+    :say_no_to_several(speaker, ticks) => {
+      ids = ticks.stories().map(story => copy @story_ids[Int(story)])
+      @last_tally = @speakers[Int(speaker)].send(saying_no(ids))
+    }
     :withdraw_all(speaker) => @speakers[Int(speaker)].send(Server.permissions.withdraw_all())
     :withdraw_for(speaker, story) =>
       @admin.send(Server.passages.withdraw_for(@story_ids[Int(story)], @speaker_ids[Int(speaker)]))
@@ -217,6 +295,7 @@ fn Office.apply(edit self, step: Step) {
 }
 
 fn Office.expect_to_match(self, model: Model) {
+  expect @last_tally == model.last_tally
   for story in Story.all {
     id = @story_ids[Int(story)]
     shown = @tom.send(Server.passages.one(id))
@@ -299,4 +378,31 @@ test "it agrees on what's allowed after any two things that are done about one s
     :grant(:wil, :fire, :left_open, :april_1, :both),
     :toggle_wil(:fire),
   ])
+}
+
+test "it agrees on an answer for several, whatever has happened to one of them since its screen"
+    with scenarios {
+  set_time_limit(5m)
+  grants = Story.all.map(story => Step.grant(:wil, story, :fresh, :march_2, :both))
+  screens = Story.all.map(story => Step.open_screen(:wil, story))
+  meanwhile = each(
+    Step.grant(:wil, :fire, :fresh, :april_1, :april),
+    :say_not_me(:wil, :fire, :fresh),
+    :say_no_to_several(:wil, :only(:fire)),
+    :say_no_to_several(:ada, :both),
+    :withdraw_all(:wil),
+    :withdraw_for(:wil, :fire),
+    :close_and_reopen(:wil),
+    :toggle_wil(:fire),
+  )
+  (has_granted, screen) = (each(false, true), each(Screen.left_open, :fresh))
+  compare(
+    (if has_granted { grants } else { [] }) + screens + [
+      meanwhile,
+      :renew_several(:wil, :both, screen, :march_31),
+      :grant_several(:wil, :both, screen, :march_31, :march),
+      :renew_several(:wil, :only(:corn), screen, :april_1),
+      :say_no_to_several(:wil, :both),
+    ]
+  )
 }
