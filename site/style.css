@@ -93,6 +93,14 @@ label.inline { display: flex; align-items: center; gap: 0.5rem; white-space: now
 @media (width >= 48rem) { .months { grid-template-columns: repeat(4, 1fr) } }
 .preview { padding: 1rem; border-radius: var(--radius); background: var(--background) }
 
+/* ## Answering for several passages */
+.choices { max-height: 70dvh }
+.choices td { padding-block: 0.7rem; vertical-align: top }
+.choices p { margin-block: 0.25rem 0 }
+.tick { display: flex; align-items: center; gap: 0.6rem; min-height: 2.5rem; cursor: pointer; overflow-wrap: anywhere }
+.review { display: grid; gap: 1rem; margin: 0; padding: 0; list-style: none }
+.review > li { gap: 0.4rem; padding-top: 1rem; border-top: 1px solid var(--border) }
+
 /* ## Signing in */
 .welcome {
   display: grid;

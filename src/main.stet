@@ -31,11 +31,15 @@ claim never uses private_rows.Private.new except [state.State.record, state.Stat
 // A grant from an old screen can't undo a withdrawal, whichever mutation saves it. Any answer but a
 // withdrawal needs a `Seen` of that passage, alone or among several, and up to date in every part.
 claim before state.State.put_answer(db, _, passage_id, speaker_id, answer) {
-  answer is :withdrawn or any calls.Seen<state.Question>.check_unchanged(seen) returned _ {
-    seen.value.passage_id == passage_id and db.is_up_to_date(seen.value, speaker_id)
-  } or any calls.Seen<state.Ticked>.check_unchanged(seen) returned _ {
-    any shown in seen.value { shown.passage_id == passage_id and db.is_up_to_date(shown, speaker_id) }
-  }
+  answer is :withdrawn
+    or any calls.Seen<state.Question>.check_unchanged(seen) returned _ {
+      seen.value.passage_id == passage_id and db.is_up_to_date(seen.value, speaker_id)
+    }
+    or any calls.Seen<state.Ticked>.check_unchanged(seen) returned _ {
+      any shown in seen.value {
+        shown.passage_id == passage_id and db.is_up_to_date(shown, speaker_id)
+      }
+    }
 }
 
 // No other function puts an answer in the table.

@@ -34,7 +34,11 @@ pub fn withdraw_one_by_one(user: User, speaker_id: Str) {
 pub fn say_no_one_by_one(user: User, ids: [Text]) -> Tally {
   var tally = Tally {}, put_off = List<Text>()
   for id in database.state().permissions_first(user.id, ids) {
-    if if_it_fits(() => say_no_to(user, id)) is some(one) { tally.add(one) } else { put_off.push(id) }
+    if if_it_fits(() => say_no_to(user, id)) is some(one) {
+      tally.add(one)
+    } else {
+      put_off.push(id)
+    }
   }
 
   for id in put_off { tally.add(say_no_to(user, id)) }

@@ -16,6 +16,7 @@ import ./passage_screen
 import ./passages_screen
 import ./people_screen
 import ./reset_screens
+import ./several_screen
 import ./sign_in { Welcome }
 
 const config = site.Config {}

@@ -9,6 +9,7 @@ import ../../src/permissions { OwnPassage, OwnWords }
 import ./answers { AnswerBadge, own_answer_text, with_permissions_standing }
 import ./dependent_lessons { DependentLessons }
 import ./layout { Shell }
+import ./several_list { Way, lists }
 import ./year_strip { YearStrip }
 
 // These are shown in this order, so whatever needs the speaker comes first.
@@ -60,6 +61,7 @@ view MyWordsScreen() at "/my-words" in Shell {
     if @words.passages.is_empty() {
       <p class="empty">"When the coordinator lists a recording of you, it will be here."</p>
     }
+    <SeveralOffers passages={@words.passages}/>
     for group in Group.all key group {
       passages = passages_in(group, @words)
       if not passages.is_empty() {
@@ -73,6 +75,18 @@ view MyWordsScreen() at "/my-words" in Shell {
     }
     if @words.passages.any(passage => passage.question.answer is :granted(_)) { <WithdrawAll/> }
   </main>
+}
+
+view SeveralOffers(passages: [OwnPassage]) {
+  live ways = Way.all.filter(way => passages.any(passage => lists(way, passage.question.answer)))
+
+  if not @ways.is_empty() {
+    <div class="row several" role="group" aria-label="Answer for several passages at once">
+      for way in @ways key way {
+        <a class="button" href="/my-words/several/{way.name}">{way.offer}</a>
+      }
+    </div>
+  }
 }
 
 view PassageCard(passage: OwnPassage, group: Group, today: Date) {

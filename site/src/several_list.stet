@@ -1,0 +1,138 @@
+// The list in which a speaker ticks the passages to answer for.
+import fields
+import locale
+import time { Date }
+import extra/data_table
+import ../../share/permission { Answer }
+import ../../share/wording { and_list }
+import ../../src/permissions { OwnPassage, OwnWords }
+import ./answers { AnswerBadge, own_answer_text }
+
+pub table Way | offer: Str          | heading: Str                 | save: Str {
+  refuse      | "Say no to several" | "Say no to several passages" | "Don't use them"
+}
+
+pub table lists(way: Way, answer: Answer) -> Bool {
+  :refuse | :granted(_) or :silent => true
+  _       | _                      => false
+}
+
+// By id. Each passage is kept as it was when it was ticked, since that's what a yes is about.
+pub type Ticks = Map<Text, OwnPassage>
+
+// The last two are ticked too. One is `gone` if the speaker is no longer listed in it.
+pub type Standing = unticked | ticked | changed | gone
+
+pub data Choice { key id: Text, passage: OwnPassage, standing: Standing }
+
+// A ticked passage stays even if it no longer qualifies, so that it can still be unticked.
+pub fn choices(way: Way, words: OwnWords, ticks: Ticks) -> List<Choice> {
+  var found = List<Choice>(), present = Set<Text>()
+  for passage in words.passages {
+    id = passage.question.passage_id
+    present.add(id)
+    if ticks.get(id) is some(was) {
+      standing: Standing = if was.question == passage.question { :ticked } else { :changed }
+      found.push(Choice { id, passage, standing })
+    } else if lists(way, passage.question.answer) {
+      found.push(Choice { id, passage, standing: :unticked })
+    }
+  }
+
+  for id, passage in ticks {
+    if not present.has(id) { found.push(Choice { id, passage, standing: :gone }) }
+  }
+
+  locale.sort_by(edit found, choice => choice.passage.question.title)
+  found
+}
+
+// What the table searches.
+data Row { id: Text, title: Text }
+
+Row is fields.Fields
+
+pub view ChoiceList(choices: List<Choice>, edit ticks: Ticks, today: Date, on.skip) {
+  live by_id = Map.of(choices, choice => (choice.id, choice))
+  live rows = choices.map(choice => Row { id: choice.id, title: choice.passage.question.title })
+  live columns = [
+    data_table.column("title", "Passage", sortable: false, cell_class: "wrap"),
+    data_table.column("answer", "Your answer", cell_class: "wrap", has_data: false),
+  ]
+  live table = data_table.table(@rows, row => row.id, @columns, is_paged: false)
+  live shown_ids = @table.matching_rows().map(row => row.id)
+  live are_all_ticked = not @shown_ids.is_empty() and @shown_ids.all(id => @ticks.has(id))
+
+  fn set_ticks(ids: [Text], is_ticked: Bool) {
+    for id in ids {
+      if not is_ticked {
+        _ = @ticks.swap_remove(id)
+      } else if not @ticks.has(id) and @by_id.get(id) is some(choice) {
+        @ticks[id] = choice.passage
+      }
+    }
+  }
+
+  <div class="stack" data-never-store="">
+    <div class="row">
+      <data_table.Search table={@table} label="Search by title"/>
+      <button
+        disabled={@shown_ids.is_empty()}
+        on.click={set_ticks(@shown_ids, not @are_all_ticked)}
+      >
+        if @are_all_ticked { "Untick all that are shown" } else { "Tick all that are shown" }
+      </button>
+      <span class="muted ticked" role="status">
+        "{@ticks.size.with_commas()} of {choices.size.with_commas()} ticked"
+      </span>
+      <button class="link end" on.click={on.skip()}>"Skip past the list"</button>
+    </div>
+    <data_table.Table
+      table={@table}
+      label="Your passages"
+      empty="None of your passages belongs in this list now."
+      class="choices"
+    >
+      view cell(row, field) {
+        choice = @by_id.get(row.id) else return
+        if field == "title" {
+          <Tick choice={choice} on.change={set_ticks([row.id], value)}/>
+        } else {
+          <PresentAnswer choice={choice} today={today}/>
+        }
+      }
+    </data_table.Table>
+  </div>
+}
+
+view Tick(choice: Choice, on.change: Bool) {
+  live question = choice.passage.question
+  live others = choice.passage.others
+
+  <div>
+    <label class="tick">
+      <input
+        type="checkbox"
+        checked={choice.standing is not :unticked}
+        on.change={on.change(checked)}
+      />
+      <span class="passage-title">{@question.title}</span>
+    </label>
+    if not @question.about.is_blank() { <p class="written">{@question.about}</p> }
+    if not @others.is_empty() { <p class="muted">"Also heard: {and_list(@others)}"</p> }
+  </div>
+}
+
+view PresentAnswer(choice: Choice, today: Date) {
+  live answer = choice.passage.question.answer
+
+  <div>
+    if choice.standing is :gone {
+      <p class="answer">"You're no longer listed as heard in it."</p>
+    } else {
+      <AnswerBadge answer={@answer} today={today}/>
+      <p class="answer">{own_answer_text(@answer, today)}</p>
+    }
+    if choice.standing is :changed { <p class="warning">"It has changed since you ticked it."</p> }
+  </div>
+}
