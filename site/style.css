@@ -94,10 +94,11 @@ label.inline { display: flex; align-items: center; gap: 0.5rem; white-space: now
 .preview { padding: 1rem; border-radius: var(--radius); background: var(--background) }
 
 /* ## Answering for several passages */
-.choices { max-height: 70dvh }
-.choices td { padding-block: 0.7rem; vertical-align: top }
-.choices p { margin-block: 0.25rem 0 }
+.choices { max-height: 70dvh; margin-inline: 0; padding-inline: 0.8rem; border: 1px solid var(--input); border-radius: var(--radius) }
+.choices td { vertical-align: top }
+.choices p { margin-block: 0.25rem; font-weight: normal }
 .tick { display: flex; align-items: center; gap: 0.6rem; min-height: 2.5rem; cursor: pointer; overflow-wrap: anywhere }
+.refusals { max-height: 40dvh; overflow-y: auto; overflow-wrap: anywhere }
 .review { display: grid; gap: 1rem; margin: 0; padding: 0; list-style: none }
 .review > li { gap: 0.4rem; padding-top: 1rem; border-top: 1px solid var(--border) }
 

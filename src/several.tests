@@ -130,9 +130,9 @@ test "a refusal names every passage at fault, and tells which have changed" {
     earlier = answers_in(scene)
     expect scene.ada.send(call) fails e
       and reasons(e) == [
-        "“Beans” has changed since you ticked it.",
+        "“Beans” has changed since you ticked it, and is now unticked.",
         "Your permission for “Ramps” would end before any of its months comes.",
-        "“Fire” has changed since you ticked it.",
+        "“Fire” has changed since you ticked it, and is now unticked.",
       ]
       and e.field == scene.id("Beans")
       and (e.others else []).map(it => it.field) == [none, some(scene.id("Fire"))]

@@ -14,6 +14,10 @@ pub view AnswerBadge(answer: Answer, today: Date) {
   }
 }
 
+pub fn last_day(answer: Answer) -> Date? {
+  if answer is :granted(terms) { terms.until } else { none }
+}
+
 pub fn terms_text(terms: Terms) -> Text {
   "{season(terms.months)}, through {long_date(terms.until)}"
 }

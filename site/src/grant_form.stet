@@ -37,7 +37,7 @@ pub view GrantForm(passage: OwnPassage, today: Date) {
     <h2>
       if @is_renewal { "Renew or change your permission" } else { "Give permission" }
     </h2>
-    <EndDate terms={edit @draft} today={today}/>
+    <EndDate until={edit @draft.until} today={today}/>
     if @question.answer is :granted(present)
         and @draft.until.value() is some(day)
         and day <= present.until {
@@ -45,14 +45,7 @@ pub view GrantForm(passage: OwnPassage, today: Date) {
         "With this date, your permission won't last any longer. Choose a later one to renew it."
       </p>
     }
-    <MonthChoices terms={edit @draft}/>
-    <label>
-      "Anything that teachers should know (optional)"
-      <textarea
-        value={edit @draft.note}
-        placeholder="Such as: Please play it from start to finish."
-      ></textarea>
-    </label>
+    <MonthsAndNote terms={edit @draft}/>
     if @draft.value() is some(terms) {
       <Preview terms={terms} lessons={passage.lessons} today={today}/>
     }
@@ -64,17 +57,13 @@ pub view GrantForm(passage: OwnPassage, today: Date) {
   </form>
 }
 
-view EndDate(edit terms: Draft<Terms>, today: Date) {
+pub view EndDate(edit until: Draft<Date>, today: Date) {
   <div class="row end-date">
-    <Field label="Last day that it may be used" type="date" value={edit @terms.until} required/>
+    <Field label="Last day that it may be used" type="date" value={edit @until} required/>
     <div class="row" role="group" aria-label="From today">
       for (label, months) in lengths key months {
         day = today.plus_months(months) else continue
-        <button
-          type="button"
-          aria-pressed={@terms.until.value() == day}
-          on.click={@terms.until.set(day)}
-        >
+        <button type="button" aria-pressed={@until.value() == day} on.click={@until.set(day)}>
           {label}
         </button>
       }
@@ -82,7 +71,7 @@ view EndDate(edit terms: Draft<Terms>, today: Date) {
   </div>
 }
 
-view MonthChoices(edit terms: Draft<Terms>) {
+pub view MonthsAndNote(edit terms: Draft<Terms>) {
   <fieldset name="months">
     <legend>"Months of the year that it may be used"</legend>
     <div class="months">
@@ -100,6 +89,13 @@ view MonthChoices(edit terms: Draft<Terms>) {
       </button>
     </div>
   </fieldset>
+  <label>
+    "Anything that teachers should know (optional)"
+    <textarea
+      value={edit @terms.note}
+      placeholder="Such as: Please play it from start to finish."
+    ></textarea>
+  </label>
 }
 
 view Preview(terms: Terms, lessons: [DependentLesson], today: Date) {

@@ -6,15 +6,18 @@ import extra/data_table
 import ../../share/permission { Answer }
 import ../../share/wording { and_list }
 import ../../src/permissions { OwnPassage, OwnWords }
-import ./answers { AnswerBadge, own_answer_text }
+import ./answers { AnswerBadge, last_day, own_answer_text }
 
-pub table Way | offer: Str          | heading: Str                 | save: Str {
-  refuse      | "Say no to several" | "Say no to several passages" | "Don't use them"
+pub table Way | offer: Str                    | heading: Str                           | save: Str {
+  renew       | "Renew several"               | "Renew several permissions"            | "Save my renewal"
+  give        | "Give permission for several" | "Give permission for several passages" | "I give permission"
+  refuse      | "Say no to several"           | "Say no to several passages"           | "Don't use them"
 }
 
 pub table lists(way: Way, answer: Answer) -> Bool {
-  :refuse | :granted(_) or :silent => true
-  _       | _                      => false
+  :renew or :refuse | :granted(_) => true
+  :give or :refuse  | :silent     => true
+  _                 | _           => false
 }
 
 // By id. Each passage is kept as it was when it was ticked, since that's what a yes is about.
@@ -44,6 +47,10 @@ pub fn choices(way: Way, words: OwnWords, ticks: Ticks) -> List<Choice> {
   }
 
   locale.sort_by(edit found, choice => choice.passage.question.title)
+  if way is :renew {
+    found.sort_by(choice => last_day(choice.passage.question.answer) else words.today)
+  }
+
   found
 }
 

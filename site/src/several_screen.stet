@@ -1,61 +1,99 @@
 // Where a speaker answers for several passages at once. They tick some, review them, and save.
-import calls
+import calls { CallError, Problem, Seen }
+import editing { Draft }
 import router
+import time { Date }
+import ../../share/one_yes { Yes }
+import ../../share/permission { Terms }
 import ../../src/permissions
-import ../../src/several { PassageIds, Tally }
+import ../../src/several { PassageIds, Tally, Ticked }
 import ./answers { with_permissions_standing }
+import ./grant_form { EndDate, MonthsAndNote }
 import ./layout { BackLink, Shell }
 import ./several_list { ChoiceList, Ticks, Way, choices }
-import ./several_review { ReviewList }
+import ./several_review { Reply, ReviewList }
 
 // The review has an address of its own, so that the browser's Back returns to the ticks.
 view SeveralScreen(way: Way, review: Bool = false) at "/my-words/several/{way}" in Shell {
   live words = await Server.permissions.mine()
   var ticks = Ticks()
+  var reply: Reply? = none  // as it was when the review began
+  var refusals = List<Problem>()
   var saved: Tally? = none
   live listed = choices(way, @words, @ticks)
   live ticked = @listed.filter(choice => choice.standing is not :unticked)
-  live is_reviewing = review and not @ticks.is_empty()
+  live is_reviewing = review and not @ticks.is_empty() and @reply is not none
 
-  fn begin_review() {
+  fn begin_review(chosen: Reply) {
     if @ticks.is_empty() { fail calls.invalid("Tick at least one passage.") }
+    if chosen is :yes(given) { permission.check_not_passed(given.until(), @words.today) }
+    (@reply, @refusals) = (chosen, [])
     router.push("/my-words/several/{way.name}?review=true")
   }
 
   fn leave_review() { router.return_to("/my-words/several/{way.name}") }
 
-  fn save() {
+  fn say_no() {
     ids = PassageIds.of(@ticked.map(choice => choice.id)) else return
     @saved = await Server.several.say_no(ids) catch e { fail with_permissions_standing(e) }
+    leave_review()
+  }
+
+  fn say_yes(given: Yes) {
+    shown = Ticked.of(@ticked.filter_map(choice => @ticks.get(choice.id)?.question)) else return
+
+    // allow(unchecked-edit): these are the passages as they were ticked, which no refresh changes.
+    @saved = await Server.several.say_yes(Seen.of(shown), given) catch e {
+      if e.kind is not :invalid { fail with_what_was_saved(e) }
+      @reply = none
+      @refusals = [Problem { field: e.field, message: e.message }] + (e.others else [])
+      for refusal in @refusals {
+        if refusal.field is some(changed_id) { _ = @ticks.swap_remove(changed_id) }
+      }
+
+      // Going Back would scroll away from the refusals.
+      router.replace("/my-words/several/{way.name}")
+      return
+    }
+
     leave_review()
   }
 
   <title>{way.heading}</title>
   <main class="flow reading">
     <BackLink href="/my-words">"My words"</BackLink>
-    <h1>{way.heading}</h1>
+    <hgroup><h1>{way.heading}</h1></hgroup>
     if @saved is some(tally) {
       <Saved tally={tally}/>
     } else {
       <div class="stack" hidden={@is_reviewing}>
+        if not @refusals.is_empty() { <Refusals problems={@refusals}/> }
         <ChoiceList
           choices={@listed}
           ticks={edit @ticks}
           today={@words.today}
           on.skip={Window.focus("after-list")}
         />
-        <div id="after-list" tabindex="-1">
-          <form on.submit={begin_review()}>
-            <footer><button class="primary">"Review"</button></footer>
-          </form>
+        <div id="after-list" tabindex="-1" autofocus={@reply is not none and not @is_reviewing}>
+          match way {
+            :renew => <RenewalForm
+              today={@words.today}
+              on.review={await begin_review(:yes(:renewal(value.until)))}
+            />
+            :give => <TermsForm today={@words.today} on.review={await begin_review(:yes(:grant(value)))}/>
+            :refuse => <form on.submit={begin_review(:no)}><ReviewButton/></form>
+          }
         </div>
       </div>
-      if @is_reviewing {
-        <form class="card" on.submit={await save()}>
+      if @is_reviewing and @reply is some(reply) {
+        <form
+          class="card"
+          on.submit={if reply is :yes(given) { await say_yes(given) } else { await say_no() }}
+        >
           <h2 tabindex="-1" autofocus>
             "Before you save: {@ticked.size.with_noun("passage", "passages")}"
           </h2>
-          <ReviewList ticked={@ticked}/>
+          <ReviewList ticked={@ticked} reply={reply} today={@words.today}/>
           <footer>
             <button type="button" on.click={leave_review()}>"Go back"</button>
             <button class="primary">{way.save}</button>
@@ -64,6 +102,51 @@ view SeveralScreen(way: Way, review: Bool = false) at "/my-words/several/{way}" 
       }
     }
   </main>
+}
+
+fn with_what_was_saved(failure: CallError) -> CallError {
+  outcome = if failure.kind is :uncertain | :failed {
+    "Either all of them were saved, or none. “My words” will show which."
+  } else {
+    "None of them was saved."
+  }
+
+  CallError { ..failure, message: "{failure.message} {outcome}" }
+}
+
+data Renewal { until: Date }
+
+view RenewalForm(today: Date, on.review: Renewal) {
+  var draft = Draft<Renewal>.blank()
+
+  <form class="card" edits={edit @draft} key={1} on.submit={await on.review(form)}>
+    <EndDate until={edit @draft.until} today={today}/>
+    <p class="muted">"Each passage keeps its own months and note."</p>
+    <ReviewButton/>
+  </form>
+}
+
+view TermsForm(today: Date, on.review: Terms) {
+  var draft = Draft<Terms>.blank()
+
+  <form class="card" edits={edit @draft} key={1} on.submit={await on.review(form)}>
+    <EndDate until={edit @draft.until} today={today}/>
+    <MonthsAndNote terms={edit @draft}/>
+    <ReviewButton/>
+  </form>
+}
+
+view ReviewButton() { <footer><button class="primary">"Review"</button></footer> }
+
+view Refusals(problems: [Problem]) {
+  <div class="alert danger refusals" role="alert" tabindex="0" autofocus>
+    <div>
+      <strong>"Nothing was saved."</strong>
+      <ul>
+        for i, problem in problems key i { <li>{problem.message}</li> }
+      </ul>
+    </div>
+  </div>
 }
 
 view Saved(tally: Tally) {

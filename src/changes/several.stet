@@ -45,7 +45,10 @@ pub fn State.say_yes(edit self, edit tx: Tx, seen: Seen<Ticked>, yes: Yes) -> Ta
 fn State.fault_in(self, shown: Question, speaker_id: Str, yes: Yes, day: Date) -> CallError? {
   (id, title) = (shown.passage_id, shown.title)
   if not @is_heard(id, speaker_id) or @question(id, speaker_id) != shown {
-    return calls.invalid("“{title}” has changed since you ticked it.", field: id)
+    return calls.invalid(
+      "“{title}” has changed since you ticked it, and is now unticked.",
+      field: id,
+    )
   }
 
   match yes.effect_on(shown.answer, day) {

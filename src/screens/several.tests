@@ -1,12 +1,15 @@
 // Answering for several passages, through the page. Each scene with `elder` is on April 1, 2027.
 import test_tabs { BrowserTab, css }
-import server/scenarios { set_disk_fault, wait }
+import server/scenarios { checkpoint, last_as_reply, set_disk_fault, wait }
+import ../../share/permission { Answer, terms, winter }
+import ../account { signed_in }
 import ../lessons { planned }
 import ../main { play }
 import ../passages { Details, change_passage, details, listed }
+import ../people { invited }
 import ../permissions { allow }
 import ../several { answers_in, changes_since, renewal, saying_yes }
-import ./sample { Elder, elder }
+import ./sample { Elder, corn_terms, elder }
 
 with scenarios, test_tabs
 
@@ -22,6 +25,10 @@ fn press(tab: BrowserTab, labels: [Str]) {
   for label in labels { tab.click(label) }
 }
 
+fn press_keys(tab: BrowserTab, keys: [Str]) {
+  for key in keys { tab.press(key) }
+}
+
 fn titles(tab: BrowserTab) -> List<Text> { tab.texts(css(".tick")) }
 
 fn ticked_titles(tab: BrowserTab) -> List<Text> { titles(tab).filter(it => tab.is_checked(it)) }
@@ -32,7 +39,27 @@ fn review(tab: BrowserTab) -> List<Text> {
 
 fn outcome(tab: BrowserTab) -> List<Text> { tab.texts(css(".saved p")) }
 
+fn refusals(tab: BrowserTab) -> List<Text> { tab.texts(css(".refusals li")) }
+
+const end_date = "Last day that it may be used"
+
 // ## Choosing
+
+test "each way is offered only when some passage qualifies" {
+  play(() => {
+    (admin, (ada, ada_id)) = (signed_in("admin"), invited("Ada"))
+    expect ada.open_tab("/my-words").count(css(".several a")) == 0
+    fire = listed(admin, "Fire", [ada_id])
+    expect ada.open_tab("/my-words").texts(css(".several a"))
+      == ["Give permission for several", "Say no to several"]
+    allow(ada, fire, "2027-03-01")
+    wait(48h)
+    expect ada.open_tab("/my-words").texts(css(".several a"))
+      == ["Renew several", "Say no to several"]
+    ada.send(Server.permissions.withdraw(fire))
+    expect ada.open_tab("/my-words").count(css(".several a")) == 0
+  })
+}
 
 test "each row shows its passage and the speaker's own answer, and none is ticked at first" {
   play(() => {
@@ -89,6 +116,212 @@ test "no tick comes back by itself, since its passage may have changed" {
     }
 
     expect titles(tab).size == 6 and ticked_titles(tab).is_empty()
+  })
+}
+
+test "on a phone's screen, the keys alone get through a refusal to a renewal" {
+  play(() => {
+    scene = elder()
+    (tab, earlier) = (opened(scene, "Renew several"), answers_in(scene))
+    tab.resize(360, 640)
+    tab.focus("Search by title")
+    press_keys(tab, ["tab", "enter", "tab", "enter", "tab"])
+    expect tab.is_focused(end_date) and not tab.overflows_horizontally(css("html"))
+    tab.type(end_date, "2027-10-01")
+    tab.press("enter")
+    expect tab.is_focused(css("h2")) and not tab.overflows_horizontally(css("html"))
+    press_keys(tab, ["tab", "enter", "tab"])
+    expect tab.is_focused(end_date)
+
+    press_keys(tab, ["enter", "tab", "tab", "enter"])
+    expect tab.is_focused(css(".refusals"))
+    expect 0.0 < tab.bounding_box(css(".refusals")).y < 500.0
+    tab.press_in("Ramps", "space")
+    tab.press_in(end_date, "enter")
+    press_keys(tab, ["tab", "tab", "enter"])
+    expect tab.is_focused(css(".saved h2"))
+    expect changes_since(scene, earlier) == [("Corn", :granted(corn_terms("2027-10-01")))]
+  })
+}
+
+// ## Saying yes
+
+test "a renewal keeps each passage's months and note, and leaves a longer one alone" {
+  play(() => {
+    scene = elder()
+    first = planned(scene.tom, "2027-04-12", [scene.id("Corn")])
+    second = planned(scene.tom, "2028-01-10", [scene.id("Fire")])
+    (tab, earlier) = (opened(scene, "Renew several"), answers_in(scene))
+    expect titles(tab) == ["Ramps", "Corn", "Fire", "Beans"]
+    expect ticked_titles(tab).is_empty() and tab.value(end_date) == ""
+    tab.click("Tick all that are shown")
+    tab.type(end_date, "2028-03-31")
+    tab.click("Review")
+    expect review(tab) == [
+      "Ramps",
+      "You'll permit it March, through March 31, 2028.",
+      "Corn",
+      "You'll permit it every month, through March 31, 2028.",
+      "“Play it whole”",
+      "Fire",
+      "You'll permit it November to February, through March 31, 2028.",
+      "Beans",
+      "It will be left alone. You permit it every month, through December 31, 2030.",
+    ]
+    expect changes_since(scene, earlier).is_empty()
+
+    tab.click("Save my renewal")
+    expect outcome(tab) == ["3 passages were changed.", "1 passage was left alone."]
+    expect changes_since(scene, earlier) == [
+      ("Corn", :granted(corn_terms("2028-03-31"))),
+      ("Fire", :granted(terms("2028-03-31", winter))),
+      ("Ramps", :granted(terms("2028-03-31", [3]))),
+    ]
+    expect scene.tom.open_tab("/lessons/{first}").is_visible("Ready")
+    expect scene.tom.open_tab("/lessons/{second}").texts(css(".verdict > *"))
+      == ["Needs replacing", "Wil's permission only runs through December 31, 2027."]
+    tab.click("Go to my words")
+    expect not tab.received_text().contains("2027-12-31")
+  })
+}
+
+test "the review judges the lessons of a passage that's left alone by its own end date" {
+  play(() => {
+    scene = elder()
+    for day in ["2029-05-01", "2031-05-01"] {
+      _ = planned(scene.tom, day, [scene.id("Beans"), scene.id("Corn")])
+    }
+
+    tab = opened(scene, "Renew several")
+    press(tab, ["Beans", "Corn", "1 year", "Review"])
+    expect tab.texts(css(".review :is(h3, .dependent span)")) == [
+      "Corn",
+      "May 1, 2029: Stories, with Tom",
+      "May 1, 2031: Stories, with Tom",
+      "Beans",
+      "May 1, 2031: Stories, with Tom",
+    ]
+  })
+}
+
+test "a renewal is refused if its date has passed, or none of a passage's months comes by then" {
+  play(() => {
+    scene = elder()
+    (tab, earlier) = (opened(scene, "Renew several"), answers_in(scene))
+    press(tab, ["Ramps", "Corn"])
+    tab.type(end_date, "2027-03-31")
+    tab.click("Review")
+    expect tab.is_visible("That day has passed. Choose today or a later day.")
+
+    tab.type(end_date, "2027-10-01")
+    tab.click("Review")
+    expect review(tab)[1]
+      == "None of its months comes by that day, so nothing can be saved with it."
+    tab.click("Save my renewal")
+    expect refusals(tab)
+      == ["Your permission for “Ramps” would end before any of its months comes."]
+    expect ticked_titles(tab) == ["Ramps", "Corn"] and changes_since(scene, earlier).is_empty()
+
+    press(tab, ["Ramps", "Review", "Save my renewal"])
+    expect changes_since(scene, earlier) == [("Corn", :granted(corn_terms("2027-10-01")))]
+  })
+}
+
+type Meanwhile = no_for_fire | fire_described | no_for_beans
+
+test "a renewal is refused if a ticked passage has changed, and the rest of the form is kept" {
+  set_time_limit(5m)
+  (meanwhile, is_on_its_way) =
+    (each(Meanwhile.no_for_fire, :fire_described, :no_for_beans), each(true, false))
+  play(() => {
+    scene = elder()
+    tab = opened(scene, "Renew several")
+    press(tab, ["Corn", "Fire", "1 year", "Review"])
+    if is_on_its_way {
+      tab.set_network(:late_request(10s))
+      tab.click("Save my renewal")
+    }
+
+    if meanwhile is :fire_described {
+      fire = Details { ..details("Fire", [scene.ada_id, scene.wil_id]), about: "Told in 1974." }
+      change_passage(scene.admin, scene.id("Fire"), fire)
+    } else {
+      id = scene.id(if meanwhile is :no_for_fire { "Fire" } else { "Beans" })
+      scene.admin.send(Server.passages.withdraw_for(id, scene.ada_id))
+    }
+
+    earlier = answers_in(scene)
+    wait(45s)
+    tab.set_network(:ok)
+    if not is_on_its_way {
+      expect tab.has_text(css(".review li", showing: "Fire"), "It has changed")
+        == (meanwhile is not :no_for_beans)
+      tab.click("Save my renewal")
+    }
+
+    if meanwhile is :no_for_beans {
+      expect outcome(tab) == ["2 passages were changed."]
+      return
+    }
+
+    expect refusals(tab) == ["“Fire” has changed since you ticked it, and is now unticked."]
+    expect ticked_titles(tab) == ["Corn"] and tab.value(end_date) == "2028-04-01"
+    expect changes_since(scene, earlier).is_empty()
+    wait(1s)
+    press(tab, ["Review", "Save my renewal"])
+    expect changes_since(scene, earlier) == [("Corn", :granted(corn_terms("2028-04-01")))]
+  })
+}
+
+test "permission is given for those that were ticked, and the teacher gets one mail" {
+  play(() => {
+    scene = elder()
+    _ = planned(scene.tom, "2027-05-03", [scene.id("Cane")])
+    _ = planned(scene.tom, "2027-06-07", [scene.id("Hymn")])
+    tab = opened(scene, "Give permission for several")
+    expect titles(tab) == ["Cane", "Hymn"]
+    expect tab.value(end_date) == "" and not tab.is_checked("January")
+    tab.click("Tick all that are shown")
+    _ = listed(scene.admin, "Pottery", [scene.ada_id])
+    wait(5s)
+    (earlier, since) = (answers_in(scene), checkpoint())
+    tab.type(end_date, "2028-02-29")
+    tab.click("Review")
+    expect tab.is_visible("Choose at least one month.")
+    press(tab, ["November to February", "Review"])
+    expect review(tab) == [
+      "Cane",
+      "You'll permit it November to February, through February 29, 2028.",
+      "May 3, 2027: Stories, with Tom",
+      "Hymn",
+      "You'll permit it November to February, through February 29, 2028.",
+      "Jun 7, 2027: Stories, with Tom",
+    ]
+
+    tab.click("I give permission")
+    expect outcome(tab) == ["2 passages were changed."]
+    given = Answer.granted(terms("2028-02-29", winter))
+    expect changes_since(scene, earlier) == [("Cane", given), ("Hymn", given)]
+    wait(5m)
+    mail = since.outgoing_calls("MAIL tom@example.com")
+    expect mail.size == 1
+    expect last_as_reply(mail).body.lines().filter(it => it.starts_with("- "))
+      == ["- May 3, 2027", "- June 7, 2027"]
+  })
+}
+
+test "if there's no room for a renewal, the screen says that none was saved" {
+  play(() => {
+    scene = elder()
+    (tab, earlier) = (opened(scene, "Renew several"), answers_in(scene))
+    press(tab, ["Corn", "Fire", "1 year", "Review"])
+    set_disk_fault(:full)
+    tab.click("Save my renewal")
+    wait(45s)
+    set_disk_fault(:ok)
+    wait(2m)
+    expect tab.has_text(css("form"), "None of them was saved.") and outcome(tab).is_empty()
+    expect changes_since(scene, earlier).is_empty()
   })
 }
 
