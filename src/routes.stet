@@ -29,7 +29,9 @@ pub fn add(edit router: backend.Router) {
   people.add_routes(edit router)
   permissions.add_routes(edit router)
   reset.add_routes(edit router)
-  several.add_routes(edit router)
+
+  // A yes sends back each passage as it was ticked. This holds 1,000 of the longest.
+  router.with(http.Options { max_body: 20_000_000 }, group => several.add_routes(edit group))
   backend.add_sign_out(edit router, database)
   router.background(() => account_mail.send_links(database))
   mailing.add_jobs(edit router)

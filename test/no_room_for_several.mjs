@@ -18,7 +18,8 @@ await run(async admin => {
   await fill(tom)
   assert.deepEqual(await call(eva.cookie, "several/say_no", { ids: ticked }), { changed: 60, left_alone: 0, skipped: 0 })
   assert.deepEqual(await answersOf(eva, hers, tom), [...Array(60).fill("withdrawn"), ...Array(10).fill("granted")])
-  assert.deepEqual(await questions(eva, kept), seen)
+  const { passages } = await call(eva.cookie, "permissions/mine")
+  assert.deepEqual(passages.slice(60).map(it => it.question), seen)
 
   const { status } = await post(eva.cookie, "several/say_yes", { seen, yes: { renewal: "9999-12-31" } })
   assert([200, 507].includes(status))

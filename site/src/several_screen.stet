@@ -46,7 +46,7 @@ view SeveralScreen(way: Way, review: Bool = false) at "/my-words/several/{way}" 
     @saved = await Server.several.say_yes(Seen.of(shown), given) catch e {
       if e.kind is not :invalid { fail with_what_was_saved(e) }
       @reply = none
-      @refusals = [Problem { field: e.field, message: e.message }] + (e.others else [])
+      @refusals = problems_in(e)
       for refusal in @refusals {
         if refusal.field is some(changed_id) { _ = @ticks.swap_remove(changed_id) }
       }
@@ -80,7 +80,10 @@ view SeveralScreen(way: Way, review: Bool = false) at "/my-words/several/{way}" 
               today={@words.today}
               on.review={await begin_review(:yes(:renewal(value.until)))}
             />
-            :give => <TermsForm today={@words.today} on.review={await begin_review(:yes(:grant(value)))}/>
+            :give => <TermsForm
+              today={@words.today}
+              on.review={await begin_review(:yes(:grant(value)))}
+            />
             :refuse => <form on.submit={begin_review(:no)}><ReviewButton/></form>
           }
         </div>
@@ -102,6 +105,14 @@ view SeveralScreen(way: Way, review: Bool = false) at "/my-words/several/{way}" 
       }
     }
   </main>
+}
+
+fn problems_in(refusal: CallError) -> List<Problem> {
+  if refusal.status == 413 {
+    return [Problem { field: none, message: "That's too much for one save. Tick fewer passages, and try again." }]
+  }
+
+  [Problem { field: refusal.field, message: refusal.message }] + (refusal.others else [])
 }
 
 fn with_what_was_saved(failure: CallError) -> CallError {

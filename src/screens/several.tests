@@ -3,12 +3,14 @@ import test_tabs { BrowserTab, css }
 import server/scenarios { checkpoint, last_as_reply, set_disk_fault, wait }
 import ../../share/permission { Answer, terms, winter }
 import ../account { signed_in }
+import ../history
 import ../lessons { planned }
 import ../main { play }
 import ../passages { Details, change_passage, details, listed }
 import ../people { invited }
 import ../permissions { allow }
-import ../several { answers_in, changes_since, renewal, saying_yes }
+import ../several { answers_in, changes_since, renewal, saying_yes, seeing }
+import ../state { Title }
 import ./sample { Elder, corn_terms, elder }
 
 with scenarios, test_tabs
@@ -412,5 +414,70 @@ test "if there's no room for a no, the screen says that permissions still stand"
     tab.click("Don't use them")
     expect outcome(tab) == ["2 passages were changed."]
     expect not tab.has_text(css("body"), "still stand")
+  })
+}
+
+// ## At full size
+
+test "a thousand passages are searched, reviewed and renewed, once though the reply is lost" {
+  set_time_limit(5m)
+  play(() => {
+    (admin, (eva, eva_id)) = (signed_in("admin"), invited("Eva"))
+    names = List.filled_by(
+      1_000,
+      i => "{if i % 100 == 99 { "The river" } else { "Story" }} {i.zero_pad(3)}",
+    )
+    ids = names.map(name => admin.send(Server.passages.add(Details {
+      ..details(Title.of(name) else never, [eva_id]),
+      about: "Ꭰ".repeat(200),
+    })))
+
+    waiting = eva.send(Server.permissions.mine()).passages.map(it => copy it.question)
+    _ = eva.send(Server.several.say_yes(seeing(waiting), :grant(terms("2027-04-10"))))
+
+    tab = eva.open_tab("/my-words/several/renew")
+    tab.type("Search by title", "river")
+    tab.click("Tick all that are shown")
+    tab.type("Search by title", "")
+    tab.type(end_date, "2027-12-31")
+    tab.click("Review")
+    expect tab.texts(css(".review h3")) == names.filter(name => name.contains("river"))
+
+    // Only the rows in view are drawn, and the Tab key has to get past those.
+    tab.click("Go back")
+    tab.focus("Story 000")
+    for _ in 0..40 { tab.press("tab") }
+    expect tab.is_focused("Story 040")
+
+    press(tab, ["Tick all that are shown", "Review"])
+    expect tab.count(css(".review h3")) == 1_000
+    tab.set_network(:lost_reply(1))
+    tab.click("Save my renewal")
+    wait(15s)
+    expect outcome(tab) == ["1,000 passages were changed."]
+    tab.close()
+    renewed = Answer.granted(terms("2027-12-31"))
+    for id in ids {
+      events = eva.send(Server.history.of_passage(id)).map(it => copy it.event)
+      expect events == [:answered(renewed), :answered(:granted(terms("2027-04-10"))), :listed]
+    }
+  })
+}
+
+// A control character takes six bytes in JSON, and it still takes well over a thousand passages.
+test "a yes that's too large saves nothing, and the screen says so" {
+  set_time_limit(5m)
+  play(() => {
+    (admin, (eva, eva_id)) = (signed_in("admin"), invited("Eva"))
+    for i in 0..1_700 {
+      plain = details("Story {i}", [eva_id])
+      _ = admin.send(Server.passages.add(Details { ..plain, about: "\u{1}".repeat(2_000) }))
+    }
+
+    tab = eva.open_tab("/my-words/several/give")
+    press(tab, ["Tick all that are shown", "1 year", "All year", "Review", "I give permission"])
+    expect refusals(tab) == ["That's too much for one save. Tick fewer passages, and try again."]
+    expect tab.is_visible("1,700 of 1,700 ticked")
+    expect eva.send(Server.permissions.mine()).passages.all(it => it.question.answer is :silent)
   })
 }

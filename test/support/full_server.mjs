@@ -1,4 +1,4 @@
-// What the no_room scripts share. Importing it starts the built server, with 128 MB.
+// What the scripts share.
 import assert from "node:assert/strict"
 import { spawn } from "node:child_process"
 import { randomUUID } from "node:crypto"
@@ -7,9 +7,7 @@ import { setTimeout as sleep } from "node:timers/promises"
 const { PROGRAM, URL } = process.env
 const password = "a-password"
 const settings = { ADMIN_EMAIL: "admin@example.com", ADMIN_PASSWORD: password, SMTP: "log" }
-const server = spawn(PROGRAM, { env: { ...process.env, ...settings, STET_MEMORY: "128M" }, timeout: 300_000 })
 let log = ""
-for (const stream of [server.stdout, server.stderr]) stream.on("data", text => (log += text))
 
 async function logged(pattern) {
   for (let tries = 0; tries < 600; tries++) {
@@ -94,8 +92,10 @@ export async function answersOf(speaker, ids, teacher) {
   return answers
 }
 
-// Runs a check as the first coordinator, and then stops the server.
-export async function run(check) {
+// Starts the built server, runs a check as the first coordinator, and then stops it.
+export async function run(check, memory = "128M") {
+  const server = spawn(PROGRAM, { env: { ...process.env, ...settings, STET_MEMORY: memory }, timeout: 300_000 })
+  for (const stream of [server.stdout, server.stderr]) stream.on("data", text => (log += text))
   try {
     await logged(/^ready /m)
     await check(await signIn("admin@example.com"))
