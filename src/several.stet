@@ -19,6 +19,24 @@ export mutation say_yes(
   seen: Seen<Ticked>,
   yes: Yes,
 ) -> Tally {
+  // These are the harms: an answer that wasn't ticked, a no that's undone, or terms that drift.
+  claim db.only_answered(old db, tx.user_id, seen.value.map(shown => shown.passage_id))
+  claim every id: Text, someone: Text {
+    if (old db).saved_answer(id, someone) is :withdrawn | :not_me {
+      db.saved_answer(id, someone) == (old db).saved_answer(id, someone)
+    }
+  }
+
+  claim if yes is :renewal(_) {
+    every id: Text, someone: Text {
+      match ((old db).saved_answer(id, someone), db.saved_answer(id, someone)) {
+        (:granted(was), :granted(now)) =>
+          now.until >= was.until and now.months == was.months and now.note == was.note
+        (was, now) => now == was
+      }
+    }
+  }
+
   db.say_yes(edit tx, seen, yes)
 }
 

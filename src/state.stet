@@ -19,7 +19,7 @@ import server/members
 import server/private_rows { Private }
 import server/saved_state { Tx }
 import server/store
-import ../share/permission { Answer, Voice, Voices }
+import ../share/permission { Answer, Terms, Voice, Voices }
 import ../share/wording
 import ../share/one_yes { Yes }
 import ./lessons

@@ -109,7 +109,12 @@ view SeveralScreen(way: Way, review: Bool = false) at "/my-words/several/{way}" 
 
 fn problems_in(refusal: CallError) -> List<Problem> {
   if refusal.status == 413 {
-    return [Problem { field: none, message: "That's too much for one save. Tick fewer passages, and try again." }]
+    return [
+      Problem {
+        field: none,
+        message: "That's too much for one save. Tick fewer passages, and try again.",
+      },
+    ]
   }
 
   [Problem { field: refusal.field, message: refusal.message }] + (refusal.others else [])

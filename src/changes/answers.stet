@@ -224,6 +224,13 @@ fn State.put_answer(edit self, edit tx: Tx, passage_id: Str, speaker_id: Str, an
     key.0 == passage_id and key.1 == speaker_id and decision.answer == answer
   }
 
+  spec revision = (old @decisions).row((passage_id, speaker_id))?.revision else 0
+  claim @decisions.row((passage_id, speaker_id)) is some(saved)
+    and saved.answer == answer
+    and saved.revision > revision
+  claim @decisions.differs_only_at(old @decisions, (passage_id, speaker_id))
+  claim @is_recorded_since(old self, tx.user_id, tx.now)
+
   previous = @decision(passage_id, speaker_id)
   @decisions.put((passage_id, speaker_id), Decision { answer, revision: previous.revision + 1 })
   @record(edit tx, passage_id, speaker_id, :answered(answer))

@@ -17,22 +17,51 @@ pub fn Tally.add(edit self, more: Tally) {
 
 // Saves a yes from whoever is making this change, for all of these passages or for none.
 pub fn State.say_yes(edit self, edit tx: Tx, seen: Seen<Ticked>, yes: Yes) -> Tally {
+  claim succeeds == (old self).accepts(seen.value, tx.user_id, yes, today(tx.now))
+  claim if fails { identical(self, old self) }
+  claim if succeeds {
+    every shown in seen.value {
+      @saved_answer(shown.passage_id, tx.user_id) == answer_after(shown.answer, yes)
+    }
+  }
+
+  claim @only_answered(old self, tx.user_id, seen.value.map(shown => shown.passage_id))
+  claim @is_recorded_since(old self, tx.user_id, tx.now)
+
   (ticked, day) = (seen.value, today(tx.now))
   permission.check_not_passed(yes.until(), day)
   if Set.of(ticked.map(shown => shown.passage_id)).size < ticked.size {
     fail calls.invalid("List each passage once.")
   }
 
-  faults = ticked.filter_map(shown => @fault_in(shown, tx.user_id, yes, day))
+  var faults = List<CallError>()
+  for done, shown in ticked {
+    invariant faults.is_empty() == every i in 0..done {
+      @is_up_to_date(ticked[i], tx.user_id) and can_take(ticked[i].answer, yes, day)
+    }
+
+    if @fault_in(shown, tx.user_id, yes, day) is some(fault) { faults.push(fault) }
+  }
+
   if not faults.is_empty() { fail calls.invalid_fields(faults) }
 
   // That has named any that changed, but this is the check that main.stet's claim goes by.
   seen.check_unchanged(ticked.map(shown => @question(shown.passage_id, tx.user_id)))
 
   var changed = 0
-  for shown in ticked {
+  for done, shown in ticked {
+    invariant every i in 0..done {
+      @saved_answer(ticked[i].passage_id, tx.user_id) == answer_after(ticked[i].answer, yes)
+    }
+
+    invariant every i in done..ticked.size { @is_up_to_date(ticked[i], tx.user_id) }
+    invariant @only_answered(old self, tx.user_id, ticked.map(it => it.passage_id))
+    invariant @is_recorded_since(old self, tx.user_id, tx.now)
+
     if yes.effect_on(shown.answer, day) is :saves(terms) {
+      spec previous = self
       @put_answer(edit tx, shown.passage_id, copy tx.user_id, :granted(terms))
+      proof records_add_up(old self, previous, self, tx.user_id, tx.now)
       changed += 1
     }
   }
@@ -40,9 +69,47 @@ pub fn State.say_yes(edit self, edit tx: Tx, seen: Seen<Ticked>, yes: Yes) -> Ta
   Tally { changed, left_alone: ticked.size - changed }
 }
 
+// These three say again what share/one_yes.stet does, so that a mistake there would be noticed.
+spec fn State.accepts(self, ticked: [Question], speaker_id: Str, yes: Yes, day: Date) -> Bool {
+  yes.until() >= day
+    and (every i in 0..ticked.size {
+      every j in 0..i { ticked[i].passage_id != ticked[j].passage_id }
+    })
+    and every shown in ticked {
+      @is_up_to_date(shown, speaker_id) and can_take(shown.answer, yes, day)
+    }
+}
+
+spec fn can_take(answer: Answer, yes: Yes, day: Date) -> Bool {
+  match yes {
+    :grant(terms) => answer is :silent and terms.cover_a_day(day)
+    :renewal(until) => answer is :granted(terms)
+      and (terms.until >= until or Terms { ..terms, until }.cover_a_day(day))
+  }
+}
+
+spec fn answer_after(answer: Answer, yes: Yes) -> Answer {
+  match (yes, answer) {
+    (:grant(terms), _) => :granted(terms)
+    (:renewal(until), :granted(terms)) if terms.until < until => :granted(Terms { ..terms, until })
+    else => answer
+  }
+}
+
+// Whether no answer has been touched but this speaker's, to these passages.
+pub spec fn State.only_answered(self, earlier: State, speaker_id: Str, ids: [Text]) -> Bool {
+  every id: Text, someone: Text {
+    @decisions.row((id, someone)) == earlier.decisions.row((id, someone))
+      or (someone == speaker_id and ids.has(id))
+  }
+}
+
 // Why a passage keeps a yes from being saved. If it has changed, the refusal's field is its id, for
 // the page to untick. It goes by the title that was sent, since the caller may not see today's.
 fn State.fault_in(self, shown: Question, speaker_id: Str, yes: Yes, day: Date) -> CallError? {
+  claim succeeds
+    and (result is none) == (@is_up_to_date(shown, speaker_id) and can_take(shown.answer, yes, day))
+
   (id, title) = (shown.passage_id, shown.title)
   if not @is_heard(id, speaker_id) or @question(id, speaker_id) != shown {
     return calls.invalid(
@@ -61,13 +128,36 @@ fn State.fault_in(self, shown: Question, speaker_id: Str, yes: Yes, day: Date) -
 
 // Withdraws from each of these passages, for whoever is making this change.
 pub fn State.say_no(edit self, edit tx: Tx, passage_ids: [Text]) -> Tally fails nothing {
+  claim every id in passage_ids { @has_taken_no(old self, id, tx.user_id) }
+  claim @only_answered(old self, tx.user_id, passage_ids)
+  claim @only_withdrew(old self, tx.user_id)
+  claim @is_recorded_since(old self, tx.user_id, tx.now)
+
   speaker_id = copy tx.user_id
   var done = Set<Text>(), changed = 0
-  for id in passage_ids {
+  for at, id in passage_ids {
+    invariant every it: Text { done.has(it) == passage_ids[..at].has(it) }
+    invariant every it: Text {
+      decision = @decisions.row((it, speaker_id))
+      if done.has(it) and @lists_speaker(it, speaker_id) {
+        decision is some(saved)
+          and saved.answer is :withdrawn
+          and saved.revision > ((old @decisions).row((it, speaker_id))?.revision else 0)
+      } else {
+        decision == (old @decisions).row((it, speaker_id))
+      }
+    }
+
+    invariant @only_answered(old self, speaker_id, passage_ids)
+    invariant @only_withdrew(old self, speaker_id)
+    invariant @is_recorded_since(old self, tx.user_id, tx.now)
+
     if done.has(id) { continue }
     done.add(id)
     if @is_heard(id, speaker_id) {
+      spec previous = self
       @put_withdrawal(edit tx, id, speaker_id)
+      proof records_add_up(old self, previous, self, tx.user_id, tx.now)
       changed += 1
     }
   }
@@ -78,6 +168,9 @@ pub fn State.say_no(edit self, edit tx: Tx, passage_ids: [Text]) -> Tally fails 
 // Does one passage's share of that on a full server, which has no room to repeat a no in the
 // history. Counting one takes a single row, however often that's done.
 pub fn State.say_no_when_full(edit self, edit tx: Tx, passage_id: Str) -> Tally fails nothing {
+  claim @has_taken_no(old self, passage_id, tx.user_id)
+  claim @decisions.differs_only_at(old @decisions, (passage_id, tx.user_id))
+
   speaker_id = copy tx.user_id
   if not @is_heard(passage_id, speaker_id) { return Tally { skipped: 1 } }
   if @decision(passage_id, speaker_id).answer is :withdrawn {
@@ -88,6 +181,14 @@ pub fn State.say_no_when_full(edit self, edit tx: Tx, passage_id: Str) -> Tally 
 
   @put_withdrawal(edit tx, passage_id, speaker_id)
   Tally { changed: 1 }
+}
+
+// Whether their answer is now no, if they're listed, and a yes that's on its way will be refused.
+spec fn State.has_taken_no(self, earlier: State, passage_id: Str, speaker_id: Str) -> Bool {
+  if @lists_speaker(passage_id, speaker_id) {
+    @saved_answer(passage_id, speaker_id) is :withdrawn
+      and @has_outdated(earlier, passage_id, speaker_id)
+  }
 }
 
 // Gives each once. Permissions come first, in case the room runs out.
