@@ -169,6 +169,7 @@ view Saved(tally: Tally) {
   <div class="card stack saved">
     <h2 tabindex="-1" autofocus>"Wado. Your answer is saved."</h2>
     <p>"{passages_were(tally.changed)} changed."</p>
+    if tally.left_alone + tally.skipped == 0 { <p>"None was left alone or skipped."</p> }
     if tally.left_alone > 0 { <p>"{passages_were(tally.left_alone)} left alone."</p> }
     if tally.skipped > 0 {
       <p>"{passages_were(tally.skipped)} skipped, since you're no longer listed as heard there."</p>

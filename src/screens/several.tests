@@ -262,7 +262,7 @@ test "a renewal is refused if a ticked passage has changed, and the rest of the 
     }
 
     if meanwhile is :no_for_beans {
-      expect outcome(tab) == ["2 passages were changed."]
+      expect outcome(tab) == ["2 passages were changed.", "None was left alone or skipped."]
       return
     }
 
@@ -301,7 +301,7 @@ test "permission is given for those that were ticked, and the teacher gets one m
     ]
 
     tab.click("I give permission")
-    expect outcome(tab) == ["2 passages were changed."]
+    expect outcome(tab) == ["2 passages were changed.", "None was left alone or skipped."]
     given = Answer.granted(terms("2028-02-29", winter))
     expect changes_since(scene, earlier) == [("Cane", given), ("Hymn", given)]
     wait(5m)
@@ -391,7 +391,7 @@ test "a no for several is saved once if its reply is lost, and is still counted"
     tab.set_network(:lost_reply(1))
     tab.click("Don't use them")
     wait(45s)
-    expect outcome(tab) == ["2 passages were changed."]
+    expect outcome(tab) == ["2 passages were changed.", "None was left alone or skipped."]
     expect changes_since(scene, earlier) == [("Cane", :withdrawn), ("Corn", :withdrawn)]
   })
 }
@@ -412,7 +412,7 @@ test "if there's no room for a no, the screen says that permissions still stand"
     set_disk_fault(:ok)
     wait(1m)
     tab.click("Don't use them")
-    expect outcome(tab) == ["2 passages were changed."]
+    expect outcome(tab) == ["2 passages were changed.", "None was left alone or skipped."]
     expect not tab.has_text(css("body"), "still stand")
   })
 }
@@ -454,7 +454,7 @@ test "a thousand passages are searched, reviewed and renewed, once though the re
     tab.set_network(:lost_reply(1))
     tab.click("Save my renewal")
     wait(15s)
-    expect outcome(tab) == ["1,000 passages were changed."]
+    expect outcome(tab) == ["1,000 passages were changed.", "None was left alone or skipped."]
     tab.close()
     renewed = Answer.granted(terms("2027-12-31"))
     for id in ids {
