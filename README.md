@@ -2,17 +2,19 @@
 
 A Cherokee language program's register of recordings, which are themselves kept elsewhere.
 
-- **Speakers** grant, renew or withdraw permission for each passage that they're heard in, choosing an end date and the months of the year. They see their coming renewals, and the lessons that depend on them.
+- **Speakers** grant, renew or withdraw permission for each passage that they're heard in, choosing an end date and the months of the year. They can answer for one passage, or tick several and answer once. They see their coming renewals, and the lessons that depend on them.
 - **Teachers** list the passages in their dated lessons, and see which need replacing. They're mailed when a withdrawal affects one.
 - **A coordinator** lists the passages, notes who is heard in each, and invites everyone.
 
 NOTES.md has the rules in full.
 
+One save handles 1,000 passages, even with the longest titles, descriptions and notes. A yes sends those texts back, and may be up to 20 MB, which is at least 1,200 passages. Beyond that nothing is saved, and the screen asks for fewer. That size needs a server with 256 MB. One with 128 MB was tried with 1,000 of the longest in the syllabary.
+
 ## Starting it
 
     ADMIN_EMAIL=you@example.com ADMIN_PASSWORD=… stet run --watch
 
-Open http://127.0.0.1:8081, and sign in with those as the first coordinator. Invite people from People. Their mail is printed in the terminal, so open each link in a private window to try the app as them. With no settings the server still starts, but nobody can sign in. `stet run --watch` and `stet test` need Node 22.15 or later, and one test needs Chromium.
+Open http://127.0.0.1:8081, and sign in with those as the first coordinator. Invite people from People. Their mail is printed in the terminal, so open each link in a private window to try the app as them. With no settings the server still starts, but nobody can sign in. `stet run --watch` and `stet test` need Node 22.15 or later, and some tests need Chromium.
 
 ## What's proved, and what's only tested
 
@@ -39,6 +41,9 @@ These aren't rules of the store, so they rest on the proof alone:
 - A no that a coordinator writes down becomes that speaker's answer, whatever it was, and repeating it adds no history.
 - After each of those, no screen from before it is up to date for those passages, even if there was no permission to end. So a grant that was on its way is refused.
 - A grant is accepted exactly when its screen is up to date and its terms pass the test of covering a day from today on, and it saves those terms. That test itself is only tested.
+- A yes for several is accepted exactly when its date hasn't passed, no passage is there twice, and each is up to date, is of the right kind, and either is left alone or passes that same test. Every ticked passage then has its new terms, and otherwise nothing changes. It never replaces a no or "This isn't my voice", and a renewal changes nothing but end dates, and only to later ones.
+- A no for several, as one transaction, is always accepted. It makes the answer no for each ticked passage that the speaker is listed in, and makes every earlier screen of those old. The same is proved of each passage that a full server saves by itself. That the full server goes through them all is only tested.
+- Neither touches anyone else's answer, or a passage that wasn't sent. That the page sends just the ticked ones, that no other passage gets a history entry, and the counts that it's told are only tested.
 - The passage queries, and those for one lesson and for the coming lessons, send every speaker of each passage with their saved answer. A lesson comes with its saved day and all of its passages. From those voices, `obstacles` finds a passage usable on a day exactly when everyone has granted a permission that covers that month and hasn't ended. It's never given an empty list, even by the page. That each screen asks it about the right day, and draws its answer, is only tested.
 - The check that a lesson gets before it's saved passes exactly when its day hasn't passed, and its passages exist, aren't repeated and aren't refused.
 - A teacher's lists have only their own lessons, and asking for someone else's gets just the reply that a missing one would. That the lists leave nothing out is only tested.
@@ -51,9 +56,10 @@ They trust Stet's store, and its accounts to say who is calling and with what ro
 A passage has a speaker.
 
 ### Only tested
-- The whole server agrees with a plain model of the rules on generated steps, which include old screens, restarts and passing days, and on every pair of things that can be done about one speaker (src/model.tests). Five races are run in several orders.
+- The whole server agrees with a plain model of the rules on generated steps, which include old screens, restarts and passing days, and on every pair of things that can be done about one speaker (src/model.tests). Seven races are run in several orders.
 - An invitation never changes the role of someone who is already in the program.
 - When the server's memory is full, a single withdrawal still gets through, and so does one press of "Withdraw everything" or "Close the account", which was tried with 2,500 permissions (test/no_room*.mjs). Those two then save a passage at a time (src/short_of_room.stet), so one that's cut short leaves some standing, and the account open. A full disk was only simulated, where it refuses everything and the screen says that permissions still stand.
+- So does a no for several, which was tried with 60 and with 1,000 passages (test/no_room_for_several.mjs). If its reply is then lost, the repeat counts those passages as left alone. A full server may have no room to draw a long "My words" when its address is opened directly. Its error page links to the home page, which does lead there.
 - No route tells a teacher about another's lessons or a speaker's changes of mind, tells a speaker about a teacher's notes or another's answer, or tells either someone's email address (src/access.tests). A teacher who is heard in a passage does see, as any speaker does, which lessons list it.
 - Mail goes to the right people at the right times, and no kind of mail names a speaker or a passage.
 - Everything that the screens show, including their confirmations and their turning to the new day at midnight.
@@ -61,9 +67,9 @@ A passage has a speaker.
 The app can't stop someone from playing a recording, and it trusts coordinators to say truly who is heard and to invite each speaker at their own address. Any coordinator can demote another, or close their account.
 
 ## Finding your way
-Start with share/permission.stet, which says what an answer means on a day. src/state.stet has the saved data, src/rules.stet the rules, src/access.stet who may see what, and src/changes/ the edits. The claims about the whole program are in src/main.stet, and the proofs that nothing hidden leaks are in src/privacy.stet. The screens are in site/src/, and their tests in src/screens/.
+Start with share/permission.stet, which says what an answer means on a day, and share/one_yes.stet, which says what a yes for several does to each passage. src/state.stet has the saved data, src/rules.stet the rules, src/access.stet who may see what, and src/changes/ the edits. The claims about the whole program are in src/main.stet, and the proofs that nothing hidden leaks are in src/privacy.stet. The screens are in site/src/, and their tests in src/screens/.
 
-The page uses Stet's data table, sortable list, combobox, dialogs, menus, tabs, toasts and avatars. The strip of twelve months is drawn by hand, since it's a picture and not a table to sort. Coming lessons and a speaker's passages are cards, since each holds a list of its own. Tooltips were left out, because nothing that a speaker needs should depend on hovering.
+The page uses Stet's data table, sortable list, combobox, dialogs, menus, tabs, toasts and avatars. The strip of twelve months is drawn by hand, since it's a picture and not a table to sort. Coming lessons, a speaker's passages and the review of several aren't tables, since each item holds a list of its own. The list for ticking is a data table, but has its own checkboxes, since the table's selection only counts rows that are still listed, and a tick has to last through a search or a change to its passage. MultiSelect was left for that, since it hides its rows in a popup and would make a chip of every tick. Tooltips were left out, because nothing that a speaker needs should depend on hovering.
 
 ## Putting it online
 Stet's pages are experimental. Run `stet accept` whenever the saved types change.
