@@ -1,14 +1,15 @@
 // Answers for several passages, sent straight to the server. screens/several.tests has the page.
 import calls { CallError, ExportCall }
 import tasks
-import server/scenarios { kill, start }
+import server/scenarios { TestClient, kill, start }
 import ../share/permission { Answer, date, terms, winter }
+import ./account { signed_in }
 import ./history
 import ./main { play }
 import ./passages { change_passage, details }
-import ./people { invited }
+import ./people { id_of, invited }
 import ./permissions { Question, granting, question_for }
-import ./screens/sample { Elder, corn_terms, elder }
+import ./screens/sample { Elder, Program, corn_terms, elder, program }
 
 with scenarios
 
@@ -24,6 +25,10 @@ pub fn seeing(ticked: List<Question>) -> Seen<Ticked> {
 pub fn saying_yes(scene: Elder, titles: [Str], yes: Yes) -> ExportCall<Tally> {
   ticked = titles.map(title => question_for(scene.ada, scene.id(title)))
   Server.several.say_yes(seeing(ticked), yes)
+}
+
+fn renewing(speaker: TestClient, ids: [Text]) -> ExportCall<Tally> {
+  Server.several.say_yes(seeing(ids.map(id => question_for(speaker, id))), renewal("2031-12-31"))
 }
 
 pub fn saying_no(ids: List<Text>) -> ExportCall<Tally> {
@@ -166,17 +171,17 @@ test "nothing that someone else sends changes an answer of Ada's" {
 
 test "if a renewal of several races with a no for one, the no holds, and the renewal is all or none" {
   play(() => {
-    scene = elder()
-    (fire, yes) = (scene.id("Fire"), saying_yes(scene, ["Corn", "Fire"], renewal("2028-03-31")))
+    (Program { ada, corn, beans, .. }, admin) = (program(), signed_in("admin"))
+    (yes, no) =
+      (renewing(ada, [corn, beans]), Server.passages.withdraw_for(beans, id_of(admin, "Ada")))
     statuses = simulate(only: [], () => tasks.map_index(2, i => {
-      if i == 0 { return scene.ada.post_call(yes).status() }
-      scene.admin.post_call(Server.passages.withdraw_for(fire, scene.ada_id)).status()
+      if i == 0 { ada.post_call(yes).status() } else { admin.post_call(no).status() }
     }))
 
-    until = if statuses[0] == 200 { "2028-03-31" } else { "2027-04-10" }
-    expect question_for(scene.ada, scene.id("Corn")).answer == :granted(corn_terms(until))
-    expect question_for(scene.ada, fire).answer == :withdrawn
-    expect question_for(scene.ada, fire).revision == if statuses[0] == 200 { 3 } else { 2 }
+    until = if statuses[0] == 200 { "2031-12-31" } else { "2027-04-10" }
+    expect question_for(ada, corn).answer == :granted(terms(until))
+    expect question_for(ada, beans).answer == :withdrawn
+    expect question_for(ada, beans).revision == if statuses[0] == 200 { 3 } else { 2 }
   })
 }
 
@@ -199,17 +204,13 @@ test "a no for several does what single ones would, whatever the answers have be
 
 test "if a yes and a no for several race, the no holds, and the yes is all or none" {
   play(() => {
-    scene = elder()
-    both = [
-      saying_yes(scene, ["Corn", "Beans"], renewal("2031-12-31")),
-      saying_no([scene.id("Cane"), scene.id("Corn")]),
-    ]
-    statuses =
-      simulate(only: [], () => tasks.map_index(2, i => scene.ada.post_call(both[i]).status()))
-    [cane, corn, beans] =
-      ["Cane", "Corn", "Beans"].map(it => question_for(scene.ada, scene.id(it)).answer) else never
-    expect statuses[1] == 200 and cane == :withdrawn and corn == :withdrawn
-    expect beans == :granted(terms(if statuses[0] == 200 { "2031-12-31" } else { "2030-12-31" }))
+    Program { ada, corn, beans, fire, .. } = program()
+    both = [renewing(ada, [corn, beans]), saying_no([fire, corn])]
+    statuses = simulate(only: [], () => tasks.map_index(2, i => ada.post_call(both[i]).status()))
+    until = if statuses[0] == 200 { "2031-12-31" } else { "2030-12-31" }
+    expect statuses[1] == 200
+    expect [fire, corn, beans].map(id => question_for(ada, id).answer)
+      == [:withdrawn, :withdrawn, :granted(terms(until))]
   })
 }
 
