@@ -1,7 +1,7 @@
 # Notes
 
 ## Open questions for the owner
-There are none.
+- Should a lesson be handed over while a speaker refuses one of its passages, by a no, a month that's left out or "This isn't my voice"? The ticket hands over every listed lesson, but no lesson may be saved with such a passage, even if only its title changes. That rule was kept. The lesson stays with its teacher, the screen says why, and a coordinator can replace the passage and then hand it over. A passage that only awaits an answer or a renewal holds nothing up.
 
 ## Rules that must always hold
 
@@ -12,7 +12,7 @@ Nobody joins without an invitation. Whoever is heard in a passage is its speaker
 |-|-|-|
 | A speaker | The passages that they're heard in, their own answers and history, and the coming lessons that list those passages | Grants, renews or withdraws their own permission, for one passage or several at once, or says that a voice isn't theirs |
 | A teacher | Also every passage, each speaker's present answer, and their own lessons | Plans, changes and deletes their own lessons |
-| A coordinator | Also every lesson, everyone's history, and everyone's email address | Lists passages, notes who is heard, invites people, writes down a speaker's no, and changes any coming lesson |
+| A coordinator | Also every lesson, everyone's history, and everyone's email address | Lists passages, notes who is heard, invites people, writes down a speaker's no, and changes or hands over any coming lesson |
 
 ### Permission
 - Only I can grant or renew my permission, and only for a passage that I'm heard in. Nobody inherits my say.
@@ -45,6 +45,12 @@ Nobody joins without an invitation. Whoever is heard in a passage is its speaker
 - Only its teacher or a coordinator can change or delete a lesson.
 - A lesson can't be put on a day that has passed, and once its day has passed it stays as it was.
 
+### Handing lessons over
+- Only a coordinator hands lessons over, and only to someone who can then open them: another teacher or coordinator, who has accepted their invitation and has an open account.
+- Handing over changes a lesson's teacher, and never its title, day, notes or passages.
+- Once a lesson is handed over, its earlier teacher can't read, change or delete it, even from an old screen, unless they're a coordinator. If they're heard in it, they still see what any speaker does.
+- Handing a lesson over saves it, so one that has passed, or that a speaker's answer keeps from being saved, stays with its teacher.
+
 ### Passages
 - Only a coordinator lists, changes or deletes a passage.
 - Every passage has someone who is heard in it.
@@ -64,6 +70,10 @@ Nobody joins without an invitation. Whoever is heard in a passage is its speaker
 - If a ticked passage has become a no or "This isn't my voice" by the time that a no for several arrives, it gets my no and a history entry, as it would from a single no, and counts as changed.
 - Outside the history, a no reads "said no", and never "withdrawn".
 - A lesson may be planned ahead of an answer or a renewal. Its passage shows as needing to be replaced until the speaker says yes.
+- The review of a yes for several says that a lesson comes after the end date, and doesn't speak of renewing. The dialog for choosing a replacement names the passage that's being replaced.
+- People offers "Hand over lessons" for anyone who has coming lessons, including the coordinator themselves, a closed account, and someone who no longer teaches. No new teacher is chosen at first.
+- The confirmation names both people, and lists the lessons by date. Its list doesn't change while it's open. Confirming hands over those lessons as they now stand, and none that was planned since.
+- A listed lesson is left out if it has been deleted, or is now someone else's, even the new teacher's. Afterwards, the screen counts those that were handed over, and names each of the others, with the reason.
 - A coordinator can write down a no for any listed speaker who phones or stops by, whatever their answer. The confirmation says that they then can't be taken off. The history names the coordinator, and only speaks of a withdrawal if a permission was running. Repeating it adds no history.
 - When a speaker dies or leaves, their permissions run to their end dates. Closing their account withdraws those at once, and leaves their other answers alone.
 - A coordinator can take someone off a passage while they haven't answered, to correct a mistake. Saving first asks them to confirm, by name, since the passage may then be used without that answer. The history shows it, by name, even if their invitation is then canceled.
@@ -79,6 +89,7 @@ Nobody joins without an invitation. Whoever is heard in a passage is its speaker
 - Days that have passed aren't judged. A past lesson shows no verdict, since today's answers say nothing about that day.
 - A screen that's left open moves on to the new day at midnight, so a permission that has ended stops showing as usable.
 - About two minutes after an answer or a newly listed speaker stands in the way of a coming lesson, its teacher gets one mail, which lists each affected day once. They get another three days before a lesson that still needs a change, or as soon after as the server is up.
+- A lesson's mail goes to whoever teaches it by then. If a lesson that's handed over has a passage to replace, its new teacher gets that mail about two minutes later.
 - At 9 in the morning, a speaker gets one mail if a new passage is waiting for their answer, or a permission has 30 days or fewer left. Each is brought up only once.
 - Mail names no speaker and no passage, and none goes to a closed account. Its reminders wait until it's reopened.
 - There's no quota. Anyone who can save can fill the server, and nobody can then grant or plan. "Withdraw everything" then adds no history where the answer was already no. Nor does a no for several, which counts those as left alone.
