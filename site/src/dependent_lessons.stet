@@ -8,6 +8,7 @@ pub view DependentLessons(
   lessons: [DependentLesson],
   answer: Answer,
   caption: Str = "Lessons that list it",
+  if_ended: Str = "It will only be used if you renew.",
 ) {
   <div class="stack dependent">
     <p class="caption">{caption}</p>
@@ -22,7 +23,7 @@ pub view DependentLessons(
           }
           <div>
             <span>"{locale.date(lesson.date)}: {lesson.title}, with {lesson.teacher}"</span>
-            <small class="hint">{meaning(reason)}</small>
+            <small class="hint">{meaning(reason, if_ended)}</small>
           </div>
         </li>
       }
@@ -31,10 +32,12 @@ pub view DependentLessons(
 }
 
 // These say what will happen, and are worded so as not to press anyone to agree.
-table meaning(reason: Reason?) -> Str {
-  none                       => "You permit that day."
-  some(:unanswered)          => "It will only be used if you say yes."
-  some(:ended(_))            => "It will only be used if you renew."
-  some(:month_left_out)      => "You left out that month, so the teacher is asked to replace it."
-  some(:withdrawn | :not_me) => "The teacher is asked to replace it."
+fn meaning(reason: Reason?, if_ended: Str) -> Str {
+  match reason {
+    none => "You permit that day."
+    some(:unanswered) => "It will only be used if you say yes."
+    some(:ended(_)) => if_ended
+    some(:month_left_out) => "You left out that month, so the teacher is asked to replace it."
+    some(:withdrawn | :not_me) => "The teacher is asked to replace it."
+  }
 }

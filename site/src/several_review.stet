@@ -60,6 +60,7 @@ pub view ReviewList(ticked: [Choice], reply: Reply, today: Date) {
               lessons={lost}
               answer={answer}
               caption="Lessons that you won't permit"
+              if_ended="This lesson comes after the end date."
             />
           }
         }

@@ -206,6 +206,22 @@ test "the review judges the lessons of a passage that's left alone by its own en
   })
 }
 
+test "the review of a yes says that a lesson comes after the end date, and not to renew" {
+  (offer, title) = each(("Renew several", "Corn"), ("Give permission for several", "Cane"))
+  play(() => {
+    scene = elder()
+    _ = planned(scene.tom, "2028-05-01", [scene.id(title)])
+    tab = opened(scene, offer)
+    tab.click(title)
+    tab.type(end_date, "2028-03-31")
+    if title == "Cane" { tab.click("All year") }
+    tab.click("Review")
+    expect tab.texts(css(".review .dependent li > div > *"))
+      == ["May 1, 2028: Stories, with Tom", "This lesson comes after the end date."]
+    expect not tab.screen().contains("if you renew")
+  })
+}
+
 test "a renewal is refused if its date has passed, or none of a passage's months comes by then" {
   play(() => {
     scene = elder()
