@@ -16,6 +16,13 @@ fn Choice.title(self) -> Text {
   @passage?.details.title else "A passage that has been deleted"
 }
 
+fn picker_heading(picking: Picking, register: [Passage]) -> Text {
+  :to_replace(id) = picking else return "Add a passage"
+  passage = register.first_where(it => it.id == id)
+    else return "Choose a replacement for the deleted passage"
+  "Choose a replacement for “{passage.details.title}”"
+}
+
 pub view LessonPassages(
   ids: List<Text>,
   register: List<Passage>,
@@ -74,7 +81,7 @@ pub view LessonPassages(
   </div>
   if day is some(date) and @picking is not :no {
     <PassagePicker
-      heading={if @picking is :to_add { "Add a passage" } else { "Choose a replacement" }}
+      heading={picker_heading(@picking, register)}
       passages={register.filter(passage => not ids.has(passage.id))}
       day={date}
       on.pick={pick(value)}

@@ -67,6 +67,29 @@ test "a replacement takes the old passage's place, and passages can be moved" {
   })
 }
 
+test "the dialog for a replacement names the passage that's being replaced" {
+  play(() => {
+    (admin, (_, ada_id), (tom, _)) = (signed_in("admin"), invited("Ada"), invited("Tom", :teacher))
+    [corn, cane, owl] = ["Corn", "Cane", "Owl"].map(it => listed(admin, it, [ada_id])) else never
+    tab = tom.open_tab("/lessons/{planned(tom, "2027-03-20", [corn, cane], "Baskets")}")
+    heading = css(".picker h2")
+    tab.click("Replace Cane")
+    expect tab.texts(heading) == ["Choose a replacement for “Cane”"]
+    tab.click("Close")
+    tab.click("Replace Corn")
+    expect tab.texts(heading) == ["Choose a replacement for “Corn”"]
+    tab.click("Close")
+    tab.click("Add a passage")
+    expect tab.texts(heading) == ["Add a passage"]
+
+    pick(tab, "Owl")
+    delete_passage(admin, owl)
+    wait(5s)
+    tab.click("Replace A passage that has been deleted")
+    expect tab.texts(heading) == ["Choose a replacement for the deleted passage"]
+  })
+}
+
 test "a save that a withdrawal overtakes is refused, and what was typed stays" {
   play(() => {
     Program { ada, tom, corn, beans, .. } = program()
