@@ -10,6 +10,7 @@ import ./passages { change_passage, delete_passage, details, listed }
 import ./permissions { ada_and_her_story, allow, granting, question_for }
 import ./people { id_of, invited }
 import ./several { renewal, saying_no, seeing }
+import ./handover
 
 // The searches below can't make up a screen that's up to date, so this shows them some.
 fn answer_each_way(speaker: TestClient, id: Str) {
@@ -52,15 +53,14 @@ test "only a coordinator can tell what someone's email address is" with scenario
 }
 
 // What a teacher may use follows `except`, so that a route that's added later is refused too.
-const not_for_teachers =
-  "/_calls/people/* /_calls/passages/* except /_calls/passages/list /_calls/passages/one"
+const not_for_teachers = "/_calls/handover/* /_calls/people/* /_calls/passages/* except /_calls/passages/list /_calls/passages/one"
 
 // This is called for each of two speakers, on one server.
 fn set_up_users(name: Str) -> Customer {
   ((speaker, speaker_id), admin) = (invited(name), signed_in("admin"))
   (signed_out, _) = invited("old-{name}")
   expect signed_out.post("/_calls/sign_out", "").status() == 204
-  ((teacher, _), (leaver, leaver_id)) =
+  ((teacher, teacher_id), (leaver, leaver_id)) =
     (invited("teacher-{name}", :teacher), invited("left-{name}", :coordinator))
   story = listed(admin, "The story of {name}", [speaker_id, leaver_id])
   answer_each_way(speaker, story)
@@ -74,6 +74,9 @@ fn set_up_users(name: Str) -> Customer {
   newcomer_id = id_of(admin, "new-{name}")
   admin.send(Server.people.set_role(newcomer_id, :teacher))
 
+  left_behind = planned(leaver, "2027-04-07", [story], "A lesson left for {name}")
+  _ = admin.send(Server.handover.confirm(leaver_id, teacher_id, [left_behind]))
+
   lesson = planned(teacher, "2027-04-06", [story], "A lesson for {name}")
   _ = teacher.send(
     changing(teacher, lesson, plan_for("2027-04-05", [story], "A lesson for {name}"))
@@ -81,7 +84,9 @@ fn set_up_users(name: Str) -> Customer {
   Customer {
     people: [speaker],
     staff: [copy admin, copy teacher],  // They serve every speaker.
-    staff_only: ["/_calls/people/*", "/_calls/passages/*", "/_calls/lessons/*"],
+    staff_only: [
+      "/_calls/people/*", "/_calls/passages/*", "/_calls/lessons/*", "/_calls/handover/*",
+    ],
     refused: [(signed_out, "/_calls/account/me"), (teacher, not_for_teachers)],
     leavers: [(leaver, admin.new_call(Server.people.set_disabled(leaver_id, true)))],
   }

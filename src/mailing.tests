@@ -11,11 +11,11 @@ import ./reset
 
 with scenarios
 
-fn mail_count(name: Str, since: Checkpoint) -> Int {
+pub fn mail_count(name: Str, since: Checkpoint) -> Int {
   since.outgoing_calls("MAIL {name}@example.com").size
 }
 
-fn last_mail(name: Str, since: Checkpoint) -> Text {
+pub fn last_mail(name: Str, since: Checkpoint) -> Text {
   last_as_reply(since.outgoing_calls("MAIL {name}@example.com")).body
 }
 

@@ -51,7 +51,7 @@ claim never uses store.Table.insert except [
   people.Invitation.save,
   state.State.add_lesson,
   state.State.add_passage,
-  state.State.alert_teachers,
+  state.State.alert_teacher,
   state.State.record,
 ]
 

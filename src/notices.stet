@@ -18,9 +18,13 @@ const alert_delay = 2m
 // Alerts the teacher of each coming lesson that lists this passage on a day that has been lost.
 fn State.alert_teachers(edit self, tx: Tx, passage_id: Str, is_lost: fn(Date) -> Bool) {
   for (_, lesson) in @lessons_listing(passage_id, today(tx.now)) {
-    if is_lost(lesson.date) and not @alerts.has(lesson.teacher_id) {
-      @alerts.insert(lesson.teacher_id, Alert { due: tx.now + alert_delay })
-    }
+    if is_lost(lesson.date) { @alert_teacher(tx, lesson.teacher_id) }
+  }
+}
+
+fn State.alert_teacher(edit self, tx: Tx, teacher_id: Str) {
+  if not @alerts.has(teacher_id) {
+    @alerts.insert(teacher_id, Alert { due: tx.now + alert_delay })
   }
 }
 

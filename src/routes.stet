@@ -3,6 +3,7 @@ import server/backend
 import server/http
 import ./account
 import ./account_mail
+import ./handover
 import ./history
 import ./lessons
 import ./mailing
@@ -23,6 +24,7 @@ pub fn config() -> http.Config {
 // A file's add_routes serves its queries and mutations.
 pub fn add(edit router: backend.Router) {
   account.add_routes(edit router)
+  handover.add_routes(edit router)
   history.add_routes(edit router)
   lessons.add_routes(edit router)
   passages.add_routes(edit router)

@@ -143,8 +143,25 @@ fn lessons_are_edited_by_right(before: State, after: State, tx: Tx) -> Bool {
   after.lessons.all_changes(before.lessons, (_, old_lesson, new_lesson) => {
     teacher_id = old_lesson?.teacher_id else tx.user_id
     may_edit = roles.coordinates(tx.role) or (roles.teaches(tx.role) and teacher_id == tx.user_id)
-    may_edit and (new_lesson is none or new_lesson?.teacher_id == teacher_id)
+    may_edit and (old_lesson is not none or new_lesson?.teacher_id == tx.user_id)
   })
+}
+
+fn handovers_are_by_right(before: State, after: State, tx: Tx) -> Bool {
+  after.lessons.all_changes(before.lessons, (_, old_lesson, new_lesson) => {
+    (some(previous), some(new)) = (old_lesson, new_lesson) else return true
+    new.teacher_id == previous.teacher_id
+      or (roles.coordinates(tx.role)
+        and can_open_lessons(tx, new.teacher_id)
+        and new == Lesson { ..previous, teacher_id: new.teacher_id })
+  })
+}
+
+fn can_open_lessons(tx: Tx, id: Str) -> Bool {
+  tx.members.get(id) is some(member)
+    and roles.teaches(member.role)
+    and not member.invited
+    and not member.disabled
 }
 
 fn past_lessons_stay(before: State, after: State, tx: Tx) -> Bool {

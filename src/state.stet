@@ -3,6 +3,7 @@
 // those functions first refuse, in a person's own words, whatever would break a rule.
 part access
 part changes/answers
+part changes/handover
 part changes/lessons
 part changes/passages
 part changes/several
@@ -225,6 +226,12 @@ pub State is saved_state.Stored {
       lessons_are_edited_by_right(before, after, tx),
     )
     proved require kept_lesson_editors
+
+    kept_handovers = tx.keeps_rule(
+      "only a coordinator hands a lesson over, unchanged, to someone who can open it",
+      handovers_are_by_right(before, after, tx),
+    )
+    proved require kept_handovers
 
     kept_past =
       tx.keeps_rule("the past has no new or changed lessons", past_lessons_stay(before, after, tx))

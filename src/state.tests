@@ -1,13 +1,14 @@
 // These tests break each rule in `State.rules` on purpose. The mutations never do, so nothing else
 // would notice if a rule were weakened or removed.
 
+import system
 import ../share/permission { date, terms, winter }
 
 const yes = Decision { answer: :granted(terms("2027-12-31", winter)), revision: 1 }
 const no = Decision { answer: :withdrawn, revision: 2 }
 
 // Ada and Wil are heard in "fire". Ada has said yes, and Wil hasn't answered. Tom has a past
-// lesson and a coming one, and today is March 1, 2027.
+// lesson and two coming ones, and today is March 1, 2027.
 fn sample_state() -> State {
   var sample = State {}
   for id in ["ada", "wil", "tom", "cora"] { sample.names.insert(id, "Named") }
@@ -23,6 +24,7 @@ fn sample_state() -> State {
   sample.decisions.insert(("joke", "wil"), Decision { answer: :not_me, revision: 1 })
   sample.lessons.insert("past", lesson_on("2027-02-28", ["talk"]))
   sample.lessons.insert("coming", lesson_on("2027-12-01", ["song"]))
+  sample.lessons.insert("plain", lesson_on("2027-12-03"))
   sample.history.insert(("fire", "0"), entry_for("ada", :answered(yes.answer)))
   sample.history.insert(("fire", "1"), entry_for("ada", :listed))
   sample
@@ -55,9 +57,16 @@ table role_of(user_id: Str) -> Role {
 
 // Returns the name of the rule that this edit breaks, or "" if it's allowed.
 fn broken_by(user_id: Str, make_edit: fn(edit State)) -> Text {
+  broken_in(tx_of(user_id), make_edit)
+}
+
+fn tx_of(user_id: Str) -> Tx {
+  saved_state.fake_tx(user_id, noon(), role_of(user_id).rank())
+}
+
+fn broken_in(take tx: Tx, make_edit: fn(edit State)) -> Text {
   before = sample_state()
   var after = copy before
-  var tx = saved_state.fake_tx(user_id, noon(), role_of(user_id).rank())
   make_edit(edit after)
   saved_state.run_rules(before, after, edit tx)
   if tx.broken_rule is some(error) { "{error.text()}" } else { "" }
@@ -229,6 +238,67 @@ test "only its teacher or a coordinator changes a lesson" {
   expect broken_by("una", db => db.lessons.put("coming", lesson_on("2027-04-01", [], "una")))
     == rule
   expect broken_by("ada", db => db.lessons.put("new", lesson_on("2027-04-01", [], "ada"))) == rule
+}
+
+type Account = usable | invited | closed | missing
+
+// Has someone save this lesson under a new teacher, whose account is as it says.
+fn broken_by_handing(
+  user_id: Str,
+  id: Str,
+  lesson: Lesson,
+  role: Role = :teacher,
+  account: Account = :usable,
+) -> Text {
+  var tx = tx_of(user_id)
+  password = if account is :invited {
+    members.no_password()
+  } else {
+    members.hash_password("a-password", database)
+  }
+
+  vic = members.add_account(edit tx, "vic@example.com", password, database).id
+  members.set_role(edit tx, vic, role.rank(), members.allowed_by_app(), database)
+  if account is :closed {
+    members.disable(edit tx, vic, members.allowed_by_app(), database)
+  }
+
+  handed = Lesson { ..lesson, teacher_id: if account is :missing { "nobody" } else { vic } }
+  broken_in(tx, db => db.lessons.put(id, copy handed))
+}
+
+test "only a coordinator hands a lesson over, unchanged, to someone who can open it"
+    with Fs, Disk, FileInfo, FileControl = system.FakeDisk.new() {
+  rule = "only a coordinator hands a lesson over, unchanged, to someone who can open it"
+  plain = lesson_on("2027-12-03")
+
+  // Hashing a password takes an open store, for its settings.
+  with saved_state.Store = database.open(store_options) {
+    expect broken_by_handing("cora", "plain", plain) == ""
+    expect broken_by_handing("cora", "plain", plain, role: :coordinator) == ""
+    expect broken_by_handing("tom", "plain", plain) == rule
+    expect broken_by_handing("cora", "plain", plain, role: :speaker) == rule
+    for account in [Account.invited, :closed, :missing] {
+      expect broken_by_handing("cora", "plain", plain, account: account) == rule
+    }
+
+    for changed in [
+      Lesson { ..plain, title: "Songs" },
+      Lesson { ..plain, notes: "Go slowly." },
+      lesson_on("2027-12-04"),
+      lesson_on("2027-12-03", ["talk"]),
+    ] {
+      expect broken_by_handing("cora", "plain", changed) == rule
+    }
+
+    // A handover is let off none of the other rules.
+    expect broken_by_handing("cora", "new", plain)
+      == "only its teacher or a coordinator changes a lesson"
+    expect broken_by_handing("cora", "coming", lesson_on("2027-12-01", ["song"]))
+      == "no lesson is saved against a speaker's no"
+    expect broken_by_handing("cora", "past", lesson_on("2027-02-28", ["talk"]))
+      == "the past has no new or changed lessons"
+  }
 }
 
 test "the past has no new or changed lessons" {

@@ -1,0 +1,252 @@
+import calls { ExportCall, Seen }
+import tasks
+import server/scenarios { TestClient, anonymous, checkpoint, kill, start, wait }
+import ../share/permission { date, winter }
+import ./account { signed_in }
+import ./lessons { Plan, changing, plan_for, planned, saved_plan }
+import ./mailing { last_mail, mail_count }
+import ./main { play }
+import ./passages { listed }
+import ./people { id_of, invited }
+import ./permissions { allow, question_for }
+import ./state { LeftOut }
+
+with scenarios
+
+// ## Helpers
+
+// It's March 1, 2027. Ada permits Corn through 2027, and hasn't answered for Cane. Tom teaches
+// Planting and Baskets, and Una teaches Greetings.
+pub type Term {
+  pub admin: TestClient,
+  pub ada: TestClient,
+  pub tom: TestClient,
+  pub una: TestClient,
+  pub ada_id: Text,
+  pub tom_id: Text,
+  pub una_id: Text,
+  pub corn: Text,
+  pub cane: Text,
+  pub planting: Text,
+  pub baskets: Text,
+}
+
+pub fn term() -> Term {
+  (admin, (ada, ada_id)) = (signed_in("admin"), invited("Ada"))
+  ((tom, tom_id), (una, una_id)) = (invited("Tom", :teacher), invited("Una", :teacher))
+  (corn, cane) = (listed(admin, "Corn", [ada_id]), listed(admin, "Cane", [ada_id]))
+  allow(ada, corn, "2027-12-31")
+
+  // These are planned out of order, so that a list by date differs from one by id.
+  baskets = planned(tom, "2027-03-20", [cane], "Baskets")
+  planting = tom.send(Server.lessons.add(planting_plan(corn)))
+  _ = planned(una, "2027-03-10", [], "Greetings")
+  Term { admin, ada, tom, una, ada_id, tom_id, una_id, corn, cane, planting, baskets }
+}
+
+pub fn planting_plan(corn: Str) -> Plan {
+  Plan { ..plan_for("2027-03-08", [corn], "Planting"), notes: "Bring seed" }
+}
+
+// The call that hands both of Tom's lessons to someone.
+pub fn Term.handing_to(self, to_id: Str) -> ExportCall<Handover> {
+  Server.handover.confirm(@tom_id, to_id, [@planting, @baskets])
+}
+
+pub fn titles_for(teacher: TestClient) -> List<Text> {
+  teacher.send(Server.lessons.coming()).lessons.map(it => it.plan.title)
+}
+
+// Every coming lesson, with its teacher's name.
+fn Term.lessons(self) -> List<(Plan, Text)> {
+  @admin.send(Server.lessons.coming()).lessons.map(it => (it.plan, it.teacher))
+}
+
+fn Term.teachers(self) -> List<Text> { @lessons().map(it => it.1) }
+
+const both = Handover { handed: 2, left_out: [] }
+
+// ## Handing over
+
+type Leaving = still_teaches | closed | made_a_speaker
+
+test "lessons go to their new teacher unchanged, whatever has become of the old one" {
+  leaving = each(Leaving.still_teaches, :closed, :made_a_speaker)
+  play(() => {
+    it = term()
+    match leaving {
+      :still_teaches => {}
+      :closed => it.admin.send(Server.people.set_disabled(it.tom_id, true))
+      :made_a_speaker => it.admin.send(Server.people.set_role(it.tom_id, :speaker))
+    }
+
+    plans = it.lessons().map(lesson => lesson.0)
+    expect it.admin.send(it.handing_to(it.una_id)) == both
+    kill()
+    start([])
+    expect titles_for(it.una) == ["Planting", "Greetings", "Baskets"]
+    expect it.lessons() == plans.map(plan => (plan, Text("Una")))
+  })
+}
+
+test "a coordinator can take the lessons, and then hand them on" {
+  play(() => {
+    it = term()
+    admin_id = id_of(it.admin, "admin")
+    expect it.admin.send(it.handing_to(admin_id)) == both
+    expect it.teachers() == ["Coordinator", "Una", "Coordinator"]
+    expect it.admin.send(Server.handover.confirm(admin_id, it.una_id, [it.planting, it.baskets]))
+      == both
+    expect it.teachers() == ["Una", "Una", "Una"]
+  })
+}
+
+test "only a coordinator hands lessons over, and only to someone who can open them" {
+  play(() => {
+    it = term()
+    earlier = it.lessons()
+    for sender in [copy it.tom, copy it.una, copy it.ada] {
+      expect sender.send(it.handing_to(it.una_id)) fails e and e.kind is :forbidden
+    }
+
+    expect anonymous().send(it.handing_to(it.una_id)) fails e and e.kind is :signed_out
+    twice = Server.handover.confirm(it.tom_id, it.una_id, [it.planting, it.planting])
+    expect it.admin.send(twice) fails e and e.message == "List each lesson once."
+
+    it.admin.send(Server.people.invite("Cy", "cy@example.com", :teacher))
+    it.admin.send(Server.people.set_disabled(it.una_id, true))
+    for (to_id, refusal) in [
+      (copy it.ada_id, "Only a teacher or a coordinator can take lessons."),
+      (copy it.tom_id, "Choose someone other than their present teacher."),
+      (id_of(it.admin, "cy"), "That person hasn't accepted their invitation yet."),
+      (copy it.una_id, "That person's account is closed."),
+      ("nobody", "That person is no longer in the program."),
+    ] {
+      expect it.admin.send(it.handing_to(to_id)) fails e and e.message == refusal
+    }
+
+    expect it.lessons() == earlier
+  })
+}
+
+test "the earlier teacher can't read, change or delete a lesson, even from an old screen" {
+  play(() => {
+    it = term()
+    sowing = Plan { ..planting_plan(it.corn), title: "Sowing" }
+    saving = changing(it.tom, it.planting, sowing)
+    deleting = Server.lessons.delete(it.planting, Seen.of(saved_plan(it.tom, it.planting)))
+    _ = it.admin.send(it.handing_to(it.una_id))
+
+    expect it.tom.send(saving) fails e and e.kind is :not_found
+    expect it.tom.send(deleting) fails e and e.kind is :not_found
+    expect saved_plan(it.una, it.planting) == planting_plan(it.corn)
+    expect titles_for(it.tom).is_empty()
+    handed = saved_plan(it.tom, it.planting) catch e {
+      expect saved_plan(it.tom, "missing") fails missing and missing == e
+      expect it.una.send(changing(it.una, it.planting, sowing)) == sowing
+      return
+    }
+
+    panic("Tom read {handed.title}")
+  })
+}
+
+// ## Lessons that are left out
+
+test "a lesson that has been deleted or handed on is left out, and the rest go" {
+  play(() => {
+    it = term()
+    (_, vic_id) = invited("Vic", :teacher)
+    harvest = planned(it.tom, "2027-09-07", [], "Harvest")
+    _ = it.admin.send(Server.handover.confirm(it.tom_id, vic_id, [it.planting]))
+    it.tom.send(Server.lessons.delete(it.baskets, Seen.of(saved_plan(it.tom, it.baskets))))
+    ids = [it.planting, it.baskets, harvest]
+    expect it.admin.send(Server.handover.confirm(it.tom_id, it.una_id, ids)) == Handover {
+      handed: 1,
+      left_out: [
+        LeftOut { id: it.planting, reason: :taught_by("Vic") },
+        LeftOut { id: it.baskets, reason: :deleted },
+      ],
+    }
+
+    expect it.teachers() == ["Vic", "Una", "Una"]
+  })
+}
+
+test "a lesson is handed over until its day has ended in Oklahoma, and then stays as it was" {
+  play(() => {
+    it = term()
+    [first, second] =
+      ["First", "Second"].map(title => planned(it.tom, "2027-03-01", [], title)) else never
+    wait(20h)  // It's March 2 in UTC.
+    expect it.admin.send(Server.handover.confirm(it.tom_id, it.una_id, [first])).handed == 1
+    wait(1h)
+    expect it.admin.send(Server.handover.confirm(it.tom_id, it.una_id, [second, it.planting]))
+      == Handover { handed: 1, left_out: [LeftOut { id: second, reason: :passed }] }
+    expect it.tom.send(Server.lessons.past()).map(lesson => lesson.title) == ["Second"]
+  })
+}
+
+type Objection = no | not_me | month_left_out
+
+test "a lesson that a speaker refuses isn't saved under a new teacher until its passage is gone" {
+  objection = each(Objection.no, :not_me, :month_left_out)
+  play(() => {
+    it = term()
+    match objection {
+      :no => it.ada.send(Server.permissions.withdraw(it.cane))
+      :not_me => it.ada.send(Server.permissions.say_not_me(Seen.of(question_for(it.ada, it.cane))))
+      :month_left_out => allow(it.ada, it.cane, "2027-12-31", winter)
+    }
+
+    allow(it.ada, it.corn, "2027-03-07")  // A lesson may wait for a renewal.
+    expect it.admin.send(it.handing_to(it.una_id))
+      == Handover { handed: 1, left_out: [LeftOut { id: it.baskets, reason: :refused }] }
+    expect it.teachers() == ["Una", "Una", "Tom"]
+
+    _ = it.admin.send(changing(it.admin, it.baskets, plan_for("2027-03-20", [], "Baskets")))
+    expect it.admin.send(Server.handover.confirm(it.tom_id, it.una_id, [it.baskets])).handed == 1
+  })
+}
+
+// ## Mail
+
+test "the new teacher is mailed about a passage to replace, and then gets the last call" {
+  set_time_limit(2m)
+  is_cane_permitted = each(false, true)
+  play(() => {
+    it = term()
+    if is_cane_permitted { allow(it.ada, it.cane, "2027-12-31") }
+    (since, each_time) = (checkpoint(), if is_cane_permitted { 0 } else { 1 })
+    _ = it.admin.send(it.handing_to(it.una_id))
+    wait(110s)
+    expect mail_count("una", since) == 0
+    wait(20s)
+    expect mail_count("una", since) == each_time
+
+    // The morning's mail goes at 9 in Oklahoma, which is by then 14:00 in UTC.
+    wait(date("2027-03-17").start_of_day() + 13h - Clock.now())
+    expect mail_count("una", since) == each_time
+    wait(2h)
+    expect mail_count("una", since) == 2 * each_time and mail_count("tom", since) == 0
+    for mail in since.outgoing_calls("MAIL una@example.com") {
+      expect mail.text.lines().filter(line => line.starts_with("- ")) == ["- March 20, 2027"]
+    }
+  })
+}
+
+test "mail follows the lesson, and a handover with nothing to replace brings none" {
+  play(() => {
+    it = term()
+    _ = planned(it.una, "2027-04-01", [it.cane])
+    since = checkpoint()
+    _ = it.admin.send(Server.handover.confirm(it.tom_id, it.una_id, [it.planting]))
+    wait(5m)
+    expect mail_count("una", since) == 0
+
+    it.ada.send(Server.permissions.withdraw(it.corn))
+    wait(5m)
+    expect mail_count("una", since) == 1 and mail_count("tom", since) == 0
+    expect last_mail("una", since).contains("- March 8, 2027")
+  })
+}
