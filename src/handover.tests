@@ -209,6 +209,56 @@ test "a lesson that a speaker refuses isn't saved under a new teacher until its 
   })
 }
 
+// ## Races
+
+// Has someone send a call while Tom's lessons are being handed to Una. Returns the status of that
+// call, and then of the handover.
+fn Term.race<T: Owned>(self, sender: TestClient, call: ExportCall<T>) -> List<Int> {
+  simulate(only: [], () => tasks.map_index(2, i => {
+    Int(
+      if i == 0 {
+        sender.post_call(call).status()
+      } else {
+        @admin.post_call(@handing_to(@una_id)).status()
+      }
+    )
+  }))
+}
+
+test "if a handover races with its teacher's save, the new teacher has the lesson as it then stood" {
+  play(() => {
+    it = term()
+    saving = changing(it.tom, it.planting, Plan { ..planting_plan(it.corn), title: "Sowing" })
+    statuses = it.race(it.tom, saving)
+    title = if statuses[0] == 200 { "Sowing" } else { "Planting" }
+    expect statuses[0] is 200 | 404 and titles_for(it.tom).is_empty()
+    expect titles_for(it.una) == [title, "Greetings", "Baskets"]
+  })
+}
+
+test "if two handovers race, one gets the lessons, and the other is told that it got none" {
+  play(() => {
+    it = term()
+    to_ids = [copy it.una_id, id_of(it.admin, "admin")]
+    counts = simulate(
+      only: [],
+      () => tasks.map_index(2, i => it.admin.send(it.handing_to(to_ids[i])).handed),
+    )
+    expect counts.sorted() == [0, 2]
+    winner = if counts[0] == 2 { "Una" } else { "Coordinator" }
+    expect it.teachers() == [winner, "Una", winner]
+  })
+}
+
+test "if a handover races with closing the new teacher's account, it's made whole or refused" {
+  play(() => {
+    it = term()
+    statuses = it.race(it.admin, Server.people.set_disabled(it.una_id, true))
+    teacher = if statuses[1] == 200 { "Una" } else { "Tom" }
+    expect statuses[1] is 200 | 400 and it.teachers() == [teacher, "Una", teacher]
+  })
+}
+
 // ## Mail
 
 test "the new teacher is mailed about a passage to replace, and then gets the last call" {

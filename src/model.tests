@@ -13,9 +13,15 @@ import ./passages { change_passage, details, listed }
 import ./people { invited }
 import ./permissions { Question, question_for }
 import ./several { Tally, saying_no, seeing }
+import ./handover
 
 type Speaker = ada | wil
 type Story = fire | corn
+type Teacher = tom | una
+
+fn Teacher.other(self) -> Teacher {
+  if self is :tom { :una } else { :tom }
+}
 
 // These straddle the end of a month, and the scene starts on the first of them.
 table Day  | text: Str {
@@ -46,6 +52,7 @@ type Step =
   | open_screen(Speaker, Story)
   | toggle_wil(Story)
   | plan(Day, Story)
+  | hand_over(Teacher)  // Tries to give the other teacher every lesson that was ever planned.
   | next_day
   | crash
 
@@ -78,11 +85,14 @@ fn Part.says_no(self, day: Date) -> Bool {
     or (@answer() is :granted(terms) and not terms.months.has(day.month))
 }
 
+data Class { day: Date, story: Story, teacher: Teacher = :tom }
+
 type Model {
   today: Date,
   parts: List<Part> = List.filled(4, Part {}),
-  lessons: List<(Date, Story)> = [],
+  lessons: List<Class> = [],
   last_tally: Tally = Tally {},
+  last_handed: Int = 0,
 }
 
 fn place(speaker: Speaker, story: Story) -> Int { Int(speaker) * 2 + Int(story) }
@@ -205,7 +215,17 @@ fn Model.apply(edit self, step: Step) -> Bool {
     :plan(day, story) => {
       on = date(day.text)
       if on < @today or @heard_in(story).any(part => part.says_no(on)) { return false }
-      @lessons.push((on, story))
+      @lessons.push(Class { day: on, story })
+    }
+    :hand_over(giver) => {
+      @last_handed = 0
+      for i in 0..@lessons.size {
+        Class { day, story, teacher } = @lessons[i]
+        if teacher != giver or day < @today { continue }
+        if @heard_in(story).any(part => part.says_no(day)) { continue }
+        @lessons[i].teacher = giver.other()
+        @last_handed += 1
+      }
     }
     :next_day => @today = @today.plus_days(1) else never
     :crash => {}
@@ -219,21 +239,26 @@ fn Model.apply(edit self, step: Step) -> Bool {
 // `screens` are those that were left open, in the order of the model's parts.
 type Office {
   admin: TestClient,
-  tom: TestClient,
+  teachers: List<TestClient>,
+  teacher_ids: List<Text>,
   speakers: List<TestClient>,
   speaker_ids: List<Text>,
   story_ids: List<Text>,
   screens: List<Question>,
+  lesson_ids: List<Text> = [],
   last_tally: Tally = Tally {},
+  last_handed: Int = 0,
 }
 
 fn Office.new() -> Office {
-  (admin, (tom, _)) = (signed_in("admin"), invited("Tom", :teacher))
+  admin = signed_in("admin")
+  staff = Teacher.all.map(teacher => invited(teacher.name, :teacher))
+  (teachers, teacher_ids) = (staff.map(it => copy it.0), staff.map(it => copy it.1))
   people = Speaker.all.map(speaker => invited(speaker.name))
   (speakers, speaker_ids) = (people.map(it => copy it.0), people.map(it => copy it.1))
   story_ids = Story.all.map(story => listed(admin, story.name, speaker_ids))
   screens = speakers.flat_map(speaker => story_ids.map(id => question_for(speaker, id)))
-  Office { admin, tom, speakers, speaker_ids, story_ids, screens }
+  Office { admin, teachers, teacher_ids, speakers, speaker_ids, story_ids, screens }
 }
 
 fn Office.seen(self, speaker: Speaker, story: Story, screen: Screen) -> Seen<Question> {
@@ -285,7 +310,11 @@ fn Office.apply(edit self, step: Step) {
         details(story.name, if is_heard { [@speaker_ids[0]] } else { @speaker_ids }),
       )
     }
-    :plan(day, story) => _ = planned(@tom, day.text, [@story_ids[Int(story)]])
+    :plan(day, story) => @lesson_ids.push(planned(@teachers[0], day.text, [@story_ids[Int(story)]]))
+    :hand_over(giver) => {
+      (from_id, to_id) = (@teacher_ids[Int(giver)], @teacher_ids[Int(giver.other())])
+      @last_handed = @admin.send(Server.handover.confirm(from_id, to_id, @lesson_ids)).handed
+    }
     :next_day => wait(24h)
     :crash => {
       kill()
@@ -295,10 +324,10 @@ fn Office.apply(edit self, step: Step) {
 }
 
 fn Office.expect_to_match(self, model: Model) {
-  expect @last_tally == model.last_tally
+  expect @last_tally == model.last_tally and @last_handed == model.last_handed
   for story in Story.all {
     id = @story_ids[Int(story)]
-    shown = @tom.send(Server.passages.one(id))
+    shown = @teachers[0].send(Server.passages.one(id))
     expect shown.today == model.today
     expect shown.passage.voices.map(it => it.answer) == model.heard_in(story).map(it => it.answer())
     for speaker in Speaker.all {
@@ -309,14 +338,18 @@ fn Office.expect_to_match(self, model: Model) {
     }
   }
 
-  coming = model.lessons.filter(((day, _)) => day >= model.today).sorted_by(((day, _)) => day)
-  verdicts = @tom.send(Server.lessons.coming()).lessons.map(lesson => {
-    (lesson.plan.date, obstacles(lesson.passages[0].voices, lesson.plan.date).is_empty())
-  })
+  for teacher in Teacher.all {
+    client = @teachers[Int(teacher)]
+    theirs = model.lessons.filter(it => it.teacher == teacher)
+    coming = theirs.filter(it => it.day >= model.today).sorted_by(it => it.day)
+    verdicts = client.send(Server.lessons.coming()).lessons.map(lesson => {
+      (lesson.plan.date, obstacles(lesson.passages[0].voices, lesson.plan.date).is_empty())
+    })
 
-  expect verdicts
-    == coming.map(((day, story)) => (day, model.heard_in(story).all(part => part.says_yes(day))))
-  expect @tom.send(Server.lessons.past()).size == model.lessons.size - coming.size
+    expect verdicts
+      == coming.map(it => (it.day, model.heard_in(it.story).all(part => part.says_yes(it.day))))
+    expect client.send(Server.lessons.past()).size == theirs.size - coming.size
+  }
 }
 
 // Returns whether the step was accepted. A 500 isn't a refusal, and fails the test.
@@ -405,4 +438,26 @@ test "it agrees on an answer for several, whatever has happened to one of them s
       :say_no_to_several(:wil, :both),
     ]
   )
+}
+
+test "it agrees on a handover, whatever has happened since the lessons were planned"
+    with scenarios {
+  set_time_limit(5m)
+  meanwhile = each(
+    Step.grant(:wil, :fire, :fresh, :march_2, :both),
+    :grant(:wil, :fire, :fresh, :april_1, :march),
+    :say_not_me(:wil, :fire, :fresh),
+    :withdraw_all(:ada),
+    :hand_over(:tom),
+    :next_day,
+  )
+  compare([
+    :plan(:march_1, :corn),
+    :plan(:april_1, :fire),
+    meanwhile,
+    :hand_over(:tom),
+    :crash,
+    :next_day,
+    :hand_over(:una),
+  ])
 }
