@@ -76,6 +76,10 @@ label.inline { display: flex; align-items: center; gap: 0.5rem; white-space: now
 .picker [role=option][aria-disabled=true] { opacity: 1; color: var(--muted-foreground) }
 .picker .picker-group { margin: 0.7rem 0.6rem 0.2rem; color: var(--primary-text); font-size: 0.85rem; font-weight: 600 }
 
+.handover { overflow-wrap: anywhere }
+.handover fieldset { min-width: 0 }
+.handover .list .hint { white-space: normal }
+
 /* ## The overview */
 .attention { display: grid; gap: 2.5rem; align-items: start; margin-top: 1.5rem }
 .matters { gap: 2rem }

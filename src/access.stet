@@ -153,6 +153,28 @@ pub fn State.lessons_before(self, user: User, day: Date) -> List<(Text, Lesson)>
     .filter(((_, lesson)) => may_open(user, lesson))
 }
 
+// The ids of those who have a lesson from `day` on.
+pub fn State.teachers_from(self, _: Staff, day: Date) -> Set<Text> {
+  var ids = Set<Text>()
+  for row in @lessons.all_by(it => it.date).from(day) { ids.add(row.value().teacher_id) }
+  ids
+}
+
+pub data LessonHeading { key id: Text, title: Text, date: Date }
+
+// One teacher's lessons from `day` on, in order of date.
+pub fn State.lessons_of(self, _: Staff, teacher_id: Str, day: Date) -> List<LessonHeading> {
+  var found = List<LessonHeading>()
+  for row in @lessons.all_by(it => it.date).from(day) {
+    lesson = row.value()
+    if lesson.teacher_id == teacher_id {
+      found.push(LessonHeading { id: row.key(), title: lesson.title, date: lesson.date })
+    }
+  }
+
+  found
+}
+
 // ## History
 // A speaker's changes of mind are only for them and the coordinators.
 

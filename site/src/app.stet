@@ -6,6 +6,7 @@ import ../../src/account
 import ./layout { Layout, Shell }
 import ./account_screen
 import ./decide_screen
+import ./handover_screen
 import ./lesson_form
 import ./lesson_screen
 import ./lessons_screen

@@ -1,10 +1,12 @@
 // The coordinator's list of accounts. For anyone else the query is refused.
 import icons { Icon }
+import router
 import extra/data_table
 import widgets/dialog
 import widgets/menus
 import widgets/toasts
 import ../../src/account { UserName }
+import ../../src/handover
 import ../../src/people { Person }
 import ../../src/roles { Role }
 import ./answers { with_permissions_standing }
@@ -24,6 +26,7 @@ table role_hint(role: Role) -> Str {
 
 view PeopleScreen() at "/people" in Shell {
   live everyone = await Server.people.list()
+  live teacher_ids = await Server.handover.teachers()
   live columns = [
     data_table.column("name", "Name"),
     data_table.column("email", "Email"),
@@ -52,7 +55,9 @@ view PeopleScreen() at "/people" in Shell {
           "name" => <NameCell person={person}/>
           "email" => "{person.email}"
           "role" => "{role_label(person.role)}"
-          else => if person.may_change { <PersonMenu person={person}/> }
+          else => if person.may_change or @teacher_ids.has(person.id) {
+            <PersonMenu person={person} has_lessons={@teacher_ids.has(person.id)}/>
+          }
         }
       }
     </data_table.Table>
@@ -72,7 +77,19 @@ view NameCell(person: Person) {
   </span>
 }
 
-view PersonMenu(person: Person) {
+view PersonMenu(person: Person, has_lessons: Bool) {
+  <menus.Menu class="icon ghost" aria-label="Change {person.name}">
+    view label() { <Icon name={icons.ellipsis}/> }
+    if has_lessons {
+      <menus.MenuItem on.click={router.push("/people/{person.id}/hand-over")}>
+        "Hand over lessons"
+      </menus.MenuItem>
+    }
+    if person.may_change { <AccountItems person={person}/> }
+  </menus.Menu>
+}
+
+view AccountItems(person: Person) {
   fn close_account() {
     detail = "They'll be signed out, and can't sign in until you reopen it. Every permission that they've given will become a no, and only they can give it again."
     question = "Close {person.name}'s account?"
@@ -88,26 +105,23 @@ view PersonMenu(person: Person) {
     toasts.show("A new link is on its way to {person.email}.", kind: :success)
   }
 
-  <menus.Menu class="icon ghost" aria-label="Change {person.name}">
-    view label() { <Icon name={icons.ellipsis}/> }
-    for role in Role.all.filter(it => it != person.role) key role {
-      <menus.MenuItem on.click={await Server.people.set_role(person.id, role)}>
-        "Make a {role.name}"
-      </menus.MenuItem>
-    }
-    if person.is_disabled {
-      <menus.MenuItem on.click={await Server.people.set_disabled(person.id, false)}>
-        "Reopen account"
-      </menus.MenuItem>
-    } else if person.is_invited {
-      <menus.MenuItem on.click={await invite_again()}>"Send a new link"</menus.MenuItem>
-      <menus.MenuItem on.click={await Server.people.cancel_invitation(person.id)}>
-        "Cancel invitation"
-      </menus.MenuItem>
-    } else {
-      <menus.MenuItem on.click={await close_account()}>"Close account"</menus.MenuItem>
-    }
-  </menus.Menu>
+  for role in Role.all.filter(it => it != person.role) key role {
+    <menus.MenuItem on.click={await Server.people.set_role(person.id, role)}>
+      "Make a {role.name}"
+    </menus.MenuItem>
+  }
+  if person.is_disabled {
+    <menus.MenuItem on.click={await Server.people.set_disabled(person.id, false)}>
+      "Reopen account"
+    </menus.MenuItem>
+  } else if person.is_invited {
+    <menus.MenuItem on.click={await invite_again()}>"Send a new link"</menus.MenuItem>
+    <menus.MenuItem on.click={await Server.people.cancel_invitation(person.id)}>
+      "Cancel invitation"
+    </menus.MenuItem>
+  } else {
+    <menus.MenuItem on.click={await close_account()}>"Close account"</menus.MenuItem>
+  }
 }
 
 view InviteDialog(on.close) {
