@@ -1,5 +1,6 @@
 // A coordinator's handing one teacher's coming lessons to another.
-import server/backend { Now, Staff, Tx }
+import server/backend { Now, Staff, Tx, User }
+import ./roles { Role }
 import ./state { State }
 import ./today { today }
 
@@ -27,5 +28,19 @@ export mutation confirm(
   to_id: Text,
   ids: List<Text>,
 ) -> Handover {
+  // These are the harms: a lesson that's lost or rewritten, one that's taken without being listed,
+  // or one that its earlier teacher can still open.
+  claim every id: Text { db.has_same_plan(old db, id) }
+  claim every id: Text {
+    db.teacher_of(id) == (old db).teacher_of(id)
+      or (ids.has(id) and (old db).teacher_of(id) == from_id)
+  }
+
+  claim every id: Text, user: User {
+    if db.teacher_of(id) != (old db).teacher_of(id) and user.id == from_id {
+      db.may_see_lesson(user, id) == (user.role >= Role.coordinator.rank())
+    }
+  }
+
   db.hand_over(tx, from_id, to_id, ids)
 }

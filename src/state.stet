@@ -310,6 +310,19 @@ pub spec fn State.has_lesson(self, id: Str, day: Date, passage_ids: [Text]) -> B
   @lessons.row(id) is some(lesson) and lesson.date == day and lesson.passage_ids == passage_ids
 }
 
+pub spec fn State.teacher_of(self, id: Str) -> Text? { @lessons.row(id)?.teacher_id }
+
+// Whether a lesson is as it was, or is still missing, apart from who teaches it.
+pub spec fn State.has_same_plan(self, earlier: State, id: Str) -> Bool {
+  match (earlier.lessons.row(id), @lessons.row(id)) {
+    (some(was), some(now)) => now.title == was.title
+      and now.date == was.date
+      and now.notes == was.notes
+      and now.passage_ids == was.passage_ids
+    (was, now) => was is none and now is none
+  }
+}
+
 fn State.is_heard(self, passage_id: Str, speaker_id: Str) -> Bool {
   // The rules and the edits both call this, so only this claim would notice a mistake in it.
   claim result

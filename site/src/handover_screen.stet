@@ -134,7 +134,6 @@ fn explain(reason: Hindrance) -> Text {
     :deleted => "It has been deleted."
     :taught_by(name) => "It has already been handed to {name}."
     :passed => "Its day has passed, so it stays as it was."
-    :refused =>
-      "A speaker's answer rules out one of its passages. Replace or remove that passage, and then hand the lesson over."
+    :refused => "A speaker's answer rules out one of its passages. Replace or remove that passage, and then hand the lesson over."
   }
 }

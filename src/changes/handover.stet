@@ -10,11 +10,37 @@ pub data Handover { handed: Int, left_out: List<LeftOut> }
 
 // Hands over each of these lessons as it now stands, unless something hinders that one.
 pub fn State.hand_over(edit self, tx: Tx, from_id: Str, to_id: Str, ids: [Text]) -> Handover {
+  spec day = today(tx.now)
+  claim succeeds
+    == (to_id != from_id and is_open_to_lessons(tx, to_id) and Set.of(ids).size == ids.size)
+  claim if fails { identical(self, old self) }
+  claim if succeeds {
+    every id: Text {
+      @lessons.row(id) == (old self).lesson_after(id, ids, from_id, to_id, day)
+    }
+  }
+
+  claim if succeeds {
+    result.handed == ids.count(id => (old self).can_hand_over(id, from_id, day))
+      and result.left_out.map(it => it.id)
+        == ids.filter(id => not (old self).can_hand_over(id, from_id, day))
+  }
+
   check_new_teacher(tx, from_id, to_id)
   if Set.of(ids).size < ids.size { fail calls.invalid("List each lesson once.") }
 
   var left_out = List<LeftOut>()
-  for id in ids {
+  for done, id in ids {
+    invariant every it: Text {
+      @lessons.row(it) == (old self).lesson_after(it, ids[..done], from_id, to_id, day)
+    }
+
+    invariant left_out.map(it => it.id)
+      == ids[..done].filter(it => not (old self).can_hand_over(it, from_id, day))
+
+    // No id is there twice, so the loop hasn't touched this lesson yet.
+    prove not ids[..done].has(id)
+    prove @can_hand_over(id, from_id, day) == (old self).can_hand_over(id, from_id, day)
     lesson = @lessons.get(id) else {
       left_out.push(LeftOut { id, reason: :deleted })
       continue
@@ -30,6 +56,36 @@ pub fn State.hand_over(edit self, tx: Tx, from_id: Str, to_id: Str, ids: [Text])
   }
 
   Handover { handed: ids.size - left_out.size, left_out }
+}
+
+// These three say again what's accepted and handed over, so that a mistake below would be noticed.
+spec fn is_open_to_lessons(tx: Tx, id: Str) -> Bool {
+  tx.members.get(id) is some(member)
+    and member.role >= Role.teacher.rank()
+    and not (member.invited or member.disabled)
+}
+
+spec fn State.can_hand_over(self, id: Str, from_id: Str, day: Date) -> Bool {
+  @lessons.row(id) is some(lesson)
+    and lesson.teacher_id == from_id
+    and lesson.date >= day
+    and every passage_id in lesson.passage_ids { nobody_refuses(self, passage_id, lesson.date) }
+}
+
+spec fn State.lesson_after(
+  self,
+  id: Str,
+  ids: [Text],
+  from_id: Str,
+  to_id: Str,
+  day: Date,
+) -> Lesson? {
+  lesson = try @lessons.row(id)
+  if ids.has(id) and @can_hand_over(id, from_id, day) {
+    Lesson { ..lesson, teacher_id: to_id }
+  } else {
+    lesson
+  }
 }
 
 fn check_new_teacher(tx: Tx, from_id: Str, to_id: Str) {
