@@ -4,11 +4,13 @@ A Cherokee language program's register of recordings, which are themselves kept 
 
 - **Speakers** grant, renew or withdraw permission for each passage that they're heard in, choosing an end date and the months of the year. They can answer for one passage, or tick several and answer once. They see their coming renewals, and the lessons that depend on them.
 - **Teachers** list the passages in their dated lessons, and see which need replacing. They're mailed when a withdrawal affects one.
-- **A coordinator** lists the passages, notes who is heard in each, and invites everyone.
+- **A coordinator** lists the passages, notes who is heard in each, and invites everyone. When a teacher leaves, a coordinator hands their coming lessons to another.
 
 NOTES.md has the rules in full.
 
 One save handles 1,000 passages, even with the longest titles, descriptions and notes. A yes sends those texts back, and may be up to 20 MB, which is at least 1,200 passages. Beyond that nothing is saved, and the screen asks for fewer. That size needs a server with 256 MB. One with 128 MB was tried with 1,000 of the longest in the syllabary.
+
+One handover takes 1,000 lessons with the longest titles and notes, on a server with 128 MB. With more memory, the store's limit on one change is reached at about 7,000 of those, or a request's at about 57,000 short ones, and nothing is then handed over.
 
 ## Starting it
 
@@ -27,6 +29,7 @@ These are also checked at every save:
 - Nobody whose answer is a yes or a no is taken off a passage, and that passage isn't deleted.
 - Every answer gets a new entry in that speaker's history, which says what it is, who gave it and when. Every answer also raises the revision by which an old screen is known.
 - Only a coordinator changes the register, and only its teacher or a coordinator changes a lesson.
+- Only a coordinator gives a lesson another teacher, and only a teacher or coordinator who has accepted their invitation and has an open account. Its title, day, notes and passages stay as they were.
 - Nobody is renamed by someone else, and canceling an invitation doesn't take its name out of the history.
 - Past lessons and the history are never changed.
 - Everyone who is heard has a name on file, and a lesson's passages are in the register.
@@ -46,6 +49,8 @@ These aren't rules of the store, so they rest on the proof alone:
 - Neither touches anyone else's answer, or a passage that wasn't sent. That the page sends just the ticked ones, that no other passage gets a history entry, and the counts that it's told are only tested.
 - The passage queries, and those for one lesson and for the coming lessons, send every speaker of each passage with their saved answer. A lesson comes with its saved day and all of its passages. From those voices, `obstacles` finds a passage usable on a day exactly when everyone has granted a permission that covers that month and hasn't ended. It's never given an empty list, even by the page. That each screen asks it about the right day, and draws its answer, is only tested.
 - The check that a lesson gets before it's saved passes exactly when its day hasn't passed, and its passages exist, aren't repeated and aren't refused.
+- A coordinator's handover is accepted exactly when its new teacher is such a person, isn't the present one, and no lesson is there twice. It then hands over just those of the lessons that were sent that are still the earlier teacher's, haven't passed and aren't refused by a speaker. Its reply counts those, and names the rest. That the page sends just the lessons that it listed, the reason for each that's left out, and the mail are only tested.
+- A lesson that's handed over is then someone else's to its earlier teacher, unless they're a coordinator, so they can't read, change or delete it.
 - A teacher's lists have only their own lessons, and asking for someone else's gets just the reply that a missing one would. That the lists leave nothing out is only tested.
 - A speaker's queries send their own answer to each passage, and the reply about one passage doesn't depend on anyone else's answer.
 
@@ -56,7 +61,7 @@ They trust Stet's store, and its accounts to say who is calling and with what ro
 A passage has a speaker.
 
 ### Only tested
-- The whole server agrees with a plain model of the rules on generated steps, which include old screens, restarts and passing days, and on every pair of things that can be done about one speaker (src/model.tests). Seven races are run in several orders.
+- The whole server agrees with a plain model of the rules on generated steps, which include old screens, restarts and passing days, and on every pair of things that can be done about one speaker (src/model.tests). Ten races are run in several orders.
 - An invitation never changes the role of someone who is already in the program.
 - When the server's memory is full, a single withdrawal still gets through, and so does one press of "Withdraw everything" or "Close the account", which was tried with 2,500 permissions (test/no_room*.mjs). Those two then save a passage at a time (src/short_of_room.stet), so one that's cut short leaves some standing, and the account open. A full disk was only simulated, where it refuses everything and the screen says that permissions still stand.
 - So does a no for several, which was tried with 60 and with 1,000 passages (test/no_room_for_several.mjs). If its reply is then lost, the repeat counts those passages as left alone. A full server may have no room to draw a long "My words" when its address is opened directly. Its error page links to the home page, which does lead there.
@@ -69,7 +74,7 @@ The app can't stop someone from playing a recording, and it trusts coordinators 
 ## Finding your way
 Start with share/permission.stet, which says what an answer means on a day, and share/one_yes.stet, which says what a yes for several does to each passage. src/state.stet has the saved data, src/rules.stet the rules, src/access.stet who may see what, and src/changes/ the edits. The claims about the whole program are in src/main.stet, and the proofs that nothing hidden leaks are in src/privacy.stet. The screens are in site/src/, and their tests in src/screens/.
 
-The page uses Stet's data table, sortable list, combobox, dialogs, menus, tabs, toasts and avatars. The strip of twelve months is drawn by hand, since it's a picture and not a table to sort. Coming lessons, a speaker's passages and the review of several aren't tables, since each item holds a list of its own. The list for ticking is a data table, but has its own checkboxes, since the table's selection only counts rows that are still listed, and a tick has to last through a search or a change to its passage. MultiSelect was left for that, since it hides its rows in a popup and would make a chip of every tick. Tooltips were left out, because nothing that a speaker needs should depend on hovering.
+The page uses Stet's data table, sortable list, combobox, dialogs, menus, tabs, toasts and avatars. The strip of twelve months is drawn by hand, since it's a picture and not a table to sort. Coming lessons, a speaker's passages and the review of several aren't tables, since each item holds a list of its own. A handover's lessons are a plain list, since all of them have to show, in one order. Its new teacher is a radio button and not a combobox, since there are few, and each shows their address. The list for ticking is a data table, but has its own checkboxes, since the table's selection only counts rows that are still listed, and a tick has to last through a search or a change to its passage. MultiSelect was left for that, since it hides its rows in a popup and would make a chip of every tick. Tooltips were left out, because nothing that a speaker needs should depend on hovering.
 
 ## Putting it online
 Stet's pages are experimental. Run `stet accept` whenever the saved types change.
