@@ -29,7 +29,7 @@ These are also checked at every save:
 - Nobody whose answer is a yes or a no is taken off a passage, and that passage isn't deleted.
 - Every answer gets a new entry in that speaker's history, which says what it is, who gave it and when. Every answer also raises the revision by which an old screen is known.
 - Only a coordinator changes the register, and only its teacher or a coordinator changes a lesson.
-- Only a coordinator gives a lesson another teacher, and only a teacher or coordinator who has accepted their invitation and has an open account. Its title, day, notes and passages stay as they were.
+- Only a coordinator hands a lesson over, and only to a teacher or coordinator who has accepted their invitation and has an open account. Its title, day, notes and passages stay as they were.
 - Nobody is renamed by someone else, and canceling an invitation doesn't take its name out of the history.
 - Past lessons and the history are never changed.
 - Everyone who is heard has a name on file, and a lesson's passages are in the register.
@@ -49,8 +49,8 @@ These aren't rules of the store, so they rest on the proof alone:
 - Neither touches anyone else's answer, or a passage that wasn't sent. That the page sends just the ticked ones, that no other passage gets a history entry, and the counts that it's told are only tested.
 - The passage queries, and those for one lesson and for the coming lessons, send every speaker of each passage with their saved answer. A lesson comes with its saved day and all of its passages. From those voices, `obstacles` finds a passage usable on a day exactly when everyone has granted a permission that covers that month and hasn't ended. It's never given an empty list, even by the page. That each screen asks it about the right day, and draws its answer, is only tested.
 - The check that a lesson gets before it's saved passes exactly when its day hasn't passed, and its passages exist, aren't repeated and aren't refused.
-- A coordinator's handover is accepted exactly when its new teacher is such a person, isn't the present one, and no lesson is there twice. It then hands over just those of the lessons that were sent that are still the earlier teacher's, haven't passed and aren't refused by a speaker. Its reply counts those, and names the rest. That the page sends just the lessons that it listed, the reason for each that's left out, and the mail are only tested.
-- A lesson that's handed over is then someone else's to its earlier teacher, unless they're a coordinator, so they can't read, change or delete it.
+- A coordinator's handover is accepted exactly when it's to a different teacher or coordinator, who has accepted their invitation and has an open account, and no lesson is there twice. It then hands over just those of the lessons that were sent that are still the earlier teacher's, haven't passed and aren't refused by a speaker. Its reply counts those, and names the rest. That the page sends just the lessons that it listed, the reason for each that's left out, and the mail are only tested.
+- Once a lesson is handed over, its earlier teacher can't open, change or delete it, unless they're a coordinator.
 - A teacher's lists have only their own lessons, and asking for someone else's gets just the reply that a missing one would. That the lists leave nothing out is only tested.
 - A speaker's queries send their own answer to each passage, and the reply about one passage doesn't depend on anyone else's answer.
 
