@@ -20,42 +20,61 @@ Open http://127.0.0.1:8081, and sign in with those as the first coordinator. Inv
 
 ## What's proved, and what's only tested
 
-### Proved for every mutation and job
+### Proved of every change that the server makes
 These are also checked at every save:
 - Only the speaker grants or renews their permission, so silence never does. All that anyone else can do to their answer is a coordinator's writing down a no.
-- No lesson is saved with a passage while a listed speaker has said no or that it isn't their voice, or in a month that one left out. That goes by the saved answers, whatever the teacher's screen showed.
-- No answer goes back to silence. So after a listed speaker's no, only their own yes lets a lesson in.
+- No lesson is saved with a passage while a listed speaker has said no or that it isn't their voice, or in a month that one left out. That goes by the saved answers, whatever the teacher's screen showed. A lesson can still be saved while it waits for a first answer or a renewal.
+- No answer goes back to silence. So after a speaker's no, only their own yes lets a lesson in, for as long as they're listed in the passage.
+- Nobody whose answer is a yes or a no is taken off a passage, and that passage isn't deleted. They can be taken off once they say that it isn't their voice.
 - No passage is given a title that another has. Which titles count as the same is only tested.
-- Nobody whose answer is a yes or a no is taken off a passage, and that passage isn't deleted.
-- Every answer gets a new entry in that speaker's history, which says what it is, who gave it and when. Every answer also raises the revision by which an old screen is known.
+- Every answer gets a new entry in that speaker's history, which says what it is, who gave it and when.
 - Only a coordinator changes the register, and only its teacher or a coordinator changes a lesson.
 - Only a coordinator hands a lesson over, and only to a teacher or coordinator who has accepted their invitation and has an open account. Its title, day, notes and passages stay as they were.
 - Nobody is renamed by someone else, and canceling an invitation doesn't take its name out of the history.
 - Past lessons and the history are never changed.
 - Everyone who is heard has a name on file, and a lesson's passages are in the register.
 
-These aren't rules of the store, so they rest on the proof alone:
-- A screen that hasn't shown a speaker's latest answer can't replace it, except by a withdrawal. Nor can one from before a withdrawal that was counted, as each of the present kinds is (see below). The claims, in src/main.stet, watch the one function that may `put` an answer. The compiler refuses editing a row in place, and `insert` outside six functions that save no answer.
-- No entry in the history is written for an answer that its speaker doesn't have.
-- Only a speaker and the coordinators can read the entries in that speaker's history.
+These rest on the proof alone:
+- An old screen can say no, but can't give any other answer. A screen is old if the speaker has answered since, or the passage's title or description has changed.
+- The history never tells of an answer that its speaker didn't have.
+- Only a speaker and the coordinators can read that speaker's history.
 
-### Proved of particular mutations and queries
-- A withdrawal by a speaker, or by a coordinator for them, is accepted whenever they're heard in the passage, and "Withdraw everything" always is. Those and closing an account each leave none of the permissions in question standing. For "Withdraw everything" and closing, that's proved of the transaction that finishes the job, and each only reports success once the store has taken one of those. They change nobody else's answer, and closing someone's account changes only their permissions. The compiler checks that no other change closes an account.
-- A no that a coordinator writes down becomes that speaker's answer, whatever it was, and repeating it adds no history.
-- After each of those, no screen from before it is up to date for those passages, even if there was no permission to end. So a grant that was on its way is refused.
-- A grant is accepted exactly when its screen is up to date and its terms pass the test of covering a day from today on, and it saves those terms. That test itself is only tested.
-- A yes for several is accepted exactly when its date hasn't passed, no passage is there twice, and each is up to date, is of the right kind, and either is left alone or passes that same test. Every ticked passage then has its new terms, and otherwise nothing changes. It never replaces a no or "This isn't my voice", and a renewal changes nothing but end dates, and only to later ones.
-- A no for several, as one transaction, is always accepted. It makes the answer no for each ticked passage that the speaker is listed in, and makes every earlier screen of those old. The same is proved of each passage that a full server saves by itself. That the full server goes through them all is only tested.
-- Neither touches anyone else's answer, or a passage that wasn't sent. That the page sends just the ticked ones, that no other passage gets a history entry, and the counts that it's told are only tested.
-- The passage queries, and those for one lesson and for the coming lessons, send every speaker of each passage with their saved answer. A lesson comes with its saved day and all of its passages. From those voices, `obstacles` finds a passage usable on a day exactly when everyone has granted a permission that covers that month and hasn't ended. It's never given an empty list, even by the page. That each screen asks it about the right day, and draws its answer, is only tested.
-- The check that a lesson gets before it's saved passes exactly when its day hasn't passed, and its passages exist, aren't repeated and aren't refused.
-- A coordinator's handover is accepted exactly when it's to a different teacher or coordinator, who has accepted their invitation and has an open account, and no lesson is there twice. It then hands over just those of the lessons that were sent that are still the earlier teacher's, haven't passed and aren't refused by a speaker. Its reply counts those, and names the rest. That the page sends just the lessons that it listed, the reason for each that's left out, and the mail are only tested.
+### Proved of particular actions
+**Saying no**
+- A speaker's withdrawal, or a no that a coordinator writes down, is accepted whenever the speaker is listed in the passage. It ends their permission. A no that's written down becomes their answer, whatever that was, and repeating it adds no history.
+- "Withdraw everything" is always accepted, and leaves none of the speaker's permissions standing. Closing their account leaves none either, and doesn't touch their other answers. There's no other way to close an account.
+- A no for several is always accepted, and makes the answer no for each of those passages that the speaker is listed in.
+- Each of these makes every earlier screen of those passages old, even if there was no permission to end. So a grant that was on its way is refused.
+- None changes another speaker's answer. That isn't proved of a coordinator's withdrawing a single permission of their own.
+
+**Saying yes**
+- A grant is accepted exactly when its screen is up to date and it covers some day from today on. It then saves the terms that were sent.
+- A yes for several is saved for all of its passages or for none. It's accepted exactly when its date hasn't passed, no passage is there twice, and each is up to date and belongs in that list. Each permission that it would save also has to cover some day from today on.
+- A yes for several never replaces a no or "This isn't my voice", and a renewal changes nothing but end dates, and only to later ones.
+- Neither a yes nor a no for several touches another speaker's answer, or a passage that wasn't sent.
+
+**Lessons**
+- A lesson passes the check before saving exactly when its day hasn't passed, and its passages exist, aren't repeated and aren't refused by a speaker.
+- A coordinator's handover is accepted exactly when no lesson is there twice, and it's to a different teacher or coordinator, who has accepted their invitation and has an open account.
+- Of the lessons that were sent, it hands over just those that are still the earlier teacher's, haven't passed and aren't refused by a speaker. Its reply counts those, and names the rest.
 - Once a lesson is handed over, its earlier teacher can't open, change or delete it, unless they're a coordinator.
-- A teacher's lists have only their own lessons, and asking for someone else's gets just the reply that a missing one would. That the lists leave nothing out is only tested.
-- A speaker's queries send their own answer to each passage, and the reply about one passage doesn't depend on anyone else's answer.
+
+**What people are shown**
+- A passage counts as usable on a day exactly when everyone heard in it has a permission that covers that month and hasn't ended.
+- Teachers and coordinators are sent every speaker of a passage, each with their saved answer. A lesson comes with its saved day and all of its passages.
+- A teacher's lists have only their own lessons, and opening someone else's gets just the reply that a missing one would.
+- The answers that a speaker is sent are their own saved ones. What they're sent about one passage doesn't depend on anyone else's answer.
 
 ### Where the proofs stop
-They trust Stet's store, and its accounts to say who is calling and with what role. Working out which day it is in Oklahoma is only tested. They're about what this build changes, so rows from a backup or another release aren't covered, though a start checks that their speakers and passages exist. They say nothing of a call that panics, or of how long a reply takes. "Accepted" means by the app: a store that has no room can still refuse to save.
+These are only tested:
+- That the page sends what was shown, ticked or listed, and that each screen asks about the right day and draws the answer.
+- That the server passes on just what was asked for, in "Withdraw everything", closing an account, an answer for several and a handover. The change itself is proved, but not that it's given all of the ticked passages, the chosen terms, or the right account or new teacher.
+- That a full server, which then saves a no for several a passage at a time, goes through them all.
+- That a list leaves nothing out, including a speaker's passages, their coming renewals and the lessons that depend on them.
+- Which day it is in Oklahoma, and whether a permission covers some day from today on.
+- The counts after an answer for several, that no other passage gets a history entry, why a lesson wasn't handed over, and all mail.
+
+The proofs trust Stet's store, and its accounts to say who is calling and with what role. They're about what this build changes, so rows from a backup or another release aren't covered, though a start checks that their speakers and passages exist. They say nothing of a call that panics, or of how long a reply takes. "Accepted" means by the app: a store that has no room can still refuse to save.
 
 ### Only checked as it runs
 A passage has a speaker.
@@ -65,6 +84,7 @@ A passage has a speaker.
 - An invitation never changes the role of someone who is already in the program.
 - When the server's memory is full, a single withdrawal still gets through, and so does one press of "Withdraw everything" or "Close the account", which was tried with 2,500 permissions (test/no_room*.mjs). Those two then save a passage at a time (src/short_of_room.stet), so one that's cut short leaves some standing, and the account open. A full disk was only simulated, where it refuses everything and the screen says that permissions still stand.
 - So does a no for several, which was tried with 60 and with 1,000 passages (test/no_room_for_several.mjs). If its reply is then lost, the repeat counts those passages as left alone. A full server may have no room to draw a long "My words" when its address is opened directly. Its error page links to the home page, which does lead there.
+- A coordinator may be unable to write down a no well before the server is full. With 128 MB and 3,000 coming lessons with the longest notes, a passage's screen didn't open for them.
 - No route tells a teacher about another's lessons or a speaker's changes of mind, tells a speaker about a teacher's notes or another's answer, or tells either someone's email address (src/access.tests). A teacher who is heard in a passage does see, as any speaker does, which lessons list it.
 - Mail goes to the right people at the right times, and no kind of mail names a speaker or a passage.
 - Everything that the screens show, including their confirmations and their turning to the new day at midnight.
