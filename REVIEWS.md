@@ -31,3 +31,29 @@ In a scratch copy I planted six slips together, and `stet prove` still proved al
 - `people.set_disabled` reports success without closing the account.
 - `permissions.mine` leaves out some of a speaker's passages.
 - A coordinator's withdrawal of their own permission also withdraws another speaker's.
+
+## January 9, 2027, at a2c8868
+
+This looked where the review above didn't. The code is the same, so its findings stand. I didn't check what's called proved.
+
+I drove the built server over HTTP and in Chromium, with an SMTP relay on the same machine, and used scenes where days had to pass.
+- **Withdrawing** a passage that many lessons list, on a server that's short of memory.
+- **Mail:** a relay that puts off or refuses one address, a restart while a mail waits, the morning that the clocks change, and expired invitations.
+- **Saved data:** an upgrade from the first saved layout, a file that's cut short, damaged or missing, a linked folder, and a second server on the same folder.
+- **The page:** eight tabs at once, another account in the same browser, an account that's closed under an open screen, an answer that changes under a dialog, leaving a form and coming back, searching in the syllabary, printing, and 15 screens at 320 and 390 pixels.
+
+I didn't try a relay with TLS or a login, or a backup, since this toolchain couldn't write out/backup.
+
+### Bugs, worst first
+The cases start as TICKET.md's do. "The longest notes" are 2,000 emoji, as in test/support/full_server.mjs.
+
+1. **A teacher's lessons can keep a speaker from withdrawing.** NOTES.md says "I can always withdraw", and README.md that a single withdrawal gets through even when memory is full. The review above found that speakers could still withdraw, but that doesn't hold for a passage that the lessons list.
+   - With STET_MEMORY=128M, Tom plans 4,000 lessons for September 1, each with Corn and the longest notes. The server isn't full: Una can still plan a lesson, and Ada can say no to Cane. Ada's withdrawal of Corn should be saved. It was refused with 507, and "Withdraw everything", a no for several, a coordinator's written no and closing her account all failed too. Each was tried three times, and three more after a restart. Corn went on showing as "Usable". A screen that Ada already had open said "That didn't get through, and wasn't saved. Please try again." Opened afresh, "My words" and Corn's own screen said only "Something went wrong", and so did the coordinator's Lessons.
+   - The single withdrawal first failed at 3,000 lessons, and worked at 2,000. More memory only moves the limit: all five ways failed with 8,000 lessons at 256 MB, and with 16,000 at 512 MB.
+   - On a full server it takes far fewer. At 128 MB, list a passage in 200 such lessons, and then fill the server with lessons that list nothing. Withdrawing that passage was refused with 507 in all three runs, while one that no lesson lists went through. With 100 lessons it failed in one run of four. "Withdraw everything" did get through there.
+2. **Searching in the syllabary misses a title that's in the other case.** List "Ꮳꮃꭹ", and search for "ᏣᎳᎩ". It should be found, since "CORN" finds "Corn", and the register refuses "ᏣᎳᎩ" as the same title. Nothing was found in Passages, in a lesson's dialog for choosing a passage, or in "Say no to several". This is small.
+3. **On a phone, a long word in a title runs off the notice that confirms a no.** At 390 pixels wide, say no to "1998_03_04_Ada_Smith_corn_story_part2.wav". The title should wrap, as it does in the dialog just before. It was cut off, and the notice's close button was off the screen. This is small too, and is like bug 3 above.
+
+### For the owner to decide
+1. **Should a coordinator be told that an invitation has failed?** One that the relay refuses is still reported as sent, and after eight days People shows an expired one as just "Invited". A speaker who is only invited still gets the one mail about a waiting passage, though they can't yet sign in to answer it.
+2. **Should a lesson's form keep its passages when the teacher looks away?** Fill in a new lesson with two passages, open Passages to check something, and press Back. The form is empty. A notice quotes the title, day and notes, but the passages have to be chosen again. A new passage's form loses its speakers in the same way. In a saved lesson, an unsaved replacement is dropped with no notice.
