@@ -2,6 +2,8 @@
 import assert from "node:assert/strict"
 import { spawn } from "node:child_process"
 import { randomUUID } from "node:crypto"
+import { once } from "node:events"
+import { mkdtempSync } from "node:fs"
 import { setTimeout as sleep } from "node:timers/promises"
 
 const { PROGRAM, URL } = process.env
@@ -9,9 +11,11 @@ const password = "a-password"
 const settings = { ADMIN_EMAIL: "admin@example.com", ADMIN_PASSWORD: password, SMTP: "log" }
 let log = ""
 
+export const printed = pattern => log.match(pattern)
+
 async function logged(pattern) {
   for (let tries = 0; tries < 600; tries++) {
-    const found = log.match(pattern)
+    const found = printed(pattern)
     if (found) return found
     await sleep(100)
   }
@@ -92,14 +96,23 @@ export async function answersOf(speaker, ids, teacher) {
   return answers
 }
 
-// Starts the built server, runs a check as the first coordinator, and then stops it.
+// Starts the built server with no data, runs a check as the first coordinator, and then stops it.
+// The check is also given a function that restarts it.
 export async function run(check, memory = "128M") {
-  const server = spawn(PROGRAM, { env: { ...process.env, ...settings, STET_MEMORY: memory }, timeout: 300_000 })
-  for (const stream of [server.stdout, server.stderr]) stream.on("data", text => (log += text))
+  const env = { ...process.env, ...settings, STET_MEMORY: memory, DATA: mkdtempSync("data-") }
+  let server, exited
+  const start = () => {
+    log = ""
+    server = spawn(PROGRAM, { env, timeout: 300_000 })
+    exited = once(server, "close")
+    for (const stream of [server.stdout, server.stderr]) stream.on("data", text => (log += text))
+    return logged(/^ready /m)
+  }
+  const stop = () => (server.kill(), exited)
   try {
-    await logged(/^ready /m)
-    await check(await signIn("admin@example.com"))
+    await start()
+    await check(await signIn("admin@example.com"), () => stop().then(start))
   } finally {
-    server.kill()
+    await stop()
   }
 }
