@@ -11,6 +11,7 @@ import server/compression
 import server/config
 import server/earlier_pages
 import server/http
+import server/jobs
 import server/members
 import server/private_rows
 import server/saved_state
@@ -54,6 +55,20 @@ claim never uses store.Table.insert except [
   state.State.alert_teacher,
   state.State.record,
 ]
+
+// A teacher may plan lessons without end, so a copy of a whole range of them may not fit in memory.
+// Only these functions copy a range, and theirs are of passages, the history or the library's jobs.
+claim never uses store.Iter.to_list except [
+  state.State.all_passages,
+  state.State.own_passages,
+  state.State.take_reminders,
+]
+claim never uses store.Iter.values except [
+  jobs.Queue.run_calls,
+  reset.send_link,
+  state.State.history_of,
+]
+claim never uses store.Iter.to_map
 
 // The server can't make up a `Seen`, so each one came from a screen.
 claim never uses calls.Seen.of

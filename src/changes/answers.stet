@@ -201,6 +201,12 @@ proof fn records_add_up(first: State, second: State, third: State, author_id: Te
 fn State.put_withdrawal(edit self, edit tx: Tx, passage_id: Str, speaker_id: Str) {
   claim @is_recorded_since(old self, tx.user_id, tx.now)
 
+  // Every no is saved here. It goes through no rows, so it takes the same time and room however
+  // many lessons and teachers there are.
+  claim never uses store.Table.all
+  claim never uses store.Table.all_with_key
+  claim never uses store.Table.all_by except [State.is_in_a_lesson]
+
   // A full server still has to take a no. Repeating one isn't let through, or that could use up the
   // last of the room.
   if @decision(passage_id, speaker_id).answer is not :withdrawn { tx.allow_when_full() }

@@ -1,0 +1,60 @@
+#!/usr/bin/env node
+// Nothing that teachers plan keeps a speaker from saying no. This takes each thing that they can make
+// large as far as 128 MB goes. Then the screens have to open, and every way of saying no has to work,
+// even once the server is full.
+import assert from "node:assert/strict"
+import { answersOf, call, fill, invite, listed, run } from "./support/full_server.mjs"
+import { longestNotes, permit, plan, term, waysToSayNo } from "./support/term.mjs"
+
+// A control character takes the most room in JSON.
+const longestTitle = "\u0001".repeat(200)
+const dayNumber = i => new Date(Date.UTC(9000, 0, 1 + i)).toISOString().slice(0, 10)
+
+// Each is given the passages that Ada will say no to.
+const extremes = {
+  notes: ({ tom }, passage_ids) => plan(tom, 5000, () => ({ notes: longestNotes, passage_ids })),
+  titlesAndDays: ({ tom }, passage_ids) =>
+    plan(tom, 20_000, i => ({ title: longestTitle, date: dayNumber(i), passage_ids })),
+  async passages({ admin, ada, tom }, ids) {
+    const passage_ids = [...ids, ...(await listed(admin, [ada], Array(200).fill(["silent"])))]
+    await plan(tom, 800, () => ({ title: longestTitle, passage_ids }))
+  },
+  async teachers({ admin }, passage_ids) {
+    for (let i = 0; i < 60; i++) await plan(await invite(admin, `t${i}`, "teacher"), 1, () => ({ passage_ids }))
+  },
+}
+
+// What the screens wait for, on the way to each no.
+async function openScreens({ admin, ada, corn }) {
+  for (const name of ["account/me", "permissions/mine"]) await call(ada.cookie, name)
+  for (const name of ["permissions/one", "history/of_passage"]) await call(ada.cookie, name, { id: corn })
+  for (const name of ["passages/list", "people/list", "handover/teachers"]) await call(admin, name)
+  for (const name of ["passages/one", "history/of_passage"]) await call(admin, name, { id: corn })
+}
+
+for (const [name, extreme] of Object.entries(extremes)) {
+  for (const last of ["everything", "closing"]) {
+    console.log(name, last)
+    await run(async admin => {
+      const scene = await term(admin)
+      const { ada, tom } = scene
+      const una = await invite(admin, "una", "teacher")
+      const ids = await listed(admin, [ada], Array(5).fill(["silent"]))
+      for (const id of ids) await permit(ada, id)
+      await extreme(scene, ids)
+      const sayNo = async (way, corn) => {
+        await waysToSayNo[way]({ ...scene, corn })
+        assert.deepEqual(await answersOf(ada, [corn], tom.cookie), ["withdrawn"])
+      }
+
+      await openScreens({ ...scene, corn: ids[0] })
+      assert.deepEqual((await call(una.cookie, "lessons/coming")).lessons, [])
+      await sayNo("withdrawal", ids[0])
+
+      // A server that's one lesson short of full has no more room for a screen than a full one.
+      await fill(tom.cookie)
+      await openScreens({ ...scene, corn: ids[1] })
+      for (const [i, way] of ["withdrawal", "several", "writtenDown", last].entries()) await sayNo(way, ids[i + 1])
+    })
+  }
+}
