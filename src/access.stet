@@ -102,11 +102,11 @@ pub fn State.lessons_with_own_words(
   day: Date,
 ) -> List<LessonSummary> {
   if not @is_heard(passage_id, user.id) { fail calls.not_found(not_heard) }
-  @lessons_listing(passage_id, day).map(((_, lesson)) => LessonSummary {
+  @lessons_listing(passage_id, day).map(row => row.read(lesson => LessonSummary {
     title: lesson.title,
     date: lesson.date,
     teacher: @name_of(lesson.teacher_id),
-  })
+  }))
 }
 
 // ## Lessons
@@ -137,7 +137,7 @@ pub fn State.lessons_from(self, user: User, day: Date) -> List<(Text, Lesson)> {
   }
 
   check_teaches(user)
-  @lessons.all_by(it => it.date).from(day).to_list().filter(((_, lesson)) => may_open(user, lesson))
+  lessons_among(user, @lessons.all_by(it => it.date).from(day))
 }
 
 pub fn State.lessons_before(self, user: User, day: Date) -> List<(Text, Lesson)> {
@@ -146,11 +146,18 @@ pub fn State.lessons_before(self, user: User, day: Date) -> List<(Text, Lesson)>
   }
 
   check_teaches(user)
-  @lessons
-    .all_by(it => it.date)
-    .before(day)
-    .to_list()
-    .filter(((_, lesson)) => may_open(user, lesson))
+  lessons_among(user, @lessons.all_by(it => it.date).before(day))
+}
+
+// This keeps no copy of anyone else's, so one teacher's lessons can't crowd out another's list.
+fn lessons_among(user: User, take rows: LessonsBy<Date>) -> List<(Text, Lesson)> {
+  var found = List<(Text, Lesson)>()
+  for row in take rows {
+    lesson = row.value()
+    if may_open(user, lesson) { found.push((row.key(), lesson)) }
+  }
+
+  found
 }
 
 // The ids of those who have a lesson from `day` on.

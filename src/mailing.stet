@@ -20,6 +20,7 @@ data SpeakerReminders {}
 SpeakerReminders is jobs.Queue { name = "speaker reminders" }
 
 pub fn add_jobs(edit router: backend.Router) {
+  router.background(() => jobs.when_due(database, db => db.new_no_times(), pass_on_no))
   router.background(() => jobs.when_due(database, db => db.alert_times(), queue_alert))
   router.background(() => TeacherAlerts {}.run_calls(database, :one_peer, job => alert(job.value)))
   router.background(
@@ -29,6 +30,8 @@ pub fn add_jobs(edit router: backend.Router) {
     () => SpeakerReminders {}.run_calls(database, :one_peer, job => remind(job.value))
   )
 }
+
+fn pass_on_no(edit db: State, edit tx: Tx, passage_id: Str) { db.pass_on_no(tx, passage_id) }
 
 fn queue_alert(edit db: State, edit tx: Tx, teacher_id: Str) {
   db.clear_alert(teacher_id)

@@ -1,6 +1,8 @@
-import calls { Edit }
+import calls { Edit, Seen }
 import server/scenarios { Checkpoint, anonymous, checkpoint, kill, last_as_reply, start, wait }
+import ../share/permission { terms }
 import ./account { signed_in }
+import ./handover { term }
 import ./lessons { planned }
 import ./main { play }
 import ./passages { Details, change_passage, details, listed }
@@ -8,6 +10,7 @@ import ./people { id_of, invited }
 import ./permissions { ada_and_her_story, allow, question_for }
 import ./screens/sample { Duet, Program, duet, program }
 import ./reset
+import ./several { saying_no, seeing }
 
 with scenarios
 
@@ -35,6 +38,33 @@ test "withdrawals bring one mail to each teacher whom they affect, even after a 
     expect last_mail("tom", since).lines().filter(it => it.starts_with("- "))
       == ["- April 1, 2027", "- May 3, 2027"]
     expect not last_mail("tom", since).contains("Ada")
+  })
+}
+
+type Loss = withdrawal | everything | several | written_down | closing | not_me | yes_for_several
+
+test "every kind of answer that loses a lesson its passage brings its teacher one mail" {
+  loss = each(Loss.all)
+  play(() => {
+    (it, since) = (term(), checkpoint())
+    cane = question_for(it.ada, it.cane)
+    match loss {
+      :withdrawal => it.ada.send(Server.permissions.withdraw(it.cane))
+      :everything => it.ada.send(Server.permissions.withdraw_all())
+      :several => _ = it.ada.send(saying_no([it.cane]))
+      :written_down => it.admin.send(Server.passages.withdraw_for(it.cane, it.ada_id))
+      :closing => it.admin.send(Server.people.set_disabled(it.ada_id, true))
+      :not_me => it.ada.send(Server.permissions.say_not_me(Seen.of(cane)))
+      :yes_for_several =>
+        _ = it.ada.send(Server.several.say_yes(seeing([cane]), :grant(terms("2027-03-19"))))
+    }
+
+    wait(110s)
+    expect mail_count("tom", since) == 0
+    wait(20s)
+    expect mail_count("tom", since) == 1
+    wait(1h)
+    expect mail_count("tom", since) == 1 and mail_count("una", since) == 0
   })
 }
 

@@ -63,11 +63,13 @@ claim never uses store.Iter.to_list except [
   state.State.own_passages,
   state.State.take_reminders,
 ]
+
 claim never uses store.Iter.values except [
   jobs.Queue.run_calls,
   reset.send_link,
   state.State.history_of,
 ]
+
 claim never uses store.Iter.to_map
 
 // The server can't make up a `Seen`, so each one came from a screen.

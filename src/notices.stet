@@ -17,10 +17,38 @@ const alert_delay = 2m
 
 // Alerts the teacher of each coming lesson that lists this passage on a day that has been lost.
 fn State.alert_teachers(edit self, tx: Tx, passage_id: Str, is_lost: fn(Date) -> Bool) {
-  for (_, lesson) in @lessons_listing(passage_id, today(tx.now)) {
-    if is_lost(lesson.date) { @alert_teacher(tx, lesson.teacher_id) }
+  var teacher_ids = Set<Text>()
+  for row in @lessons_listing(passage_id, today(tx.now)) {
+    (teacher_id, day) = row.read(lesson => (copy lesson.teacher_id, lesson.date))
+    if is_lost(day) { teacher_ids.add(teacher_id) }
   }
+
+  for teacher_id in teacher_ids { @alert_teacher(tx, teacher_id) }
 }
+
+// A lesson that was waiting for a speaker is affected by an answer that doesn't permit it, too.
+fn State.alert_if_lost(edit self, tx: Tx, passage_id: Str, previous: Answer, answer: Answer) {
+  @alert_teachers(tx, passage_id, day => {
+    not answer.permits(day) and answer.reason_against(day) != previous.reason_against(day)
+  })
+}
+
+// A no whose teachers are yet to be alerted. That's a change of its own, which follows at once, so
+// that the no doesn't depend on there being room for it.
+pub data NewNo { at: Moment }
+
+pub data NewNoIndexes { at: store.Due }
+
+pub NewNoIndexes is store.Indexes<Text, NewNo> {
+  fn add_keys(edit self, _passage_id: Text, no: NewNo) { @at.add(no.at) }
+}
+
+pub fn State.pass_on_no(edit self, tx: Tx, passage_id: Str) {
+  @new_noes.remove(passage_id)
+  @alert_teachers(tx, passage_id, _ => true)
+}
+
+pub fn State.new_no_times(self) -> store.Times<Text> { @new_noes.times(it => it.at) }
 
 fn State.alert_teacher(edit self, tx: Tx, teacher_id: Str) {
   if not @alerts.has(teacher_id) {
@@ -39,8 +67,13 @@ fn State.needs_changes(self, lesson: Lesson) -> Bool {
 
 // The days of a teacher's coming lessons that have a passage to replace, soonest first.
 pub fn State.days_needing_changes(self, teacher_id: Str, day: Date) -> Set<Date> {
-  coming = @lessons.all_by(it => it.date).from(day).values()
-  Set.of(coming.filter(it => it.teacher_id == teacher_id and @needs_changes(it)).map(it => it.date))
+  var days = Set<Date>()
+  for row in @lessons.all_by(it => it.date).from(day) {
+    lesson = row.value()
+    if lesson.teacher_id == teacher_id and @needs_changes(lesson) { days.add(lesson.date) }
+  }
+
+  days
 }
 
 const last_call_days = 3
@@ -50,16 +83,21 @@ const last_call_days = 3
 pub fn State.take_last_calls(edit self, day: Date) -> Set<Text> {
   last_day = day.plus_days(last_call_days) else return Set()
   called = replace(edit @last_called_day, last_day)
-  lessons = @lessons.all_by(it => it.date).from(day).through(last_day).values().filter(lesson => {
+  var teacher_ids = Set<Text>()
+  for row in @lessons.all_by(it => it.date).from(day).through(last_day) {
+    lesson = row.value()
+
     // A clock that was once far ahead mustn't hold these up until then.
-    if called is some(through) and through <= last_day {
+    is_due = if called is some(through) and through <= last_day {
       lesson.date > through
     } else {
       lesson.date == last_day
     }
-  })
 
-  Set.of(lessons.filter(lesson => @needs_changes(lesson)).map(lesson => lesson.teacher_id))
+    if is_due and @needs_changes(lesson) { teacher_ids.add(lesson.teacher_id) }
+  }
+
+  teacher_ids
 }
 
 // ## For speakers

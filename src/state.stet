@@ -76,12 +76,12 @@ pub data Lesson {
   passage_ids: List<Text>,
 }
 
-pub data LessonIndexes { date: store.Index<Date>, passage: store.Index<Text> }
+pub data LessonIndexes { date: store.Index<Date>, passage: store.Index<(Text, Date)> }
 
 pub LessonIndexes is store.Indexes<Text, Lesson> {
   fn add_keys(edit self, _id: Text, lesson: Lesson) {
     @date.add(lesson.date)
-    for passage_id in lesson.passage_ids { @passage.add(passage_id) }
+    for passage_id in lesson.passage_ids { @passage.add((passage_id, lesson.date)) }
   }
 }
 
@@ -108,7 +108,8 @@ pub type State {
 
   // By passage, and then in order. Each entry belongs to the speaker whom it concerns.
   history: store.Table<(Text, Text), Private<HistoryEntry>> = store.Table(),
-  alerts: store.Table<Text, Alert, store.InMemory, AlertIndexes> = store.Table(),  // by teacher
+  alerts: store.Table<Text, Alert, store.InMemory, AlertIndexes> = store.Table(),    // by teacher
+  new_noes: store.Table<Text, NewNo, store.InMemory, NewNoIndexes> = store.Table(),  // by passage
 
   // By passage and speaker. This is the revision of the answer that they were last reminded of.
   reminded: store.Table<(Text, Text), Int> = store.Table(),
@@ -149,6 +150,7 @@ pub State is saved_state.Stored {
       lessons: _,
       history: _,
       alerts: _,
+      new_noes: _,
       reminded: _,
       last_called_day: _,
     } = after
@@ -367,11 +369,14 @@ pub fn State.retire_name(edit self, id: Str) {
 pub fn State.is_speaker(self, id: Str) -> Bool { @passages.count_by(it => it.speaker, id) > 0 }
 
 fn State.is_in_a_lesson(self, passage_id: Str) -> Bool {
-  @lessons.count_by(it => it.passage, passage_id) > 0
+  @lessons.all_by(it => it.passage).under(passage_id).count() > 0
 }
 
-// The lessons from `day` on that list a passage, soonest first.
-fn State.lessons_listing(self, passage_id: Str, day: Date) -> List<(Text, Lesson)> {
-  all = @lessons.all_with_key(it => it.passage, passage_id).to_list()
-  all.filter(((_, lesson)) => lesson.date >= day).sorted_by(((_, lesson)) => lesson.date)
+type LessonsBy<Key: store.SavedKey> = store.Iter<Text, Lesson, store.InMemory, store.ByIndex<Key>>
+
+// Walks the lessons from `day` on that list a passage, soonest first.
+fn State.lessons_listing(self, passage_id: Str, day: Date) -> LessonsBy<(Text, Date)> {
+  from self
+
+  @lessons.all_by(it => it.passage).under(passage_id).from((passage_id, day))
 }

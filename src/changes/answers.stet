@@ -16,6 +16,7 @@ pub fn State.answer(edit self, edit tx: Tx, seen: Seen<Question>, answer: Answer
   passage_id = seen.value.passage_id
   seen.check_unchanged(@question(passage_id, tx.user_id))
   @put_answer(edit tx, passage_id, copy tx.user_id, answer)
+  @alert_if_lost(tx, passage_id, seen.value.answer, answer)
 }
 
 // Whether this is what the speaker would be shown now.
@@ -209,7 +210,11 @@ fn State.put_withdrawal(edit self, edit tx: Tx, passage_id: Str, speaker_id: Str
 
   // A full server still has to take a no. Repeating one isn't let through, or that could use up the
   // last of the room.
-  if @decision(passage_id, speaker_id).answer is not :withdrawn { tx.allow_when_full() }
+  if @decision(passage_id, speaker_id).answer is not :withdrawn {
+    tx.allow_when_full()
+    if @is_in_a_lesson(passage_id) { @new_noes.put(passage_id, NewNo { at: tx.now }) }
+  }
+
   @put_answer(edit tx, passage_id, speaker_id, :withdrawn)
 }
 
@@ -240,11 +245,6 @@ fn State.put_answer(edit self, edit tx: Tx, passage_id: Str, speaker_id: Str, an
   previous = @decision(passage_id, speaker_id)
   @decisions.put((passage_id, speaker_id), Decision { answer, revision: previous.revision + 1 })
   @record(edit tx, passage_id, speaker_id, :answered(answer))
-
-  // A lesson that was waiting for this speaker is affected by their no, too.
-  @alert_teachers(tx, passage_id, day => {
-    not answer.permits(day) and answer.reason_against(day) != previous.answer.reason_against(day)
-  })
 }
 
 fn State.record(edit self, edit tx: Tx, passage_id: Str, speaker_id: Str, event: Event) {

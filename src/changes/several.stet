@@ -62,6 +62,7 @@ pub fn State.say_yes(edit self, edit tx: Tx, seen: Seen<Ticked>, yes: Yes) -> Ta
       spec previous = self
       @put_answer(edit tx, shown.passage_id, copy tx.user_id, :granted(terms))
       proof records_add_up(old self, previous, self, tx.user_id, tx.now)
+      @alert_if_lost(tx, shown.passage_id, shown.answer, :granted(terms))
       changed += 1
     }
   }
