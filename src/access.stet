@@ -94,19 +94,68 @@ pub fn State.own_question(self, user: User, passage_id: Str) -> Question {
 // All that a speaker sees of a lesson. It leaves out the teacher's notes and the other passages.
 pub data LessonSummary { title: Text, date: Date, teacher: Text }
 
+pub LessonSummary is Json
+
+fn State.summary_of(self, lesson: Lesson) -> LessonSummary {
+  LessonSummary { title: lesson.title, date: lesson.date, teacher: @name_of(lesson.teacher_id) }
+}
+
 // The lessons from `day` on that list one of the user's own passages, soonest first.
+fn State.own_listing(self, user: User, passage_id: Str, day: Date) -> LessonsBy<(Text, Date)> {
+  from self
+
+  if not @is_heard(passage_id, user.id) { fail calls.not_found(not_heard) }
+  @lessons_listing(passage_id, day)
+}
+
 pub fn State.lessons_with_own_words(
   self,
   user: User,
   passage_id: Str,
   day: Date,
 ) -> List<LessonSummary> {
-  if not @is_heard(passage_id, user.id) { fail calls.not_found(not_heard) }
-  @lessons_listing(passage_id, day).map(row => row.read(lesson => LessonSummary {
-    title: lesson.title,
-    date: lesson.date,
-    teacher: @name_of(lesson.teacher_id),
-  }))
+  @own_listing(user, passage_id, day).map(row => row.read(lesson => @summary_of(lesson)))
+}
+
+pub fn State.count_with_own_words(self, user: User, passage_id: Str, day: Date) -> Size {
+  @own_listing(user, passage_id, day).count()
+}
+
+// A screen where a no is said has to open however many lessons there are, so it's only sent this
+// many bytes of them unless it asks for more. Even a full server has room for that.
+pub const room_for_lessons = 128_000
+
+// The lessons of as many of these passages as there's room for, starting with the shortest list.
+pub fn State.short_lists_with_own_words(
+  self,
+  user: User,
+  passage_ids: [Text],
+  day: Date,
+) -> Map<Text, List<LessonSummary>> {
+  var lists = Map<Text, List<LessonSummary>>(), size = 0
+  for id in passage_ids.sorted_by(id => @lessons_listing(id, day).count()) {
+    var list = List<LessonSummary>()
+    for row in @own_listing(user, id, day) {
+      summary = row.read(lesson => @summary_of(lesson))
+      size += json.encode(summary).size
+      if size > room_for_lessons { return lists }
+      list.push(summary)
+    }
+
+    lists[id] = list
+  }
+
+  lists
+}
+
+pub fn State.has_own_renewal_coming(self, user: User, passage_id: Str, day: Date) -> Bool {
+  answer = @decision(passage_id, user.id).answer
+  :granted(terms) = answer else return false
+  for row in @own_listing(user, passage_id, max(day, terms.until)) {
+    if answer.has_renewal_coming(day, [row.walk_key().1]) { return true }
+  }
+
+  answer.has_renewal_coming(day, [])
 }
 
 // ## Lessons

@@ -12,7 +12,14 @@ import ./today { today }
 pub type Question = state.Question
 
 // `others` are the names of the rest who are heard in it. Their answers aren't shown.
-pub data OwnPassage { question: Question, others: List<Text>, lessons: List<DependentLesson> }
+// `lessons` is empty if they were too many to send, and `lessons_of` then gives them.
+pub data OwnPassage {
+  question: Question,
+  others: List<Text>,
+  lessons: List<DependentLesson>,
+  lesson_count: Int,
+  has_renewal_coming: Bool,
+}
 
 pub type DependentLesson = state.LessonSummary
 
@@ -24,25 +31,39 @@ export query mine(user: User, db: State, now: Now) -> OwnWords {
     every it in result.passages { db.is_up_to_date(it.question, user.id) }
   }
 
-  passages =
-    db.own_passages(user).map(((id, passage)) => describe(db, user, id, passage, today(now)))
-  OwnWords { today: today(now), passages }
+  (own, day) = (db.own_passages(user), today(now))
+  lists = db.short_lists_with_own_words(user, own.map(((id, _)) => id), day)
+  passages = own.map(((id, passage)) => describe(db, user, id, passage, lists, day))
+  OwnWords { today: day, passages }
 }
 
 export query one(user: User, db: State, now: Now, id: Text) -> OwnPassageToday {
   claim if succeeds { db.is_up_to_date(result.passage.question, user.id) }
 
-  OwnPassageToday {
-    today: today(now),
-    passage: describe(db, user, id, db.own_passage(user, id), today(now)),
-  }
+  (passage, day) = (db.own_passage(user, id), today(now))
+  lists = db.short_lists_with_own_words(user, [id], day)
+  OwnPassageToday { today: day, passage: describe(db, user, id, passage, lists, day) }
 }
 
-fn describe(db: State, user: User, id: Str, passage: Passage, day: Date) -> OwnPassage {
+// All of the coming lessons that list one of the user's passages, however long a list that is.
+export query lessons_of(user: User, db: State, now: Now, id: Text) -> List<DependentLesson> {
+  db.lessons_with_own_words(user, id, today(now))
+}
+
+fn describe(
+  db: State,
+  user: User,
+  id: Str,
+  passage: Passage,
+  lists: Map<Text, List<DependentLesson>>,
+  day: Date,
+) -> OwnPassage {
   OwnPassage {
     question: db.own_question(user, id),
     others: passage.speaker_ids.filter(it => it != user.id).map(it => Text(db.name_of(it))),
-    lessons: db.lessons_with_own_words(user, id, day),
+    lessons: lists.get(id) else [],
+    lesson_count: db.count_with_own_words(user, id, day),
+    has_renewal_coming: db.has_own_renewal_coming(user, id, day),
   }
 }
 

@@ -3,6 +3,8 @@ import tasks
 import server/scenarios { TestClient, anonymous, kill, start }
 import ../share/permission { Months, all_year, date, terms, winter }
 import ./account { signed_in }
+import ./handover { term }
+import ./lessons { planned }
 import ./main { play }
 import ./passages { details, listed }
 import ./people { invited }
@@ -207,5 +209,26 @@ test "if a withdrawal races with its speaker's being taken off, just one is acce
     answers = admin.send(Server.passages.one(fire)).passage.voices.map(it => it.answer)
     expect (accepted, answers) is ([true, false], [:withdrawn, :silent])
       | ([false, true], [:silent])
+  })
+}
+
+test "only its speaker is sent the lessons that list a passage" {
+  play(() => {
+    it = term()
+    expect it.ada.send(Server.permissions.lessons_of(it.corn)).map(lesson => lesson.title)
+      == ["Planting"]
+    for other in [copy it.tom, copy it.admin] {
+      expect other.send(Server.permissions.lessons_of(it.corn)) fails e and e.kind is :not_found
+    }
+  })
+}
+
+test "a lesson after a permission's end brings up its renewal, unless its month is left out" {
+  (day, is_coming) = each(("2027-12-31", false), ("2028-01-01", true), ("2028-05-01", false))
+  play(() => {
+    it = term()
+    _ = planned(it.tom, day, [it.cane])
+    allow(it.ada, it.cane, "2027-12-31", winter)
+    expect it.ada.send(Server.permissions.one(it.cane)).passage.has_renewal_coming == is_coming
   })
 }

@@ -37,9 +37,7 @@ view DecideScreen(id: Text) at "/my-words/{id}" in Shell {
         </div>
         if @question.answer is not :withdrawn { <WithdrawButton question={@question}/> }
       </div>
-      if not @shown.passage.lessons.is_empty() {
-        <DependentLessons lessons={@shown.passage.lessons} answer={@question.answer}/>
-      }
+      <DependentLessons passage={@shown.passage} answer={@question.answer}/>
     </div>
     <GrantForm passage={@shown.passage} today={@shown.today}/>
     if @question.answer is not :not_me { <NotMe question={@question}/> }

@@ -2,19 +2,50 @@
 import icons { Icon }
 import locale
 import ../../share/permission { Answer, Reason }
-import ../../src/permissions { DependentLesson }
+import ../../src/permissions { DependentLesson, OwnPassage }
+import ./long_list { ListAwaited, ListOffer }
 
+// With `only_lost`, this leaves out the lessons that the answer permits.
 pub view DependentLessons(
-  lessons: [DependentLesson],
+  passage: OwnPassage,
   answer: Answer,
   caption: Str = "Lessons that list it",
   if_ended: Str = "It will only be used if you renew.",
+  only_lost: Bool = false,
 ) {
+  var is_asked_for = false
+  live outlook = Outlook { answer, caption, if_ended, only_lost }
+
+  if passage.lessons.size == passage.lesson_count {
+    <LessonList lessons={passage.lessons} outlook={@outlook}/>
+  } else if @is_asked_for {
+    <AllLessons passage_id={passage.question.passage_id} outlook={@outlook}/>
+  } else {
+    <ListOffer count={passage.lesson_count} on.ask={@is_asked_for = true}/>
+  }
+}
+
+data Outlook { answer: Answer, caption: Text, if_ended: Text, only_lost: Bool }
+
+view AllLessons(passage_id: Text, outlook: Outlook) {
+  live all = Server.permissions.lessons_of(passage_id)
+
+  if @all is some(lessons) {
+    <LessonList lessons={lessons} outlook={outlook}/>
+  } else {
+    <ListAwaited has_failed={@all.failure is not none}/>
+  }
+}
+
+view LessonList(lessons: [DependentLesson], outlook: Outlook) {
+  live shown = lessons.filter(it => not (outlook.only_lost and outlook.answer.permits(it.date)))
+
+  if @shown.is_empty() { return }
   <div class="stack dependent">
-    <p class="caption">{caption}</p>
+    <p class="caption">{outlook.caption}</p>
     <ul class="marked">
-      for i, lesson in lessons key i {
-        reason = answer.reason_against(lesson.date)
+      for i, lesson in @shown key i {
+        reason = outlook.answer.reason_against(lesson.date)
         <li>
           if reason is none {
             <Icon name={icons.circle_check} class="yes"/>
@@ -23,7 +54,7 @@ pub view DependentLessons(
           }
           <div>
             <span>"{locale.date(lesson.date)}: {lesson.title}, with {lesson.teacher}"</span>
-            <small class="hint">{meaning(reason, if_ended)}</small>
+            <small class="hint">{meaning(reason, outlook.if_ended)}</small>
           </div>
         </li>
       }

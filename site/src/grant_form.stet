@@ -6,7 +6,7 @@ import time { Date }
 import widgets/toasts
 import ../../share/permission { Answer, Terms }
 import ../../share/wording { calendar, month_name }
-import ../../src/permissions { DependentLesson, OwnPassage }
+import ../../src/permissions { OwnPassage }
 import ./answers { terms_text }
 import ./dependent_lessons { DependentLessons }
 import ./layout { Field }
@@ -47,7 +47,7 @@ pub view GrantForm(passage: OwnPassage, today: Date) {
     }
     <MonthsAndNote terms={edit @draft}/>
     if @draft.value() is some(terms) {
-      <Preview terms={terms} lessons={passage.lessons} today={today}/>
+      <Preview terms={terms} passage={passage} today={today}/>
     }
     <footer>
       <button class="primary">
@@ -98,7 +98,7 @@ pub view MonthsAndNote(edit terms: Draft<Terms>) {
   </label>
 }
 
-view Preview(terms: Terms, lessons: [DependentLesson], today: Date) {
+view Preview(terms: Terms, passage: OwnPassage, today: Date) {
   <div class="stack preview">
     <p>
       "It may be used "
@@ -106,12 +106,10 @@ view Preview(terms: Terms, lessons: [DependentLesson], today: Date) {
       ". After that it stops, unless you renew."
     </p>
     <YearStrip answers={[Answer.granted(terms)]} today={today}/>
-    if not lessons.is_empty() {
-      <DependentLessons
-        lessons={lessons}
-        answer={:granted(terms)}
-        caption="What that would mean for lessons"
-      />
-    }
+    <DependentLessons
+      passage={passage}
+      answer={:granted(terms)}
+      caption="What that would mean for lessons"
+    />
   </div>
 }

@@ -21,12 +21,8 @@ table Group | heading: Str              | button: Str {
 }
 
 fn group_of(passage: OwnPassage, today: Date) -> Group {
-  answer = passage.question.answer
-  if answer.has_renewal_coming(today, passage.lessons.map(lesson => lesson.date)) {
-    return :renewal
-  }
-
-  match answer {
+  if passage.has_renewal_coming { return :renewal }
+  match passage.question.answer {
     :silent => :waiting
     :granted(terms) if today <= terms.until => :permitted
     else => :resting
@@ -116,9 +112,7 @@ view PassageCard(passage: OwnPassage, group: Group, today: Date) {
     if @question.answer is :granted(terms) and today <= terms.until {
       <YearStrip answers={[@question.answer]} today={today}/>
     }
-    if not passage.lessons.is_empty() {
-      <DependentLessons lessons={passage.lessons} answer={@question.answer}/>
-    }
+    <DependentLessons passage={passage} answer={@question.answer}/>
   </article>
 }
 

@@ -54,15 +54,13 @@ pub view ReviewList(ticked: [Choice], reply: Reply, today: Date) {
           <p class="wish written">"“{terms.note}”"</p>
         }
         if prospect.answer is some(answer) {
-          lost = choice.passage.lessons.filter(lesson => not answer.permits(lesson.date))
-          if not lost.is_empty() {
-            <DependentLessons
-              lessons={lost}
-              answer={answer}
-              caption="Lessons that you won't permit"
-              if_ended="This lesson comes after the end date."
-            />
-          }
+          <DependentLessons
+            passage={choice.passage}
+            answer={answer}
+            caption="Lessons that you won't permit"
+            if_ended="This lesson comes after the end date."
+            only_lost={true}
+          />
         }
       </li>
     }
