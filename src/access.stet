@@ -198,8 +198,31 @@ pub fn State.lessons_before(self, user: User, day: Date) -> List<(Text, Lesson)>
   lessons_among(user, @lessons.all_by(it => it.date).before(day))
 }
 
+// Those from `day` on that list a passage, in order of date.
+pub fn State.lessons_with(self, user: User, passage_id: Str, day: Date) -> List<(Text, Lesson)> {
+  claim if succeeds {
+    every it in result { @lessons.row(it.0) == some(it.1) and @may_see_lesson(user, it.0) }
+  }
+
+  check_teaches(user)
+  lessons_among(user, @lessons_listing(passage_id, day))
+}
+
+// How many those are, and about how many bytes they'd take to send.
+pub fn State.extent_of_lessons_with(self, user: User, passage_id: Str, day: Date) -> (Int, Int) {
+  check_teaches(user)
+  var count = 0, size = 0
+  for row in @lessons_listing(passage_id, day) {
+    if not row.read(lesson => may_open(user, lesson)) { continue }
+    count += 1
+    size += row.read(it => it.title.size + it.notes.size + 200 * (1 + it.passage_ids.size))
+  }
+
+  (count, size)
+}
+
 // This keeps no copy of anyone else's, so one teacher's lessons can't crowd out another's list.
-fn lessons_among(user: User, take rows: LessonsBy<Date>) -> List<(Text, Lesson)> {
+fn lessons_among<Key: store.SavedKey>(user: User, take rows: LessonsBy<Key>) -> List<(Text, Lesson)> {
   var found = List<(Text, Lesson)>()
   for row in take rows {
     lesson = row.value()

@@ -66,6 +66,27 @@ export query coming(user: User, db: State, now: Now) -> Schedule {
   Schedule { today: today(now), lessons }
 }
 
+// `lessons` is empty if they were too many to send unasked.
+pub data Listing { count: Int, lessons: List<Lesson> }
+
+// The coming lessons that list a passage, soonest first.
+export query listing(
+  user: User,
+  db: State,
+  now: Now,
+  passage_id: Text,
+  is_asked_for: Bool,
+) -> Listing {
+  claim if succeeds {
+    every it in result.lessons { it.is_as_saved(db) and db.may_see_lesson(user, it.id) }
+  }
+
+  (count, size) = db.extent_of_lessons_with(user, passage_id, today(now))
+  if size > state.room_for_lessons and not is_asked_for { return Listing { count, lessons: [] } }
+  saved = db.lessons_with(user, passage_id, today(now))
+  Listing { count, lessons: saved.map(((id, lesson)) => describe(db, user, id, lesson)) }
+}
+
 export query past(user: User, db: State, now: Now) -> List<PastLesson> {
   claim if succeeds {
     every it in result { db.may_see_lesson(user, it.id) }

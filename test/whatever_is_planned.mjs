@@ -10,7 +10,7 @@ import { longestNotes, permit, plan, term, waysToSayNo } from "./support/term.mj
 const longestTitle = "\u0001".repeat(200)
 const dayNumber = i => new Date(Date.UTC(9000, 0, 1 + i)).toISOString().slice(0, 10)
 
-// Each is given the passages that Ada will say no to.
+// Each is given the passages that will get a no.
 const extremes = {
   notes: ({ tom }, passage_ids) => plan(tom, 5000, () => ({ notes: longestNotes, passage_ids })),
   titlesAndDays: ({ tom }, passage_ids) =>
@@ -24,37 +24,45 @@ const extremes = {
   },
 }
 
-// What the screens wait for, on the way to each no.
-async function openScreens({ admin, ada, corn }) {
+async function permitted(admin, speaker, count) {
+  const ids = await listed(admin, [speaker], Array(count).fill(["silent"]))
+  for (const id of ids) await permit(speaker, id)
+  return ids
+}
+
+// What the screens ask for, on the way to each no.
+async function openScreens(admin, ada, corn) {
   for (const name of ["account/me", "permissions/mine"]) await call(ada.cookie, name)
   for (const name of ["permissions/one", "history/of_passage"]) await call(ada.cookie, name, { id: corn })
   for (const name of ["passages/list", "people/list", "handover/teachers"]) await call(admin, name)
   for (const name of ["passages/one", "history/of_passage"]) await call(admin, name, { id: corn })
+  await call(admin, "lessons/listing", { passage_id: corn, is_asked_for: false })
 }
 
 for (const [name, extreme] of Object.entries(extremes)) {
-  for (const last of ["everything", "closing"]) {
-    console.log(name, last)
-    await run(async admin => {
-      const scene = await term(admin)
-      const { ada, tom } = scene
-      const una = await invite(admin, "una", "teacher")
-      const ids = await listed(admin, [ada], Array(5).fill(["silent"]))
-      for (const id of ids) await permit(ada, id)
-      await extreme(scene, ids)
-      const sayNo = async (way, corn) => {
-        await waysToSayNo[way]({ ...scene, corn })
-        assert.deepEqual(await answersOf(ada, [corn], tom.cookie), ["withdrawn"])
-      }
+  console.log(name)
+  await run(async admin => {
+    const scene = await term(admin)
+    const { ada, tom } = scene
+    const [una, wil] = [await invite(admin, "una", "teacher"), await invite(admin, "wil", "speaker")]
+    const [hers, [his]] = [await permitted(admin, ada, 5), await permitted(admin, wil, 1)]
+    await extreme(scene, [...hers, his])
+    const sayNo = async (way, speaker, corn) => {
+      await waysToSayNo[way]({ admin, ada: speaker, corn })
+      assert.deepEqual(await answersOf(speaker, [corn], tom.cookie), ["withdrawn"])
+    }
 
-      await openScreens({ ...scene, corn: ids[0] })
-      assert.deepEqual((await call(una.cookie, "lessons/coming")).lessons, [])
-      await sayNo("withdrawal", ids[0])
+    await openScreens(admin, ada, hers[0])
+    assert.deepEqual((await call(una.cookie, "lessons/coming")).lessons, [])
+    await sayNo("withdrawal", ada, hers[0])
 
-      // A server that's one lesson short of full has no more room for a screen than a full one.
-      await fill(tom.cookie)
-      await openScreens({ ...scene, corn: ids[1] })
-      for (const [i, way] of ["withdrawal", "several", "writtenDown", last].entries()) await sayNo(way, ids[i + 1])
-    })
-  }
+    // A server that's one lesson short of full has no more room for a screen than a full one.
+    await fill(tom.cookie)
+    await openScreens(admin, ada, hers[1])
+    for (const [i, way] of ["withdrawal", "several", "writtenDown", "everything"].entries()) {
+      await sayNo(way, ada, hers[i + 1])
+    }
+
+    await sayNo("closing", wil, his)
+  })
 }

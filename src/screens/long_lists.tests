@@ -1,6 +1,6 @@
 // The screens where a no is said or written down, when a passage has too many lessons to list.
 import test_tabs { css }
-import server/scenarios
+import server/scenarios { wait }
 import ../handover { Term, term }
 import ../lessons { planned }
 import ../main { play }
@@ -59,5 +59,34 @@ test "a review picks the lessons that won't be permitted out of a long list" {
     tab.click("Review")
     tab.click("Show the lessons")
     expect tab.texts(css(".review .dependent span")) == ["Jan 5, 2028: Next year, with Tom"]
+  })
+}
+
+test "a coordinator writes down a no for a passage whose lessons aren't listed, and then lists them" {
+  play(() => {
+    it = crowded_term()
+    tab = it.admin.open_tab("/passages/{it.corn}")
+    expect tab.texts(css(".listing :is(span, h3)")) == ["162 coming lessons list it."]
+    tab.click("Record a withdrawal for Ada")
+    tab.click("Withdraw it")
+    expect tab.is_visible("Not usable today")
+    tab.click("Show the lessons")
+    titles = tab.texts(css(".listing .flagged h3"))
+    expect titles.size == 162 and [titles[0], titles[161]] == ["Planting", "Next year"]
+  })
+}
+
+test "a passage's screen lists a teacher's own few lessons, however many another has" {
+  play(() => {
+    it = crowded_term()
+    for (day, title) in [("2027-05-01", "Hoeing"), ("2027-03-01", "Past"), ("2027-04-01", "Seed")] {
+      _ = planned(it.una, day, [it.cane, it.corn], state.Title.of(title) else never)
+    }
+
+    wait(24h)
+    expect it.una.open_tab("/passages/{it.corn}").texts(css(".listing :is(h2, h3)"))
+      == ["Your coming lessons that list it", "Seed", "Hoeing"]
+    expect it.admin.open_tab("/passages/{it.cane}").texts(css(".listing :is(h2, h3)"))
+      == ["Coming lessons that list it", "Baskets", "Seed", "Hoeing"]
   })
 }
