@@ -158,3 +158,37 @@ test "an invitation whose reply is lost isn't refused as a second one" with scen
     )
   })
 }
+
+test "closing an account that was invited at the wrong address ends its link, and leaves its no"
+    with scenarios, test_tabs {
+  play(() => {
+    (admin, at_first) = (signed_in("admin"), checkpoint())
+    admin.send(Server.people.invite("Wil", "wli@example.com", :speaker))
+    (first_code, wil_id) = (mailed_code("wli", at_first), id_of(admin, "wli"))
+    fire = listed(admin, "Fire", [wil_id])
+    admin.send(Server.passages.withdraw_for(fire, wil_id))
+
+    (office, since) = (admin.open_tab("/people"), checkpoint())
+    office.click("Change Wil")
+    office.click("Close account")
+    office.click("Close the account")
+    expect office.texts(css("tbody .badge")) == ["Closed"]
+    expect anonymous().send(Server.reset.set_password(first_code, "a-password")) fails e
+      and e.kind is :invalid | :forbidden
+    wait(1h)
+    anonymous().send(Server.reset.send_link("wli@example.com"))
+    wait(1h)
+    expect since.outgoing_calls("MAIL").is_empty()
+    expect admin.send(Server.passages.one(fire)).passage.voices.map(it => it.answer) == [:withdrawn]
+
+    office.click("Change Wil")
+    office.click("Reopen account")
+    expect office.texts(css("tbody .badge")) == ["Invited"]
+    expect anonymous().send(Server.reset.set_password(first_code, "a-password")) fails e
+      and e.kind is :invalid | :forbidden
+    office.click("Change Wil")
+    office.click("Send a new link")
+    anonymous().send(Server.reset.set_password(mailed_code("wli", since), "a-password"))
+    expect signed_in("wli").send(Server.account.me()).name == "Wil"
+  })
+}
