@@ -1,6 +1,8 @@
 import tasks
 import test_tabs { css }
-import server/scenarios { TestClient, anonymous, becomes_true, checkpoint, wait }
+import server/scenarios {
+  Checkpoint, TestClient, anonymous, becomes_true, checkpoint, kill, set_peer, start, wait,
+}
 import ./account { mailed_code, signed_in }
 import ./main { play }
 import ./passages { listed }
@@ -191,4 +193,80 @@ test "closing an account that was invited at the wrong address ends its link, an
     anonymous().send(Server.reset.set_password(mailed_code("wli", since), "a-password"))
     expect signed_in("wli").send(Server.account.me()).name == "Wil"
   })
+}
+
+type Turn = close | reopen | new_link | ask_for_reset | relay_down | relay_up | crash | pause
+type Turns = List<Turn> where it.size <= 10
+
+// Whatever came before, People can close an invited account. From then on no link that was mailed
+// earlier works, and no other is mailed until a coordinator has reopened it and sent one.
+fn check_invitation(turns: [Turn]) {
+  play(() => {
+    (admin, at_first) = (signed_in("admin"), checkpoint())
+    admin.send(Server.people.invite("Wil", "wli@example.com", :speaker))
+    _ = mailed_code("wli", at_first)
+    id = id_of(admin, "wli")
+    var is_closed = false, is_link_due = true, ended = List<Text>()
+    for turn in turns + [Turn.close, :relay_up, :pause, :reopen, :ask_for_reset, :pause] {
+      match turn {
+        :close => if not is_closed {
+          office = admin.open_tab("/people")
+          for button in ["Change Wil", "Close account", "Close the account"] {
+            office.click(button)
+          }
+
+          office.close()
+          (is_closed, is_link_due, ended) = (true, false, mailed_codes(at_first))
+        }
+        :reopen => {
+          admin.send(Server.people.set_disabled(id, false))
+          is_closed = false
+        }
+        :new_link => {
+          expect (admin.post_call(Server.people.invite_again(id)).status() == 200) == not is_closed
+          is_link_due = not is_closed
+        }
+        :ask_for_reset => anonymous().send(Server.reset.send_link("wli@example.com"))
+        :relay_down => set_peer("smtp", :down)
+        :relay_up => set_peer("smtp", :ok)
+        :crash => {
+          kill()
+          start([])
+        }
+        :pause => wait(2h)
+      }
+
+      wait(1s)
+      expect is_link_due or mailed_codes(at_first) == ended
+      for code in ended {
+        expect anonymous().send(Server.reset.set_password(code, "a-password")) fails e
+          and e.code == "bad-link"
+      }
+    }
+  })
+}
+
+fn mailed_codes(since: Checkpoint) -> List<Text> {
+  since.outgoing_calls("MAIL wli@example.com").map(mail => {
+    Text(mail.body.lines()[0].cut('#').1 else panic("it starts with a link"))
+  })
+}
+
+test "closing an invited account ends every link, whatever else happens" (turns: Turns)
+    with scenarios, test_tabs {
+  set_time_limit(3m)
+  check_invitation(turns)
+}
+
+test "a link that's still waiting for the relay when an account is closed is never mailed"
+    with scenarios, test_tabs {
+  check_invitation([
+    :relay_down,
+    :pause,
+    each(Turn.new_link, :ask_for_reset),
+    :close,
+    :reopen,
+    :relay_up,
+    :pause,
+  ])
 }
