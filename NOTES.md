@@ -17,6 +17,7 @@ Nobody joins without an invitation. Whoever is heard in a passage is its speaker
 ### Permission
 - Only I can grant or renew my permission, and only for a passage that I'm heard in. Nobody inherits my say.
 - A no that a coordinator writes down holds as firmly as my own, and only I can lift it.
+- Once an invited person's account is closed, nobody can answer in their name by a link that was mailed before.
 - Once I've been invited, only I can change my name, so nobody else is put in my place.
 - A passage is usable on a date only if everyone heard in it permits that date.
 - My permission covers only the months that I chose, up to and including my end date.
@@ -84,6 +85,7 @@ Nobody joins without an invitation. Whoever is heard in a passage is its speaker
 - Each person needs an email address of their own. An invitation to one that's in use is refused, even if its first invitation is still waiting. Whoever reads a speaker's mail can reset their password.
 - Two people may have the same name, and anyone can change theirs, which also changes it in the history. Only coordinators see the addresses that tell them apart.
 - An invitation can't be canceled while its speaker is listed in a passage.
+- People offers "Close account" for someone who is only invited, too. That ends their link for good, drops one that's still waiting to be mailed, and leaves their answers as they are. No other is mailed until they're reopened and a coordinator sends a new one.
 - If a passage is deleted or an invitation canceled while someone has it chosen in a form, the form says so, and isn't saved until they remove it.
 - A day begins and ends in Oklahoma (America/Chicago), as src/today.stet says.
 - Days that have passed aren't judged. A past lesson shows no verdict, since today's answers say nothing about that day.

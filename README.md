@@ -8,6 +8,8 @@ A Cherokee language program's register of recordings, which are themselves kept 
 
 NOTES.md has the rules in full.
 
+Nobody may change an address. If someone was invited at the wrong one, close that account from People, which ends its link, and invite the right person afresh. A no that was written down for the closed account stays, and so does its place in that passage. The new account can't lift that no, so the passage stays unusable.
+
 One save handles 1,000 passages, even with the longest titles, descriptions and notes. A yes sends those texts back, and may be up to 20 MB, which is at least 1,200 passages. Beyond that nothing is saved, and the screen asks for fewer. That size needs a server with 256 MB. One with 128 MB was tried with 1,000 of the longest in the syllabary.
 
 One handover takes 1,000 lessons with the longest titles and notes, on a server with 128 MB. With more memory, the store's limit on one change is reached at about 7,000 of those, or a request's at about 57,000 short ones, and nothing is then handed over.
@@ -82,6 +84,7 @@ A passage has a speaker.
 ### Only tested
 - The whole server agrees with a plain model of the rules on generated steps, which include old screens, restarts and passing days, and on every pair of things that can be done about one speaker (src/model.tests). Ten races are run in several orders.
 - An invitation never changes the role of someone who is already in the program.
+- Closing an invited account ends its links for good, through generated resets, outages of the relay, crashes and reopenings (src/people.tests).
 - When the server's memory is full, a single withdrawal still gets through, and so does one press of "Withdraw everything" or "Close the account", which was tried with 2,500 permissions (test/no_room*.mjs). Those two then save a passage at a time (src/short_of_room.stet), so one that's cut short leaves some standing, and the account open. A full disk was only simulated, where it refuses everything and the screen says that permissions still stand.
 - So does a no for several, which was tried with 60 and with 1,000 passages (test/no_room_for_several.mjs). If its reply is then lost, the repeat counts those passages as left alone. A full server may have no room to draw a long "My words" when its address is opened directly. Its error page links to the home page, which does lead there.
 - A coordinator may be unable to write down a no well before the server is full. With 128 MB and 3,000 coming lessons with the longest notes, a passage's screen didn't open for them.

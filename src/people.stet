@@ -8,6 +8,7 @@ import calls
 import fields
 import server/backend { After, Request, Staff, Tx, User }
 import server/http
+import server/jobs { Queue }
 import server/members
 import server/password_reset
 import server/saved_state
@@ -96,6 +97,10 @@ NewLink is backend.Change {
       fail calls.invalid("They've already accepted their invitation.")
     }
 
+    if member.disabled {
+      fail calls.invalid("Their account is closed. Reopen it first.")
+    }
+
     _ = password_reset.invite(edit tx, member.name, members.as_staff(staff), database)
   }
 }
@@ -114,8 +119,9 @@ export mutation set_role(staff: Staff, edit _db: State, edit tx: Tx, id: Text, r
   members.set_role(edit tx, id, role.rank(), members.as_staff(staff), database)
 }
 
-// For someone who has left. They're signed out and can't sign in, and their rows stay. Their
-// permissions are withdrawn, since they could no longer do that themselves.
+// For someone who has left, or was invited at the wrong address. They're signed out and can't sign
+// in, and their rows stay. Their permissions are withdrawn, since they could no longer do that
+// themselves.
 export mutation set_disabled(staff: Staff, request: Request, id: Text, is_disabled: Bool) {
   safe to repeat
 
@@ -150,6 +156,9 @@ fn save_disabled(staff: Staff, edit db: State, edit tx: Tx, id: Str, is_disabled
 
   if is_disabled {
     members.disable(edit tx, id, members.as_staff(staff), database)
+
+    // That ends the links that were mailed. One that's still waiting would go out on reopening.
+    members.ResetMails {}.remove_for(edit tx, id)
     db.withdraw_whats_left(edit tx, id)
   } else {
     members.enable(edit tx, id, members.as_staff(staff), database)

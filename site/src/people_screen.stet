@@ -91,7 +91,11 @@ view PersonMenu(person: Person, has_lessons: Bool) {
 
 view AccountItems(person: Person) {
   fn close_account() {
-    detail = "They'll be signed out, and can't sign in until you reopen it. Every permission that they've given will become a no, and only they can give it again."
+    detail = if person.is_invited {
+      "Their invitation's link will stop working for good, and any no that was written down for them will stand. If you reopen the account, you can send a new link to the same address."
+    } else {
+      "They'll be signed out, and can't sign in until you reopen it. Every permission that they've given will become a no, and only they can give it again."
+    }
     question = "Close {person.name}'s account?"
     if await dialog.confirm(question, detail, accept: "Close the account", is_destructive: true) {
       await Server.people.set_disabled(person.id, true) catch e {
@@ -114,12 +118,13 @@ view AccountItems(person: Person) {
     <menus.MenuItem on.click={await Server.people.set_disabled(person.id, false)}>
       "Reopen account"
     </menus.MenuItem>
-  } else if person.is_invited {
-    <menus.MenuItem on.click={await invite_again()}>"Send a new link"</menus.MenuItem>
-    <menus.MenuItem on.click={await Server.people.cancel_invitation(person.id)}>
-      "Cancel invitation"
-    </menus.MenuItem>
   } else {
+    if person.is_invited {
+      <menus.MenuItem on.click={await invite_again()}>"Send a new link"</menus.MenuItem>
+      <menus.MenuItem on.click={await Server.people.cancel_invitation(person.id)}>
+        "Cancel invitation"
+      </menus.MenuItem>
+    }
     <menus.MenuItem on.click={await close_account()}>"Close account"</menus.MenuItem>
   }
 }
