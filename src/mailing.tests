@@ -1,9 +1,9 @@
 import calls { Edit, Seen }
 import server/scenarios { Checkpoint, anonymous, checkpoint, kill, last_as_reply, start, wait }
-import ../share/permission { terms }
+import ../share/permission { date, terms }
 import ./account { signed_in }
 import ./handover { term }
-import ./lessons { planned }
+import ./lessons { changing, plan_for, planned }
 import ./main { play }
 import ./passages { Details, change_passage, details, listed }
 import ./people { id_of, invited }
@@ -133,6 +133,75 @@ test "a teacher gets a last call three days before a lesson that's still waiting
     expect mail_count("tom", since) == 0
     wait(24h)
     expect mail_count("tom", since) == 1 and last_mail("tom", since).contains("- March 5, 2027")
+  })
+}
+
+// Waits until that hour in Oklahoma, on a day of March before the clocks change.
+fn wait_until(day: Int, hour: Int) {
+  wait(date("2027-03-01").start_of_day() + 24h * (day - 1) + 1h * (hour + 6) - Clock.now())
+}
+
+// The days that each of their mails lists.
+fn days_mailed(name: Str, since: Checkpoint) -> List<List<Text>> {
+  since.outgoing_calls("MAIL {name}@example.com").map(mail => {
+    mail.body.lines().filter_map(line => line.strip_prefix("- ").map(day => Text(day)))
+  })
+}
+
+test "a lesson that's moved or planned too late for its last call brings a mail, and a title doesn't" {
+  play(() => {
+    it = term()
+    wait_until(1, 10)
+    since = checkpoint()
+    _ = it.admin.send(changing(it.admin, it.baskets, plan_for("2027-03-04", [it.cane], "Baskets")))
+    _ = planned(it.una, "2027-03-02", [it.cane])
+    wait(110s)
+    expect since.outgoing_calls("MAIL").is_empty()
+    wait(190s)
+    expect days_mailed("tom", since) == [["March 4, 2027"]]
+    expect days_mailed("una", since) == [["March 2, 2027"]]
+
+    _ = it.tom.send(changing(it.tom, it.baskets, plan_for("2027-03-04", [it.cane], "Weaving")))
+    wait_until(6, 0)
+    expect mail_count("tom", since) == 1 and mail_count("una", since) == 1
+  })
+}
+
+test "a lesson whose last call is still to come, or that needs no change, brings no mail at once" {
+  play(() => {
+    it = term()
+    wait_until(1, 10)
+    since = checkpoint()
+    _ = (planned(it.una, "2027-03-05", [it.cane]), planned(it.una, "2027-03-02", [it.corn]))
+    wait_until(2, 8)
+    wait(59m)
+    expect mail_count("una", since) == 0
+    wait(5m)
+    expect days_mailed("una", since) == [["March 5, 2027"]]
+  })
+}
+
+test "a teacher who is reopened is mailed if a coming lesson needs a change" {
+  play(() => {
+    (it, since) = (term(), checkpoint())
+    for id in [copy it.tom_id, copy it.una_id] {
+      it.admin.send(Server.people.set_disabled(id, true))
+    }
+
+    it.ada.send(Server.permissions.withdraw(it.corn))
+    wait_until(6, 10)
+    expect mail_count("tom", since) == 0
+    for id in [copy it.tom_id, copy it.una_id] {
+      it.admin.send(Server.people.set_disabled(id, false))
+    }
+
+    wait(5m)
+    expect days_mailed("tom", since) == [["March 8, 2027", "March 20, 2027"]]
+
+    // An account that's already open isn't reopened.
+    it.admin.send(Server.people.set_disabled(it.tom_id, false))
+    wait(5m)
+    expect mail_count("tom", since) == 1 and mail_count("una", since) == 0
   })
 }
 
