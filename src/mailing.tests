@@ -142,7 +142,7 @@ fn wait_until(day: Int, hour: Int) {
 }
 
 // The days that each of their mails lists.
-fn days_mailed(name: Str, since: Checkpoint) -> List<List<Text>> {
+pub fn days_mailed(name: Str, since: Checkpoint) -> List<List<Text>> {
   since.outgoing_calls("MAIL {name}@example.com").map(mail => {
     mail.body.lines().filter_map(line => line.strip_prefix("- ").map(day => Text(day)))
   })
