@@ -42,6 +42,7 @@ Nobody joins without an invitation. Whoever is heard in a passage is its speaker
 - No lesson is saved with a passage that a speaker has withdrawn, or in a month that a speaker left out, even from an old screen.
 - No lesson is saved with a passage while anyone listed in it says that it isn't their voice. The teacher is told that a coordinator has to correct it.
 - While I'm listed in a passage, no lesson is saved with it after my no, unless I've since given permission.
+- A teacher whose account is open is mailed before a lesson that has a passage to replace, however late it was planned.
 - A lesson that's already saved shows each passage that isn't usable on its date as needing to be replaced.
 - Only its teacher or a coordinator can change or delete a lesson.
 - A lesson can't be put on a day that has passed, and once its day has passed it stays as it was.
@@ -90,9 +91,11 @@ Nobody joins without an invitation. Whoever is heard in a passage is its speaker
 - A day begins and ends in Oklahoma (America/Chicago), as src/today.stet says.
 - Days that have passed aren't judged. A past lesson shows no verdict, since today's answers say nothing about that day.
 - A screen that's left open moves on to the new day at midnight, so a permission that has ended stops showing as usable.
-- About two minutes after an answer or a newly listed speaker stands in the way of a coming lesson, its teacher gets one mail, which lists each affected day once. They get another three days before a lesson that still needs a change, or as soon after as the server is up.
+- About two minutes after an answer or a newly listed speaker stands in the way of a coming lesson, its teacher gets one mail, which lists each affected day once. They get another at 9 in the morning three days before a lesson that still needs a change, or as soon after as the server is up.
+- If that time has passed when a save gives a lesson a new day or passage, and it then has a passage to replace, its teacher gets the mail about two minutes later, unless the lesson's day is over by then. Changing only its title, its notes or the order of its passages brings none, and nor does removing one.
+- A teacher with a coming lesson that needs a change also gets it about two minutes after their account is reopened, or after they're made a teacher again.
 - A lesson's mail goes to whoever teaches it by then. If a lesson that's handed over has a passage to replace, its new teacher gets that mail about two minutes later.
 - At 9 in the morning, a speaker gets one mail if a new passage is waiting for their answer, or a permission has 30 days or fewer left. Each is brought up only once.
-- Mail names no speaker and no passage, and none goes to a closed account. Its reminders wait until it's reopened.
+- Mail names no speaker and no passage, and none goes to a closed account. A speaker's reminders wait until it's reopened.
 - There's no quota. Anyone who can save can fill the server, and nobody can then grant or plan. "Withdraw everything" then adds no history where the answer was already no. Nor does a no for several, which counts those as left alone.
 - Restoring a backup brings back each permission that was withdrawn after it was made, and nobody is told. Someone has to ask the speakers again.

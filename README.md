@@ -89,7 +89,7 @@ A passage has a speaker.
 - So does a no for several, which was tried with 60 and with 1,000 passages (test/no_room_for_several.mjs). If its reply is then lost, the repeat counts those passages as left alone. A full server may have no room to draw a long "My words" when its address is opened directly. Its error page links to the home page, which does lead there.
 - A coordinator may be unable to write down a no well before the server is full. With 128 MB and 3,000 coming lessons with the longest notes, a passage's screen didn't open for them.
 - No route tells a teacher about another's lessons or a speaker's changes of mind, tells a speaker about a teacher's notes or another's answer, or tells either someone's email address (src/access.tests). A teacher who is heard in a passage does see, as any speaker does, which lessons list it.
-- Mail goes to the right people at the right times, and no kind of mail names a speaker or a passage.
+- Mail goes to the right people at the right times, and no kind of mail names a speaker or a passage. A teacher is warned of each lesson that has a passage to replace, on generated steps that include late plans, closed accounts and outages (src/warning.tests).
 - Everything that the screens show, including their confirmations and their turning to the new day at midnight.
 
 The app can't stop someone from playing a recording, and it trusts coordinators to say truly who is heard and to invite each speaker at their own address. Any coordinator can demote another, or close their account.

@@ -24,7 +24,13 @@ pub fn add_jobs(edit router: backend.Router) {
   router.background(() => jobs.when_due(database, db => db.alert_times(), queue_alert))
   router.background(() => TeacherAlerts {}.run_calls(database, :one_peer, job => alert(job.value)))
   router.background(
-    () => jobs.daily(database, "morning mail", local_zone, queue_morning_mail, hour: 9)
+    () => jobs.daily(
+      database,
+      "morning mail",
+      local_zone,
+      queue_morning_mail,
+      hour: state.morning_hour,
+    )
   )
   router.background(
     () => SpeakerReminders {}.run_calls(database, :one_peer, job => remind(job.value))

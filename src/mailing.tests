@@ -167,6 +167,30 @@ test "a lesson that's moved or planned too late for its last call brings a mail,
   })
 }
 
+type Revision = notes | order | one_fewer | one_more | next_day
+
+test "a late lesson's teacher is only mailed again if it gets a new day or passage" {
+  revision = each(Revision.all)
+  play(() => {
+    it = term()
+    beans = listed(it.admin, "Beans", [it.ada_id])
+    allow(it.ada, beans, "2027-12-31")
+    id = planned(it.una, "2027-03-02", [it.cane, it.corn])
+    wait(5m)
+    since = checkpoint()
+    _ = it.una.send(changing(it.una, id, match revision {
+      :notes => lessons.Plan { ..plan_for("2027-03-02", [it.cane, it.corn]), notes: "Go slowly." }
+      :order => plan_for("2027-03-02", [it.corn, it.cane])
+      :one_fewer => plan_for("2027-03-02", [it.cane])
+      :one_more => plan_for("2027-03-02", [it.cane, it.corn, beans])
+      :next_day => plan_for("2027-03-03", [it.cane, it.corn])
+    }))
+
+    wait(72h)
+    expect mail_count("una", since) == if revision is :one_more | :next_day { 1 } else { 0 }
+  })
+}
+
 test "a lesson whose last call is still to come, or that needs no change, brings no mail at once" {
   play(() => {
     it = term()

@@ -76,7 +76,30 @@ pub fn State.days_needing_changes(self, teacher_id: Str, day: Date) -> Set<Date>
   days
 }
 
+// For someone who can open their lessons again, and got no mail while they couldn't.
+pub fn State.alert_returning_teacher(edit self, tx: Tx, teacher_id: Str) {
+  if not @days_needing_changes(teacher_id, today(tx.now)).is_empty() {
+    @alert_teacher(tx, teacher_id)
+  }
+}
+
+pub const morning_hour = 9
 const last_call_days = 3
+
+// For a lesson that has just got its day or a passage, which may be too late for its last call.
+fn State.alert_if_late(edit self, tx: Tx, lesson: Lesson) {
+  is_early = local_zone.to_local(tx.now).time.hour < morning_hour
+  due_day = today(tx.now).plus_days(last_call_days - if is_early { 1 } else { 0 }) else return
+
+  // A new server's first morning may be missed too, and is then made up for from this day on.
+  called = @last_called_day else due_day
+  @last_called_day = called
+
+  // A morning that's made up for before 9 also makes that day's calls, ahead of the clock.
+  if lesson.date <= max(due_day, called) and @needs_changes(lesson) {
+    @alert_teacher(tx, lesson.teacher_id)
+  }
+}
 
 // A lesson may be waiting for a yes that never comes, so its teacher gets a last call. This returns
 // those who are due one, including for any mornings on which the server was down.

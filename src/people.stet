@@ -115,8 +115,10 @@ export mutation cancel_invitation(staff: Staff, edit db: State, edit tx: Tx, id:
   db.retire_name(id)
 }
 
-export mutation set_role(staff: Staff, edit _db: State, edit tx: Tx, id: Text, role: Role) {
+export mutation set_role(staff: Staff, edit db: State, edit tx: Tx, id: Text, role: Role) {
+  taught = roles.teaches(tx.members.get(id)?.role else 0)
   members.set_role(edit tx, id, role.rank(), members.as_staff(staff), database)
+  if roles.teaches(role.rank()) and not taught { db.alert_returning_teacher(tx, id) }
 }
 
 // For someone who has left, or was invited at the wrong address. They're signed out and can't sign
@@ -161,6 +163,8 @@ fn save_disabled(staff: Staff, edit db: State, edit tx: Tx, id: Str, is_disabled
     members.ResetMails {}.remove_for(edit tx, id)
     db.withdraw_whats_left(edit tx, id)
   } else {
+    was_closed = tx.members.get(id)?.disabled == true
     members.enable(edit tx, id, members.as_staff(staff), database)
+    if was_closed { db.alert_returning_teacher(tx, id) }
   }
 }

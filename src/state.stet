@@ -27,7 +27,7 @@ import ./lessons
 import ./permissions
 import ./roles
 import ./roles { Role }
-import ./today { today }
+import ./today { local_zone, today }
 
 // A form shows the message that follows each `where`.
 pub type UserName = Text

@@ -5,11 +5,16 @@ pub fn State.add_lesson(edit self, tx: Tx, id: Str, lesson: Lesson) {
   if not roles.teaches(tx.role) { fail calls.forbidden("Only a teacher can plan a lesson.") }
   @check_lesson(lesson, today(tx.now))
   @lessons.insert(id, lesson)
+  @alert_if_late(tx, lesson)
 }
 
 pub fn State.put_lesson(edit self, tx: Tx, id: Str, lesson: Lesson) {
   @check_lesson(lesson, today(tx.now))
+  has_nothing_new = @lessons.get(id) is some(saved)
+    and saved.date == lesson.date
+    and lesson.passage_ids.all(it => saved.passage_ids.has(it))
   @lessons.put(id, lesson)
+  if not has_nothing_new { @alert_if_late(tx, lesson) }
 }
 
 pub fn State.remove_lesson(edit self, id: Str) { @lessons.remove(id) }
