@@ -177,9 +177,11 @@ test "closing an account that was invited at the wrong address ends its link, an
     expect office.texts(css("tbody .badge")) == ["Closed"]
     expect anonymous().send(Server.reset.set_password(first_code, "a-password")) fails e
       and e.kind is :invalid | :forbidden
+    office.visit("/reset")  // A screen that follows changes is slow to sit through the hours.
     wait(1h)
     anonymous().send(Server.reset.send_link("wli@example.com"))
     wait(1h)
+    office.visit("/people")
     expect since.outgoing_calls("MAIL").is_empty()
     expect admin.send(Server.passages.one(fire)).passage.voices.map(it => it.answer) == [:withdrawn]
 
