@@ -18,6 +18,8 @@ limits src/main.stet
 // The sites that the page may load from or send to. It checks each address against this as it runs (stet doc NEEDS, Pages).
 limits site
   may connect to self
+  // These two tell the syllabary's cases apart, so every search goes by way of a module that doesn't.
+  only site/src/searching may use text_search.contains, extra/data_table.table
 
 ui site/
 shared share/  // Both the server and the page may import these files, so anyone can read them.

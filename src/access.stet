@@ -201,7 +201,9 @@ pub fn State.lessons_before(self, user: User, day: Date) -> List<(Text, Lesson)>
 // Those from `day` on that list a passage, in order of date.
 pub fn State.lessons_with(self, user: User, passage_id: Str, day: Date) -> List<(Text, Lesson)> {
   claim if succeeds {
-    every it in result { @lessons.row(it.0) == some(it.1) and @may_see_lesson(user, it.0) }
+    every it in result {
+      @lessons.row(it.0) == some(it.1) and @may_see_lesson(user, it.0)
+    }
   }
 
   check_teaches(user)
@@ -222,7 +224,10 @@ pub fn State.extent_of_lessons_with(self, user: User, passage_id: Str, day: Date
 }
 
 // This keeps no copy of anyone else's, so one teacher's lessons can't crowd out another's list.
-fn lessons_among<Key: store.SavedKey>(user: User, take rows: LessonsBy<Key>) -> List<(Text, Lesson)> {
+fn lessons_among<Key: store.SavedKey>(
+  user: User,
+  take rows: LessonsBy<Key>,
+) -> List<(Text, Lesson)> {
   var found = List<(Text, Lesson)>()
   for row in take rows {
     lesson = row.value()

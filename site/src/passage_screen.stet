@@ -72,8 +72,10 @@ view ListingLessons(passage_id: Text, today: Date, coordinates: Bool) {
       </h2>
       match @listing {
         none => <ListAwaited has_failed={@has_failed}/>
-        some(found) if found.lessons.size < found.count =>
-          <ListOffer count={found.count} on.ask={@is_asked_for = true}/>
+        some(found) if found.lessons.size < found.count => <ListOffer
+          count={found.count}
+          on.ask={@is_asked_for = true}
+        />
         some(found) => for lesson in found.lessons {
           <LessonCard lesson={lesson} today={today} shows_teacher={coordinates}/>
         }

@@ -96,6 +96,7 @@ view AccountItems(person: Person) {
     } else {
       "They'll be signed out, and can't sign in until you reopen it. Every permission that they've given will become a no, and only they can give it again."
     }
+
     question = "Close {person.name}'s account?"
     if await dialog.confirm(question, detail, accept: "Close the account", is_destructive: true) {
       await Server.people.set_disabled(person.id, true) catch e {
