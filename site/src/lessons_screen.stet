@@ -7,6 +7,7 @@ import ../../src/account
 import ../../src/lessons { Lesson }
 import ./layout { Shell }
 import ./lesson_card { LessonCard, to_replace }
+import ./searching
 
 type Shown = coming | affected | past
 
@@ -61,17 +62,22 @@ view LessonsScreen(edit show: Shown = :coming) at "/lessons" in Shell {
 view PastLessons() {
   live past = Server.lessons.past()
   live columns = [
-    data_table.column("title", "Lesson", cell_class: "wrap"),
-    data_table.column("date", "Date"),
-    data_table.column("teacher", "Teacher"),
+    data_table.column("row.title", "Lesson", cell_class: "wrap"),
+    data_table.column("row.date", "Date"),
+    data_table.column("row.teacher", "Teacher"),
   ]
-  live table = data_table.table(@past, lesson => lesson.id, @columns, default_sort: "-date")
+  live search = searching.table(@past, lesson => lesson.id, @columns, default_sort: "-row.date")
 
-  <data_table.DataTable table={@table} label="Past lessons" empty="No lesson's day has passed yet.">
-    view cell(lesson, field) {
+  <data_table.DataTable
+    table={@search.table}
+    label="Past lessons"
+    empty="No lesson's day has passed yet."
+  >
+    view cell(found, field) {
+      lesson = found.row
       match field {
-        "title" => <a class="row-link" href="/lessons/{lesson.id}">{lesson.title}</a>
-        "date" => "{locale.date(lesson.date)}"
+        "row.title" => <a class="row-link" href="/lessons/{lesson.id}">{lesson.title}</a>
+        "row.date" => "{locale.date(lesson.date)}"
         else => "{lesson.teacher}"
       }
     }

@@ -2,7 +2,6 @@
 import calls { Edit }
 import editing { Draft }
 import router
-import text_search
 import widgets/combobox
 import widgets/combobox { Option }
 import widgets/dialog
@@ -10,6 +9,7 @@ import ../../share/wording { and_list }
 import ../../src/passages { Details }
 import ../../src/people { Person }
 import ./layout { Field, Shell }
+import ./searching
 
 view NewPassageScreen() at "/passages/new" in Shell {
   live people = await Server.people.list()
@@ -110,7 +110,7 @@ view PassageFields(edit details: Draft<Details>, people: List<Person>) {
       aria-label="Who is heard in it"
       form-part={edit @details.speaker_ids}
       chosen={@speakers}
-      options={@options.filter(option => text_search.contains(option.label, @typed))}
+      options={@options.filter(option => searching.contains(option.label, @typed))}
       no_options="Nobody has that name. Invite them from People first."
       on.search={@typed = value}
       on.change={choose(value)}

@@ -1,11 +1,11 @@
 // A dialog that offers passages for a lesson, with those that are usable on its day first.
-import text_search
 import time { Date }
 import widgets/combobox
 import widgets/dialog
 import ../../share/permission { obstacles }
 import ../../share/wording { and_list, explain, long_date }
 import ../../src/passages { Passage }
+import ./searching
 
 table Fit  | heading: Str {
   usable   | "Usable that day"
@@ -28,7 +28,7 @@ const most_offered = 100
 
 fn search(passages: [Passage], typed: Str, day: Date) -> List<Passage> {
   var found = passages.filter(passage => {
-    text_search.contains(
+    searching.contains(
       "{passage.details.title} {speakers(passage)} {passage.details.about}",
       typed.trim(),
     )

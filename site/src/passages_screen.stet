@@ -10,6 +10,7 @@ import ../../share/wording { and_list }
 import ../../src/account
 import ../../src/passages { Passage }
 import ./layout { Shell }
+import ./searching
 import ./verdict { Verdict }
 import ./year_strip { YearStrip }
 
@@ -72,32 +73,35 @@ view RegisterTable(passages: List<Passage>, day: Date, today: Date, children: vi
   live by_id = Map.of(passages, passage => (passage.id, passage))
   live rows = passages.map(passage => Row(passage, day))
   live columns = [
-    data_table.column("title", "Passage", cell_class: "wrap", also_shows: ["speakers", "about"]),
+    data_table.column("row.title", "Passage", cell_class: "wrap", also_shows: [
+      "row.speakers", "row.about",
+    ]),
     data_table.column(
-      "is_usable",
+      "row.is_usable",
       "Usable on {locale.date(day)}",
       options: usable_or_not,
       cell_class: "wrap",
     ),
     data_table.column("year", "The next twelve months", has_data: false),
   ]
-  live table = data_table.table(@rows, row => row.id, @columns, default_sort: "title")
+  live search = searching.table(@rows, row => row.id, @columns, default_sort: "row.title")
 
   <data_table.DataTable
-    table={@table}
+    table={@search.table}
     label="Passages"
     empty="No passages have been listed yet."
     class="register"
   >
     view filters() { children() }
-    view cell(row, field) {
+    view cell(found, field) {
+      row = found.row
       passage = @by_id.get(row.id) else return
       match field {
-        "title" => {
+        "row.title" => {
           <a class="row-link passage-title" href="/passages/{row.id}">{row.title}</a>
           <small class="hint">{row.speakers}</small>
         }
-        "is_usable" => <Verdict obstacles={obstacles(passage.voices, day)} day={day}/>
+        "row.is_usable" => <Verdict obstacles={obstacles(passage.voices, day)} day={day}/>
         else => <YearStrip
           answers={passage.voices.map(it => it.answer)}
           today={today}

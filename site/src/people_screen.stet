@@ -11,6 +11,7 @@ import ../../src/people { Person }
 import ../../src/roles { Role }
 import ./answers { with_permissions_standing }
 import ./layout { Field, Shell }
+import ./searching
 
 table role_label(role: Role) -> Str {
   :speaker     => "Speaker"
@@ -28,12 +29,12 @@ view PeopleScreen() at "/people" in Shell {
   live everyone = await Server.people.list()
   live teacher_ids = await Server.handover.teachers()
   live columns = [
-    data_table.column("name", "Name"),
-    data_table.column("email", "Email"),
-    data_table.column("role", "Role"),
+    data_table.column("row.name", "Name"),
+    data_table.column("row.email", "Email"),
+    data_table.column("row.role", "Role"),
     data_table.actions_column("Change"),
   ]
-  live table = data_table.table(@everyone, person => person.id, @columns, default_sort: "name")
+  live search = searching.table(@everyone, person => person.id, @columns, default_sort: "row.name")
   var is_inviting = false
 
   <title>"People"</title>
@@ -48,20 +49,21 @@ view PeopleScreen() at "/people" in Shell {
         "Invite someone"
       </button>
     </header>
-    <data_table.Search table={@table}/>
-    <data_table.Table table={@table} label="People">
-      view cell(person, field) {
+    <data_table.Search table={@search.table}/>
+    <data_table.Table table={@search.table} label="People">
+      view cell(found, field) {
+        person = found.row
         match field {
-          "name" => <NameCell person={person}/>
-          "email" => "{person.email}"
-          "role" => "{role_label(person.role)}"
+          "row.name" => <NameCell person={person}/>
+          "row.email" => "{person.email}"
+          "row.role" => "{role_label(person.role)}"
           else => if person.may_change or @teacher_ids.has(person.id) {
             <PersonMenu person={person} has_lessons={@teacher_ids.has(person.id)}/>
           }
         }
       }
     </data_table.Table>
-    <data_table.Footer table={@table}/>
+    <data_table.Footer table={@search.table}/>
     if @is_inviting { <InviteDialog on.close={@is_inviting = false}/> }
   </main>
 }

@@ -7,6 +7,7 @@ import ../../share/permission { Answer }
 import ../../share/wording { and_list }
 import ../../src/permissions { OwnPassage, OwnWords }
 import ./answers { AnswerBadge, last_day, own_answer_text }
+import ./searching
 
 pub table Way | offer: Str                    | heading: Str                           | save: Str {
   renew       | "Renew several"               | "Renew several permissions"            | "Save my renewal"
@@ -63,11 +64,11 @@ pub view ChoiceList(choices: List<Choice>, edit ticks: Ticks, today: Date, on.sk
   live by_id = Map.of(choices, choice => (choice.id, choice))
   live rows = choices.map(choice => Row { id: choice.id, title: choice.passage.question.title })
   live columns = [
-    data_table.column("title", "Passage", sortable: false, cell_class: "wrap"),
+    data_table.column("row.title", "Passage", sortable: false, cell_class: "wrap"),
     data_table.column("answer", "Your answer", cell_class: "wrap", has_data: false),
   ]
-  live table = data_table.table(@rows, row => row.id, @columns, is_paged: false)
-  live shown_ids = @table.matching_rows().map(row => row.id)
+  live search = searching.table(@rows, row => row.id, @columns, is_paged: false)
+  live shown_ids = @search.table.matching_rows().map(found => found.row.id)
   live are_all_ticked = not @shown_ids.is_empty() and @shown_ids.all(id => @ticks.has(id))
 
   fn set_ticks(ids: [Text], is_ticked: Bool) {
@@ -82,7 +83,7 @@ pub view ChoiceList(choices: List<Choice>, edit ticks: Ticks, today: Date, on.sk
 
   <div class="stack" data-never-store="">
     <div class="row">
-      <data_table.Search table={@table} label="Search by title"/>
+      <data_table.Search table={@search.table} label="Search by title"/>
       <button
         disabled={@shown_ids.is_empty()}
         on.click={set_ticks(@shown_ids, not @are_all_ticked)}
@@ -95,15 +96,15 @@ pub view ChoiceList(choices: List<Choice>, edit ticks: Ticks, today: Date, on.sk
       <button class="link end" on.click={on.skip()}>"Skip past the list"</button>
     </div>
     <data_table.Table
-      table={@table}
+      table={@search.table}
       label="Your passages"
       empty="None of your passages belongs in this list now."
       class="choices"
     >
-      view cell(row, field) {
-        choice = @by_id.get(row.id) else return
-        if field == "title" {
-          <Tick choice={choice} on.change={set_ticks([row.id], value)}/>
+      view cell(found, field) {
+        choice = @by_id.get(found.row.id) else return
+        if field == "row.title" {
+          <Tick choice={choice} on.change={set_ticks([choice.id], value)}/>
         } else {
           <PresentAnswer choice={choice} today={today}/>
         }
