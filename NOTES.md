@@ -85,6 +85,7 @@ Nobody joins without an invitation. Whoever is heard in a passage is its speaker
 - "Withdraw everything" also says no to the passages that are waiting for an answer.
 - Each person needs an email address of their own. An invitation to one that's in use is refused, even if its first invitation is still waiting. Whoever reads a speaker's mail can reset their password.
 - Every search, for a passage, a person or a past lesson, ignores case, in the syllabary too.
+- A long word wraps wherever it's shown, down to a window of 320 pixels.
 - Two people may have the same name, and anyone can change theirs, which also changes it in the history. Only coordinators see the addresses that tell them apart.
 - An invitation can't be canceled while its speaker is listed in a passage.
 - People offers "Close account" for someone who is only invited, too. That ends their link for good, drops one that's still waiting to be mailed, and leaves their answers as they are. No other is mailed until they're reopened and a coordinator sends a new one.

@@ -19,9 +19,17 @@
   --yes-soft: light-dark(#e2efe6, #22382d);
 }
 
+/* People write long words, such as the names of files, and those wrap wherever they're shown. */
+body { overflow-wrap: anywhere }
+.list small { white-space: normal }
+
+/* The bar's own words mustn't be squeezed apart to make room for a name. */
+.shell > header { overflow-wrap: break-word }
+.own-name { max-width: 14rem; white-space: normal }
+
 h1 { font-size: 2.1rem }
 h2 { font-size: 1.55rem }
-h1, h2, h3 { font-family: var(--font-heading); letter-spacing: normal; overflow-wrap: anywhere }
+h1, h2, h3 { font-family: var(--font-heading); letter-spacing: normal }
 .hint { display: block; color: var(--muted-foreground); font-weight: normal }
 .brand { font-family: var(--font-heading); font-size: 1.15rem }
 .flow > section { border-color: var(--border); border-top-width: 1px }
@@ -30,7 +38,7 @@ h1, h2, h3 { font-family: var(--font-heading); letter-spacing: normal; overflow-
 .reading { max-width: 54rem }
 .reading > form { max-width: none }
 .back { display: inline-flex; align-items: center; gap: 0.4rem; width: fit-content; text-decoration: none }
-.written { white-space: pre-line; overflow-wrap: anywhere }
+.written { white-space: pre-line }
 .count { color: var(--muted-foreground); font: 1rem var(--font-sans) }
 
 .passage-title { font: bold 1.15rem var(--font-heading) }
@@ -50,11 +58,11 @@ label.inline { display: flex; align-items: center; gap: 0.5rem; white-space: now
 .card h3 a { color: inherit; text-decoration-color: var(--input) }
 
 /* A list whose rows each begin with a tick or a bar. */
-.marked { display: grid; gap: 0.5rem; margin: 0; padding: 0; list-style: none; overflow-wrap: anywhere }
+.marked { display: grid; gap: 0.5rem; margin: 0; padding: 0; list-style: none }
 .marked li { display: grid; grid-template-columns: auto 1fr; gap: 0.6rem }
 .marked svg { margin-top: 0.2rem }
 
-.history { display: grid; gap: 0.5rem; margin: 0; padding: 0; list-style: none; overflow-wrap: anywhere }
+.history { display: grid; gap: 0.5rem; margin: 0; padding: 0; list-style: none }
 .history li { display: grid; grid-template-columns: 7.5rem minmax(0, 1fr); gap: 0.6rem }
 .history .wish { margin-block: 0.25rem 0 }
 
@@ -76,9 +84,7 @@ label.inline { display: flex; align-items: center; gap: 0.5rem; white-space: now
 .picker [role=option][aria-disabled=true] { opacity: 1; color: var(--muted-foreground) }
 .picker .picker-group { margin: 0.7rem 0.6rem 0.2rem; color: var(--primary-text); font-size: 0.85rem; font-weight: 600 }
 
-.handover { overflow-wrap: anywhere }
 .handover fieldset { min-width: 0 }
-.handover .list .hint { white-space: normal }
 
 /* ## The overview */
 .attention { display: grid; gap: 2.5rem; align-items: start; margin-top: 1.5rem }
@@ -94,6 +100,7 @@ label.inline { display: flex; align-items: center; gap: 0.5rem; white-space: now
 .months { display: grid; grid-template-columns: repeat(2, 1fr); gap: 0.5rem }
 .months label { padding: 0.7rem; border: 1px solid var(--input); border-radius: var(--radius); cursor: pointer }
 .months label:has(:checked) { border-color: var(--yes); background: var(--yes-soft) }
+@media (width < 24rem) { .months { grid-template-columns: 1fr } }
 @media (width >= 48rem) { .months { grid-template-columns: repeat(4, 1fr) } }
 .preview { padding: 1rem; border-radius: var(--radius); background: var(--background) }
 
@@ -101,8 +108,8 @@ label.inline { display: flex; align-items: center; gap: 0.5rem; white-space: now
 .choices { max-height: 70dvh; margin-inline: 0; padding-inline: 0.8rem; border: 1px solid var(--input); border-radius: var(--radius) }
 .choices td { vertical-align: top }
 .choices p { margin-block: 0.25rem; font-weight: normal }
-.tick { display: flex; align-items: center; gap: 0.6rem; min-height: 2.5rem; cursor: pointer; overflow-wrap: anywhere }
-.refusals { max-height: 40dvh; overflow-y: auto; overflow-wrap: anywhere }
+.tick { display: flex; align-items: center; gap: 0.6rem; min-height: 2.5rem; cursor: pointer }
+.refusals { max-height: 40dvh; overflow-y: auto }
 .review { display: grid; gap: 1rem; margin: 0; padding: 0; list-style: none }
 .review > li { gap: 0.4rem; padding-top: 1rem; border-top: 1px solid var(--border) }
 

@@ -49,7 +49,7 @@ pub view Shell(children: view()) in Layout {
       <div class="row">
         <a class="button ghost" href="/account" aria-label="Your account">
           <Avatar name={@me.name}/>
-          <span class="wide-only">{@me.name}</span>
+          <span class="wide-only own-name">{@me.name}</span>
         </a>
       </div>
     </header>

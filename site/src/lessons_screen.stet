@@ -64,7 +64,7 @@ view PastLessons() {
   live columns = [
     data_table.column("row.title", "Lesson", cell_class: "wrap"),
     data_table.column("row.date", "Date"),
-    data_table.column("row.teacher", "Teacher"),
+    data_table.column("row.teacher", "Teacher", cell_class: "wrap"),
   ]
   live search = searching.table(@past, lesson => lesson.id, @columns, default_sort: "-row.date")
 

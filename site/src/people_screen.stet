@@ -29,8 +29,8 @@ view PeopleScreen() at "/people" in Shell {
   live everyone = await Server.people.list()
   live teacher_ids = await Server.handover.teachers()
   live columns = [
-    data_table.column("row.name", "Name"),
-    data_table.column("row.email", "Email"),
+    data_table.column("row.name", "Name", cell_class: "wrap"),
+    data_table.column("row.email", "Email", cell_class: "wrap"),
     data_table.column("row.role", "Role"),
     data_table.actions_column("Change"),
   ]

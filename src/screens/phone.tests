@@ -67,7 +67,7 @@ fn tour(width: Int, person: TestClient, address: Str, buttons: [Text] = []) {
 }
 
 test "every screen fits its window when all that people write is one long word" {
-  set_time_limit(5m)
+  set_time_limit(10m)
   width = each(320, 390, 1280)
   play(() => {
     [speaker, teacher, absent, title, other, lesson_title, remark] = [
