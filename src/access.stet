@@ -148,8 +148,14 @@ pub fn State.short_lists_with_own_words(
   lists
 }
 
-pub fn State.has_own_renewal_coming(self, user: User, passage_id: Str, day: Date) -> Bool {
-  answer = @decision(passage_id, user.id).answer
+// Whether the user's answer has a renewal coming, going by all of the passage's lessons.
+pub fn State.has_renewal_coming(
+  self,
+  user: User,
+  passage_id: Str,
+  answer: Answer,
+  day: Date,
+) -> Bool {
   :granted(terms) = answer else return false
   for row in @own_listing(user, passage_id, max(day, terms.until)) {
     if answer.has_renewal_coming(day, [row.walk_key().1]) { return true }

@@ -58,12 +58,13 @@ fn describe(
   lists: Map<Text, List<DependentLesson>>,
   day: Date,
 ) -> OwnPassage {
+  question = db.own_question(user, id)
   OwnPassage {
-    question: db.own_question(user, id),
+    question,
     others: passage.speaker_ids.filter(it => it != user.id).map(it => Text(db.name_of(it))),
     lessons: lists.get(id) else [],
     lesson_count: db.count_with_own_words(user, id, day),
-    has_renewal_coming: db.has_own_renewal_coming(user, id, day),
+    has_renewal_coming: db.has_renewal_coming(user, id, question.answer, day),
   }
 }
 
