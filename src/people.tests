@@ -272,3 +272,22 @@ test "a link that's still waiting for the relay when an account is closed is nev
     :pause,
   ])
 }
+
+test "if a link is used just as its account is closed, whoever used it is shut out" with scenarios {
+  play(() => {
+    (admin, since) = (signed_in("admin"), checkpoint())
+    admin.send(Server.people.invite("Wil", "wli@example.com", :speaker))
+    (code, id) = (mailed_code("wli", since), id_of(admin, "wli"))
+    statuses = simulate(only: [], () => tasks.map_index(2, i => {
+      if i == 0 {
+        return admin.post_call(Server.people.set_disabled(id, true)).status()
+      }
+
+      anonymous().post_call(Server.reset.set_password(code, "a-password")).status()
+    }))
+
+    expect statuses[0] == 200
+    expect anonymous().send(Server.account.sign_in("wli@example.com", "a-password")) fails _
+    expect anonymous().send(Server.reset.set_password(code, "a-password")) fails _
+  })
+}
