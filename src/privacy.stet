@@ -22,9 +22,11 @@ pub fn others_answers_stay_hidden(
 
   if key.1 == user.id { return proof_only(true) }
   before = outcome(() => permissions.one(user, db, now, asked_id))
+  lessons_before = outcome(() => permissions.lessons_of(user, db, now, asked_id))
   db.decisions.put(key, decision)
   after = outcome(() => permissions.one(user, db, now, asked_id))
-  proof_only(identical(before, after))
+  lessons_after = outcome(() => permissions.lessons_of(user, db, now, asked_id))
+  proof_only(identical(before, after) and identical(lessons_before, lessons_after))
 }
 
 // Asking for someone else's lesson is just like asking for one that doesn't exist.

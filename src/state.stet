@@ -76,6 +76,7 @@ pub data Lesson {
   passage_ids: List<Text>,
 }
 
+// `passage` also has the day, so that a passage's coming lessons are in order, and quick to count.
 pub data LessonIndexes { date: store.Index<Date>, passage: store.Index<(Text, Date)> }
 
 pub LessonIndexes is store.Indexes<Text, Lesson> {
