@@ -23,6 +23,7 @@ Nobody joins without an invitation. Whoever is heard in a passage is its speaker
 - My permission covers only the months that I chose, up to and including my end date.
 - Silence never gives or renews permission. Neither does time, a reminder or a lesson.
 - I can always withdraw, from any screen however old, and it holds until I say otherwise.
+- Nothing that a teacher plans can keep me from saying no. Each way of saying it works however many lessons list the passage. Unless the server is full, the screens where it's said or written down open, and the teachers get their mail.
 - On a full server, wherever single withdrawals get through, one press of "Withdraw everything" or "Close the account" ends all of my permissions. Where they don't, the screen says that permissions still stand.
 - A grant from a screen that hasn't shown my latest answer is refused. So is one from before any withdrawal, even one that found no permission to end, however it's sent.
 - Once I've said yes or no, nobody can take me off the passage or delete it, unless I say that it isn't my voice.
@@ -62,6 +63,7 @@ Nobody joins without an invitation. Whoever is heard in a passage is its speaker
 ## Other rules that you'd notice
 - A permission has to cover at least one day from today on.
 - A renewal is "coming" from 60 days before a permission ends, or as soon as a lesson is planned for after its end.
+- A speaker's screens, the review of several and a passage's screen only come with short lists of lessons. A passage whose list is too long shows how many there are, and "Show the lessons" fetches them, or says that they couldn't be shown.
 - The single form for renewing says that the permission won't last any longer, until a later date is chosen.
 - "My words" offers three ways to answer for several passages, each when some passage qualifies. Renew lists the permissions, running or ended, by end date and then title, and takes one end date. Give permission lists those that are waiting, by title, and takes one set of terms. Say no lists both kinds, by title.
 - Renewing several leaves alone a permission that already runs to the chosen date or later.

@@ -14,6 +14,10 @@ One save handles 1,000 passages, even with the longest titles, descriptions and 
 
 One handover takes 1,000 lessons with the longest titles and notes, on a server with 128 MB. With more memory, the store's limit on one change is reached at about 7,000 of those, or a request's at about 57,000 short ones, and nothing is then handed over.
 
+No number of lessons keeps a speaker from saying no. The screens where a no is said or written down come with at most 128 KB of lessons, and offer a longer list by a button. For a speaker that's about 1,500 lessons with ordinary titles, and on a passage's screen about 300 with no notes, or 15 with the longest.
+
+A long list of lessons can still fail to open. With 128 MB, a teacher's Lessons opened with 2,500 coming lessons with the longest notes and not with 3,000, or with 42,000 short ones and not with 52,000. The same limit holds for the whole list on a passage's screen, and for a coordinator's Lessons and Overview, which count every teacher's. The limit is lower on a fuller server. The links to the other screens still work, and so does another teacher's short list.
+
 ## Starting it
 
     ADMIN_EMAIL=you@example.com ADMIN_PASSWORD=… stet run --watch
@@ -47,6 +51,7 @@ These rest on the proof alone:
 - "Withdraw everything" is always accepted, and leaves none of the speaker's permissions standing. Closing their account leaves none either, and doesn't touch their other answers. There's no other way to close an account.
 - A no for several is always accepted, and makes the answer no for each of those passages that the speaker is listed in.
 - Each of these makes every earlier screen of those passages old, even if there was no permission to end. So a grant that was on its way is refused.
+- Saving a no goes through no lessons. It only asks whether there are any, and a later change alerts their teachers. The compiler checks that of the one function that saves a no, and that it then fits in memory is only tested.
 - None changes another speaker's answer. That isn't proved of a coordinator's withdrawing a single permission of their own.
 
 **Saying yes**
@@ -73,6 +78,7 @@ These are only tested:
 - That the server passes on just what was asked for, in "Withdraw everything", closing an account, an answer for several and a handover. The change itself is proved, but not that it's given all of the ticked passages, the chosen terms, or the right account or new teacher.
 - That a full server, which then saves a no for several a passage at a time, goes through them all.
 - That a list leaves nothing out, including a speaker's passages, their coming renewals and the lessons that depend on them.
+- Finding the lessons that list a passage, which is what keeps it from being deleted, and counting them.
 - Which day it is in Oklahoma, and whether a permission covers some day from today on.
 - The counts after an answer for several, that no other passage gets a history entry, why a lesson wasn't handed over, and all mail.
 
@@ -82,22 +88,22 @@ The proofs trust Stet's store, and its accounts to say who is calling and with w
 A passage has a speaker.
 
 ### Only tested
-- The whole server agrees with a plain model of the rules on generated steps, which include old screens, restarts and passing days, and on every pair of things that can be done about one speaker (src/model.tests). Ten races are run in several orders.
+- The whole server agrees with a plain model of the rules on generated steps, which include old screens, restarts and passing days, and on every pair of things that can be done about one speaker (src/model.tests). Eleven races are run in several orders.
 - An invitation never changes the role of someone who is already in the program.
 - Closing an invited account ends its links for good, through generated resets, outages of the relay, crashes and reopenings (src/people.tests).
 - When the server's memory is full, a single withdrawal still gets through, and so does one press of "Withdraw everything" or "Close the account", which was tried with 2,500 permissions (test/no_room*.mjs). Those two then save a passage at a time (src/short_of_room.stet), so one that's cut short leaves some standing, and the account open. A full disk was only simulated, where it refuses everything and the screen says that permissions still stand.
 - So does a no for several, which was tried with 60 and with 1,000 passages (test/no_room_for_several.mjs). If its reply is then lost, the repeat counts those passages as left alone. A full server may have no room to draw a long "My words" when its address is opened directly. Its error page links to the home page, which does lead there.
-- A coordinator may be unable to write down a no well before the server is full. With 128 MB and 3,000 coming lessons with the longest notes, a passage's screen didn't open for them.
+- Each of the five ways of saying no gets through with 4,000 lessons with the longest notes at 128 MB, and with 8,000 at 256 MB (test/many_lessons.mjs). They also do, and their screens get their data, when a server is filled with long notes, long titles, many days, many passages or many teachers (test/whatever_is_planned.mjs). slow/many_lessons_mail.mjs waits for the teacher's mail, so the gate leaves it out. To run it, copy it into test/ and use `stet test --scripts --only many_lessons_mail`.
 - No route tells a teacher about another's lessons or a speaker's changes of mind, tells a speaker about a teacher's notes or another's answer, or tells either someone's email address (src/access.tests). A teacher who is heard in a passage does see, as any speaker does, which lessons list it.
 - Mail goes to the right people at the right times, and no kind of mail names a speaker or a passage. A teacher is warned of each lesson that has a passage to replace, on generated steps that include late plans, closed accounts and outages (src/warning.tests).
-- Everything that the screens show, including their confirmations and their turning to the new day at midnight.
+- Everything that the screens show, including their confirmations, their turning to the new day at midnight, their searches in the syllabary, and their wrapping of long words.
 
 The app can't stop someone from playing a recording, and it trusts coordinators to say truly who is heard and to invite each speaker at their own address. Any coordinator can demote another, or close their account.
 
 ## Finding your way
 Start with share/permission.stet, which says what an answer means on a day, and share/one_yes.stet, which says what a yes for several does to each passage. src/state.stet has the saved data, src/rules.stet the rules, src/access.stet who may see what, and src/changes/ the edits. The claims about the whole program are in src/main.stet, and the proofs that nothing hidden leaks are in src/privacy.stet. The screens are in site/src/, and their tests in src/screens/.
 
-The page uses Stet's data table, sortable list, combobox, dialogs, menus, tabs, toasts and avatars. The strip of twelve months is drawn by hand, since it's a picture and not a table to sort. Coming lessons, a speaker's passages and the review of several aren't tables, since each item holds a list of its own. A handover's lessons are a plain list, since all of them have to show, in one order. Its new teacher is a radio button and not a combobox, since there are few, and each shows their address. The list for ticking is a data table, but has its own checkboxes, since the table's selection only counts rows that are still listed, and a tick has to last through a search or a change to its passage. MultiSelect was left for that, since it hides its rows in a popup and would make a chip of every tick. Tooltips were left out, because nothing that a speaker needs should depend on hovering.
+Every search goes through site/src/searching.stet, since Stet's own tells the syllabary's cases apart. The page uses Stet's data table, sortable list, combobox, dialogs, menus, tabs, toasts and avatars. The strip of twelve months is drawn by hand, since it's a picture and not a table to sort. Coming lessons, a speaker's passages and the review of several aren't tables, since each item holds a list of its own. A handover's lessons are a plain list, since all of them have to show, in one order. Its new teacher is a radio button and not a combobox, since there are few, and each shows their address. The list for ticking is a data table, but has its own checkboxes, since the table's selection only counts rows that are still listed, and a tick has to last through a search or a change to its passage. MultiSelect was left for that, since it hides its rows in a popup and would make a chip of every tick. Tooltips were left out, because nothing that a speaker needs should depend on hovering.
 
 ## Putting it online
 Stet's pages are experimental. Run `stet accept` whenever the saved types change.
