@@ -1,7 +1,7 @@
 # Notes
 
 ## Open questions for the owner
-- Should a lesson be handed over while a speaker refuses one of its passages, by a no, a month that's left out or "This isn't my voice"? The ticket hands over every listed lesson, but no lesson may be saved with such a passage, even if only its title changes. That rule was kept. The lesson stays with its teacher, the screen says why, and a coordinator can replace the passage and then hand it over. A passage that only awaits an answer or a renewal holds nothing up.
+None.
 
 ## Rules that must always hold
 
@@ -62,7 +62,7 @@ Nobody joins without an invitation. Whoever is heard in a passage is its speaker
 
 ## Other rules that you'd notice
 - A permission has to cover at least one day from today on.
-- A renewal is "coming" from 60 days before a permission ends, or as soon as a lesson is planned for after its end.
+- A renewal is "coming" from 60 days before a permission ends, or as soon as a lesson is planned for after its end, in a month that it covers. A lesson in a month that was left out doesn't bring it up, since renewing wouldn't permit that lesson.
 - A speaker's screens, the review of several and a passage's screen only come with short lists of lessons. A passage whose list is too long shows how many there are, and "Show the lessons" fetches them, or says that they couldn't be shown.
 - The single form for renewing says that the permission won't last any longer, until a later date is chosen.
 - "My words" offers three ways to answer for several passages, each when some passage qualifies. Renew lists the permissions, running or ended, by end date and then title, and takes one end date. Give permission lists those that are waiting, by title, and takes one set of terms. Say no lists both kinds, by title.
@@ -70,6 +70,7 @@ Nobody joins without an invitation. Whoever is heard in a passage is its speaker
 - Nothing is ticked or filled in at first, and nothing can be saved with nothing ticked. Typing narrows the rows by title. One press ticks or unticks those that are shown, and never one that arrives later.
 - A ticked passage stays in its list until it's unticked, even if it no longer qualifies, and is marked if it has changed.
 - Before saving, a review names every ticked passage, what will become of it, and the coming lessons that the answer won't permit. Afterwards, the screen counts those that were changed, and those that were left alone or skipped.
+- The browser's Forward may return to an earlier review, which saves just what it shows.
 - When a yes for several is refused, the screen names each passage at fault, unticks those that have changed, and keeps the rest of the form.
 - If a ticked passage has become a no or "This isn't my voice" by the time that a no for several arrives, it gets my no and a history entry, as it would from a single no, and counts as changed.
 - Outside the history, a no reads "said no", and never "withdrawn".
@@ -77,6 +78,7 @@ Nobody joins without an invitation. Whoever is heard in a passage is its speaker
 - The review of a yes for several says that a lesson comes after the end date, and doesn't speak of renewing. The dialog for choosing a replacement names the passage that's being replaced.
 - People offers "Hand over lessons" for anyone who has coming lessons, including the coordinator themselves, a closed account, and someone who no longer teaches. No new teacher is chosen at first.
 - The confirmation names both people, and lists the lessons by date. Its list doesn't change while it's open. Confirming hands over those lessons as they now stand, and none that was planned since.
+- A lesson that a speaker refuses, by a no, a month that's left out or "This isn't my voice", isn't handed over until that passage is replaced. One that only awaits an answer or a renewal is.
 - A listed lesson is left out if it has been deleted, or is now someone else's, even the new teacher's. Afterwards, the screen counts those that were handed over, and names each of the others, with the reason.
 - A coordinator can write down a no for any listed speaker who phones or stops by, whatever their answer. The confirmation says that they then can't be taken off. The history names the coordinator, and only speaks of a withdrawal if a permission was running. Repeating it adds no history.
 - When a speaker dies or leaves, their permissions run to their end dates. Closing their account withdraws those at once, and leaves their other answers alone.
@@ -88,9 +90,11 @@ Nobody joins without an invitation. Whoever is heard in a passage is its speaker
 - Each person needs an email address of their own. An invitation to one that's in use is refused, even if its first invitation is still waiting. Whoever reads a speaker's mail can reset their password.
 - Every search, for a passage, a person or a past lesson, ignores case, in the syllabary too.
 - A long word wraps wherever it's shown, down to a window of 320 pixels.
+- Nobody is told that an invitation failed or expired.
 - Two people may have the same name, and anyone can change theirs, which also changes it in the history. Only coordinators see the addresses that tell them apart.
 - An invitation can't be canceled while its speaker is listed in a passage.
 - People offers "Close account" for someone who is only invited, too. That ends their link for good, drops one that's still waiting to be mailed, and leaves their answers as they are. No other is mailed until they're reopened and a coordinator sends a new one.
+- A form that's left for another screen isn't kept.
 - If a passage is deleted or an invitation canceled while someone has it chosen in a form, the form says so, and isn't saved until they remove it.
 - A day begins and ends in Oklahoma (America/Chicago), as src/today.stet says.
 - Days that have passed aren't judged. A past lesson shows no verdict, since today's answers say nothing about that day.
@@ -99,7 +103,7 @@ Nobody joins without an invitation. Whoever is heard in a passage is its speaker
 - If that time has passed when a save gives a lesson a new day or passage, and it then has a passage to replace, its teacher gets the mail about two minutes later, unless the lesson's day is over by then. Changing only its title, its notes or the order of its passages brings none, and nor does removing one.
 - A teacher with a coming lesson that needs a change also gets it about two minutes after their account is reopened, or after they're made a teacher again.
 - A lesson's mail goes to whoever teaches it by then. If a lesson that's handed over has a passage to replace, its new teacher gets that mail about two minutes later.
-- At 9 in the morning, a speaker gets one mail if a new passage is waiting for their answer, or a permission has 30 days or fewer left. Each is brought up only once.
+- At 9 in the morning, a speaker gets one mail if a new passage is waiting for their answer, or a permission has 30 days or fewer left. Each is brought up only once, so a speaker who is taken off a passage and listed again isn't mailed again.
 - Mail names no speaker and no passage, and none goes to a closed account. A speaker's reminders wait until it's reopened.
 - There's no quota. Anyone who can save can fill the server, and nobody can then grant or plan. "Withdraw everything" then adds no history where the answer was already no. Nor does a no for several, which counts those as left alone.
 - Restoring a backup brings back each permission that was withdrawn after it was made, and nobody is told. Someone has to ask the speakers again.
