@@ -93,7 +93,7 @@ A passage has a speaker.
 - Closing an invited account ends its links for good, through generated resets, outages of the relay, crashes and reopenings (src/people.tests).
 - When the server's memory is full, a single withdrawal still gets through, and so does one press of "Withdraw everything" or "Close the account", which was tried with 2,500 permissions (test/no_room*.mjs). Those two then save a passage at a time (src/short_of_room.stet), so one that's cut short leaves some standing, and the account open. A full disk was only simulated, where it refuses everything and the screen says that permissions still stand.
 - So does a no for several, which was tried with 60 and with 1,000 passages (test/no_room_for_several.mjs). If its reply is then lost, the repeat counts those passages as left alone. A full server may have no room to draw a long "My words" when its address is opened directly. Its error page links to the home page, which does lead there.
-- Each of the five ways of saying no gets through with 4,000 lessons with the longest notes at 128 MB, and with 8,000 at 256 MB (test/many_lessons.mjs). They also do, and their screens get their data, when a server is filled with long notes, long titles, many days, many passages or many teachers (test/whatever_is_planned.mjs). slow/many_lessons_mail.mjs waits for the teacher's mail, so the gate leaves it out. To run it, copy it into test/ and use `stet test --scripts --only many_lessons_mail`.
+- Each of the five ways of saying no gets through with 4,000 lessons with the longest notes at 128 MB, and with 8,000 at 256 MB (test/many_lessons.mjs). They also do, and their screens get their data, when a server is filled with long notes, long titles, many days, many passages or many teachers (test/long_texts.mjs and test/many_passages_or_teachers.mjs). slow/many_lessons_mail.mjs waits for the teacher's mail, so the gate leaves it out. To run it, copy it into test/ and use `stet test --scripts --only many_lessons_mail`.
 - No route tells a teacher about another's lessons or a speaker's changes of mind, tells a speaker about a teacher's notes or another's answer, or tells either someone's email address (src/access.tests). A teacher who is heard in a passage does see, as any speaker does, which lessons list it.
 - Mail goes to the right people at the right times, and no kind of mail names a speaker or a passage. A teacher is warned of each lesson that has a passage to replace, on generated steps that include late plans, closed accounts and outages (src/warning.tests).
 - Everything that the screens show, including their confirmations, their turning to the new day at midnight, their searches in the syllabary, and their wrapping of long words.

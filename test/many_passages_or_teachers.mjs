@@ -1,0 +1,15 @@
+#!/usr/bin/env node
+// A server that's filled with lessons of many passages, or of many teachers, still takes every no.
+import { longestTitle, sayNoAfterEach } from "./support/extremes.mjs"
+import { invite, listed } from "./support/full_server.mjs"
+import { plan } from "./support/term.mjs"
+
+await sayNoAfterEach({
+  async passages({ admin, ada, tom }, ids) {
+    const passage_ids = [...ids, ...(await listed(admin, [ada], Array(200).fill(["silent"])))]
+    await plan(tom, 800, () => ({ title: longestTitle, passage_ids }))
+  },
+  async teachers({ admin }, passage_ids) {
+    for (let i = 0; i < 60; i++) await plan(await invite(admin, `t${i}`, "teacher"), 1, () => ({ passage_ids }))
+  },
+})
