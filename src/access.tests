@@ -7,10 +7,11 @@ import ./account { signed_in }
 import ./lessons { Plan, changing, plan_for, planned }
 import ./main { play }
 import ./passages { change_passage, delete_passage, details, listed }
-import ./permissions { ada_and_her_story, allow, granting, question_for }
+import ./permissions { allow, granting, question_for }
 import ./people { id_of, invited }
 import ./several { renewal, saying_no, seeing }
 import ./handover
+import ./support/samples { ada_and_her_story }
 
 // The searches below can't make up a screen that's up to date, so this shows them some.
 fn answer_each_way(speaker: TestClient, id: Str) {

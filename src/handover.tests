@@ -2,56 +2,17 @@ import calls { ExportCall, Seen }
 import tasks
 import server/scenarios { TestClient, anonymous, checkpoint, kill, start, wait }
 import ../share/permission { date, winter }
-import ./account { signed_in }
 import ./lessons { Plan, changing, plan_for, planned, saved_plan }
 import ./mailing { last_mail, mail_count }
 import ./main { play }
-import ./passages { listed }
 import ./people { id_of, invited }
 import ./permissions { allow, question_for }
 import ./state { LeftOut }
+import ./support/samples { Term, planting_plan, term }
 
 with scenarios
 
 // ## Helpers
-
-// It's March 1, 2027. Ada permits Corn through 2027, and hasn't answered for Cane. Tom teaches
-// Planting and Baskets, and Una teaches Greetings.
-pub type Term {
-  pub admin: TestClient,
-  pub ada: TestClient,
-  pub tom: TestClient,
-  pub una: TestClient,
-  pub ada_id: Text,
-  pub tom_id: Text,
-  pub una_id: Text,
-  pub corn: Text,
-  pub cane: Text,
-  pub planting: Text,
-  pub baskets: Text,
-}
-
-pub fn term() -> Term {
-  (admin, (ada, ada_id)) = (signed_in("admin"), invited("Ada"))
-  ((tom, tom_id), (una, una_id)) = (invited("Tom", :teacher), invited("Una", :teacher))
-  (corn, cane) = (listed(admin, "Corn", [ada_id]), listed(admin, "Cane", [ada_id]))
-  allow(ada, corn, "2027-12-31")
-
-  // These are planned out of order, so that a list by date differs from one by id.
-  baskets = planned(tom, "2027-03-20", [cane], "Baskets")
-  planting = tom.send(Server.lessons.add(planting_plan(corn)))
-  _ = planned(una, "2027-03-10", [], "Greetings")
-  Term { admin, ada, tom, una, ada_id, tom_id, una_id, corn, cane, planting, baskets }
-}
-
-pub fn planting_plan(corn: Str) -> Plan {
-  Plan { ..plan_for("2027-03-08", [corn], "Planting"), notes: "Bring seed" }
-}
-
-// The call that hands both of Tom's lessons to someone.
-pub fn Term.handing_to(self, to_id: Str) -> ExportCall<Handover> {
-  Server.handover.confirm(@tom_id, to_id, [@planting, @baskets])
-}
 
 pub fn titles_for(teacher: TestClient) -> List<Text> {
   teacher.send(Server.lessons.coming()).lessons.map(it => it.plan.title)

@@ -7,7 +7,7 @@ import ./main { play }
 import ./passages { Details, change_passage, details, listed }
 import ./people { id_of, invited }
 import ./permissions { allow, question_for }
-import ./screens/sample { Duet, duet }
+import ./support/samples { Duet, duet }
 
 with scenarios, test_tabs
 

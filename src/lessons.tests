@@ -6,7 +6,8 @@ import ./account { signed_in }
 import ./main { play }
 import ./passages { change_passage, delete_passage, details, listed }
 import ./people { invited }
-import ./permissions { ada_and_her_story, allow }
+import ./permissions { allow }
+import ./support/samples { ada_and_her_story }
 
 with scenarios
 

@@ -2,15 +2,14 @@ import calls { Edit, Seen }
 import server/scenarios { Checkpoint, anonymous, checkpoint, kill, last_as_reply, start, wait }
 import ../share/permission { date, terms }
 import ./account { signed_in }
-import ./handover { term }
 import ./lessons { changing, plan_for, planned }
 import ./main { play }
 import ./passages { Details, change_passage, details, listed }
 import ./people { id_of, invited }
-import ./permissions { ada_and_her_story, allow, question_for }
-import ./screens/sample { Duet, Program, duet, program }
+import ./permissions { allow, question_for }
 import ./reset
 import ./several { saying_no, seeing }
+import ./support/samples { Duet, Program, ada_and_her_story, duet, program, term }
 
 with scenarios
 

@@ -2,7 +2,7 @@ import server/scenarios { TestClient, anonymous }
 import ./account { signed_in }
 import ./main { play }
 import ./people { invited }
-import ./permissions { ada_and_her_story, allow, granting, question_for }
+import ./permissions { allow, granting, question_for }
 
 pub fn details(title: Title, speaker_ids: SpeakerIds) -> Details {
   Details { title, about: "", kept_at: "", speaker_ids }

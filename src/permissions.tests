@@ -3,11 +3,11 @@ import tasks
 import server/scenarios { TestClient, anonymous, kill, start }
 import ../share/permission { Months, all_year, date, terms, winter }
 import ./account { signed_in }
-import ./handover { term }
 import ./lessons { planned }
 import ./main { play }
 import ./passages { details, listed }
 import ./people { invited }
+import ./support/samples { ada_and_her_story, term }
 
 with scenarios
 
@@ -24,12 +24,6 @@ pub fn granting(seen: Question, until: Str, months: Months = all_year) -> Export
 
 pub fn allow(speaker: TestClient, id: Str, until: Str, months: Months = all_year) {
   speaker.send(granting(question_for(speaker, id), until, months))
-}
-
-// Returns Ada, and a passage that only she is heard in.
-pub fn ada_and_her_story() -> (TestClient, Text) {
-  (ada, ada_id) = invited("Ada")
-  (ada, listed(signed_in("admin"), "First Fire", [ada_id]))
 }
 
 // ## Tests

@@ -9,7 +9,7 @@ import ./main { play }
 import ./passages { change_passage, details }
 import ./people { id_of, invited }
 import ./permissions { Question, granting, question_for }
-import ./screens/sample { Elder, Program, corn_terms, elder, program }
+import ./support/samples { Elder, Program, corn_terms, elder, program }
 
 with scenarios
 

@@ -4,12 +4,12 @@ import time { Date }
 import server/scenarios { Checkpoint, checkpoint, kill, start, wait }
 import ../share/permission { date }
 import ./account { signed_in }
-import ./handover { Term, term }
 import ./lessons { changing, plan_for, planned }
 import ./mailing { days_mailed }
 import ./main { play }
 import ./permissions { allow }
 import ./people
+import ./support/samples { Term, term }
 
 with scenarios
 

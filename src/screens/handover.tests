@@ -3,11 +3,12 @@ import calls { Seen }
 import test_tabs { BrowserTab, css }
 import server/scenarios { kill, start, wait }
 import ../account { signed_in }
-import ../handover { Term, planting_plan, term, titles_for }
+import ../handover { titles_for }
 import ../lessons { Plan, changing, planned, saved_plan }
 import ../main { play }
 import ../people { id_of, invited }
 import ../permissions
+import ../support/samples { Term, planting_plan, term }
 
 with scenarios, test_tabs
 

@@ -6,8 +6,8 @@ import ../lessons { plan_for, planned, saved_plan }
 import ../main { play }
 import ../passages { delete_passage, listed }
 import ../people { invited }
-import ../permissions { ada_and_her_story }
-import ./sample { Program, program }
+import ../permissions
+import ../support/samples { Program, ada_and_her_story, program }
 
 with scenarios, test_tabs
 

@@ -9,7 +9,7 @@ import ../main { play }
 import ../passages { listed }
 import ../people { invited }
 import ../permissions { allow, question_for }
-import ./sample { Program, program }
+import ../support/samples { Program, program }
 
 with scenarios, test_tabs
 

@@ -1,11 +1,11 @@
 // The screens where a no is said or written down, when a passage has too many lessons to list.
 import test_tabs { css }
 import server/scenarios { wait }
-import ../handover { Term, term }
 import ../lessons { planned }
 import ../main { play }
 import ../permissions { allow }
 import ../state
+import ../support/samples { Term, term }
 
 with scenarios, test_tabs
 

@@ -7,8 +7,8 @@ import ../lessons { planned }
 import ../main { play }
 import ../passages { listed }
 import ../people { invited }
-import ../permissions { ada_and_her_story, allow, question_for }
-import ./sample { Program, program }
+import ../permissions { allow, question_for }
+import ../support/samples { Program, ada_and_her_story, program }
 
 with scenarios, test_tabs
 

@@ -9,7 +9,7 @@ import ../passages { change_passage, details, listed }
 import ../people { id_of, invited }
 import ../permissions { allow, question_for }
 import ./my_words { permitted_months }
-import ./sample { Duet, Program, duet, program }
+import ../support/samples { Duet, Program, duet, program }
 
 with scenarios, test_tabs
 

@@ -7,7 +7,7 @@ import ../lessons { planned }
 import ../main { play }
 import ../passages { change_passage, delete_passage, details, listed }
 import ../permissions { allow, granting, question_for }
-import ./sample { Duet, duet }
+import ../support/samples { Duet, duet }
 
 with scenarios, test_tabs
 

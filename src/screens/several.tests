@@ -11,7 +11,7 @@ import ../people { invited }
 import ../permissions { allow }
 import ../several { answers_in, changes_since, renewal, saying_yes, seeing }
 import ../state { Title }
-import ./sample { Elder, corn_terms, elder }
+import ../support/samples { Elder, corn_terms, elder }
 
 with scenarios, test_tabs
 

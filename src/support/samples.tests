@@ -1,11 +1,58 @@
-// A small program that several of the page's tests start from.
-import calls { Seen }
+// The small programs that scenes start from, both the server's and the page's. A scene starts on
+// March 1, 2027, at 3 in the morning in Oklahoma.
+import calls { ExportCall, Seen }
 import server/scenarios { TestClient, wait }
 import ../../share/permission { Terms, terms, winter }
 import ../account { signed_in }
+import ../handover { Handover }
+import ../lessons { Plan, plan_for, planned }
 import ../passages { listed }
 import ../people { invited }
 import ../permissions { allow, question_for }
+
+// Returns Ada, and a passage that only she is heard in.
+pub fn ada_and_her_story() -> (TestClient, Text) {
+  (ada, ada_id) = invited("Ada")
+  (ada, listed(signed_in("admin"), "First Fire", [ada_id]))
+}
+
+// Ada permits Corn through 2027, and hasn't answered for Cane. Tom teaches Planting and Baskets,
+// and Una teaches Greetings.
+pub type Term {
+  pub admin: TestClient,
+  pub ada: TestClient,
+  pub tom: TestClient,
+  pub una: TestClient,
+  pub ada_id: Text,
+  pub tom_id: Text,
+  pub una_id: Text,
+  pub corn: Text,
+  pub cane: Text,
+  pub planting: Text,
+  pub baskets: Text,
+}
+
+pub fn term() -> Term {
+  (admin, (ada, ada_id)) = (signed_in("admin"), invited("Ada"))
+  ((tom, tom_id), (una, una_id)) = (invited("Tom", :teacher), invited("Una", :teacher))
+  (corn, cane) = (listed(admin, "Corn", [ada_id]), listed(admin, "Cane", [ada_id]))
+  allow(ada, corn, "2027-12-31")
+
+  // These are planned out of order, so that a list by date differs from one by id.
+  baskets = planned(tom, "2027-03-20", [cane], "Baskets")
+  planting = tom.send(Server.lessons.add(planting_plan(corn)))
+  _ = planned(una, "2027-03-10", [], "Greetings")
+  Term { admin, ada, tom, una, ada_id, tom_id, una_id, corn, cane, planting, baskets }
+}
+
+pub fn planting_plan(corn: Str) -> Plan {
+  Plan { ..plan_for("2027-03-08", [corn], "Planting"), notes: "Bring seed" }
+}
+
+// The call that hands both of Tom's lessons to someone.
+pub fn Term.handing_to(self, to_id: Str) -> ExportCall<Handover> {
+  Server.handover.confirm(@tom_id, to_id, [@planting, @baskets])
+}
 
 // Ada permits Corn through April 10, Beans for years, and Fire in the winter. Tom teaches.
 pub type Program {
