@@ -3,11 +3,12 @@ import tasks
 import server/scenarios { TestClient, anonymous, checkpoint, kill, start, wait }
 import ../share/permission { date, winter }
 import ./lessons { Plan, changing, plan_for, planned, saved_plan }
-import ./mailing { last_mail, mail_count }
 import ./main { play }
 import ./people { id_of, invited }
 import ./permissions { allow, question_for }
 import ./state { LeftOut }
+import ./support/clock { wait_until }
+import ./support/inbox { days_mailed, mail_count }
 import ./support/samples { Term, planting_plan, term }
 
 with scenarios
@@ -235,14 +236,11 @@ test "the new teacher is mailed about a passage to replace, and then gets the la
     wait(20s)
     expect mail_count("una", since) == each_time
 
-    // The morning's mail goes at 9 in Oklahoma, which is by then 14:00 in UTC.
-    wait(date("2027-03-17").start_of_day() + 13h - Clock.now())
+    wait_until("2027-03-17", 8h)
     expect mail_count("una", since) == each_time
     wait(2h)
     expect mail_count("una", since) == 2 * each_time and mail_count("tom", since) == 0
-    for mail in since.outgoing_calls("MAIL una@example.com") {
-      expect mail.text.lines().filter(line => line.starts_with("- ")) == ["- March 20, 2027"]
-    }
+    expect days_mailed("una", since).all(days => days == ["March 20, 2027"])
   })
 }
 
@@ -257,7 +255,7 @@ test "mail follows the lesson, and a handover with nothing to replace brings non
 
     it.ada.send(Server.permissions.withdraw(it.corn))
     wait(5m)
-    expect mail_count("una", since) == 1 and mail_count("tom", since) == 0
-    expect last_mail("una", since).contains("- March 8, 2027")
+    expect days_mailed("una", since) == [["March 8, 2027", "April 1, 2027"]]
+    expect mail_count("tom", since) == 0
   })
 }

@@ -1,6 +1,6 @@
 import calls { Edit, Seen }
-import server/scenarios { Checkpoint, anonymous, checkpoint, kill, last_as_reply, start, wait }
-import ../share/permission { date, terms }
+import server/scenarios { anonymous, checkpoint, kill, start, wait }
+import ../share/permission { terms }
 import ./account { signed_in }
 import ./lessons { changing, plan_for, planned }
 import ./main { play }
@@ -9,17 +9,11 @@ import ./people { id_of, invited }
 import ./permissions { allow, question_for }
 import ./reset
 import ./several { saying_no, seeing }
+import ./support/clock { wait_until }
+import ./support/inbox { days_mailed, last_mail, mail_count }
 import ./support/samples { Duet, Program, ada_and_her_story, duet, program, term }
 
 with scenarios
-
-pub fn mail_count(name: Str, since: Checkpoint) -> Int {
-  since.outgoing_calls("MAIL {name}@example.com").size
-}
-
-pub fn last_mail(name: Str, since: Checkpoint) -> Text {
-  last_as_reply(since.outgoing_calls("MAIL {name}@example.com")).body
-}
 
 test "withdrawals bring one mail to each teacher whom they affect, even after a crash" {
   play(() => {
@@ -33,9 +27,8 @@ test "withdrawals bring one mail to each teacher whom they affect, even after a 
     kill()
     start([])
     wait(5m)
-    expect mail_count("tom", since) == 1 and mail_count("una", since) == 0
-    expect last_mail("tom", since).lines().filter(it => it.starts_with("- "))
-      == ["- April 1, 2027", "- May 3, 2027"]
+    expect days_mailed("tom", since) == [["April 1, 2027", "May 3, 2027"]]
+    expect mail_count("una", since) == 0
     expect not last_mail("tom", since).contains("Ada")
   })
 }
@@ -75,8 +68,7 @@ test "a teacher's mail lists a day once, however many lessons it has" {
     since = checkpoint()
     ada.send(Server.permissions.withdraw(fire))
     wait(5m)
-    expect last_mail("tom", since).lines().filter(it => it.starts_with("- "))
-      == ["- April 1, 2027", "- May 3, 2027"]
+    expect days_mailed("tom", since) == [["April 1, 2027", "May 3, 2027"]]
   })
 }
 
@@ -131,26 +123,14 @@ test "a teacher gets a last call three days before a lesson that's still waiting
     wait(24h)
     expect mail_count("tom", since) == 0
     wait(24h)
-    expect mail_count("tom", since) == 1 and last_mail("tom", since).contains("- March 5, 2027")
-  })
-}
-
-// Waits until that hour in Oklahoma, on a day of March before the clocks change.
-fn wait_until(day: Int, hour: Int) {
-  wait(date("2027-03-01").start_of_day() + 24h * (day - 1) + 1h * (hour + 6) - Clock.now())
-}
-
-// The days that each of their mails lists.
-pub fn days_mailed(name: Str, since: Checkpoint) -> List<List<Text>> {
-  since.outgoing_calls("MAIL {name}@example.com").map(mail => {
-    mail.body.lines().filter_map(line => line.strip_prefix("- ").map(day => Text(day)))
+    expect days_mailed("tom", since) == [["March 5, 2027"]]
   })
 }
 
 test "a lesson that's moved or planned too late for its last call brings a mail, and a title doesn't" {
   play(() => {
     it = term()
-    wait_until(1, 10)
+    wait_until("2027-03-01", 10h)
     since = checkpoint()
     _ = it.admin.send(changing(it.admin, it.baskets, plan_for("2027-03-04", [it.cane], "Baskets")))
     _ = planned(it.una, "2027-03-02", [it.cane])
@@ -161,7 +141,7 @@ test "a lesson that's moved or planned too late for its last call brings a mail,
     expect days_mailed("una", since) == [["March 2, 2027"]]
 
     _ = it.tom.send(changing(it.tom, it.baskets, plan_for("2027-03-04", [it.cane], "Weaving")))
-    wait_until(6, 0)
+    wait_until("2027-03-06", 0h)
     expect mail_count("tom", since) == 1 and mail_count("una", since) == 1
   })
 }
@@ -193,11 +173,10 @@ test "a late lesson's teacher is only mailed again if it gets a new day or passa
 test "a lesson whose last call is still to come, or that needs no change, brings no mail at once" {
   play(() => {
     it = term()
-    wait_until(1, 10)
+    wait_until("2027-03-01", 10h)
     since = checkpoint()
     _ = (planned(it.una, "2027-03-05", [it.cane]), planned(it.una, "2027-03-02", [it.corn]))
-    wait_until(2, 8)
-    wait(59m)
+    wait_until("2027-03-02", 8h + 59m)
     expect mail_count("una", since) == 0
     wait(5m)
     expect days_mailed("una", since) == [["March 5, 2027"]]
@@ -212,7 +191,7 @@ test "a teacher who is reopened is mailed if a coming lesson needs a change" {
     }
 
     it.ada.send(Server.permissions.withdraw(it.corn))
-    wait_until(6, 10)
+    wait_until("2027-03-06", 10h)
     expect mail_count("tom", since) == 0
     for id in [copy it.tom_id, copy it.una_id] {
       it.admin.send(Server.people.set_disabled(id, false))

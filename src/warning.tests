@@ -5,10 +5,11 @@ import server/scenarios { Checkpoint, checkpoint, kill, start, wait }
 import ../share/permission { date }
 import ./account { signed_in }
 import ./lessons { changing, plan_for, planned }
-import ./mailing { days_mailed }
 import ./main { play }
 import ./permissions { allow }
 import ./people
+import ./support/clock { days_off, moment_on }
+import ./support/inbox { days_mailed }
 import ./support/samples { Term, term }
 
 with scenarios
@@ -43,9 +44,6 @@ type School {
   is_closed: Bool = false,
   is_demoted: Bool = false,
 }
-
-// The steps end before the clocks change, so Oklahoma is six hours behind UTC.
-fn days_off(days: Int) -> Date { time.date(Clock.now() - 6h).plus_days(days) else never }
 
 fn School.mails(self) -> List<List<Text>> { days_mailed("tom", @since) }
 
@@ -100,8 +98,7 @@ fn School.expect_warnings(edit self) {
       continue
     }
 
-    // That's five past nine in Oklahoma, three days before.
-    is_due = Clock.now() >= class.day.start_of_day() - 72h + 15h + 5m
+    is_due = Clock.now() >= moment_on(class.day.plus_days(-3) else never, 9h + 5m)
     if is_due and can_act and class.day >= days_off(0) {
       expect mails[class.too_early..].any(days => days.has("March {class.day.day}, 2027"))
     }

@@ -9,6 +9,7 @@ import ../passages { change_passage, details, listed }
 import ../people { id_of, invited }
 import ../permissions { allow, question_for }
 import ./my_words { permitted_months }
+import ../support/clock { wait_until }
 import ../support/samples { Duet, Program, duet, program }
 
 with scenarios, test_tabs
@@ -178,8 +179,7 @@ test "screens that are left open turn at midnight in Oklahoma, when a permission
   play(() => {
     Program { ada, tom, corn, .. } = program()
     allow(ada, corn, "2027-03-01")
-    midnight = date("2027-03-02").start_of_day() + 6h
-    wait(midnight - Clock.now() - 2m)
+    wait_until("2027-03-01", 24h - 2m)
     (one, all, hers) = (
       tom.open_tab("/passages/{corn}"),
       tom.open_tab("/passages"),
@@ -187,7 +187,7 @@ test "screens that are left open turn at midnight in Oklahoma, when a permission
     )
     (verdict, in_list) =
       (css(".together .verdict > *"), css("tr:has(a[href='/passages/{corn}']) .verdict strong"))
-    wait(midnight - Clock.now() - 5s)
+    wait_until("2027-03-01", 24h - 5s)
     expect one.texts(verdict) == ["Usable today"] and all.texts(in_list) == ["Usable"]
     expect hers.texts(css(".present .badge")) == ["Permission given"]
 

@@ -7,6 +7,7 @@ import ../lessons { planned }
 import ../main { play }
 import ../passages { change_passage, delete_passage, details, listed }
 import ../permissions { allow, granting, question_for }
+import ../support/inbox { mail_count }
 import ../support/samples { Duet, duet }
 
 with scenarios, test_tabs
@@ -39,7 +40,7 @@ test "a no that's written down for someone who hasn't answered holds as their ow
     tab.click("Write it down")
     wait(5m)
     expect wil.send(on_its_way) fails e and e.code == "changed_elsewhere"
-    expect since.outgoing_calls("MAIL tom@example.com").size == 1
+    expect mail_count("tom", since) == 1
     expect wil.open_tab("/my-words/{fire}").texts(css(".history span")) == [
       "Coordinator wrote down a no on Wil's behalf.",
       "Coordinator noted that Wil is heard in it.",

@@ -1,6 +1,6 @@
 // Answering for several passages, through the page. Each scene with `elder` is on April 1, 2027.
 import test_tabs { BrowserTab, css }
-import server/scenarios { checkpoint, last_as_reply, set_disk_fault, wait }
+import server/scenarios { checkpoint, set_disk_fault, wait }
 import ../../share/permission { Answer, terms, winter }
 import ../account { signed_in }
 import ../history
@@ -11,6 +11,7 @@ import ../people { invited }
 import ../permissions { allow }
 import ../several { answers_in, changes_since, renewal, saying_yes, seeing }
 import ../state { Title }
+import ../support/inbox { days_mailed }
 import ../support/samples { Elder, corn_terms, elder }
 
 with scenarios, test_tabs
@@ -321,10 +322,7 @@ test "permission is given for those that were ticked, and the teacher gets one m
     given = Answer.granted(terms("2028-02-29", winter))
     expect changes_since(scene, earlier) == [("Cane", given), ("Hymn", given)]
     wait(5m)
-    mail = since.outgoing_calls("MAIL tom@example.com")
-    expect mail.size == 1
-    expect last_as_reply(mail).body.lines().filter(it => it.starts_with("- "))
-      == ["- May 3, 2027", "- June 7, 2027"]
+    expect days_mailed("tom", since) == [["May 3, 2027", "June 7, 2027"]]
   })
 }
 
