@@ -1,4 +1,5 @@
 import calls { Edit, Seen }
+import test_tabs { css }
 import server/scenarios { anonymous, checkpoint, kill, start, wait }
 import ../share/permission { terms }
 import ./account { signed_in }
@@ -11,9 +12,9 @@ import ./reset
 import ./several { saying_no, seeing }
 import ./support/clock { wait_until }
 import ./support/inbox { days_mailed, last_mail, mail_count }
-import ./support/samples { Duet, Program, ada_and_her_story, duet, program, term }
+import ./support/samples { Duet, Outset, Program, ada_and_her_story, duet, outset, program, term }
 
-with scenarios
+with scenarios, test_tabs
 
 test "withdrawals bring one mail to each teacher whom they affect, even after a crash" {
   play(() => {
@@ -114,6 +115,27 @@ test "a speaker is reminded once of a question and once of an end date, and sile
   })
 }
 
+test "a speaker who is taken off a passage and listed again is asked on their screen, and not by mail" {
+  play(() => {
+    (Outset { admin, wil, ada_id, wil_id, .. }, since) = (outset(), checkpoint())
+    song = listed(admin, "Song", [ada_id, wil_id])
+    wait_until("2027-03-01", 8h + 59m)
+    expect mail_count("wil", since) == 0
+    wait(2m)
+    expect mail_count("wil", since) == 1
+
+    wait_until("2027-03-01", 10h)
+    change_passage(admin, song, details("Song", [ada_id]))
+    wait(24h)
+    change_passage(admin, song, details("Song", [ada_id, wil_id]))
+    tab = wil.open_tab("/my-words")
+    expect tab.texts(css("h2, h3")) == ["Waiting for your answer 1", "Song"]
+    tab.close()
+    wait(72h)
+    expect mail_count("wil", since) == 1
+  })
+}
+
 test "a teacher gets a last call three days before a lesson that's still waiting for a yes" {
   play(() => {
     (Program { tom, beans, .. }, (_, wil_id)) = (program(), invited("Wil"))
@@ -143,6 +165,21 @@ test "a lesson that's moved or planned too late for its last call brings a mail,
     _ = it.tom.send(changing(it.tom, it.baskets, plan_for("2027-03-04", [it.cane], "Weaving")))
     wait_until("2027-03-06", 0h)
     expect mail_count("tom", since) == 1 and mail_count("una", since) == 1
+  })
+}
+
+test "a lesson that's planned for the same night brings a mail, unless its day is over by then" {
+  minute = each(57, 59)
+  days: List<List<Text>> = if minute == 57 { [["March 1, 2027"]] } else { [] }
+  play(() => {
+    Outset { tom, cane, .. } = outset()
+    wait_until("2027-03-01", 23h + 1m * minute)
+    since = checkpoint()
+    _ = planned(tom, "2027-03-01", [cane])
+    wait(130s)
+    expect days_mailed("tom", since) == days
+    wait(24h)
+    expect days_mailed("tom", since) == days
   })
 }
 

@@ -7,7 +7,8 @@ import ../main { play }
 import ../passages { delete_passage, listed }
 import ../people { invited }
 import ../permissions
-import ../support/samples { Program, ada_and_her_story, program }
+import ../state { Title }
+import ../support/samples { Outset, Program, ada_and_her_story, outset, program }
 
 with scenarios, test_tabs
 
@@ -169,5 +170,22 @@ test "a lesson's form has a row for each choice until the teacher removes it, wh
     expect tab.count(rows) == 3
     tab.click("Remove Fire")
     expect tab.count(rows) == 2
+  })
+}
+
+test "a long register is offered 100 passages at a time, and typing finds the rest" {
+  play(() => {
+    Outset { admin, tom, wil_id, .. } = outset()
+    stories = List.filled_by(120, i => Text("Story {1_001 + i}"))
+    for story in stories { _ = listed(admin, Title.of(story) else never, [wil_id]) }
+    tab = tom.open_tab("/lessons/new")
+    tab.type("Date", "2027-03-08")
+    tab.click("Add a passage")
+    offered = css("[role=option] strong")
+    expect tab.texts(offered) == [Text("Corn"), "Cane"] + stories[..98]
+    expect tab.is_visible("Type to find the rest.")
+
+    tab.type("Search by title or speaker", "Story 1120")
+    expect tab.texts(offered) == ["Story 1120"] and not tab.is_visible("Type to find the rest.")
   })
 }

@@ -3,12 +3,14 @@
 import calls { Seen }
 import test_tabs { css }
 import server/scenarios { becomes_true, checkpoint, set_disk_fault, wait }
+import ../history
 import ../lessons { planned }
 import ../main { play }
 import ../passages { change_passage, delete_passage, details, listed }
+import ../people { invited }
 import ../permissions { allow, granting, question_for }
 import ../support/inbox { mail_count }
-import ../support/samples { Duet, duet }
+import ../support/samples { Duet, Outset, duet, outset }
 
 with scenarios, test_tabs
 
@@ -48,6 +50,28 @@ test "a no that's written down for someone who hasn't answered holds as their ow
 
     allow(wil, fire, "2030-12-31")
     expect tom.open_tab("/passages/{fire}").is_visible("Usable today")
+  })
+}
+
+test "a coordinator who withdraws their own permission leaves the other speaker's as it was" {
+  play(() => {
+    (Outset { ada, tom, ada_id, admin, .. }, (gil, gil_id)) =
+      (outset(), invited("Gil", :coordinator))
+    fire = listed(admin, "Fire", [gil_id, ada_id])
+    for speaker in [copy gil, copy ada] { allow(speaker, fire, "2027-12-31") }
+    her_screen = question_for(ada, fire)
+
+    his = gil.open_tab("/my-words/{fire}")
+    for label in ["Withdraw permission", "Don't use it"] { his.click(label) }
+    verdict = css(".together .verdict > *")
+    expect tom.open_tab("/passages/{fire}").texts(verdict)
+      == ["Not usable today", "Gil has said no."]
+    expect question_for(ada, fire) == her_screen
+    expect ada.send(Server.history.of_passage(fire)).size == 2
+
+    allow(gil, fire, "2027-12-31")
+    expect tom.open_tab("/passages/{fire}").texts(verdict) == ["Usable today"]
+    ada.send(granting(her_screen, "2028-12-31"))
   })
 }
 

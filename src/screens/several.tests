@@ -8,11 +8,11 @@ import ../lessons { planned }
 import ../main { play }
 import ../passages { Details, change_passage, details, listed }
 import ../people { invited }
-import ../permissions { allow }
+import ../permissions { allow, question_for }
 import ../several { answers_in, changes_since, renewal, saying_yes, seeing }
 import ../state { Title }
 import ../support/inbox { days_mailed }
-import ../support/samples { Elder, corn_terms, elder }
+import ../support/samples { Elder, Outset, corn_terms, elder, outset }
 
 with scenarios, test_tabs
 
@@ -323,6 +323,34 @@ test "permission is given for those that were ticked, and the teacher gets one m
     expect changes_since(scene, earlier) == [("Cane", given), ("Hymn", given)]
     wait(5m)
     expect days_mailed("tom", since) == [["May 3, 2027", "June 7, 2027"]]
+  })
+}
+
+test "the browser's Forward returns to the earlier review, which saves just what it shows" {
+  play(() => {
+    Outset { ada, cane, .. } = outset()
+    tab = ada.open_tab("/my-words")
+    press(tab, ["Give permission for several", "Cane", "2 years", "All year", "Review"])
+    press(tab, ["Go back", "6 months"])
+    tab.forward()
+    expect review(tab) == ["Cane", "You'll permit it every month, through March 1, 2029."]
+    tab.click("I give permission")
+    expect question_for(ada, cane).answer == :granted(terms("2029-03-01"))
+  })
+}
+
+test "once a yes is saved, the screen says so, even if a second that was on its way is refused" {
+  play(() => {
+    Outset { ada, cane, .. } = outset()
+    tab = ada.open_tab("/my-words/several/give")
+    press(tab, ["Cane", "2 years", "All year", "Review"])
+    tab.set_network(:late_request(5s))
+    tab.click("I give permission")
+    tab.back()
+    press(tab, ["6 months", "Review", "I give permission"])
+    wait(45s)
+    expect outcome(tab) == ["1 passage was changed.", "None was left alone or skipped."]
+    expect question_for(ada, cane).answer == :granted(terms("2029-03-01"))
   })
 }
 

@@ -16,6 +16,27 @@ pub fn ada_and_her_story() -> (TestClient, Text) {
   (ada, listed(signed_in("admin"), "First Fire", [ada_id]))
 }
 
+// Ada permits Corn through 2027, and hasn't answered for Cane. Wil is heard in nothing yet, and Tom
+// has planned no lessons.
+pub type Outset {
+  pub admin: TestClient,
+  pub ada: TestClient,
+  pub wil: TestClient,
+  pub tom: TestClient,
+  pub ada_id: Text,
+  pub wil_id: Text,
+  pub corn: Text,
+  pub cane: Text,
+}
+
+pub fn outset() -> Outset {
+  (admin, (tom, _)) = (signed_in("admin"), invited("Tom", :teacher))
+  ((ada, ada_id), (wil, wil_id)) = (invited("Ada"), invited("Wil"))
+  (corn, cane) = (listed(admin, "Corn", [ada_id]), listed(admin, "Cane", [ada_id]))
+  allow(ada, corn, "2027-12-31")
+  Outset { admin, ada, wil, tom, ada_id, wil_id, corn, cane }
+}
+
 // Ada permits Corn through 2027, and hasn't answered for Cane. Tom teaches Planting and Baskets,
 // and Una teaches Greetings.
 pub type Term {
