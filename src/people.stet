@@ -143,7 +143,10 @@ export mutation set_disabled(staff: Staff, request: Request, id: Text, is_disabl
 
   // The account is closed last, so that it's never closed with a permission standing. Closing one's
   // own is refused there, and mustn't have withdrawn anything by then.
-  if is_disabled and id != staff.id { short_of_room.withdraw_one_by_one(User.of_staff(staff), id) }
+  if is_disabled and id != staff.id {
+    short_of_room.withdraw_one_by_one(User.of_staff(staff), :account_closed, id)
+  }
+
   database.change(staff, (db, tx) => save_disabled(staff, edit db, edit tx, id, is_disabled))
 }
 
@@ -161,7 +164,7 @@ fn save_disabled(staff: Staff, edit db: State, edit tx: Tx, id: Str, is_disabled
 
     // That ends the links that were mailed. One that's still waiting would go out on reopening.
     members.ResetMails {}.remove_for(edit tx, id)
-    db.withdraw_whats_left(edit tx, id)
+    db.withdraw_all(edit tx, :account_closed, id)
   } else {
     was_closed = tx.members.get(id)?.disabled == true
     members.enable(edit tx, id, members.as_staff(staff), database)

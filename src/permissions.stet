@@ -104,7 +104,8 @@ export mutation withdraw_all(user: User, request: Request) {
 
   // It never reports success after only some of the passages.
   claim if succeeds {
-    saved_state.Database.write returned _ or State.withdraw_whats_left returned _
+    saved_state.Database.write returned _
+      or State.withdraw_all(no: :everything_when_full) returned _
   }
 
   is_saved = short_of_room.fits(() => {
@@ -112,16 +113,16 @@ export mutation withdraw_all(user: User, request: Request) {
       claim succeeds and every id: Text { not db.has_permission(id, tx.user_id) }
       claim every id: Text { db.has_outdated(old db, id, tx.user_id) }
 
-      db.withdraw_all(edit tx)
+      db.withdraw_all(edit tx, :everything, copy tx.user_id)
       http.empty(204)
     })
   })
 
   if is_saved { return }
-  short_of_room.withdraw_one_by_one(user, user.id)
+  short_of_room.withdraw_one_by_one(user, :everything_when_full, user.id)
   database.change(user, (db, tx) => {
     tx.allow_when_full()
-    db.withdraw_whats_left(edit tx, copy tx.user_id)
+    db.withdraw_all(edit tx, :everything_when_full, copy tx.user_id)
   })
 }
 

@@ -6,6 +6,7 @@ part changes/answers
 part changes/handover
 part changes/lessons
 part changes/passages
+part changes/saying_no
 part changes/several
 part notices
 part privacy

@@ -1,4 +1,4 @@
-// The edits that answer for several passages at once. Each comes down to those in answers.stet.
+// The edit that says yes to several passages at once. A no for several is in saying_no.stet.
 part of state
 
 // Each passage as it was when it was ticked.
@@ -125,76 +125,4 @@ fn State.fault_in(self, shown: Question, speaker_id: Str, yes: Yes, day: Date) -
       calls.invalid("Your permission for “{title}” would end before any of its months comes.")
     :saves(_) | :leaves_alone => none
   }
-}
-
-// Withdraws from each of these passages, for whoever is making this change.
-pub fn State.say_no(edit self, edit tx: Tx, passage_ids: [Text]) -> Tally fails nothing {
-  claim every id in passage_ids { @has_taken_no(old self, id, tx.user_id) }
-  claim @only_answered(old self, tx.user_id, passage_ids)
-  claim @only_withdrew(old self, tx.user_id)
-  claim @is_recorded_since(old self, tx.user_id, tx.now)
-
-  speaker_id = copy tx.user_id
-  var done = Set<Text>(), changed = 0
-  for at, id in passage_ids {
-    invariant every it: Text { done.has(it) == passage_ids[..at].has(it) }
-    invariant every it: Text {
-      decision = @decisions.row((it, speaker_id))
-      if done.has(it) and @lists_speaker(it, speaker_id) {
-        decision is some(saved)
-          and saved.answer is :withdrawn
-          and saved.revision > ((old @decisions).row((it, speaker_id))?.revision else 0)
-      } else {
-        decision == (old @decisions).row((it, speaker_id))
-      }
-    }
-
-    invariant @only_answered(old self, speaker_id, passage_ids)
-    invariant @only_withdrew(old self, speaker_id)
-    invariant @is_recorded_since(old self, tx.user_id, tx.now)
-
-    if done.has(id) { continue }
-    done.add(id)
-    if @is_heard(id, speaker_id) {
-      spec previous = self
-      @put_withdrawal(edit tx, id, speaker_id)
-      proof records_add_up(old self, previous, self, tx.user_id, tx.now)
-      changed += 1
-    }
-  }
-
-  Tally { changed, skipped: done.size - changed }
-}
-
-// Does one passage's share of that on a full server, which has no room to repeat a no in the
-// history. Counting one takes a single row, however often that's done.
-pub fn State.say_no_when_full(edit self, edit tx: Tx, passage_id: Str) -> Tally fails nothing {
-  claim @has_taken_no(old self, passage_id, tx.user_id)
-  claim @decisions.differs_only_at(old @decisions, (passage_id, tx.user_id))
-
-  speaker_id = copy tx.user_id
-  if not @is_heard(passage_id, speaker_id) { return Tally { skipped: 1 } }
-  if @decision(passage_id, speaker_id).answer is :withdrawn {
-    tx.allow_when_full()
-    @count_idle_withdrawal(passage_id, speaker_id)
-    return Tally { left_alone: 1 }
-  }
-
-  @put_withdrawal(edit tx, passage_id, speaker_id)
-  Tally { changed: 1 }
-}
-
-// Whether their answer is now no, if they're listed, and a yes that's on its way will be refused.
-spec fn State.has_taken_no(self, earlier: State, passage_id: Str, speaker_id: Str) -> Bool {
-  if @lists_speaker(passage_id, speaker_id) {
-    @saved_answer(passage_id, speaker_id) is :withdrawn
-      and @has_outdated(earlier, passage_id, speaker_id)
-  }
-}
-
-// Gives each once. Permissions come first, in case the room runs out.
-pub fn State.permissions_first(self, speaker_id: Str, passage_ids: [Text]) -> List<Text> {
-  Set.of(passage_ids)
-    .into_list()
-    .sorted_by(id => @decision(id, speaker_id).answer is not :granted(_))
 }
