@@ -16,7 +16,7 @@ import ./account { UserName }
 import ./account_mail
 import ./roles
 import ./roles { Role }
-import ./short_of_room
+import ./short_of_room { Fallback, whole_or_by_passage }
 import ./state { database, State }
 
 // If the role went to whoever joined first, a stranger could take over a new server. If no
@@ -132,22 +132,22 @@ export mutation set_disabled(staff: Staff, request: Request, id: Text, is_disabl
     saved_state.Database.write returned _ or save_disabled returned _
   }
 
-  is_saved = short_of_room.fits(() => {
-    _ = database.write(request, staff, (db, tx) => {
-      save_disabled(staff, edit db, edit tx, id, is_disabled)
-      http.empty(204)
-    })
-  })
-
-  if is_saved { return }
-
   // The account is closed last, so that it's never closed with a permission standing. Closing one's
   // own is refused there, and mustn't have withdrawn anything by then.
-  if is_disabled and id != staff.id {
-    short_of_room.withdraw_one_by_one(User.of_staff(staff), :account_closed, id)
-  }
-
-  database.change(staff, (db, tx) => save_disabled(staff, edit db, edit tx, id, is_disabled))
+  var fallback = Fallback { user: User.of_staff(staff), no: :account_closed, speaker_id: id }
+  if not is_disabled or id == staff.id { fallback.chosen = some([]) }
+  whole_or_by_passage(
+    fallback,
+    whole: () => {
+      _ = database.write(request, staff, (db, tx) => {
+        save_disabled(staff, edit db, edit tx, id, is_disabled)
+        http.empty(204)
+      })
+    },
+    finish: _ => {
+      database.change(staff, (db, tx) => save_disabled(staff, edit db, edit tx, id, is_disabled))
+    },
+  )
 }
 
 fn save_disabled(staff: Staff, edit db: State, edit tx: Tx, id: Str, is_disabled: Bool) {

@@ -5,7 +5,7 @@ import server/backend { Now, Request, Tx, User }
 import server/http
 import server/saved_state
 import ../share/permission { Answer, Terms }
-import ./short_of_room
+import ./short_of_room { Fallback, whole_or_by_passage }
 import ./state { Passage, State, database }
 import ./today { today }
 
@@ -108,22 +108,22 @@ export mutation withdraw_all(user: User, request: Request) {
       or State.withdraw_all(no: :everything_when_full) returned _
   }
 
-  is_saved = short_of_room.fits(() => {
-    _ = database.write(request, user, (db, tx) => {
-      claim succeeds and every id: Text { not db.has_permission(id, tx.user_id) }
-      claim every id: Text { db.has_outdated(old db, id, tx.user_id) }
+  whole_or_by_passage(
+    Fallback { user, no: :everything_when_full, speaker_id: user.id },
+    whole: () => {
+      _ = database.write(request, user, (db, tx) => {
+        claim succeeds and every id: Text { not db.has_permission(id, tx.user_id) }
+        claim every id: Text { db.has_outdated(old db, id, tx.user_id) }
 
-      db.withdraw_all(edit tx, :everything, copy tx.user_id)
-      http.empty(204)
-    })
-  })
-
-  if is_saved { return }
-  short_of_room.withdraw_one_by_one(user, :everything_when_full, user.id)
-  database.change(user, (db, tx) => {
-    tx.allow_when_full()
-    db.withdraw_all(edit tx, :everything_when_full, copy tx.user_id)
-  })
+        db.withdraw_all(edit tx, :everything, copy tx.user_id)
+        http.empty(204)
+      })
+    },
+    finish: _ => database.change(user, (db, tx) => {
+      tx.allow_when_full()
+      db.withdraw_all(edit tx, :everything_when_full, copy tx.user_id)
+    }),
+  )
 }
 
 // This lets a coordinator take the speaker off the passage, so it mustn't undo a newer answer.

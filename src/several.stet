@@ -4,7 +4,7 @@ import json
 import server/backend { Request, Tx, User }
 import server/http
 import ../share/one_yes { Yes }
-import ./short_of_room
+import ./short_of_room { Fallback, whole_or_by_passage }
 import ./state { State, database }
 
 pub type Tally = state.Tally
@@ -45,16 +45,23 @@ export mutation say_yes(
 export mutation say_no(user: User, request: Request, ids: PassageIds) -> Tally {
   safe to repeat
 
-  // The tally goes by way of a response, since the store keeps that for a repeat of this request.
-  response = short_of_room.if_it_fits(() => {
-    database.write(request, user, (db, tx) => http.json(200, json.encode(db.say_no(edit tx, ids))))
-  })
+  fallback = Fallback { user, no: :chosen_when_full, speaker_id: user.id, chosen: ids }
+  whole_or_by_passage(
+    fallback,
+    whole: () => {
+      // The tally goes by way of a response, since the store keeps that for a repeated request.
+      response = database.write(request, user, (db, tx) => {
+        http.json(200, json.encode(db.say_no(edit tx, ids)))
+      })
 
-  if response is some(saved) {
-    tally_in(saved) else panic("the response is a tally")
-  } else {
-    short_of_room.say_no_one_by_one(user, ids)
-  }
+      tally_in(response) else panic("the response is a tally")
+    },
+    finish: progress => {
+      var tally = progress.tally
+      for id in progress.put_off { tally.add(fallback.save(id)) }
+      tally
+    },
+  )
 }
 
 fn tally_in(response: http.Response) -> Tally? {
