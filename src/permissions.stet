@@ -95,6 +95,9 @@ export mutation withdraw(_: User, edit db: State, edit tx: Tx, id: Text) {
   claim not db.has_permission(id, tx.user_id)
   claim db.has_outdated(old db, id, tx.user_id)
 
+  // The rules let a coordinator withdraw anyone's, so only this keeps theirs to their own.
+  claim db.only_answered(old db, tx.user_id, [id])
+
   db.withdraw(edit tx, id)
 }
 
