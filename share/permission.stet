@@ -48,12 +48,8 @@ pub fn Terms.end_soon(self, today: Date) -> Bool {
   0 <= time.days_between(today, @until) <= renewal_notice_days
 }
 
-// Whether to bring up a renewal, either because the permission ends soon or because a lesson is
-// planned for after its end.
-pub fn Answer.has_renewal_coming(self, today: Date, lesson_days: [Date]) -> Bool {
-  self is :granted(terms)
-    and (terms.end_soon(today) or lesson_days.any(day => @reason_against(day) is some(:ended(_))))
-}
+// Whether a renewal is all that a lesson on that day waits for.
+pub fn Answer.needs_renewal_for(self, day: Date) -> Bool { @reason_against(day) is some(:ended(_)) }
 
 // Someone who is heard in a passage, and their present answer.
 pub data Voice { key speaker_id: Text, name: Text, answer: Answer }

@@ -85,12 +85,15 @@ test "a month's cover agrees with each of its days" (ends: List<u8>, months: Mon
   }
 }
 
-test "a renewal is coming from 60 days before the end, or once a lesson waits on it" {
+test "a permission ends soon from 60 days before its end" {
   today = date("2027-03-01")
-  expect granted(each("2027-03-01", "2027-04-30")).has_renewal_coming(today, [])
-  expect not granted(each("2027-02-28", "2027-05-01")).has_renewal_coming(today, [])
-  expect granted(each("2027-02-28", "2027-12-01")).has_renewal_coming(today, [date("2027-12-02")])
-  expect not granted("2027-12-01").has_renewal_coming(today, [date("2027-12-01")])
-  expect not granted("2027-12-01", winter).has_renewal_coming(today, [date("2028-07-01")])
-  expect not Answer.withdrawn.has_renewal_coming(today, [today])
+  expect terms(each("2027-03-01", "2027-04-30")).end_soon(today)
+  expect not terms(each("2027-02-28", "2027-05-01", "2027-12-01")).end_soon(today)
+}
+
+test "a lesson waits for a renewal if it's after a permission's end, in a month that's covered" {
+  expect granted(each("2027-02-28", "2027-12-01")).needs_renewal_for(date("2027-12-02"))
+  expect not granted("2027-12-01").needs_renewal_for(date("2027-12-01"))
+  expect not granted("2027-12-01", winter).needs_renewal_for(date("2028-07-01"))
+  expect not Answer.withdrawn.needs_renewal_for(date("2027-03-01"))
 }

@@ -100,68 +100,22 @@ fn State.summary_of(self, lesson: Lesson) -> LessonSummary {
   LessonSummary { title: lesson.title, date: lesson.date, teacher: @name_of(lesson.teacher_id) }
 }
 
-// The lessons from `day` on that list one of the user's own passages, soonest first.
-fn State.own_listing(self, user: User, passage_id: Str, day: Date) -> LessonsBy<(Text, Date)> {
+// Walks the lessons from `day` on that list one of the user's own passages, soonest first.
+fn State.walk_as_speaker(self, user: User, passage_id: Str, day: Date) -> LessonsBy<(Text, Date)> {
   from self
 
   if not @is_heard(passage_id, user.id) { fail calls.not_found(not_heard) }
   @lessons_listing(passage_id, day)
 }
 
-pub fn State.lessons_with_own_words(
+// All of those, as the speaker may see them.
+pub fn State.summaries_for_speaker(
   self,
   user: User,
   passage_id: Str,
   day: Date,
 ) -> List<LessonSummary> {
-  @own_listing(user, passage_id, day).map(row => row.read(lesson => @summary_of(lesson)))
-}
-
-pub fn State.count_with_own_words(self, user: User, passage_id: Str, day: Date) -> Size {
-  @own_listing(user, passage_id, day).count()
-}
-
-// A screen where a no is said has to open however many lessons there are, so it's only sent this
-// many bytes of them unless it asks for more. Even a full server has room for that.
-pub const room_for_lessons = 128_000
-
-// The lessons of as many of these passages as there's room for, starting with the shortest list.
-pub fn State.short_lists_with_own_words(
-  self,
-  user: User,
-  passage_ids: [Text],
-  day: Date,
-) -> Map<Text, List<LessonSummary>> {
-  var lists = Map<Text, List<LessonSummary>>(), size = 0
-  for id in passage_ids.sorted_by(id => @lessons_listing(id, day).count()) {
-    var list = List<LessonSummary>()
-    for row in @own_listing(user, id, day) {
-      summary = row.read(lesson => @summary_of(lesson))
-      size += json.encode(summary).size
-      if size > room_for_lessons { return lists }
-      list.push(summary)
-    }
-
-    lists[id] = list
-  }
-
-  lists
-}
-
-// Whether the user's answer has a renewal coming, going by all of the passage's lessons.
-pub fn State.has_renewal_coming(
-  self,
-  user: User,
-  passage_id: Str,
-  answer: Answer,
-  day: Date,
-) -> Bool {
-  :granted(terms) = answer else return false
-  for row in @own_listing(user, passage_id, max(day, terms.until)) {
-    if answer.has_renewal_coming(day, [row.walk_key().1]) { return true }
-  }
-
-  answer.has_renewal_coming(day, [])
+  @walk_as_speaker(user, passage_id, day).map(row => row.read(lesson => @summary_of(lesson)))
 }
 
 // ## Lessons
@@ -205,7 +159,12 @@ pub fn State.lessons_before(self, user: User, day: Date) -> List<(Text, Lesson)>
 }
 
 // Those from `day` on that list a passage, in order of date.
-pub fn State.lessons_with(self, user: User, passage_id: Str, day: Date) -> List<(Text, Lesson)> {
+pub fn State.lessons_with_passage(
+  self,
+  user: User,
+  passage_id: Str,
+  day: Date,
+) -> List<(Text, Lesson)> {
   claim if succeeds {
     every it in result {
       @lessons.row(it.0) == some(it.1) and @may_see_lesson(user, it.0)
@@ -214,19 +173,6 @@ pub fn State.lessons_with(self, user: User, passage_id: Str, day: Date) -> List<
 
   check_teaches(user)
   lessons_among(user, @lessons_listing(passage_id, day))
-}
-
-// How many those are, and about how many bytes they'd take to send.
-pub fn State.extent_of_lessons_with(self, user: User, passage_id: Str, day: Date) -> (Int, Int) {
-  check_teaches(user)
-  var count = 0, size = 0
-  for row in @lessons_listing(passage_id, day) {
-    if not row.read(lesson => may_open(user, lesson)) { continue }
-    count += 1
-    size += row.read(it => it.title.size + it.notes.size + 200 * (1 + it.passage_ids.size))
-  }
-
-  (count, size)
 }
 
 // This keeps no copy of anyone else's, so one teacher's lessons can't crowd out another's list.
@@ -253,7 +199,7 @@ pub fn State.teachers_from(self, _: Staff, day: Date) -> Set<Text> {
 pub data LessonHeading { key id: Text, title: Text, date: Date }
 
 // One teacher's lessons from `day` on, in order of date.
-pub fn State.lessons_of(self, _: Staff, teacher_id: Str, day: Date) -> List<LessonHeading> {
+pub fn State.headings_taught_by(self, _: Staff, teacher_id: Str, day: Date) -> List<LessonHeading> {
   var found = List<LessonHeading>()
   for row in @lessons.all_by(it => it.date).from(day) {
     lesson = row.value()

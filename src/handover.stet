@@ -15,7 +15,7 @@ export query teachers(staff: Staff, db: State, now: Now) -> Set<Text> {
 
 // One teacher's coming lessons, soonest first.
 export query lessons_of(staff: Staff, db: State, now: Now, id: Text) -> List<LessonHeading> {
-  db.lessons_of(staff, id, today(now))
+  db.headings_taught_by(staff, id, today(now))
 }
 
 // `ids` are the lessons that the confirmation listed. This takes no `Seen`, since they go as they

@@ -5,7 +5,7 @@ import fields
 import time { Date }
 import server/backend { Now, Tx, User }
 import ../share/permission { Voices }
-import ./state { Remarks, State, Title }
+import ./state { Listing, Remarks, State, Title }
 import ./today { today }
 
 // What a teacher enters.
@@ -66,25 +66,26 @@ export query coming(user: User, db: State, now: Now) -> Schedule {
   Schedule { today: today(now), lessons }
 }
 
-// `lessons` is empty if they were too many to send unasked.
-pub data Listing { count: Int, lessons: List<Lesson> }
-
 // The coming lessons that list a passage, soonest first.
-export query listing(
-  user: User,
-  db: State,
-  now: Now,
-  passage_id: Text,
-  is_asked_for: Bool,
-) -> Listing {
-  claim if succeeds {
-    every it in result.lessons { it.is_as_saved(db) and db.may_see_lesson(user, it.id) }
+export query listing(user: User, db: State, now: Now, passage_id: Text) -> Listing<Lesson> {
+  claim if succeeds and result is :whole(lessons) {
+    every it in lessons { it.is_as_saved(db) and db.may_see_lesson(user, it.id) }
   }
 
-  (count, size) = db.extent_of_lessons_with(user, passage_id, today(now))
-  if size > state.room_for_lessons and not is_asked_for { return Listing { count, lessons: [] } }
-  saved = db.lessons_with(user, passage_id, today(now))
-  Listing { count, lessons: saved.map(((id, lesson)) => describe(db, user, id, lesson)) }
+  match db.count_if_too_long(user, passage_id, today(now)) {
+    some(count) => :too_long(count)
+    none => :whole(of_passage(user, db, now, passage_id))
+  }
+}
+
+// All of those, however long a list that is.
+export query of_passage(user: User, db: State, now: Now, passage_id: Text) -> List<Lesson> {
+  claim if succeeds {
+    every it in result { it.is_as_saved(db) and db.may_see_lesson(user, it.id) }
+  }
+
+  saved = db.lessons_with_passage(user, passage_id, today(now))
+  saved.map(((id, lesson)) => describe(db, user, id, lesson))
 }
 
 export query past(user: User, db: State, now: Now) -> List<PastLesson> {

@@ -6,18 +6,16 @@ import server/http
 import server/saved_state
 import ../share/permission { Answer, Terms }
 import ./short_of_room { Fallback, whole_or_by_passage }
-import ./state { Passage, State, database }
+import ./state { Listing, Passage, State, database }
 import ./today { today }
 
 pub type Question = state.Question
 
 // `others` are the names of the rest who are heard in it. Their answers aren't shown.
-// `lessons` is empty if they were too many to send, and `lessons_of` then gives them.
 pub data OwnPassage {
   question: Question,
   others: List<Text>,
-  lessons: List<DependentLesson>,
-  lesson_count: Int,
+  lessons: Listing<DependentLesson>,
   has_renewal_coming: Bool,
 }
 
@@ -32,8 +30,8 @@ export query mine(user: User, db: State, now: Now) -> OwnWords {
   }
 
   (own, day) = (db.own_passages(user), today(now))
-  lists = db.short_lists_with_own_words(user, own.map(((id, _)) => id), day)
-  passages = own.map(((id, passage)) => describe(db, user, id, passage, lists, day))
+  listings = db.speaker_listings(user, own.map(((id, _)) => id), day)
+  passages = own.map(((id, passage)) => describe(db, user, id, passage, listings, day))
   OwnWords { today: day, passages }
 }
 
@@ -41,13 +39,13 @@ export query one(user: User, db: State, now: Now, id: Text) -> OwnPassageToday {
   claim if succeeds { db.is_up_to_date(result.passage.question, user.id) }
 
   (passage, day) = (db.own_passage(user, id), today(now))
-  lists = db.short_lists_with_own_words(user, [id], day)
-  OwnPassageToday { today: day, passage: describe(db, user, id, passage, lists, day) }
+  listings = db.speaker_listings(user, [id], day)
+  OwnPassageToday { today: day, passage: describe(db, user, id, passage, listings, day) }
 }
 
 // All of the coming lessons that list one of the user's passages, however long a list that is.
 export query lessons_of(user: User, db: State, now: Now, id: Text) -> List<DependentLesson> {
-  db.lessons_with_own_words(user, id, today(now))
+  db.summaries_for_speaker(user, id, today(now))
 }
 
 fn describe(
@@ -55,15 +53,14 @@ fn describe(
   user: User,
   id: Str,
   passage: Passage,
-  lists: Map<Text, List<DependentLesson>>,
+  listings: Map<Text, Listing<DependentLesson>>,
   day: Date,
 ) -> OwnPassage {
   question = db.own_question(user, id)
   OwnPassage {
     question,
     others: passage.speaker_ids.filter(it => it != user.id).map(it => Text(db.name_of(it))),
-    lessons: lists.get(id) else [],
-    lesson_count: db.count_with_own_words(user, id, day),
+    lessons: listings.get(id) else panic("each passage has a listing"),
     has_renewal_coming: db.has_renewal_coming(user, id, question.answer, day),
   }
 }

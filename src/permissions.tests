@@ -1,13 +1,13 @@
 import calls { Edit, ExportCall }
 import tasks
-import server/scenarios { TestClient, anonymous, kill, start }
+import server/scenarios { TestClient, anonymous, kill, start, wait }
 import ../share/permission { Months, all_year, date, terms, winter }
 import ./account { signed_in }
 import ./lessons { planned }
 import ./main { play }
 import ./passages { details, listed }
 import ./people { invited }
-import ./support/samples { ada_and_her_story, term }
+import ./support/samples { Outset, ada_and_her_story, outset, term }
 
 with scenarios
 
@@ -24,6 +24,10 @@ pub fn granting(seen: Question, until: Str, months: Months = all_year) -> Export
 
 pub fn allow(speaker: TestClient, id: Str, until: Str, months: Months = all_year) {
   speaker.send(granting(question_for(speaker, id), until, months))
+}
+
+fn has_renewal_coming(speaker: TestClient, id: Str) -> Bool {
+  speaker.send(Server.permissions.one(id)).passage.has_renewal_coming
 }
 
 // ## Tests
@@ -223,6 +227,23 @@ test "a lesson after a permission's end brings up its renewal, unless its month 
     it = term()
     _ = planned(it.tom, day, [it.cane])
     allow(it.ada, it.cane, "2027-12-31", winter)
-    expect it.ada.send(Server.permissions.one(it.cane)).passage.has_renewal_coming == is_coming
+    expect has_renewal_coming(it.ada, it.cane) == is_coming
+  })
+}
+
+test "a renewal is coming from 60 days before the end, or after it if a lesson waits, but not for a no" {
+  play(() => {
+    Outset { ada, tom, corn, .. } = outset()
+    for (until, is_coming) in [("2027-05-01", false), ("2027-04-30", true), ("2027-03-01", true)] {
+      allow(ada, corn, until)
+      expect has_renewal_coming(ada, corn) == is_coming
+    }
+
+    wait(24h)
+    expect not has_renewal_coming(ada, corn)
+    _ = planned(tom, "2027-12-02", [corn])
+    expect has_renewal_coming(ada, corn)
+    ada.send(Server.permissions.withdraw(corn))
+    expect not has_renewal_coming(ada, corn)
   })
 }

@@ -8,6 +8,7 @@ part changes/lessons
 part changes/passages
 part changes/saying_no
 part changes/several
+part lesson_lists
 part notices
 part privacy
 part rules

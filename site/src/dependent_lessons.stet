@@ -16,12 +16,13 @@ pub view DependentLessons(
   var is_asked_for = false
   live outlook = Outlook { answer, caption, if_ended, only_lost }
 
-  if passage.lessons.size == passage.lesson_count {
-    <LessonList lessons={passage.lessons} outlook={@outlook}/>
-  } else if @is_asked_for {
-    <AllLessons passage_id={passage.question.passage_id} outlook={@outlook}/>
-  } else {
-    <ListOffer count={passage.lesson_count} on.ask={@is_asked_for = true}/>
+  match passage.lessons {
+    :whole(lessons) => <LessonList lessons={lessons} outlook={@outlook}/>
+    :too_long(_) if @is_asked_for => <AllLessons
+      passage_id={passage.question.passage_id}
+      outlook={@outlook}
+    />
+    :too_long(count) => <ListOffer count={count} on.ask={@is_asked_for = true}/>
   }
 }
 

@@ -6,13 +6,11 @@ import widgets/dialog
 import ../../share/permission { Voice, obstacles }
 import ../../src/account
 import ../../src/history
-import ../../src/lessons
 import ../../src/passages
 import ./answers { AnswerBadge, terms_text }
 import ./history_list { HistoryList }
 import ./layout { BackLink, Shell }
-import ./lesson_card { LessonCard }
-import ./long_list { ListAwaited, ListOffer }
+import ./passage_lessons { PassageLessons }
 import ./verdict { Verdict }
 import ./year_strip { YearStrip }
 
@@ -54,34 +52,9 @@ view PassageScreen(id: Text) at "/passages/{id}" in Shell {
         </VoiceCard>
       }
     </section>
-    <ListingLessons passage_id={id} today={@shown.today} coordinates={@me.coordinates}/>
+    <PassageLessons passage_id={id} today={@shown.today} coordinates={@me.coordinates}/>
     if @me.coordinates { <HistoryList entries={@entries}/> }
   </main>
-}
-
-// A no is written down on this screen, so it doesn't wait for these.
-view ListingLessons(passage_id: Text, today: Date, coordinates: Bool) {
-  var is_asked_for = false
-  live listing = Server.lessons.listing(passage_id, @is_asked_for)
-  live has_failed = @listing.failure is not none
-
-  if @is_asked_for or @has_failed or (@listing?.count else 0) > 0 {
-    <section class="stack listing">
-      <h2>
-        if coordinates { "Coming lessons that list it" } else { "Your coming lessons that list it" }
-      </h2>
-      match @listing {
-        none => <ListAwaited has_failed={@has_failed}/>
-        some(found) if found.lessons.size < found.count => <ListOffer
-          count={found.count}
-          on.ask={@is_asked_for = true}
-        />
-        some(found) => for lesson in found.lessons {
-          <LessonCard lesson={lesson} today={today} shows_teacher={coordinates}/>
-        }
-      }
-    </section>
-  }
 }
 
 view VoiceCard(voice: Voice, today: Date, children: view()) {

@@ -20,7 +20,7 @@ async function openScreens(admin, ada, corn) {
   for (const name of ["permissions/one", "history/of_passage"]) await call(ada.cookie, name, { id: corn })
   for (const name of ["passages/list", "people/list", "handover/teachers"]) await call(admin, name)
   for (const name of ["passages/one", "history/of_passage"]) await call(admin, name, { id: corn })
-  await call(admin, "lessons/listing", { passage_id: corn, is_asked_for: false })
+  await call(admin, "lessons/listing", { passage_id: corn })
 }
 
 // Each extreme gets a server of its own, and is given the passages that will get a no.
