@@ -52,8 +52,8 @@ claim never uses store.Table.insert except [
   people.Invitation.save,
   state.State.add_lesson,
   state.State.add_passage,
-  state.State.alert_teacher,
   state.State.record,
+  state.State.schedule_alert,
 ]
 
 // A teacher may plan lessons without end, so a copy of a whole range of them may not fit in memory.

@@ -16,19 +16,19 @@ pub AlertIndexes is store.Indexes<Text, Alert> {
 const alert_delay = 2m
 
 // Alerts the teacher of each coming lesson that lists this passage on a day that has been lost.
-fn State.alert_teachers(edit self, tx: Tx, passage_id: Str, is_lost: fn(Date) -> Bool) {
+fn State.alert_about_passage(edit self, tx: Tx, passage_id: Str, is_lost: fn(Date) -> Bool) {
   var teacher_ids = Set<Text>()
   for row in @lessons_listing(passage_id, today(tx.now)) {
     (teacher_id, day) = row.read(lesson => (copy lesson.teacher_id, lesson.date))
     if is_lost(day) { teacher_ids.add(teacher_id) }
   }
 
-  for teacher_id in teacher_ids { @alert_teacher(tx, teacher_id) }
+  for teacher_id in teacher_ids { @schedule_alert(tx, teacher_id) }
 }
 
 // A lesson that was waiting for a speaker is affected by an answer that doesn't permit it, too.
 fn State.alert_if_lost(edit self, tx: Tx, passage_id: Str, previous: Answer, answer: Answer) {
-  @alert_teachers(tx, passage_id, day => {
+  @alert_about_passage(tx, passage_id, day => {
     not answer.permits(day) and answer.reason_against(day) != previous.reason_against(day)
   })
 }
@@ -45,12 +45,12 @@ pub NewNoIndexes is store.Indexes<Text, NewNo> {
 
 pub fn State.pass_on_no(edit self, tx: Tx, passage_id: Str) {
   @new_noes.remove(passage_id)
-  @alert_teachers(tx, passage_id, _ => true)
+  @alert_about_passage(tx, passage_id, _ => true)
 }
 
 pub fn State.new_no_times(self) -> store.Times<Text> { @new_noes.times(it => it.at) }
 
-fn State.alert_teacher(edit self, tx: Tx, teacher_id: Str) {
+fn State.schedule_alert(edit self, tx: Tx, teacher_id: Str) {
   if not @alerts.has(teacher_id) {
     @alerts.insert(teacher_id, Alert { due: tx.now + alert_delay })
   }
@@ -79,48 +79,74 @@ pub fn State.days_needing_changes(self, teacher_id: Str, day: Date) -> Set<Date>
 // For someone who can open their lessons again, and got no mail while they couldn't.
 pub fn State.alert_returning_teacher(edit self, tx: Tx, teacher_id: Str) {
   if not @days_needing_changes(teacher_id, today(tx.now)).is_empty() {
-    @alert_teacher(tx, teacher_id)
+    @schedule_alert(tx, teacher_id)
   }
 }
+
+// ## Last calls
+// A lesson may be waiting for a yes that never comes, so its teacher gets a last call.
 
 pub const morning_hour = 9
 const last_call_days = 3
 
-// For a lesson that has just got its day or a passage, which may be too late for its last call.
-fn State.alert_if_late(edit self, tx: Tx, lesson: Lesson) {
-  is_early = local_zone.to_local(tx.now).time.hour < morning_hour
-  due_day = today(tx.now).plus_days(last_call_days - if is_early { 1 } else { 0 }) else return
+// The last calls that are due by some morning, and those that have been made, each up to the
+// lessons of a day. A new server has made none.
+data LastCalls { due_through: Date, made_through: Date? }
 
-  // A new server's first morning may be missed too, and is then made up for from this day on.
-  called = @last_called_day else due_day
-  @last_called_day = called
+fn State.last_calls_by(self, morning: Date) -> LastCalls? {
+  LastCalls { due_through: try morning.plus_days(last_call_days), made_through: @last_called_day }
+}
 
-  // A morning that's made up for before 9 also makes that day's calls, ahead of the clock.
-  if lesson.date <= max(due_day, called) and @needs_changes(lesson) {
-    @alert_teacher(tx, lesson.teacher_id)
+// Whether that morning has to call a lesson on this day. It makes up for any that were missed,
+// unless the server is new, or its clock was once so far ahead that calls would be held up.
+fn LastCalls.are_owed_for(self, day: Date) -> Bool {
+  if @made_through is some(made) and made <= @due_through {
+    made < day <= @due_through
+  } else {
+    day == @due_through
   }
 }
 
-// A lesson may be waiting for a yes that never comes, so its teacher gets a last call. This returns
-// those who are due one, including for any mornings on which the server was down.
-pub fn State.take_last_calls(edit self, day: Date) -> Set<Text> {
-  last_day = day.plus_days(last_call_days) else return Set()
-  called = replace(edit @last_called_day, last_day)
+// Whether a lesson that's put on this day after that morning is too late for its call. A morning
+// that's made up for before 9 also makes that day's calls, ahead of the clock.
+fn LastCalls.have_passed_for(self, day: Date) -> Bool {
+  day <= max(@due_through, @made_through else @due_through)
+}
+
+// The day of the last morning that has come, whether or not the server was up for it.
+fn latest_morning(now: Moment) -> Date? {
+  today(now).plus_days(if local_zone.to_local(now).time.hour < morning_hour { -1 } else { 0 })
+}
+
+// Returns the teachers who are due a last call this morning, and notes that they've had it.
+pub fn State.take_last_calls(edit self, morning: Date) -> Set<Text> {
+  last_calls = @last_calls_by(morning) else return Set()
+  @last_called_day = last_calls.due_through
   var teacher_ids = Set<Text>()
-  for row in @lessons.all_by(it => it.date).from(day).through(last_day) {
+  for row in @lessons.all_by(it => it.date).from(morning).through(last_calls.due_through) {
     lesson = row.value()
-
-    // A clock that was once far ahead mustn't hold these up until then.
-    is_due = if called is some(through) and through <= last_day {
-      lesson.date > through
-    } else {
-      lesson.date == last_day
+    if last_calls.are_owed_for(lesson.date) and @needs_changes(lesson) {
+      teacher_ids.add(lesson.teacher_id)
     }
-
-    if is_due and @needs_changes(lesson) { teacher_ids.add(lesson.teacher_id) }
   }
 
   teacher_ids
+}
+
+// Sees to it that a lesson that has just got its day or a passage has a last call, either on a
+// morning to come or at once.
+fn State.ensure_last_call(edit self, tx: Tx, lesson: Lesson) {
+  morning = latest_morning(tx.now) else return
+  last_calls = @last_calls_by(morning) else return
+  @start_last_calls(last_calls)
+  if last_calls.have_passed_for(lesson.date) and @needs_changes(lesson) {
+    @schedule_alert(tx, lesson.teacher_id)
+  }
+}
+
+// A new server's first morning may be missed too, so this gives it a day to make up from.
+fn State.start_last_calls(edit self, last_calls: LastCalls) {
+  if @last_called_day is none { @last_called_day = last_calls.due_through }
 }
 
 // ## For speakers

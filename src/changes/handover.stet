@@ -51,7 +51,7 @@ pub fn State.hand_over(edit self, tx: Tx, from_id: Str, to_id: Str, ids: [Text])
       continue
     }
 
-    if @needs_changes(lesson) { @alert_teacher(tx, to_id) }
+    if @needs_changes(lesson) { @schedule_alert(tx, to_id) }
     @lessons.put(id, Lesson { ..lesson, teacher_id: to_id })
   }
 

@@ -5,16 +5,19 @@ pub fn State.add_lesson(edit self, tx: Tx, id: Str, lesson: Lesson) {
   if not roles.teaches(tx.role) { fail calls.forbidden("Only a teacher can plan a lesson.") }
   @check_lesson(lesson, today(tx.now))
   @lessons.insert(id, lesson)
-  @alert_if_late(tx, lesson)
+  @ensure_last_call(tx, lesson)
 }
 
 pub fn State.put_lesson(edit self, tx: Tx, id: Str, lesson: Lesson) {
   @check_lesson(lesson, today(tx.now))
-  has_nothing_new = @lessons.get(id) is some(saved)
-    and saved.date == lesson.date
-    and lesson.passage_ids.all(it => saved.passage_ids.has(it))
+  is_replanned = has_new_day_or_passage(lesson, @lessons.get(id))
   @lessons.put(id, lesson)
-  if not has_nothing_new { @alert_if_late(tx, lesson) }
+  if is_replanned { @ensure_last_call(tx, lesson) }
+}
+
+fn has_new_day_or_passage(lesson: Lesson, saved: Lesson?) -> Bool {
+  was = saved else return true
+  lesson.date != was.date or lesson.passage_ids.any(id => not was.passage_ids.has(id))
 }
 
 pub fn State.remove_lesson(edit self, id: Str) { @lessons.remove(id) }

@@ -30,7 +30,7 @@ pub fn State.put_passage(edit self, edit tx: Tx, id: Str, passage: Passage) {
   @passages.put(id, passage)
   for (speaker_id, event) in events_between(saved, passage) {
     @record(edit tx, id, speaker_id, event)
-    if event is :listed { @alert_teachers(tx, id, _ => true) }
+    if event is :listed { @alert_about_passage(tx, id, _ => true) }
   }
 }
 
