@@ -12,6 +12,10 @@ pub data Terms { until: Date, months: Months, note: Note = "" }
 // `not_me` says that the coordinator is mistaken about whose voice it is.
 pub type Answer = silent | granted(Terms) | withdrawn | not_me
 
+pub fn Answer.last_day(self) -> Date? {
+  if self is :granted(terms) { terms.until } else { none }
+}
+
 // Why a speaker doesn't permit a day.
 pub type Reason = unanswered | ended(Date) | month_left_out | withdrawn | not_me
 
@@ -72,6 +76,13 @@ pub fn obstacles(voices: [Voice], day: Date) -> List<Obstacle> {
   }
 
   found
+}
+
+pub fn is_usable(voices: [Voice], day: Date) -> Bool {
+  proved require not voices.is_empty()
+  claim result == (every voice in voices { voice.answer.permits(day) })
+
+  obstacles(voices, day).is_empty()
 }
 
 // The harm that this app exists to prevent: someone's words are played on a day that they didn't

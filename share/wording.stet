@@ -1,7 +1,7 @@
 // Dates, months and reasons in words, for the screens, the refusals and the mail.
 import time
 import time { Date }
-import ./permission { Obstacle }
+import ./permission { Obstacle, Voice }
 
 pub fn month_name(month: time.Month) -> Str { time.month_names[month - 1] }
 
@@ -12,6 +12,8 @@ pub fn and_list(words: [Text]) -> Text {
   if words.size < 2 { return words.join("") }
   "{words[..words.size - 1].join(", ")} and {words[words.size - 1]}"
 }
+
+pub fn speaker_names(voices: [Voice]) -> Text { and_list(voices.map(voice => voice.name)) }
 
 // Names months by their runs, as in "May and November to February".
 pub fn season(months: [time.Month]) -> Text {

@@ -61,7 +61,7 @@ pub fn State.clear_alert(edit self, teacher_id: Str) { @alerts.remove(teacher_id
 
 fn State.needs_changes(self, lesson: Lesson) -> Bool {
   not lesson.passage_ids.all(
-    id => @voices_in(id) is some(voices) and permission.obstacles(voices, lesson.date).is_empty()
+    id => @voices_in(id) is some(voices) and permission.is_usable(voices, lesson.date)
   )
 }
 

@@ -1,5 +1,4 @@
 // How a speaker's answer is shown, to them and to the teachers.
-import calls { CallError }
 import time { Date }
 import ../../share/permission { Answer, Terms }
 import ../../share/wording { long_date, season }
@@ -12,10 +11,6 @@ pub view AnswerBadge(answer: Answer, today: Date) {
     :withdrawn => <span class="badge danger">"Said no"</span>
     :not_me => <span class="badge warning">"Wrong speaker"</span>
   }
-}
-
-pub fn last_day(answer: Answer) -> Date? {
-  if answer is :granted(terms) { terms.until } else { none }
 }
 
 pub fn terms_text(terms: Terms) -> Text {
@@ -31,13 +26,5 @@ pub fn own_answer_text(answer: Answer, today: Date) -> Text {
     :granted(terms) => "You permit it {terms_text(terms)}."
     :withdrawn => "You've said no. Nobody may use it."
     :not_me => "You've said that this isn't your voice. The coordinator will see that."
-  }
-}
-
-// Nobody should have to work out from "try again later" that the recordings can still be used.
-pub fn with_permissions_standing(failure: CallError) -> CallError {
-  CallError {
-    ..failure,
-    message: "{failure.message} Until this goes through, permissions still stand.",
   }
 }

@@ -2,12 +2,12 @@
 import icons { Icon }
 import locale
 import time { Date }
-import ../../share/permission { obstacles }
+import ../../share/permission { is_usable, obstacles }
 import ../../share/wording
 import ../../src/lessons { Lesson, ListedPassage }
 
 pub fn to_replace(lesson: Lesson) -> List<ListedPassage> {
-  lesson.passages.filter(passage => not obstacles(passage.voices, lesson.plan.date).is_empty())
+  lesson.passages.filter(passage => not is_usable(passage.voices, lesson.plan.date))
 }
 
 pub view LessonCard(lesson: Lesson, today: Date, shows_teacher: Bool) {

@@ -5,7 +5,7 @@ import locale
 import router
 import widgets/dialog
 import ../../share/permission { obstacles }
-import ../../share/wording { and_list }
+import ../../share/wording { speaker_names }
 import ../../src/lessons { Lesson, ListedPassage }
 import ./layout { BackLink, Shell }
 import ./lesson_card { Readiness }
@@ -79,7 +79,7 @@ view PassageCard(passage: ListedPassage, lesson: Lesson, is_past: Bool) {
     <div class="card-head">
       <div>
         <h3><a href="/passages/{passage.id}">{passage.title}</a></h3>
-        <p class="muted">{and_list(passage.voices.map(voice => voice.name))}</p>
+        <p class="muted">{speaker_names(passage.voices)}</p>
       </div>
       if not @found.is_empty() {
         <a

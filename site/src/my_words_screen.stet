@@ -6,8 +6,9 @@ import widgets/toasts
 import ../../share/permission { Answer }
 import ../../src/account
 import ../../src/permissions { OwnPassage, OwnWords }
-import ./answers { AnswerBadge, own_answer_text, with_permissions_standing }
+import ./answers { AnswerBadge, own_answer_text }
 import ./dependent_lessons { DependentLessons }
+import ./failures { with_permissions_standing }
 import ./layout { Shell }
 import ./several_list { Way, lists }
 import ./year_strip { YearStrip }
@@ -34,11 +35,7 @@ fn passages_in(group: Group, words: OwnWords) -> List<OwnPassage> {
   var found = words.passages.filter(passage => group_of(passage, words.today) == group)
   found.sort_by(passage => passage.question.title[..])
   if group is :renewal {
-    found.sort_by(passage => if passage.question.answer is :granted(terms) {
-      terms.until
-    } else {
-      words.today
-    })
+    found.sort_by(passage => passage.question.answer.last_day() else words.today)
   }
 
   found

@@ -1,7 +1,6 @@
 // A coordinator's first screen, which has whatever needs someone's attention.
 import locale
-import time { Date }
-import ../../share/permission { Answer, obstacles, renewal_notice_days }
+import ../../share/permission { Answer, is_usable, renewal_notice_days }
 import ../../src/lessons
 import ../../src/passages { Passage }
 import ../../src/people { Person }
@@ -20,23 +19,19 @@ fn matters_in(passages: [Passage]) -> List<Matter> {
   }))
 }
 
-fn Matter.last_day(self) -> Date? {
-  if @answer is :granted(terms) { terms.until } else { none }
-}
-
 view OverviewScreen() at "/overview" in Shell {
   live people = await Server.people.list()
   live register = await Server.passages.list()
   live schedule = await Server.lessons.coming()
   live today = @register.today
-  live usable_count = @register.passages.count(it => obstacles(it.voices, @today).is_empty())
+  live usable_count = @register.passages.count(it => is_usable(it.voices, @today))
   live affected = @schedule.lessons.filter(lesson => not to_replace(lesson).is_empty())
   live matters = matters_in(@register.passages).sorted_by(it => (it.speaker[..], it.title[..]))
   live unanswered = @matters.filter(it => it.answer is :silent)
   live mistaken = @matters.filter(it => it.answer is :not_me)
   live ending = @matters
     .filter(it => it.answer is :granted(terms) and terms.end_soon(@today))
-    .sorted_by(it => it.last_day() else @today)
+    .sorted_by(it => it.answer.last_day() else @today)
 
   <title>"Overview"</title>
   <main class="flow">
@@ -93,7 +88,7 @@ view Matters(heading: Str, matters: [Matter], empty: Str) {
             <a href="/passages/{matter.passage_id}">{matter.title}</a>
             <small>{matter.speaker}</small>
           </div>
-          if matter.last_day() is some(day) {
+          if matter.answer.last_day() is some(day) {
             <span class="badge warning">{locale.date(day, :month_and_day)}</span>
           }
         </li>

@@ -5,7 +5,7 @@ import router
 import widgets/combobox
 import widgets/combobox { Option }
 import widgets/dialog
-import ../../share/wording { and_list }
+import ../../share/wording { speaker_names }
 import ../../src/passages { Details }
 import ../../src/people { Person }
 import ./layout { Field, Shell }
@@ -47,7 +47,7 @@ view EditPassageScreen(id: Text) at "/passages/{id}/edit" in Shell {
     unheard =
       @shown.passage.voices.filter(it => it.answer is :silent and not staying.has(it.speaker_id))
     if not unheard.is_empty() {
-      question = "Take {and_list(unheard.map(voice => voice.name))} off this passage?"
+      question = "Take {speaker_names(unheard)} off this passage?"
       detail = "They haven't answered, and the passage may then be used without their answer. Only do this if they were listed by mistake."
       if not await dialog.confirm(question, detail, accept: "Take them off", is_destructive: true) {
         return

@@ -2,8 +2,8 @@
 import time { Date }
 import widgets/combobox
 import widgets/dialog
-import ../../share/permission { obstacles }
-import ../../share/wording { and_list, explain, long_date }
+import ../../share/permission { is_usable, obstacles }
+import ../../share/wording { explain, long_date, speaker_names }
 import ../../src/passages { Passage }
 import ./searching
 
@@ -18,10 +18,8 @@ fn fit(passage: Passage, day: Date) -> Fit {
   refusers = passage.voices.filter(voice => voice.answer.refuses(day))
   if refusers.any(voice => voice.answer is not :not_me) { return :refused }
   if not refusers.is_empty() { return :mistaken }
-  if obstacles(passage.voices, day).is_empty() { :usable } else { :waiting }
+  if is_usable(passage.voices, day) { :usable } else { :waiting }
 }
-
-fn speakers(passage: Passage) -> Text { and_list(passage.voices.map(voice => voice.name)) }
 
 // Each option is drawn, so a long register is narrowed by typing.
 const most_offered = 100
@@ -29,7 +27,7 @@ const most_offered = 100
 fn search(passages: [Passage], typed: Str, day: Date) -> List<Passage> {
   var found = passages.filter(passage => {
     searching.contains(
-      "{passage.details.title} {speakers(passage)} {passage.details.about}",
+      "{passage.details.title} {speaker_names(passage.voices)} {passage.details.about}",
       typed.trim(),
     )
   })
@@ -76,7 +74,7 @@ view Offer(passage: Passage, day: Date) {
   <div>
     <strong>{passage.details.title}</strong>
     <small class="hint">
-      if @reasons.is_empty() { "{speakers(passage)}" } else { "{@reasons.join(" ")}" }
+      if @reasons.is_empty() { "{speaker_names(passage.voices)}" } else { "{@reasons.join(" ")}" }
     </small>
   </div>
 }

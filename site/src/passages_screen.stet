@@ -5,8 +5,8 @@ import locale
 import time { Date }
 import extra/data_table
 import extra/data_table { FilterOption }
-import ../../share/permission { obstacles }
-import ../../share/wording { and_list }
+import ../../share/permission { is_usable, obstacles }
+import ../../share/wording { speaker_names }
 import ../../src/account
 import ../../src/passages { Passage }
 import ./layout { Shell }
@@ -23,9 +23,9 @@ fn Row.new(passage: Passage, day: Date) -> Row {
   Row {
     id: passage.id,
     title: passage.details.title,
-    speakers: and_list(passage.voices.map(voice => voice.name)),
+    speakers: speaker_names(passage.voices),
     about: passage.details.about,
-    is_usable: obstacles(passage.voices, day).is_empty(),
+    is_usable: is_usable(passage.voices, day),
   }
 }
 

@@ -9,7 +9,7 @@ import ../../src/account { UserName }
 import ../../src/handover
 import ../../src/people { Person }
 import ../../src/roles { Role }
-import ./answers { with_permissions_standing }
+import ./failures { with_permissions_standing }
 import ./layout { Field, Shell }
 import ./searching
 

@@ -6,7 +6,7 @@ import extra/data_table
 import ../../share/permission { Answer }
 import ../../share/wording { and_list }
 import ../../src/permissions { OwnPassage, OwnWords }
-import ./answers { AnswerBadge, last_day, own_answer_text }
+import ./answers { AnswerBadge, own_answer_text }
 import ./searching
 
 pub table Way | offer: Str                    | heading: Str                           | save: Str {
@@ -49,7 +49,7 @@ pub fn choices(way: Way, words: OwnWords, ticks: Ticks) -> List<Choice> {
 
   locale.sort_by(edit found, choice => choice.passage.question.title)
   if way is :renew {
-    found.sort_by(choice => last_day(choice.passage.question.answer) else words.today)
+    found.sort_by(choice => choice.passage.question.answer.last_day() else words.today)
   }
 
   found

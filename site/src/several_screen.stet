@@ -7,7 +7,7 @@ import ../../share/one_yes { Yes }
 import ../../share/permission { Terms }
 import ../../src/permissions
 import ../../src/several { PassageIds, Tally, Ticked }
-import ./answers { with_permissions_standing }
+import ./failures { with_permissions_standing, with_what_was_saved }
 import ./grant_form { EndDate, MonthsAndNote }
 import ./layout { BackLink, Shell }
 import ./several_list { ChoiceList, Ticks, Way, choices }
@@ -118,16 +118,6 @@ fn problems_in(refusal: CallError) -> List<Problem> {
   }
 
   [Problem { field: refusal.field, message: refusal.message }] + (refusal.others else [])
-}
-
-fn with_what_was_saved(failure: CallError) -> CallError {
-  outcome = if failure.kind is :uncertain | :failed {
-    "Either all of them were saved, or none. “My words” will show which."
-  } else {
-    "None of them was saved."
-  }
-
-  CallError { ..failure, message: "{failure.message} {outcome}" }
 }
 
 data Renewal { until: Date }
