@@ -13,21 +13,27 @@ import ./layout { BackLink, Shell }
 import ./several_list { ChoiceList, Ticks, Way, choices }
 import ./several_review { Reply, ReviewList }
 
+// A review keeps the reply as it was when it began. `gone_back` and `refused` show the ticks again.
+type Stage = ticking | reviewing(Reply) | gone_back | refused(List<Problem>) | saved(Tally)
+
 // The review has an address of its own, so that the browser's Back returns to the ticks.
 view SeveralScreen(way: Way, review: Bool = false) at "/my-words/several/{way}" in Shell {
   live words = await Server.permissions.mine()
   var ticks = Ticks()
-  var reply: Reply? = none  // as it was when the review began
-  var refusals = List<Problem>()
-  var saved: Tally? = none
   live listed = choices(way, @words, @ticks)
   live ticked = @listed.filter(choice => choice.standing is not :unticked)
-  live is_reviewing = review and not @ticks.is_empty() and @reply is not none
+
+  // Going back only changes the address, so the browser's Forward returns to the same review.
+  var reached = Stage.ticking
+  live stage = match @reached {
+    :reviewing(_) if not review or @ticks.is_empty() => Stage.gone_back
+    else => @reached
+  }
 
   fn begin_review(chosen: Reply) {
     if @ticks.is_empty() { fail calls.invalid("Tick at least one passage.") }
     if chosen is :yes(given) { permission.check_not_passed(given.until(), @words.today) }
-    (@reply, @refusals) = (chosen, [])
+    @reached = :reviewing(chosen)
     router.push("/my-words/several/{way.name}?review=true")
   }
 
@@ -35,46 +41,56 @@ view SeveralScreen(way: Way, review: Bool = false) at "/my-words/several/{way}" 
 
   fn say_no() {
     ids = PassageIds.of(@ticked.map(choice => choice.id)) else return
-    @saved = await Server.several.say_no(ids) catch e { fail with_permissions_standing(e) }
-    leave_review()
+    tally = await Server.several.say_no(ids) catch e { fail with_permissions_standing(e) }
+    show_saved(tally)
   }
 
   fn say_yes(given: Yes) {
     shown = Ticked.of(@ticked.filter_map(choice => @ticks.get(choice.id)?.question)) else return
 
     // allow(unchecked-edit): these are the passages as they were ticked, which no refresh changes.
-    @saved = await Server.several.say_yes(Seen.of(shown), given) catch e {
+    tally = await Server.several.say_yes(Seen.of(shown), given) catch e {
       if e.kind is not :invalid { fail with_what_was_saved(e) }
-      @reply = none
-      @refusals = problems_in(e)
-      for refusal in @refusals {
-        if refusal.field is some(changed_id) { _ = @ticks.swap_remove(changed_id) }
-      }
-
-      // Going Back would scroll away from the refusals.
-      router.replace("/my-words/several/{way.name}")
+      show_refusals(problems_in(e))
       return
     }
 
+    show_saved(tally)
+  }
+
+  fn show_saved(tally: Tally) {
+    @reached = :saved(tally)
     leave_review()
+  }
+
+  fn show_refusals(problems: List<Problem>) {
+    for problem in problems {
+      if problem.field is some(changed_id) { _ = @ticks.swap_remove(changed_id) }
+    }
+
+    // An earlier yes may have been saved while this one was on its way.
+    if @reached is not :saved(_) { @reached = :refused(problems) }
+
+    // Going Back would scroll away from the refusals.
+    router.replace("/my-words/several/{way.name}")
   }
 
   <title>{way.heading}</title>
   <main class="flow reading">
     <BackLink href="/my-words">"My words"</BackLink>
     <hgroup><h1>{way.heading}</h1></hgroup>
-    if @saved is some(tally) {
+    if @stage is :saved(tally) {
       <Saved tally={tally}/>
     } else {
-      <div class="stack" hidden={@is_reviewing}>
-        if not @refusals.is_empty() { <Refusals problems={@refusals}/> }
+      <div class="stack" hidden={@stage is :reviewing(_)}>
+        if @stage is :refused(problems) { <Refusals problems={problems}/> }
         <ChoiceList
           choices={@listed}
           ticks={edit @ticks}
           today={@words.today}
           on.skip={Window.focus("after-list")}
         />
-        <div id="after-list" tabindex="-1" autofocus={@reply is not none and not @is_reviewing}>
+        <div id="after-list" tabindex="-1" autofocus={@stage is :gone_back}>
           match way {
             :renew => <RenewalForm
               today={@words.today}
@@ -88,7 +104,7 @@ view SeveralScreen(way: Way, review: Bool = false) at "/my-words/several/{way}" 
           }
         </div>
       </div>
-      if @is_reviewing and @reply is some(reply) {
+      if @stage is :reviewing(reply) {
         <form
           class="card"
           on.submit={if reply is :yes(given) { await say_yes(given) } else { await say_no() }}
