@@ -3,13 +3,15 @@
 // waits out the real two minutes.
 import assert from "node:assert/strict"
 import { setTimeout as sleep } from "node:timers/promises"
-import { printed, run } from "../test/support/full_server.mjs"
-import { longestNotes, plan, term, waysToSayNo } from "../test/support/term.mjs"
+import { longestNotes, plan } from "../test/support/lessons.mjs"
+import { waysToSayNo } from "../test/support/passages.mjs"
+import { printed, run } from "../test/support/server.mjs"
+import { term } from "../test/support/term.mjs"
 
 await run(async (admin, restart) => {
-  const scene = await term(admin)
-  await plan(scene.tom, 4000, () => ({ notes: longestNotes, passage_ids: [scene.corn] }))
-  await waysToSayNo.withdrawal(scene)
+  const { ada, tom, corn } = await term(admin)
+  await plan(tom, 4000, () => ({ notes: longestNotes, passage_ids: [corn] }))
+  await waysToSayNo.withdrawal({ speaker: ada, id: corn })
   await restart()
   await sleep(150_000)
   assert.equal(printed(/Please replace it before class/g)?.length, 1)

@@ -2,7 +2,8 @@
 // One save handles 1,000 passages with the longest titles, descriptions and notes. A control
 // character takes the most room in JSON, at six bytes.
 import assert from "node:assert/strict"
-import { call, invite, post, run } from "./support/full_server.mjs"
+import { allYear } from "./support/passages.mjs"
+import { call, invite, post, run } from "./support/server.mjs"
 
 const longest = (size, start = "") => start.padEnd(size, "\u0001")
 
@@ -15,7 +16,7 @@ await run(async admin => {
     }
   }
   const questions = async () => (await call(eva.cookie, "permissions/mine")).passages.map(it => it.question)
-  const terms = { until: "9998-12-31", months: [1, 2, 3, 4, 5, 6, 7, 8, 9, 10, 11, 12], note: longest(500) }
+  const terms = { until: "9998-12-31", months: allYear, note: longest(500) }
   const all = { changed: 1000, left_alone: 0, skipped: 0 }
   await Promise.all(Array.from({ length: 10 }, (_, i) => add(i * 100, 100)))
 

@@ -1,7 +1,7 @@
 #!/usr/bin/env node
 // A server that's filled with long notes, or with long titles on many days, still takes every no.
-import { longestTitle, sayNoAfterEach } from "./support/extremes.mjs"
-import { longestNotes, plan } from "./support/term.mjs"
+import { sayNoAfterEach } from "./support/extremes.mjs"
+import { longestNotes, longestTitle, plan } from "./support/lessons.mjs"
 
 const dayNumber = i => new Date(Date.UTC(9000, 0, 1 + i)).toISOString().slice(0, 10)
 

@@ -1,13 +1,14 @@
 #!/usr/bin/env node
 // Thousands of lessons with the longest notes don't keep a speaker from saying no to their passage.
 import assert from "node:assert/strict"
-import { answersOf, call, fill, run } from "./support/full_server.mjs"
-import { longestNotes, permit, plan, term, waysToSayNo } from "./support/term.mjs"
+import { fill, longestNotes, plan } from "./support/lessons.mjs"
+import { answer, answersOf, waysToSayNo } from "./support/passages.mjs"
+import { call, run } from "./support/server.mjs"
+import { term } from "./support/term.mjs"
 
 for (const [count, memory] of [[4000, "128M"], [8000, "256M"]]) {
   await run(async (admin, restart) => {
-    const scene = await term(admin)
-    const { ada, tom, corn } = scene
+    const { ada, tom, corn } = await term(admin)
     await plan(tom, count, () => ({ notes: longestNotes, passage_ids: [corn] }))
     const expectNo = async () => {
       assert.deepEqual(await answersOf(ada, [corn], tom.cookie), ["withdrawn"])
@@ -15,20 +16,19 @@ for (const [count, memory] of [[4000, "128M"], [8000, "256M"]]) {
     }
 
     for (const [way, sayNo] of Object.entries(waysToSayNo)) {
-      await sayNo(scene)
+      await sayNo({ admin, speaker: ada, id: corn })
       await expectNo()
       await restart()
       await expectNo()
-      if (way != "closing") await permit(ada, corn)
+      if (way != "closing") await answer(ada, corn, "granted")
     }
   }, memory)
 }
 
 await run(async admin => {
-  const scene = await term(admin)
-  const { ada, tom, corn } = scene
+  const { ada, tom, corn } = await term(admin)
   await plan(tom, 200, () => ({ notes: longestNotes, passage_ids: [corn] }))
   await fill(tom.cookie)
-  await waysToSayNo.withdrawal(scene)
+  await waysToSayNo.withdrawal({ speaker: ada, id: corn })
   assert.deepEqual(await answersOf(ada, [corn], tom.cookie), ["withdrawn"])
 })

@@ -1,8 +1,9 @@
 #!/usr/bin/env node
 // A server that's filled with lessons of many passages, or of many teachers, still takes every no.
-import { longestTitle, sayNoAfterEach } from "./support/extremes.mjs"
-import { invite, listed } from "./support/full_server.mjs"
-import { plan } from "./support/term.mjs"
+import { sayNoAfterEach } from "./support/extremes.mjs"
+import { longestTitle, plan } from "./support/lessons.mjs"
+import { listed } from "./support/passages.mjs"
+import { invite } from "./support/server.mjs"
 
 await sayNoAfterEach({
   async passages({ admin, ada, tom }, ids) {

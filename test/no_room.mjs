@@ -3,7 +3,9 @@
 // passage or all, and a coordinator can still close their account.
 // A scene can't do this: its shortage of memory is so deep that the store's reserve has gone too.
 import assert from "node:assert/strict"
-import { answersOf, call, fill, invite, listed, post, run } from "./support/full_server.mjs"
+import { fill } from "./support/lessons.mjs"
+import { answersOf, listed } from "./support/passages.mjs"
+import { call, invite, post, run } from "./support/server.mjs"
 
 await run(async admin => {
   const ada = await invite(admin, "ada", "speaker")

@@ -1,7 +1,9 @@
 #!/usr/bin/env node
 // On a full server, a no for several passages gets through, and a yes is still all or none.
 import assert from "node:assert/strict"
-import { answersOf, call, fill, invite, listed, post, run } from "./support/full_server.mjs"
+import { fill } from "./support/lessons.mjs"
+import { answersOf, listed, questionFor } from "./support/passages.mjs"
+import { call, invite, post, run } from "./support/server.mjs"
 
 await run(async admin => {
   const [eva, gil] = [await invite(admin, "eva", "speaker"), await invite(admin, "gil", "speaker")]
@@ -11,8 +13,7 @@ await run(async admin => {
   const kinds = ["silent", "granted", "withdrawn", "not_me"]
   const rows = Array.from({ length: 250 }, (_, i) => [kinds[i % 4]])
   const his = (await Promise.all(Array.from({ length: 4 }, () => listed(admin, [gil], rows)))).flat()
-  const questions = (speaker, ids) =>
-    Promise.all(ids.map(async id => (await call(speaker.cookie, "permissions/one", { id })).passage.question))
+  const questions = (speaker, ids) => Promise.all(ids.map(id => questionFor(speaker, id)))
   const seen = await questions(eva, kept)
 
   await fill(tom)

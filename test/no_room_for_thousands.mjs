@@ -2,7 +2,9 @@
 // With this many permissions, a full server runs out of memory while it's still working out the
 // withdrawal of them all. That stops the change, where a smaller one is refused.
 import assert from "node:assert/strict"
-import { answersOf, call, fill, invite, listed, run } from "./support/full_server.mjs"
+import { fill } from "./support/lessons.mjs"
+import { answersOf, listed } from "./support/passages.mjs"
+import { call, invite, run } from "./support/server.mjs"
 
 await run(async admin => {
   const [ada, wil] = [await invite(admin, "ada", "speaker"), await invite(admin, "wil", "speaker")]

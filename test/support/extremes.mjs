@@ -2,25 +2,18 @@
 // make large as far as 128 MB goes. Then the screens have to open, and every way of saying no has to
 // work, even once the server is full.
 import assert from "node:assert/strict"
-import { answersOf, call, fill, invite, listed, run } from "./full_server.mjs"
-import { permit, term, waysToSayNo } from "./term.mjs"
-
-// A control character takes the most room in JSON.
-export const longestTitle = "\u0001".repeat(200)
-
-async function permitted(admin, speaker, count) {
-  const ids = await listed(admin, [speaker], Array(count).fill(["silent"]))
-  for (const id of ids) await permit(speaker, id)
-  return ids
-}
+import { fill } from "./lessons.mjs"
+import { answersOf, listed, waysToSayNo } from "./passages.mjs"
+import { call, invite, run } from "./server.mjs"
+import { term } from "./term.mjs"
 
 // What the screens ask for, on the way to each no.
-async function openScreens(admin, ada, corn) {
-  for (const name of ["account/me", "permissions/mine"]) await call(ada.cookie, name)
-  for (const name of ["permissions/one", "history/of_passage"]) await call(ada.cookie, name, { id: corn })
+async function openScreens(admin, speaker, id) {
+  for (const name of ["account/me", "permissions/mine"]) await call(speaker.cookie, name)
+  for (const name of ["permissions/one", "history/of_passage"]) await call(speaker.cookie, name, { id })
   for (const name of ["passages/list", "people/list", "handover/teachers"]) await call(admin, name)
-  for (const name of ["passages/one", "history/of_passage"]) await call(admin, name, { id: corn })
-  await call(admin, "lessons/listing", { passage_id: corn })
+  for (const name of ["passages/one", "history/of_passage"]) await call(admin, name, { id })
+  await call(admin, "lessons/listing", { passage_id: id })
 }
 
 // Each extreme gets a server of its own, and is given the passages that will get a no.
@@ -31,11 +24,12 @@ export async function sayNoAfterEach(extremes) {
       const scene = await term(admin)
       const { ada, tom } = scene
       const [una, wil] = [await invite(admin, "una", "teacher"), await invite(admin, "wil", "speaker")]
-      const [hers, [his]] = [await permitted(admin, ada, 5), await permitted(admin, wil, 1)]
+      const hers = await listed(admin, [ada], Array(5).fill(["granted"]))
+      const [his] = await listed(admin, [wil], [["granted"]])
       await extreme(scene, [...hers, his])
-      const sayNo = async (way, speaker, corn) => {
-        await waysToSayNo[way]({ admin, ada: speaker, corn })
-        assert.deepEqual(await answersOf(speaker, [corn], tom.cookie), ["withdrawn"])
+      const sayNo = async (way, speaker, id) => {
+        await waysToSayNo[way]({ admin, speaker, id })
+        assert.deepEqual(await answersOf(speaker, [id], tom.cookie), ["withdrawn"])
       }
 
       await openScreens(admin, ada, hers[0])

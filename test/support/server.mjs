@@ -1,4 +1,4 @@
-// What the scripts share.
+// Running the built server, signing people in, and calling it as them.
 import assert from "node:assert/strict"
 import { spawn } from "node:child_process"
 import { randomUUID } from "node:crypto"
@@ -46,54 +46,6 @@ export async function invite(admin, name, role) {
   await call(admin, "people/invite", { name, email, role })
   await call("", "reset/set_password", { code: (await logged(/\/reset#([\w.-]+)[^\w.-]/))[1], password })
   return { cookie: await signIn(email), id: (await call(admin, "people/list")).find(it => it.email == email).id }
-}
-
-async function addUntilRefused(teacher) {
-  const plan = { title: "Filler", date: "9999-01-01", notes: "🌽".repeat(2000), passage_ids: [] }
-  for (let sent = 0, refusedInARow = 0; refusedInARow < 300; sent++) {
-    assert(sent < 50_000, "the server never ran out of room")
-    const { status, text } = await post(teacher, "lessons/add", { plan })
-    assert([200, 507].includes(status), text)
-    refusedInARow = status == 507 ? refusedInARow + 1 : 0
-  }
-}
-
-// Several callers get there sooner, and the last makes sure that 300 in a row are refused.
-export async function fill(teacher) {
-  await Promise.all(Array.from({ length: 4 }, () => addUntilRefused(teacher)))
-  await addUntilRefused(teacher)
-}
-
-// Lists a passage for each row of answers, and has each speaker give theirs.
-export async function listed(admin, speakers, rows, until = "9999-12-31") {
-  const ids = []
-  for (const answers of rows) {
-    const details = { title: randomUUID(), about: "", kept_at: "", speaker_ids: speakers.map(it => it.id) }
-    const id = await call(admin, "passages/add", { details })
-    for (const [i, { cookie }] of speakers.entries()) {
-      const seen = (await call(cookie, "permissions/one", { id })).passage.question
-      const terms = { until, months: [1], note: "" }
-      if (answers[i] == "granted") await call(cookie, "permissions/grant", { seen, terms })
-      if (answers[i] == "withdrawn") await call(cookie, "permissions/withdraw", { id })
-      if (answers[i] == "not_me") await call(cookie, "permissions/say_not_me", { seen })
-    }
-
-    ids.push(id)
-  }
-
-  return ids
-}
-
-// A full server can't send a teacher a long register all at once.
-export async function answersOf(speaker, ids, teacher) {
-  const answers = []
-  for (const id of ids) {
-    const { voices } = (await call(teacher, "passages/one", { id })).passage
-    const { answer } = voices.find(it => it.speaker_id == speaker.id)
-    answers.push(answer.granted ? "granted" : answer)
-  }
-
-  return answers
 }
 
 // Starts the built server with no data, runs a check as the first coordinator, and then stops it.
