@@ -52,6 +52,7 @@ view HandoverScreen(id: Text) at "/people/{id}/hand-over" in Shell {
   </main>
 }
 
+// These are radio buttons and not a combobox, since there are few, and each shows an address.
 view TeacherForm(giver: Person, takers: [Person], on.review: Text?) {
   var chosen_id: Text? = none
 
@@ -77,6 +78,7 @@ view TeacherForm(giver: Person, takers: [Person], on.review: Text?) {
   </form>
 }
 
+// The lessons are a plain list and not a table, since all of them have to show, in one order.
 view Confirmation(proposal: Proposal, on.confirm, on.back) {
   live giver = proposal.giver
   live taker = proposal.taker

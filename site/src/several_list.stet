@@ -60,6 +60,9 @@ data Row { id: Text, title: Text }
 
 Row is fields.Fields
 
+// The checkboxes are our own, since the table's selection only counts rows that are still listed,
+// and a tick has to last through a search or a change to its passage. MultiSelect would hide the
+// rows in a popup, and make a chip of every tick.
 pub view ChoiceList(choices: List<Choice>, edit ticks: Ticks, today: Date, on.skip) {
   live by_id = Map.of(choices, choice => (choice.id, choice))
   live rows = choices.map(choice => Row { id: choice.id, title: choice.passage.question.title })

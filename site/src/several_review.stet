@@ -39,6 +39,7 @@ fn prospect_of_yes(choice: Choice, yes: Yes, today: Date) -> Prospect {
   }
 }
 
+// This isn't a table, since each passage holds a list of lessons.
 pub view ReviewList(ticked: [Choice], reply: Reply, today: Date) {
   <ul class="review">
     for choice in ticked {
